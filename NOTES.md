@@ -1,0 +1,29 @@
+# Notes
+
+## Open questions about the spec
+
+1. **Which two points give the drift?** The spec tracks drift "between neighbouring points", and
+   also never converts a packet through a later point. Interpolating toward the next point would
+   let a later point move a packet's time. So the rate is measured between the packet's point and
+   the one *before* it, and the first point runs at one second for each count. The price is that
+   time can step, forward or back, where one segment meets the next.
+2. **What is in a packet file?** The spec gives no format. It's taken to be CCSDS space packets,
+   back to back, whose secondary header begins with the two counters.
+3. **What happens when the clock restarts?** It counts from power-on, so readings repeat after a
+   reset, and nothing in a packet says which run it's from. The analyst registers another clock.
+4. **Do analysts share their work?** The spec speaks of one analyst, so each account sees only its
+   own data. Anyone who can reach the service may sign up.
+5. **Can a leap second be removed?** The spec speaks only of inserted ones, and UTC has never
+   dropped a second, so the table can't express that.
+
+## Rules that must always hold
+
+1. A packet is converted through the latest correlation point at or before its clock reading, and
+   a later point has no effect on its time.
+2. A packet whose fine counter is at or above the declared modulus is marked invalid, and gets no
+   time.
+3. A packet inside an inserted leap second reads 23:59:60 with its fraction, never 00:00:00 of the
+   next day.
+4. Within one correlation segment, a larger clock reading never gives an earlier UTC time.
+5. An accepted file is kept whole and once: its spreadsheet has one row for each of its packets.
+6. Nobody sees or changes another analyst's data.
