@@ -1,0 +1,43 @@
+// The routes for an analyst's onboard clocks. Points and uploads each belong to one of these.
+import error
+import json { Json }
+import server/http { Created, Reply, Request, Response, SignedIn }
+import server/private_rows { Private }
+import server/verbs { Verbs }
+import ./access
+import ./counters { FineBytes, Format, Modulus }
+import ./state { ClockName, database, OnboardClock }
+
+pub fn add_routes(edit router: http.Router<Text>) {
+  router.read("GET /clocks", list)
+  router.write("POST /clocks", create)
+}
+
+data NewClock is Json { name: ClockName, fine_modulus: Modulus, fine_bytes: FineBytes }
+data ClockView is Json { id: Text, name: Text, fine_modulus: Int, fine_bytes: Int }
+
+fn view(id: Str, clock: OnboardClock) -> ClockView {
+  Format { fine_modulus, fine_bytes } = clock.format
+  ClockView { id, name: clock.name, fine_modulus, fine_bytes }
+}
+
+data ClockList is Json { clocks: List<ClockView> }
+
+fn list(caller: SignedIn<Text>, request: Request) -> ClockList {
+  database.read(request, state => {
+    viewer = access.viewer_for(caller)
+    rows = state.clocks.all().under(viewer.analyst())
+    ClockList { clocks: rows.map(row => view(row.key().1, viewer.open(row.value()))) }
+  })
+}
+
+fn create(caller: SignedIn<Text>, request: Request, new: NewClock) -> Response {
+  format = Format { fine_modulus: new.fine_modulus, fine_bytes: new.fine_bytes }
+  error.check(format.fits(), "fine_modulus is too large for fine_bytes", code: "bad_modulus")
+
+  database.write(request, caller, (state, tx) => {
+    (id, clock) = (tx.new_id(), OnboardClock { name: new.name, format })
+    state.clocks.insert((access.writer_for(tx).analyst(), id), Private(tx.user_id, clock))
+    Created(view(id, clock)).respond()
+  })
+}
