@@ -1,0 +1,129 @@
+// The leap second table, which maps UTC to and from *elapsed* time: nanoseconds since 1970, with
+// every inserted second counted. An onboard clock ticks through a leap second like any other, so
+// all arithmetic is done on elapsed time.
+import ./utc { Day, first_day, last_day, ordinary_day, second, Utc }
+
+// At most one for each month from 1972 to 2199.
+const max_leap_seconds = 12 * 228
+
+// The days that end with an inserted second, earliest first.
+pub type LeapTable { pub readonly days: List<Day> }
+  claim @days.size <= max_leap_seconds and is_rising(@days)
+
+spec fn is_rising(days: [Day]) -> Bool {
+  every j in 0..days.size {
+    every i in 0..j { days[i] < days[j] }
+  }
+}
+
+// Returns none unless `days` are in order, with no repeats.
+pub fn LeapTable.of(take days: List<Day>) -> LeapTable? {
+  claim if result is some(made) { made.days == old days }
+
+  if days.size > max_leap_seconds { return none }
+  for next in 1..days.size {
+    invariant every j in 0..min(next, days.size) {
+      every i in 0..j { days[i] < days[j] }
+    }
+
+    if days[next - 1] >= days[next] { return none }
+  }
+
+  LeapTable { days }
+}
+
+// UTC only inserts a second at the end of a month.
+pub fn may_have_leap_second(day: Day) -> Bool {
+  date = utc.date_of(day)
+  date == date.year_month().last_day()
+}
+
+// Whether this time happened, which a 23:59:60 only did on the table's days.
+pub fn LeapTable.has(self, time: Utc) -> Bool { not time.is_leap_second() or @days.has(time.day) }
+
+// What elapsed time means: a second for each leap second of an earlier day, on top of the calendar.
+pub spec fn LeapTable.elapsed_at(self, time: Utc) -> Int {
+  time.day * ordinary_day + time.nanos + @days.count(day => day < time.day) * second
+}
+
+// The first elapsed time that a Utc can't hold.
+pub fn LeapTable.end(self) -> Int { (last_day + 1) * ordinary_day + @days.size * second }
+
+pub fn LeapTable.to_elapsed(self, time: Utc) -> Int {
+  claim result == @elapsed_at(time)
+
+  earlier = @days.partition_point(day => day < time.day)
+  proof count_earlier(@days, time.day, earlier)
+  time.day * ordinary_day + time.nanos + earlier * second
+}
+
+pub fn LeapTable.to_utc(self, elapsed: Int) -> Utc {
+  require first_day * ordinary_day <= elapsed < @end()
+  claim @has(result) and @elapsed_at(result) == elapsed
+
+  // The number of leap seconds that have begun, by a binary search.
+  var begun = 0, limit = @days.size
+  while begun < limit {
+    invariant 0 <= begun <= limit <= @days.size
+    invariant begun == 0 or @start_of(begun - 1) <= elapsed
+    invariant limit == @days.size or elapsed < @start_of(limit)
+
+    middle = (begun + limit) / 2
+    if @start_of(middle) <= elapsed { begun = middle + 1 } else { limit = middle }
+  }
+
+  if begun > 0 and elapsed - @start_of(begun - 1) < second {
+    proof count_earlier(@days, @days[begun - 1], begun - 1)
+    return Utc { day: @days[begun - 1], nanos: ordinary_day + (elapsed - @start_of(begun - 1)) }
+  }
+
+  calendar = elapsed - begun * second
+  proof count_earlier(@days, calendar / ordinary_day, begun)
+  Utc { day: calendar / ordinary_day, nanos: calendar % ordinary_day }
+}
+
+// The elapsed time at which the table's leap second number `index` begins.
+fn LeapTable.start_of(self, index: Int) -> Int {
+  require 0 <= index < @days.size
+
+  (@days[index] + 1) * ordinary_day + index * second
+}
+
+// In a rising list, the days before `day` are those before the place where it would go.
+proof fn count_earlier(days: [Day], day: Int, place: Int) {
+  require is_rising(days), 0 <= place <= days.size
+  require place == 0 or days[place - 1] < day, place == days.size or day <= days[place]
+  claim days.count(other => other < day) == place
+
+  count_join(days[..place], days[place..], other => other < day)
+}
+
+// Elapsed time runs in the same order as UTC, so each has exactly one value for the other.
+pub proof fn order_is_kept(leaps: LeapTable, a: Utc, b: Utc) {
+  require leaps.has(a), leaps.has(b)
+  claim a.is_before(b) == (leaps.elapsed_at(a) < leaps.elapsed_at(b))
+
+  count_grows(leaps.days, a.day, b.day)
+  count_grows(leaps.days, b.day, a.day)
+}
+
+proof fn count_grows(days: [Day], from: Day, to: Day) {
+  claim if from < to {
+    days.count(day => day < from) + Int(days.has(from)) <= days.count(day => day < to)
+  }
+
+  if not days.is_empty() { count_grows(days[..days.size - 1], from, to) }
+}
+
+// Every instant of an inserted second reads 23:59:60 on its own day, and keeps its fraction.
+pub proof fn leap_second_reads_60(leaps: LeapTable, day: Day, fraction: Int, time: Utc) {
+  require leaps.days.has(day), 0 <= fraction < second
+  require leaps.has(time)
+  require leaps.elapsed_at(time)
+    == leaps.elapsed_at(Utc { day, nanos: 0 }) + ordinary_day + fraction
+  claim time.day == day
+  claim time.time_of_day() == utc.TimeOfDay { hour: 23, minute: 59, second: 60, nanos: fraction }
+
+  order_is_kept(leaps, time, Utc { day, nanos: ordinary_day + fraction })
+  order_is_kept(leaps, Utc { day, nanos: ordinary_day + fraction }, time)
+}

@@ -1,0 +1,59 @@
+import time
+
+fn at(text: Str) -> Utc { Utc.read(text) else panic("that's a time") }
+
+fn table_of(days: [Day]) -> LeapTable { LeapTable.of(copy days) else panic("those are in order") }
+
+fn two_leaps() -> LeapTable {
+  table_of([at("2015-06-30T00:00:00Z").day, at("2016-12-31T00:00:00Z").day])
+}
+
+fn later(leaps: LeapTable, from: Str, nanos: Int) -> Text {
+  "{leaps.to_utc(leaps.to_elapsed(at(from)) + nanos)}"
+}
+
+test "time runs through a leap second" {
+  (leaps, from) = (two_leaps(), "2016-12-31T23:59:59Z")
+  expect later(leaps, from, second - 1) == "2016-12-31T23:59:59.999999999Z"
+  expect later(leaps, from, second) == "2016-12-31T23:59:60.000000000Z"
+  expect later(leaps, from, 2 * second - 1) == "2016-12-31T23:59:60.999999999Z"
+  expect later(leaps, from, 2 * second) == "2017-01-01T00:00:00.000000000Z"
+}
+
+test "other days have none" {
+  expect later(two_leaps(), "2015-12-31T23:59:59Z", second) == "2016-01-01T00:00:00.000000000Z"
+  expect later(table_of([]), "2016-12-31T23:59:59Z", second) == "2017-01-01T00:00:00.000000000Z"
+  expect not two_leaps().has(at("2015-12-31T23:59:60Z"))
+}
+
+test "a long span counts each leap second in it" {
+  span = 551 * ordinary_day
+  expect later(two_leaps(), "2015-06-30T12:00:00Z", span) == "2017-01-01T11:59:58.000000000Z"
+}
+
+test "the first and last days may have one" {
+  leaps = table_of([first_day, last_day])
+  expect "{leaps.to_utc(first_day * ordinary_day)}" == "1972-01-01T00:00:00.000000000Z"
+  expect "{leaps.to_utc(leaps.end() - 1)}" == "2199-12-31T23:59:60.999999999Z"
+}
+
+test "a table's days have to be in order, with no repeats" {
+  expect LeapTable.of([1_000, 1_000]) is none
+  expect LeapTable.of([1_000, 3_000, 2_000]) is none
+}
+
+test "only a month's last day may have a leap second" {
+  expect may_have_leap_second(at("2016-12-31T00:00:00Z").day)
+  expect may_have_leap_second(at("2028-02-29T00:00:00Z").day)
+  expect not may_have_leap_second(at("2028-02-28T00:00:00Z").day)
+  expect not may_have_leap_second(at("2017-01-01T00:00:00Z").day)
+}
+
+test "a table may have a leap second in every month" {
+  var days = List<Day>()
+  for day in first_day..=last_day {
+    if may_have_leap_second(day) { days.push(day) }
+  }
+
+  expect table_of(days).days.size == max_leap_seconds
+}
