@@ -1,5 +1,17 @@
 // The onboard clock's two counters: whole seconds since power-on, and fine ticks within a second.
 
+// The counters as they were read, so `fine` may be over the modulus.
+pub data Reading { coarse: u32, fine: u32 }
+
+pub fn Reading.is_before(self, other: Reading) -> Bool {
+  @coarse < other.coarse or (@coarse == other.coarse and @fine < other.fine)
+}
+
+pub fn Reading.is_valid(self, modulus: Modulus) -> Bool { @fine < modulus }
+
+// The number of fine ticks since power-on.
+pub fn Reading.ticks(self, modulus: Modulus) -> i128 { i128(@coarse) * modulus + @fine }
+
 // How many fine ticks make one second.
 pub type Modulus = Int where 1 <= it <= 1 << 32
 

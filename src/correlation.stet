@@ -1,0 +1,138 @@
+// Converts a clock reading to UTC.
+//
+// Each point begins a *segment*, which lasts until the next point's reading. A segment's time
+// starts at its point, and runs at the rate that the clock kept between that point and the one
+// before it. The first point has none before it, so it runs at one second for each coarse count.
+import ./counters { Modulus, Reading }
+import ./leaps { LeapTable }
+import ./utc { second, Utc }
+
+// A clock reading, and the UTC time that was measured for it on the ground.
+pub data Point { reading: Reading, utc: Utc }
+
+// Between two points, both the clock and UTC have to advance.
+pub fn Point.precedes(self, other: Point) -> Bool {
+  @reading.is_before(other.reading) and @utc.is_before(other.utc)
+}
+
+// Everything that a conversion depends on.
+pub type Correlation {
+  pub readonly modulus: Modulus,
+  pub readonly leaps: LeapTable,
+  pub readonly points: List<Point>,
+}
+  claim every point in @points { point.reading.fine < @modulus and @leaps.has(point.utc) }
+  claim every j in 0..@points.size {
+    every i in 0..j { @points[i].precedes(@points[j]) }
+  }
+
+// Returns none unless every point is possible, and each precedes the next.
+pub fn Correlation.of(
+  modulus: Modulus,
+  take leaps: LeapTable,
+  take points: List<Point>,
+) -> Correlation? {
+  claim if result is some(made) {
+    made.modulus == modulus and made.leaps.days == (old leaps).days and made.points == old points
+  }
+
+  if not points.all(point => point.reading.is_valid(modulus) and leaps.has(point.utc)) {
+    return none
+  }
+
+  for next in 1..points.size {
+    invariant every j in 0..min(next, points.size) {
+      every i in 0..j { points[i].precedes(points[j]) }
+    }
+
+    if not points[next - 1].precedes(points[next]) { return none }
+  }
+
+  Correlation { modulus, leaps, points }
+}
+
+pub type Conversion =
+  | timed(Point, Utc)
+  | invalid              // The fine counter is at or above the modulus.
+  | no_point             // Every point is later than the reading.
+  | out_of_range(Point)  // The time would be after the year 2199.
+
+pub fn Correlation.convert(self, reading: Reading) -> Conversion {
+  claim never panics
+  claim (result is :invalid) == (reading.fine >= @modulus)
+  claim (result is :no_point)
+    == (reading.fine < @modulus and every point in @points { reading.is_before(point.reading) })
+  claim every index in 0..@points.size {
+    if reading.fine < @modulus and @is_latest_point(index, reading) {
+      @is_right(result, index, reading)
+    }
+  }
+
+  claim result is :invalid | :no_point
+    or any index in 0..@points.size { @is_latest_point(index, reading) }
+
+  if not reading.is_valid(@modulus) { return :invalid }
+  reached = @points.partition_point(point => not reading.is_before(point.reading))
+  if reached == 0 { return :no_point }
+
+  prove @is_latest_point(reached - 1, reading)
+  point = @points[reached - 1]
+  elapsed = @extrapolate(reached - 1, reading)
+  if elapsed >= @leaps.end() { return :out_of_range(point) }
+  :timed(point, @leaps.to_utc(Int(elapsed)))
+}
+
+// The elapsed time of a reading in the segment of point number `index`. It's rounded down to the
+// nanosecond, so that a packet is never moved into a second that it hadn't reached.
+fn Correlation.extrapolate(self, index: Int, reading: Reading) -> i128 {
+  require 0 <= index < @points.size, not reading.is_before(@points[index].reading)
+  require reading.fine < @modulus
+  claim result == @elapsed_in_segment(index, reading)
+  claim result >= @leaps.elapsed_at(@points[index].utc)
+
+  point = @points[index]
+  (start, start_ticks) = (@leaps.to_elapsed(point.utc), point.reading.ticks(@modulus))
+  ticks = reading.ticks(@modulus) - start_ticks
+  if index == 0 { return start + ticks * second / @modulus }
+
+  previous = @points[index - 1]
+  proof leaps.order_is_kept(@leaps, previous.utc, point.utc)
+  measured_nanos = start - @leaps.to_elapsed(previous.utc)
+  measured_ticks = start_ticks - previous.reading.ticks(@modulus)
+  start + ticks * measured_nanos / measured_ticks
+}
+
+// The rest of this file says what a conversion has to be. None of it runs.
+
+// Whether this is the latest point at or before the reading.
+spec fn Correlation.is_latest_point(self, index: Int, reading: Reading) -> Bool {
+  0 <= index < @points.size
+    and not reading.is_before(@points[index].reading)
+    and every later in index + 1..@points.size { reading.is_before(@points[later].reading) }
+}
+
+spec fn Correlation.ticks_between(self, from: Reading, to: Reading) -> Int {
+  (Int(to.coarse) - from.coarse) * @modulus + (Int(to.fine) - from.fine)
+}
+
+spec fn Correlation.elapsed_in_segment(self, index: Int, reading: Reading) -> Int {
+  point = @points[index]
+  start = @leaps.elapsed_at(point.utc)
+  ticks = @ticks_between(point.reading, reading)
+  if index == 0 { return start + ticks * second / @modulus }
+
+  previous = @points[index - 1]
+  start
+    + ticks * (start - @leaps.elapsed_at(previous.utc))
+      / @ticks_between(previous.reading, point.reading)
+}
+
+spec fn Correlation.is_right(self, conversion: Conversion, index: Int, reading: Reading) -> Bool {
+  elapsed = @elapsed_in_segment(index, reading)
+  match conversion {
+    :timed(point, time) =>
+      point == @points[index] and @leaps.has(time) and @leaps.elapsed_at(time) == elapsed
+    :out_of_range(point) => point == @points[index] and elapsed >= @leaps.end()
+    :invalid | :no_point => false
+  }
+}

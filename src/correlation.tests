@@ -1,0 +1,103 @@
+import ./utc { Day }
+
+fn at(text: Str) -> Utc { Utc.read(text) else panic("that's a time") }
+
+fn point(coarse: u32, fine: u32, time: Str) -> Point {
+  Point { reading: Reading { coarse, fine }, utc: at(time) }
+}
+
+fn leap_in_2016() -> LeapTable {
+  LeapTable.of([at("2016-12-31T00:00:00Z").day]) else panic("that's a table")
+}
+
+fn clock(modulus: Modulus, points: [Point]) -> Correlation {
+  Correlation.of(modulus, leap_in_2016(), copy points) else panic("those are in order")
+}
+
+fn Correlation.show(self, coarse: u32, fine: u32) -> Text {
+  match @convert(Reading { coarse, fine }) {
+    :timed(point, time) => "{time} by {point.reading.coarse}"
+    :invalid => "invalid"
+    :no_point => "no point"
+    :out_of_range(point) => "out of range by {point.reading.coarse}"
+  }
+}
+
+// It takes this clock 1,001 seconds to count its first 1,000, and 999 to count the next.
+fn drifting() -> Correlation {
+  clock(1_000, [
+    point(1_000, 0, "2020-01-01T00:00:00Z"),
+    point(2_000, 0, "2020-01-01T00:16:41Z"),
+    point(3_000, 0, "2020-01-01T00:33:20Z"),
+  ])
+}
+
+test "the first segment runs at the nominal rate, whatever follows it" {
+  expect drifting().show(1_000, 0) == "2020-01-01T00:00:00.000000000Z by 1000"
+  expect drifting().show(1_999, 999) == "2020-01-01T00:16:39.999000000Z by 1000"
+}
+
+test "a later segment runs at the rate that was measured up to its point" {
+  expect drifting().show(2_000, 0) == "2020-01-01T00:16:41.000000000Z by 2000"
+  expect drifting().show(2_100, 500) == "2020-01-01T00:18:21.600500000Z by 2000"
+  expect drifting().show(3_100, 0) == "2020-01-01T00:34:59.900000000Z by 3000"
+}
+
+test "time steps back at a point that the segment before it overshot" {
+  expect drifting().show(2_999, 0) == "2020-01-01T00:33:20.999000000Z by 2000"
+  expect drifting().show(3_000, 0) == "2020-01-01T00:33:20.000000000Z by 3000"
+}
+
+test "a reading before every point gets no time" {
+  expect drifting().show(999, 999) == "no point"
+  expect clock(1_000, []).show(5, 0) == "no point"
+  expect clock(1_000, [point(5, 2, "2020-01-01T00:00:00Z")]).show(5, 1) == "no point"
+}
+
+test "a fine counter at or above the modulus is invalid, with or without a point" {
+  expect drifting().show(each(0, 1_999), each(1_000, 1_001, 0xffff_ffff)) == "invalid"
+}
+
+test "a packet inside a leap second reads 23:59:60" {
+  correlation = clock(4, [point(10, 0, "2016-12-31T23:59:59Z")])
+  expect correlation.show(10, 3) == "2016-12-31T23:59:59.750000000Z by 10"
+  expect correlation.show(11, 0) == "2016-12-31T23:59:60.000000000Z by 10"
+  expect correlation.show(11, 3) == "2016-12-31T23:59:60.750000000Z by 10"
+  expect correlation.show(12, 0) == "2017-01-01T00:00:00.000000000Z by 10"
+}
+
+test "a leap second between two points isn't taken for drift" {
+  correlation =
+    clock(4, [point(0, 0, "2016-12-31T23:59:50Z"), point(21, 0, "2017-01-01T00:00:10Z")])
+  expect correlation.show(31, 0) == "2017-01-01T00:00:20.000000000Z by 21"
+}
+
+test "a point may be inside a leap second" {
+  correlation = clock(4, [point(10, 0, "2016-12-31T23:59:60.5Z")])
+  expect correlation.show(10, 1) == "2016-12-31T23:59:60.750000000Z by 10"
+  expect correlation.show(10, 2) == "2017-01-01T00:00:00.000000000Z by 10"
+}
+
+test "a leap second's last tick isn't rounded into the next day" {
+  correlation = clock(1 << 32, [point(0, 0, "2016-12-31T23:59:60Z")])
+  expect correlation.show(0, 0xffff_ffff) == "2016-12-31T23:59:60.999999999Z by 0"
+}
+
+test "the wildest rate is out of range, and doesn't overflow" {
+  points = [point(0, 0, "1972-01-01T00:00:00Z"), point(0, 1, "2199-12-31T23:59:59Z")]
+  expect clock(1 << 32, points).show(0xffff_ffff, 0xffff_ffff) == "out of range by 0"
+}
+
+test "points that are impossible, tied or out of order are refused" {
+  first = point(10, 0, "2020-01-01T00:00:00Z")
+  next = each(
+    point(20, 4, "2020-01-01T00:00:10Z"),
+    point(20, 0, "2020-01-01T23:59:60Z"),
+    point(10, 0, "2020-01-01T00:00:10Z"),
+    point(20, 0, "2020-01-01T00:00:00Z"),
+    point(9, 0, "2020-01-01T00:00:10Z"),
+    point(20, 0, "2019-01-01T00:00:00Z"),
+  )
+
+  expect Correlation.of(4, leap_in_2016(), [first, next]) is none
+}
