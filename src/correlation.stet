@@ -136,3 +136,82 @@ spec fn Correlation.is_right(self, conversion: Conversion, index: Int, reading: 
     :invalid | :no_point => false
   }
 }
+
+// The harms that must never happen, each stated without the formula above.
+
+// Within one segment, a larger clock reading never gives an earlier time.
+pub proof fn time_never_runs_back(clock: Correlation, smaller: Reading, larger: Reading) {
+  require clock.ticks_between(smaller, larger) >= 0
+  claim if clock.convert(smaller) is :timed(point, first)
+      and clock.convert(larger) is :timed(same, next) {
+    point != same or not next.is_before(first)
+  }
+
+  if clock.convert(smaller) is :timed(point, first)
+      and clock.convert(larger) is :timed(same, next)
+      and point == same {
+    index = clock.points.partition_point(each => not smaller.is_before(each.reading)) - 1
+    prove clock.is_latest_point(index, smaller) and clock.is_latest_point(index, larger)
+    elapsed_never_falls(clock, index, smaller, larger)
+    leaps.order_is_kept(clock.leaps, next, first)
+  }
+}
+
+proof fn elapsed_never_falls(clock: Correlation, index: Int, smaller: Reading, larger: Reading) {
+  require 0 <= index < clock.points.size
+  require clock.ticks_between(clock.points[index].reading, smaller) >= 0
+  require clock.ticks_between(smaller, larger) >= 0
+  claim clock.elapsed_in_segment(index, smaller) <= clock.elapsed_in_segment(index, larger)
+
+  point = clock.points[index]
+  (fewer, more) =
+    (clock.ticks_between(point.reading, smaller), clock.ticks_between(point.reading, larger))
+  if index == 0 {
+    scaling_never_falls(fewer, more, second, clock.modulus)
+  } else {
+    previous = clock.points[index - 1]
+    leaps.order_is_kept(clock.leaps, previous.utc, point.utc)
+    nanos = clock.leaps.elapsed_at(point.utc) - clock.leaps.elapsed_at(previous.utc)
+    scaling_never_falls(fewer, more, nanos, clock.ticks_between(previous.reading, point.reading))
+  }
+}
+
+proof fn scaling_never_falls(fewer: Int, more: Int, nanos: Int, ticks: Int) {
+  require 0 <= fewer <= more, nanos >= 0, ticks > 0
+  claim fewer * nanos / ticks <= more * nanos / ticks
+
+  mul_monotonic(fewer, more, nanos)
+}
+
+// Adding, correcting or removing points that are later than a reading never changes its conversion.
+pub proof fn later_points_have_no_effect(
+  a: Correlation,
+  b: Correlation,
+  shared: Int,
+  reading: Reading,
+) {
+  require a.modulus == b.modulus, a.leaps.days == b.leaps.days
+  require 0 <= shared <= a.points.size, shared <= b.points.size
+  require every i in 0..shared { a.points[i] == b.points[i] }
+  require every i in shared..a.points.size { a.ticks_between(reading, a.points[i].reading) > 0 }
+  require every i in shared..b.points.size { b.ticks_between(reading, b.points[i].reading) > 0 }
+  claim a.convert(reading) == b.convert(reading)
+
+  index = a.points.partition_point(each => not reading.is_before(each.reading)) - 1
+  if a.convert(reading) is :timed(_, _) | :out_of_range(_) {
+    prove a.is_latest_point(index, reading) and index < shared
+    prove b.is_latest_point(index, reading)
+    prove a.elapsed_in_segment(index, reading) == b.elapsed_in_segment(index, reading)
+    if a.convert(reading) is :timed(_, in_a) and b.convert(reading) is :timed(_, in_b) {
+      leaps.order_is_kept(a.leaps, in_a, in_b)
+      leaps.order_is_kept(a.leaps, in_b, in_a)
+    }
+  }
+}
+
+// A packet that was sent at a point's own reading gets the time that was measured for it.
+pub proof fn points_are_exact(clock: Correlation, index: Int) {
+  require 0 <= index < clock.points.size
+  claim clock.convert(clock.points[index].reading)
+    == :timed(clock.points[index], clock.points[index].utc)
+}

@@ -1,5 +1,3 @@
-import ./utc { Day }
-
 fn at(text: Str) -> Utc { Utc.read(text) else panic("that's a time") }
 
 fn point(coarse: u32, fine: u32, time: Str) -> Point {
@@ -100,4 +98,51 @@ test "points that are impossible, tied or out of order are refused" {
   )
 
   expect Correlation.of(4, leap_in_2016(), [first, next]) is none
+}
+
+// A plain model, which walks a wall clock forward one second at a time. It starts 20 seconds before
+// the end of 2016, which had a leap second.
+fn wall_clock(nanos_since_start: Int) -> Text {
+  var date = "2016-12-31", hour = 23, minute = 59, seconds = 40
+  for _ in 0..nanos_since_start / 1_000_000_000 {
+    seconds += 1
+    if seconds < (if date == "2016-12-31" { 61 } else { 60 }) { continue }
+    seconds = 0
+    minute = (minute + 1) % 60
+    if minute == 0 { hour = (hour + 1) % 24 }
+    date = "2017-01-01"
+  }
+
+  fraction = (nanos_since_start % 1_000_000_000).zero_pad(9)
+  "{date}T{hour.zero_pad(2)}:{minute.zero_pad(2)}:{seconds.zero_pad(2)}.{fraction}Z"
+}
+
+type Ticks = Int where 1 <= it <= 40
+type Tenths = Int where 1 <= it <= 100
+type SmallModulus = Int where 1 <= it <= 7
+type Gaps = List<(Ticks, Tenths)> where it.size <= 5
+
+test "every reading around a leap second matches a plain model" (
+  modulus: SmallModulus,
+  gaps: Gaps,
+) {
+  var measured = List<(Int, Int)>(), ticks = 0, nanos = 0
+  for (more_ticks, more_tenths) in gaps {
+    ticks += more_ticks
+    nanos += more_tenths * 100_000_000
+    measured.push((ticks, nanos))
+  }
+
+  points = measured.map(((t, n)) => point(u32(t / modulus), u32(t % modulus), wall_clock(n)))
+  correlation = clock(modulus, points)
+  for now in 0..ticks + 40 {
+    shown = correlation.show(u32(now / modulus), u32(now % modulus))
+    expected = match measured.filter(((t, _)) => t <= now).reversed() {
+      [] => "no point"
+      [(t, n)] => "{wall_clock(n + (now - t) * 1_000_000_000 / modulus)} by {t / modulus}"
+      [(t, n), (t0, n0), ..] => "{wall_clock(n + (now - t) * (n - n0) / (t - t0))} by {t / modulus}"
+    }
+
+    expect shown == expected
+  }
 }
