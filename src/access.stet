@@ -5,6 +5,8 @@
 import server/http
 import server/private_rows { Private, Reader }
 import server/saved_state { Tx }
+import ./leaps { LeapTable }
+import ./state { State }
 
 // Who is asking. The field is private, so that handlers can't test a role or read a row themselves.
 pub check Viewer { reader: Reader }
@@ -32,4 +34,10 @@ pub fn Viewer.open<T: Copy + Owned>(self, stored: Private<T>) -> T {
   claim stored.owner == @reader.owner
 
   stored.read(@reader) else panic("a row belongs to the analyst in its key")
+}
+
+pub fn leap_table(state: State, viewer: Viewer) -> LeapTable {
+  own = state.leap_tables.get(viewer.analyst())
+  days = if own is some(stored) { viewer.open(stored).days } else { leaps.announced_days() }
+  LeapTable.of(days) else panic("a table's days are in order")
 }

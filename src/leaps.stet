@@ -1,6 +1,7 @@
 // The leap second table, which maps UTC to and from *elapsed* time: nanoseconds since 1970, with
 // every inserted second counted. An onboard clock ticks through a leap second like any other, so
 // all arithmetic is done on elapsed time.
+import time
 import ./utc { Day, first_day, last_day, ordinary_day, second, Utc }
 
 // At most one for each month from 1972 to 2199.
@@ -32,6 +33,41 @@ pub fn LeapTable.of(take days: List<Day>) -> LeapTable? {
   LeapTable { days }
 }
 
+// The leap seconds that the IERS has announced, by the year and month that each one ended.
+const announced: List<(Int, Int)> = [
+  (1972, 6),
+  (1972, 12),
+  (1973, 12),
+  (1974, 12),
+  (1975, 12),
+  (1976, 12),
+  (1977, 12),
+  (1978, 12),
+  (1979, 12),
+  (1981, 6),
+  (1982, 6),
+  (1983, 6),
+  (1985, 6),
+  (1987, 12),
+  (1989, 12),
+  (1990, 12),
+  (1992, 6),
+  (1993, 6),
+  (1994, 6),
+  (1995, 12),
+  (1997, 6),
+  (1998, 12),
+  (2005, 12),
+  (2008, 12),
+  (2012, 6),
+  (2015, 6),
+  (2016, 12),
+]
+
+pub fn announced_days() -> List<Day> {
+  announced.map(((year, month)) => Day(time.YearMonth { year, month }.last_day().day_number()))
+}
+
 // UTC only inserts a second at the end of a month.
 pub fn may_have_leap_second(day: Day) -> Bool {
   date = utc.date_of(day)
@@ -39,22 +75,24 @@ pub fn may_have_leap_second(day: Day) -> Bool {
 }
 
 // Whether this time happened, which a 23:59:60 only did on the table's days.
-pub fn LeapTable.has(self, time: Utc) -> Bool { not time.is_leap_second() or @days.has(time.day) }
+pub fn LeapTable.has(self, instant: Utc) -> Bool {
+  not instant.is_leap_second() or @days.has(instant.day)
+}
 
 // What elapsed time means: a second for each leap second of an earlier day, on top of the calendar.
-pub spec fn LeapTable.elapsed_at(self, time: Utc) -> Int {
-  time.day * ordinary_day + time.nanos + @days.count(day => day < time.day) * second
+pub spec fn LeapTable.elapsed_at(self, instant: Utc) -> Int {
+  instant.day * ordinary_day + instant.nanos + @days.count(day => day < instant.day) * second
 }
 
 // The first elapsed time that a Utc can't hold.
 pub fn LeapTable.end(self) -> Int { (last_day + 1) * ordinary_day + @days.size * second }
 
-pub fn LeapTable.to_elapsed(self, time: Utc) -> Int {
-  claim result == @elapsed_at(time)
+pub fn LeapTable.to_elapsed(self, instant: Utc) -> Int {
+  claim result == @elapsed_at(instant)
 
-  earlier = @days.partition_point(day => day < time.day)
-  proof count_earlier(@days, time.day, earlier)
-  time.day * ordinary_day + time.nanos + earlier * second
+  earlier = @days.partition_point(day => day < instant.day)
+  proof count_earlier(@days, instant.day, earlier)
+  instant.day * ordinary_day + instant.nanos + earlier * second
 }
 
 pub fn LeapTable.to_utc(self, elapsed: Int) -> Utc {
@@ -116,14 +154,14 @@ proof fn count_grows(days: [Day], from: Day, to: Day) {
 }
 
 // Every instant of an inserted second reads 23:59:60 on its own day, and keeps its fraction.
-pub proof fn leap_second_reads_60(leaps: LeapTable, day: Day, fraction: Int, time: Utc) {
+pub proof fn leap_second_reads_60(leaps: LeapTable, day: Day, fraction: Int, instant: Utc) {
   require leaps.days.has(day), 0 <= fraction < second
-  require leaps.has(time)
-  require leaps.elapsed_at(time)
+  require leaps.has(instant)
+  require leaps.elapsed_at(instant)
     == leaps.elapsed_at(Utc { day, nanos: 0 }) + ordinary_day + fraction
-  claim time.day == day
-  claim time.time_of_day() == utc.TimeOfDay { hour: 23, minute: 59, second: 60, nanos: fraction }
+  claim instant.day == day
+  claim instant.time_of_day() == utc.TimeOfDay { hour: 23, minute: 59, second: 60, nanos: fraction }
 
-  order_is_kept(leaps, time, Utc { day, nanos: ordinary_day + fraction })
-  order_is_kept(leaps, Utc { day, nanos: ordinary_day + fraction }, time)
+  order_is_kept(leaps, instant, Utc { day, nanos: ordinary_day + fraction })
+  order_is_kept(leaps, Utc { day, nanos: ordinary_day + fraction }, instant)
 }

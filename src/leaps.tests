@@ -1,5 +1,3 @@
-import time
-
 fn at(text: Str) -> Utc { Utc.read(text) else panic("that's a time") }
 
 fn table_of(days: [Day]) -> LeapTable { LeapTable.of(copy days) else panic("those are in order") }
@@ -56,4 +54,13 @@ test "a table may have a leap second in every month" {
   }
 
   expect table_of(days).days.size == max_leap_seconds
+}
+
+test "the announced table takes TAI - UTC from 10 s in 1972 to 37 s in 2017" {
+  leaps = table_of(announced_days())
+  expected = [("1972-06-30", 10), ("1980-01-06", 19), ("2000-01-01", 32), ("2017-01-01", 37)]
+  for (date, offset) in expected {
+    midnight = at("{date}T00:00:00Z")
+    expect leaps.to_elapsed(midnight) - midnight.day * ordinary_day == (offset - 10) * second
+  }
 }

@@ -17,6 +17,7 @@ import server/saved_state
 import ./access
 import ./accounts
 import ./clocks
+import ./leap_seconds
 import ./state { database }
 
 // A saved row can only be read for its owner, once they've signed in or in a change that's made
@@ -29,6 +30,7 @@ claim never uses private_rows.read_as except [access.viewer_for, access.writer_f
 fn add_routes(edit router: http.Router<Text>) {
   accounts.add_routes(edit router)
   clocks.add_routes(edit router)
+  leap_seconds.add_routes(edit router)
   router.health("/healthz", () => true)
 }
 

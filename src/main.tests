@@ -17,11 +17,32 @@ test "a clock's modulus has to fit its fine counter" with scenarios {
   })
 }
 
+test "an analyst's leap second table starts as the announced one, and is theirs to edit"
+    with scenarios {
+  with_server(() => {
+    (ann, bo) = (sign_up("ann"), sign_up("bo"))
+    expect ann.get("/leap-seconds").text_at("dates.26") == "2016-12-31"
+
+    expect ann.post("/leap-seconds", `{"date":"2028-12-31"}`).status() == 201
+    expect ann.post("/leap-seconds", `{"date":"2027-06-30"}`).status() == 201
+    expect ann.post("/leap-seconds", `{"date":"2027-06-30"}`).status() == 200
+    expect ann.delete("/leap-seconds/2016-12-31").status() == 204
+    expect ann.delete("/leap-seconds/2016-12-31").status() == 404
+    for date in ["2027-07-01", "1971-12-31", "2200-06-30"] {
+      expect ann.post("/leap-seconds", "\{\"date\":\"{date}\"}").status() == 400
+    }
+
+    expect ann.get("/leap-seconds").contains(`"2015-06-30","2027-06-30","2028-12-31"]`)
+    expect bo.get("/leap-seconds").contains(`"2015-06-30","2016-12-31"]`)
+  })
+}
+
 // Creates one analyst with a row in every table. The next three tests find each route by
 // themselves.
 fn set_up_customer(name: Str) -> Customer {
   (owner, spare) = (sign_up(name), log_in(name))
   _ = add_clock(owner)
+  _ = owner.post("/leap-seconds", `{"date":"2027-06-30"}`)
   Customer { people: [owner], leavers: [(spare, spare.new_request("POST", "/logout", ""))] }
 }
 

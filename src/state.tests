@@ -29,3 +29,10 @@ test "an analyst has at most 1,000 clocks" {
   expect is_allowed("ann", state => for i in 1..1_000 { add_clock(edit state, "ann", i) })
   expect not is_allowed("ann", state => for i in 1..1_001 { add_clock(edit state, "ann", i) })
 }
+
+test "an analyst can change only their own leap second table" {
+  empty = LeapDays { days: [] }
+  expect is_allowed("ann", state => state.leap_tables.put("ann", Private("ann", empty)))
+  expect not is_allowed("bo", state => state.leap_tables.put("ann", Private("bo", empty)))
+  expect not is_allowed("bo", state => state.leap_tables.put("bo", Private("ann", empty)))
+}
