@@ -2,11 +2,16 @@
 // caller themselves.
 // An analyst may do anything with their own rows.
 
+import error
 import server/http
 import server/private_rows { Private, Reader }
 import server/saved_state { Tx }
+import server/store
+import ./correlation { Point }
+import ./counters { Reading }
 import ./leaps { LeapTable }
-import ./state { State }
+import ./state { ClockKey, OnboardClock, PointKey, State }
+import ./utc { Utc }
 
 // Who is asking. The field is private, so that handlers can't test a role or read a row themselves.
 pub check Viewer { reader: Reader }
@@ -40,4 +45,19 @@ pub fn leap_table(state: State, viewer: Viewer) -> LeapTable {
   own = state.leap_tables.get(viewer.analyst())
   days = if own is some(stored) { viewer.open(stored).days } else { leaps.announced_days() }
   LeapTable.of(days) else panic("a table's days are in order")
+}
+
+// Someone else's clock gets 404, as if it didn't exist.
+pub fn clock(state: State, viewer: Viewer, id: Str) -> (ClockKey, OnboardClock) {
+  key: ClockKey = (viewer.analyst(), id)
+  stored = error.found(state.clocks.get(key))
+  (key, viewer.open(stored))
+}
+
+pub fn open_point(viewer: Viewer, key: PointKey, stored: Private<Utc>) -> Point {
+  Point { reading: Reading { coarse: key.2, fine: key.3 }, utc: viewer.open(stored) }
+}
+
+pub fn open_points(viewer: Viewer, take rows: store.Iter<PointKey, Private<Utc>>) -> List<Point> {
+  rows.map(row => open_point(viewer, row.key(), row.value()))
 }

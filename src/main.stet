@@ -18,6 +18,7 @@ import ./access
 import ./accounts
 import ./clocks
 import ./leap_seconds
+import ./points
 import ./state { database }
 
 // A saved row can only be read for its owner, once they've signed in or in a change that's made
@@ -31,6 +32,7 @@ fn add_routes(edit router: http.Router<Text>) {
   accounts.add_routes(edit router)
   clocks.add_routes(edit router)
   leap_seconds.add_routes(edit router)
+  points.add_routes(edit router)
   router.health("/healthz", () => true)
 }
 

@@ -3,11 +3,15 @@
 import server/private_rows { Private }
 import server/saved_state { Tx }
 import server/store
-import ./counters { Format }
+import ./access { Viewer }
+import ./correlation { Point }
+import ./counters { Format, Reading }
 import ./leaps { LeapTable }
-import ./utc { Day }
+import ./utc { Day, Utc }
 
+// Each analyst's quotas.
 const max_clocks = 1_000
+const max_points = 100_000
 
 pub type ClockName = Text where 1 <= it.char_count() <= 200
 
@@ -20,10 +24,29 @@ pub type ClockKey = (Text, Text)
 // An analyst's own leap second table. Until they edit theirs, they use the announced one.
 pub data LeapDays { days: List<Day> } where LeapTable.of(days) is not none
 
+// A clock's key, and then a reading's coarse and fine counters. So a clock's points are in order,
+// and a reading has at most one.
+pub type PointKey = (Text, Text, u32, u32)
+
+pub fn point_key(clock: ClockKey, reading: Reading) -> PointKey {
+  (clock.0, clock.1, reading.coarse, reading.fine)
+}
+
+// Finds an analyst's points that are inside a day's leap second.
+pub data PointIndexes { in_leap_second: store.Index<(Text, Int)> }
+
+pub PointIndexes is store.Indexes<PointKey, Private<Utc>> {
+  fn add_keys(edit self, key: PointKey, stored: Private<Utc>) {
+    time = stored.read_for_index(@in_leap_second)
+    if time.is_leap_second() { @in_leap_second.add((key.0, time.day)) }
+  }
+}
+
 // Every key begins with the analyst who owns the row. Only access.stet can look inside one.
 pub type State {
   pub clocks: store.Table<ClockKey, Private<OnboardClock>> = store.Table(),
   pub leap_tables: store.Table<Text, Private<LeapDays>> = store.Table(),
+  pub points: store.Table<PointKey, Private<Utc>, store.InMemory, PointIndexes> = store.Table(),
 }
 
 pub State is store.Tables
@@ -37,16 +60,18 @@ pub State is saved_state.Stored {
   // A rule with a message is one that a request may break, and gets 409.
   fn rules(before: State, after: State, edit tx: Tx) {
     // A new table won't compile until it's listed here.
-    State { clocks, leap_tables } = after
+    State { clocks, leap_tables, points } = after
     analyst = tx.user_id
 
     only_own_rows = clocks.all_changes(before.clocks, (key, _, _) => key.0 == analyst)
       and leap_tables.all_changes(before.leap_tables, (key, _, _) => key == analyst)
+      and points.all_changes(before.points, (key, _, _) => key.0 == analyst)
     tx.guard_rule("an analyst can change only their own rows", only_own_rows)
 
     // A row's owner decides who can read it.
     true_owner = clocks.all_new_values(before.clocks, row => row.owner, id => id == analyst)
       and leap_tables.all_new_values(before.leap_tables, row => row.owner, id => id == analyst)
+      and points.all_new_values(before.points, row => row.owner, id => id == analyst)
     tx.guard_rule("a row belongs to the analyst who wrote it", true_owner)
 
     tx.guard_rule(
@@ -54,5 +79,76 @@ pub State is saved_state.Stored {
       clocks.count_under(analyst) <= max_clocks,
       message: "You have too many clocks.",
     )
+
+    tx.guard_rule(
+      "an analyst's points are within the quota",
+      points.count_under(analyst) <= max_points,
+      message: "You have too many correlation points.",
+    )
+
+    // The rest look inside the analyst's rows.
+    if only_own_rows and true_owner { point_rules(before, after, edit tx) }
   }
+}
+
+// These keep every clock's points fit for `Correlation.of`, so that a download can't fail on them.
+fn point_rules(before: State, after: State, edit tx: Tx) {
+  viewer = access.writer_for(tx)
+
+  format_is_fixed = after.clocks.all_changes(before.clocks, (key, was, now) => {
+    was is none or (now is none and after.points.count_under(key) == 0)
+  })
+
+  tx.guard_rule("a clock is never edited, and leaves no points behind", format_is_fixed)
+
+  valid_reading = all_saved_points(before, after, viewer, (key, point) => {
+    after.clocks.get((key.0, key.1)) is some(clock)
+      and point.reading.is_valid(viewer.open(clock).format.fine_modulus)
+  })
+
+  tx.guard_rule("a point is a valid reading of a clock", valid_reading)
+
+  in_order = all_saved_points(before, after, viewer, (key, point) => {
+    earlier = after.points.all().under((key.0, key.1)).before(key).reversed().limit(1)
+    later = after.points.all().under((key.0, key.1)).after(key).limit(1)
+    access.open_points(viewer, earlier).all(previous => previous.precedes(point))
+      and access.open_points(viewer, later).all(next => point.precedes(next))
+  })
+
+  tx.guard_rule(
+    "UTC advances from each point to the next",
+    in_order,
+    message: "A point's UTC time must be after the previous point's, and before the next one's.",
+  )
+
+  leap_table = access.leap_table(after, viewer)
+  tx.guard_rule(
+    "a point's time really happened",
+    all_saved_points(before, after, viewer, (_, point) => leap_table.has(point.utc)),
+    message: "The leap second table has no 23:59:60 on that day.",
+  )
+
+  none_stranded = access.leap_table(before, viewer).days.all(day => {
+    leap_table.days.has(day)
+      or after.points.count_by(it => it.in_leap_second, (tx.user_id, day)) == 0
+  })
+
+  tx.guard_rule(
+    "a leap second stays while a point is inside it",
+    none_stranded,
+    message: "A correlation point is inside that leap second.",
+  )
+}
+
+// Whether `rule` holds for each point that the change added or edited.
+fn all_saved_points(
+  before: State,
+  after: State,
+  viewer: Viewer,
+  rule: fn(PointKey, Point) -> Bool,
+) -> Bool {
+  after.points.all_changes(before.points, (key, _, now) => {
+    stored = now else return true
+    rule(key, access.open_point(viewer, key, stored))
+  })
 }

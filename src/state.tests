@@ -36,3 +36,35 @@ test "an analyst can change only their own leap second table" {
   expect not is_allowed("bo", state => state.leap_tables.put("ann", Private("bo", empty)))
   expect not is_allowed("bo", state => state.leap_tables.put("bo", Private("ann", empty)))
 }
+
+fn add_point(edit state: State, owner: Str, coarse: u32, fine: u32, time: Utc) {
+  state.points.put((owner, "0", coarse, fine), Private(owner, time))
+}
+
+fn second_of_2020(number: Int) -> Utc {
+  Utc { day: 18_262 + number / 86_400, nanos: number % 86_400 * utc.second }
+}
+
+test "a point is a valid reading of its owner's clock" {
+  time = second_of_2020(0)
+  expect is_allowed("ann", state => add_point(edit state, "ann", 5, 999, time))
+  expect not is_allowed("ann", state => add_point(edit state, "ann", 5, 1_000, time))
+  expect not is_allowed("bo", state => add_point(edit state, "ann", 5, 0, time))
+  expect not is_allowed("bo", state => add_point(edit state, "bo", 5, 0, time))
+  expect not is_allowed("ann", state => state.points.put(("ann", "0", 5, 0), Private("bo", time)))
+}
+
+test "a clock is never edited" {
+  other = OnboardClock { ..clock, format: Format { fine_modulus: 2, fine_bytes: 1 } }
+  expect not is_allowed("ann", state => state.clocks.put(("ann", "0"), Private("ann", other)))
+}
+
+test "an analyst has at most 100,000 points" {
+  set_time_limit(120s)
+  count = each(100_000, 100_001)
+  allowed = is_allowed("ann", state => {
+    for i in 0..count { add_point(edit state, "ann", u32(i), 0, second_of_2020(i)) }
+  })
+
+  expect allowed == (count == 100_000)
+}

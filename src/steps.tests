@@ -1,4 +1,5 @@
 // The steps that the scenes share.
+import json
 import server/scenarios { TestClient, anonymous, as_user }
 
 pub fn sign_up(name: Str) -> TestClient {
@@ -14,4 +15,9 @@ pub fn log_in(name: Str) -> TestClient {
 pub fn add_clock(client: TestClient) -> Text {
   body = "\{\"name\":\"{client.name} probe\",\"fine_modulus\":1000,\"fine_bytes\":2}"
   "/clocks/{client.post("/clocks", body).text_at("id")}"
+}
+
+pub fn add_point(client: TestClient, clock: Str, coarse: Int, fine: Int, utc: Str) -> Int {
+  body = json.object().put("coarse", coarse).put("fine", fine).put("utc", utc).finish()
+  client.post("{clock}/points", body).status()
 }

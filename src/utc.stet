@@ -1,5 +1,6 @@
 // A UTC time to the nanosecond. The standard library's times can't say 23:59:60, so this is a day
 // and the time since its midnight, which runs one second longer on a day that has a leap second.
+import json { Json }
 import time
 
 pub const second = 1_000_000_000
@@ -60,6 +61,8 @@ pub Utc is FromText {
     Utc { day, nanos: (try read_seconds(whole)) * second + nanos }
   }
 }
+
+pub Utc is Json
 
 // Reads HH:MM:SS as the seconds since midnight.
 fn read_seconds(text: Str) -> Int? {

@@ -1,0 +1,76 @@
+// The routes for a clock's correlation points. `State.rules` refuses a point that contradicts its
+// neighbours or the leap second table.
+import error
+import json { Json }
+import server/http { Request, Response, SignedIn }
+import server/private_rows { Private }
+import server/verbs { Verbs }
+import ./access
+import ./counters { Reading }
+import ./paging { Wanted }
+import ./state { database, point_key }
+import ./utc { Utc }
+
+pub fn add_routes(edit router: http.Router<Text>) {
+  router.read("GET /clocks/:clock/points", list)
+  router.write("POST /clocks/:clock/points", add)
+  router.write("DELETE /clocks/:clock/points/:coarse/:fine", remove)
+}
+
+data PointView is Json { coarse: u32, fine: u32, utc: Utc }
+
+data PointList { points: List<PointView>, next: Text? }
+PointList is Json { writes_null = true }
+
+fn list(caller: SignedIn<Text>, request: Request, clock: Str, wanted: Wanted) -> PointList {
+  database.read(request, state => {
+    viewer = access.viewer_for(caller)
+    (clock_key, _) = access.clock(state, viewer, clock)
+    page = state.points.all().under(clock_key).page(wanted.from, wanted.limit, (key, stored) => {
+      point = access.open_point(viewer, key, stored)
+      PointView { coarse: point.reading.coarse, fine: point.reading.fine, utc: point.utc }
+    })
+
+    PointList { points: page.items, next: page.next }
+  })
+}
+
+// Sending the same point again is harmless, so a script can retry.
+fn add(caller: SignedIn<Text>, request: Request, clock: Str, new: PointView) -> Response {
+  database.write(request, caller, (state, tx) => {
+    viewer = access.writer_for(tx)
+    (clock_key, onboard) = access.clock(state, viewer, clock)
+    (reading, modulus) =
+      (Reading { coarse: new.coarse, fine: new.fine }, onboard.format.fine_modulus)
+    error.check(
+      reading.is_valid(modulus),
+      "fine must be below the modulus, {modulus}",
+      code: "bad_fine",
+    )
+
+    key = point_key(clock_key, reading)
+    if state.points.get(key) is some(stored) {
+      if viewer.open(stored) == new.utc { return http.json_of(200, new) }
+      fail error.conflict("that reading already has a point, at another time", code: "point_exists")
+    }
+
+    state.points.insert(key, Private(tx.user_id, new.utc))
+    http.json_of(201, new)
+  })
+}
+
+fn remove(
+  caller: SignedIn<Text>,
+  request: Request,
+  clock: Str,
+  coarse: u32,
+  fine: u32,
+) -> Response {
+  database.write(request, caller, (state, tx) => {
+    (clock_key, _) = access.clock(state, access.writer_for(tx), clock)
+    key = point_key(clock_key, Reading { coarse, fine })
+    if not state.points.has(key) { fail error.not_found() }
+    state.points.remove(key)
+    http.empty(204)
+  })
+}
