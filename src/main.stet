@@ -14,12 +14,14 @@ import server/http
 import server/members
 import server/private_rows
 import server/saved_state
+import server/saved_state_disk
 import ./access
 import ./accounts
 import ./clocks
 import ./leap_seconds
 import ./points
 import ./state { database }
+import ./uploads
 
 // A saved row can only be read for its owner, once they've signed in or in a change that's made
 // for them. That takes this claim and those in src/access.stet.
@@ -33,6 +35,7 @@ fn add_routes(edit router: http.Router<Text>) {
   clocks.add_routes(edit router)
   leap_seconds.add_routes(edit router)
   points.add_routes(edit router)
+  uploads.add_routes(edit router)
   router.health("/healthz", () => true)
 }
 
@@ -54,7 +57,7 @@ fn main() {
 
   // Check the settings first, since opening the data may upgrade it, and that can't be undone.
   http_config.validate(host)
-  with saved_state.Store = database.open() {
+  with saved_state.Store = saved_state_disk.open(database) {
     // Up to four cores serve requests. They share what's provided above, and each has its own
     // copy of anything that's created inside this call.
     cores.each(config.core_count(port), _ => {

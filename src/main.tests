@@ -4,7 +4,7 @@ import server/access_test { Customer }
 import server/request_search
 import server/scenarios { anonymous }
 import server/two_worlds
-import ./steps { add_clock, add_point, log_in, sign_up }
+import ./steps { add_clock, add_point, log_in, packet_file, send_form, sign_up, upload }
 
 fn with_server(scenario: fn()) { scenarios.run(main, scenario) }
 
@@ -96,6 +96,45 @@ test "of two requests at once that contradict each other, only one succeeds" wit
   })
 }
 
+test "a file is kept once, even if it's sent twice at the same time" with scenarios {
+  with_server(() => {
+    ann = sign_up("ann")
+    (clock, file) = (add_clock(ann), packet_file([(1, 0), (2, 0)]))
+    replies = simulate(only: [], () => tasks.map_index(2, _ => upload(ann, clock, file)))
+    expect replies.map(reply => reply.status()).sorted() == [200, 201]
+    expect replies[0].body == replies[1].body
+
+    listed = ann.get("{clock}/uploads")
+    expect listed.int_at("uploads.size") == 1
+    expect listed.int_at("uploads.0.packets") == 2
+    expect listed.text_at("uploads.0.file_name") == "ann.bin"
+
+    // A file that went to the wrong clock can still go to the right one.
+    expect upload(ann, add_clock(ann), file).status() == 201
+  })
+}
+
+test "nothing is kept of a bad upload" with scenarios {
+  with_server(() => {
+    ann = sign_up("ann")
+    (clock, file) = (add_clock(ann), packet_file([(1, 0), (2, 0)]))
+
+    cut = upload(ann, clock, file[..20])
+    expect cut.status() == 400
+    expect cut.text_at("message") == "the file ends inside the packet at byte 12"
+    expect upload(ann, clock, "coarse,fine\n1,0\n").text_at("error") == "bad_packet_file"
+    expect upload(ann, clock, []).status() == 400
+    expect send_form(ann, clock, [:field("file", "text")]).status() == 400
+    expect send_form(ann, clock, [:file("file", "a", "", file), :file("file", "b", "", file)])
+        .status()
+      == 413
+    expect send_form(ann, clock, [:file("file", "a".repeat(256), "", file)]).status() == 400
+    expect ann.post("{clock}/uploads", "\{}").status() == 415
+    expect upload(ann, "/clocks/missing", file).status() == 404
+    expect ann.get("{clock}/uploads").int_at("uploads.size") == 0
+  })
+}
+
 // Creates one analyst with a row in every table. The next three tests find each route by
 // themselves.
 fn set_up_customer(name: Str) -> Customer {
@@ -103,6 +142,7 @@ fn set_up_customer(name: Str) -> Customer {
   clock = add_clock(owner)
   _ = add_point(owner, clock, 100, 0, "2016-12-31T23:59:60Z")
   _ = add_point(owner, clock, 200, 0, "2017-01-01T00:01:39Z")
+  _ = upload(owner, clock, packet_file([(100, 5), (200, 0)]))
   _ = owner.post("/leap-seconds", `{"date":"2027-06-30"}`)
   Customer { people: [owner], leavers: [(spare, spare.new_request("POST", "/logout", ""))] }
 }

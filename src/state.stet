@@ -7,11 +7,14 @@ import ./access { Viewer }
 import ./correlation { Point }
 import ./counters { Format, Reading }
 import ./leaps { LeapTable }
+import ./packets { Packet }
 import ./utc { Day, Utc }
 
 // Each analyst's quotas.
 const max_clocks = 1_000
 const max_points = 100_000
+const max_uploads = 10_000
+const max_stored_packets = 500_000_000
 
 pub type ClockName = Text where 1 <= it.char_count() <= 200
 
@@ -42,11 +45,38 @@ pub PointIndexes is store.Indexes<PointKey, Private<Utc>> {
   }
 }
 
+// A clock's key, and then the upload's id.
+pub type UploadKey = (Text, Text, Text)
+
+pub type FileName = Text where it.size <= 255
+
+// A packet file that was received. No times are stored with it, so each download reflects the
+// points and leap seconds as they are then.
+pub data Upload { file_name: FileName, sha256: Text, received_at: Moment, packet_count: Size }
+
+// A clock has each file once, so that a ground station can safely send one again.
+pub data UploadIndexes { contents: store.Index<(Text, Text, Text)> }
+
+pub UploadIndexes is store.Indexes<UploadKey, Private<Upload>> {
+  fn add_keys(edit self, key: UploadKey, stored: Private<Upload>) {
+    @contents.add_unique((key.0, key.1, stored.read_for_index(@contents).sha256))
+  }
+}
+
+pub const batch_size = 1_000
+
+// An upload's key, and then the position in the file of the batch's first packet, from 0.
+pub type BatchKey = (Text, Text, Text, Int)
+pub data Batch { packets: List<Packet> }
+
 // Every key begins with the analyst who owns the row. Only access.stet can look inside one.
 pub type State {
   pub clocks: store.Table<ClockKey, Private<OnboardClock>> = store.Table(),
   pub leap_tables: store.Table<Text, Private<LeapDays>> = store.Table(),
   pub points: store.Table<PointKey, Private<Utc>, store.InMemory, PointIndexes> = store.Table(),
+  pub uploads: store.Table<UploadKey, Private<Upload>, store.InMemory, UploadIndexes> =
+    store.Table(),
+  pub batches: store.Table<BatchKey, Private<Batch>, store.OnDisk> = store.Table(),
 }
 
 pub State is store.Tables
@@ -60,18 +90,22 @@ pub State is saved_state.Stored {
   // A rule with a message is one that a request may break, and gets 409.
   fn rules(before: State, after: State, edit tx: Tx) {
     // A new table won't compile until it's listed here.
-    State { clocks, leap_tables, points } = after
+    State { clocks, leap_tables, points, uploads, batches } = after
     analyst = tx.user_id
 
     only_own_rows = clocks.all_changes(before.clocks, (key, _, _) => key.0 == analyst)
       and leap_tables.all_changes(before.leap_tables, (key, _, _) => key == analyst)
       and points.all_changes(before.points, (key, _, _) => key.0 == analyst)
+      and uploads.all_changes(before.uploads, (key, _, _) => key.0 == analyst)
+      and batches.all_changes(before.batches, (key, _, _) => key.0 == analyst)
     tx.guard_rule("an analyst can change only their own rows", only_own_rows)
 
     // A row's owner decides who can read it.
     true_owner = clocks.all_new_values(before.clocks, row => row.owner, id => id == analyst)
       and leap_tables.all_new_values(before.leap_tables, row => row.owner, id => id == analyst)
       and points.all_new_values(before.points, row => row.owner, id => id == analyst)
+      and uploads.all_new_values(before.uploads, row => row.owner, id => id == analyst)
+      and batches.all_new_values(before.batches, row => row.owner, id => id == analyst)
     tx.guard_rule("a row belongs to the analyst who wrote it", true_owner)
 
     tx.guard_rule(
@@ -87,7 +121,10 @@ pub State is saved_state.Stored {
     )
 
     // The rest look inside the analyst's rows.
-    if only_own_rows and true_owner { point_rules(before, after, edit tx) }
+    if only_own_rows and true_owner {
+      point_rules(before, after, edit tx)
+      upload_rules(before, after, edit tx)
+    }
   }
 }
 
@@ -151,4 +188,41 @@ fn all_saved_points(
     stored = now else return true
     rule(key, access.open_point(viewer, key, stored))
   })
+}
+
+fn upload_rules(before: State, after: State, edit tx: Tx) {
+  viewer = access.writer_for(tx)
+
+  is_whole = after.uploads.all_changes(before.uploads, (key, was, now) => {
+    stored = now else return after.batches.count_under(key) == 0
+    was is none
+      and after.batches.count_under(key) == viewer.open(stored).packet_count.ceil_div(batch_size)
+  })
+
+  with_upload = after.batches.all_changes(before.batches, ((analyst, clock, id, _), _, _) => {
+    after.uploads.has((analyst, clock, id)) != before.uploads.has((analyst, clock, id))
+  })
+
+  tx.guard_rule("an upload is saved and removed whole, and never edited", is_whole and with_upload)
+
+  has_clock = after.uploads.all_changes(
+    before.uploads,
+    (key, _, now) => now is none or after.clocks.has((key.0, key.1)),
+  )
+  tx.guard_rule("an upload belongs to a clock", has_clock)
+
+  tx.guard_rule(
+    "a clock stays while it has uploads",
+    after.clocks.all_changes(before.clocks, (key, _, _) => after.uploads.count_under(key) == 0),
+    message: "Delete the clock's uploads first.",
+  )
+
+  if after.uploads.count_under(tx.user_id) > before.uploads.count_under(tx.user_id) {
+    counts = after.uploads.all().under(tx.user_id).map(row => viewer.open(row.value()).packet_count)
+    tx.guard_rule(
+      "an analyst's uploads are within the quota",
+      counts.size <= max_uploads and counts.sum() <= max_stored_packets,
+      message: "You have too much telemetry stored. Delete some uploads first.",
+    )
+  }
 }

@@ -68,3 +68,41 @@ test "an analyst has at most 100,000 points" {
 
   expect allowed == (count == 100_000)
 }
+
+// The rules count an upload's batches, and don't look inside them.
+fn add_upload(edit state: State, owner: Str, id: Str, packet_count: Size, batches: Int) {
+  upload = Upload { file_name: "night.bin", sha256: id, received_at: Moment.epoch(), packet_count }
+  state.uploads.put((owner, "0", id), Private(owner, upload))
+  for i in 0..batches { add_batch(edit state, owner, id, i) }
+}
+
+fn add_batch(edit state: State, owner: Str, id: Str, number: Int) {
+  state.batches.put((owner, "0", id, number * batch_size), Private(owner, Batch { packets: [] }))
+}
+
+test "an upload is saved whole, under its owner's clock" {
+  expect is_allowed("ann", state => add_upload(edit state, "ann", "a", 1_001, batches: 2))
+  expect not is_allowed("ann", state => add_upload(edit state, "ann", "a", 1_001, batches: 1))
+  expect not is_allowed("ann", state => add_batch(edit state, "ann", "a", 0))
+  expect not is_allowed("bo", state => add_upload(edit state, "ann", "a", 1, batches: 1))
+  expect not is_allowed("bo", state => add_upload(edit state, "bo", "a", 1, batches: 1))
+}
+
+test "an analyst has at most 10,000 uploads" {
+  count = each(10_000, 10_001)
+  allowed = is_allowed(
+    "ann",
+    state => for i in 0..count { add_upload(edit state, "ann", "{i}", 1, batches: 1) },
+  )
+  expect allowed == (count == 10_000)
+}
+
+test "an analyst has at most 500 million packets" {
+  set_time_limit(120s)
+  count = each(500_000_000, 500_000_001)
+  allowed = is_allowed(
+    "ann",
+    state => add_upload(edit state, "ann", "a", count, count.ceil_div(batch_size)),
+  )
+  expect allowed == (count == 500_000_000)
+}

@@ -1,6 +1,7 @@
 // The steps that the scenes share.
 import json
-import server/scenarios { TestClient, anonymous, as_user }
+import multipart
+import server/scenarios { Reply, TestClient, anonymous, as_user }
 
 pub fn sign_up(name: Str) -> TestClient {
   as_user(name).with_login(anonymous().post("/join", "name={name}&password={name}+password", :form))
@@ -20,4 +21,28 @@ pub fn add_clock(client: TestClient) -> Text {
 pub fn add_point(client: TestClient, clock: Str, coarse: Int, fine: Int, utc: Str) -> Int {
   body = json.object().put("coarse", coarse).put("fine", fine).put("utc", utc).finish()
   client.post("{clock}/points", body).status()
+}
+
+// A file with a packet for each (coarse, fine), for the clock of `add_clock`.
+pub fn packet_file(readings: [(Int, Int)]) -> List<u8> {
+  var file = List<u8>()
+  for sequence, (coarse, fine) in readings {
+    file.put_be16(0x0800 + 100)
+    file.put_be16(u16(0xc000 + sequence % 16_384))
+    file.put_be16(5)
+    file.put_be32(u32(coarse))
+    file.put_be16(u16(fine))
+  }
+
+  file
+}
+
+pub fn send_form(client: TestClient, clock: Str, parts: [multipart.Part]) -> Reply {
+  form = multipart.encode(parts) catch _ { panic("that's a form") }
+  client.with_header("content-type", form.content_type)
+    .call_with_bytes("POST", "{clock}/uploads", form.body)
+}
+
+pub fn upload(client: TestClient, clock: Str, file: [u8]) -> Reply {
+  send_form(client, clock, [:file("file", "{client.name}.bin", "", file)])
 }

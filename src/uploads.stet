@@ -1,0 +1,121 @@
+// The routes for a clock's packet files.
+import codec
+import error
+import json { Json }
+import multipart
+import sha256
+import server/http { Request, Response, SignedIn }
+import server/private_rows { Private }
+import server/rules
+import server/saved_state { Tx }
+import server/verbs { Verbs }
+import ./access
+import ./counters { FineBytes }
+import ./packets { BadFile, max_packets, Packet }
+import ./paging { Wanted }
+import ./state { Batch, batch_size, database, FileName, State, Upload }
+
+pub fn add_routes(edit router: http.Router<Text>) {
+  router.read("GET /clocks/:clock/uploads", list)
+
+  large = http.Options { max_body: 4 << 30, stream_body: true, time_limit: 4h, cpu: 5s }
+  router.with(large, group => group.write_stream("POST /clocks/:clock/uploads", receive))
+}
+
+data UploadView is Json {
+  id: Text,
+  file_name: Text,
+  sha256: Text,
+  received_at: Moment,
+  packets: Int,
+}
+
+fn view(id: Str, upload: Upload) -> UploadView {
+  Upload { file_name, sha256: digest, received_at, packet_count } = upload
+  UploadView { id, file_name, sha256: digest, received_at, packets: packet_count }
+}
+
+data UploadList { uploads: List<UploadView>, next: Text? }
+UploadList is Json { writes_null = true }
+
+// The newest come first.
+fn list(caller: SignedIn<Text>, request: Request, clock: Str, wanted: Wanted) -> UploadList {
+  database.read(request, state => {
+    viewer = access.viewer_for(caller)
+    (clock_key, _) = access.clock(state, viewer, clock)
+    rows = state.uploads.all().under(clock_key).reversed()
+    page = rows.page(wanted.from, wanted.limit, (key, stored) => view(key.2, viewer.open(stored)))
+    UploadList { uploads: page.items, next: page.next }
+  })
+}
+
+// Nothing is saved until the whole body has been read, and then it's saved in one change.
+fn receive(caller: SignedIn<Text>, edit out: http.Stream, request: Request, clock: Str) {
+  // A clock is never edited, so its format still holds when the file is saved.
+  (_, onboard) =
+    database.read(request, state => access.clock(state, access.viewer_for(caller), clock))
+  file = read_file(request, edit out, onboard.format.fine_bytes) catch BadFile(why) {
+    fail refusal(why)
+  }
+
+  response =
+    database.change(rules.caller(caller), (state, tx) => save(edit state, edit tx, clock, file))
+  out.send(response)
+}
+
+data ReceivedFile { name: FileName, sha256: Text, packets: List<Packet> }
+
+fn read_file(request: Request, edit out: http.Stream, fine_bytes: FineBytes) -> ReceivedFile {
+  var form = multipart.form(request.header("content-type"), max_files: 1)
+  header = form.next_file(() => out.next_chunk(request))
+    else fail error.bad_request("the form has no file", code: "no_file")
+  name = FileName.of(header.client_file_name)
+    else fail error.bad_request("the file's name is over 255 bytes", code: "bad_file_name")
+
+  var reader = packets.Reader(fine_bytes), hash = sha256.Sha256.new()
+  while form.next_chunk(() => out.next_chunk(request)) is some(chunk) {
+    hash.add(chunk)
+    reader.add(chunk)
+  }
+
+  _ = form.finish()
+  ReceivedFile { name, sha256: codec.hex(hash.digest()), packets: reader.finish() }
+}
+
+fn refusal(why: BadFile) -> error.Error {
+  match why {
+    :empty => bad_file("the file has no packets")
+    :not_a_packet(offset) => bad_file("there's no CCSDS space packet at byte {offset}")
+    :cut_short(offset) => bad_file("the file ends inside the packet at byte {offset}")
+    :too_many_packets =>
+      error.new(413, "the file has over {max_packets} packets", code: "too_many_packets")
+  }
+}
+
+fn bad_file(take reason: error.Sentence) -> error.Error {
+  error.bad_request(reason, code: "bad_packet_file")
+}
+
+fn save(edit state: State, edit tx: Tx, clock: Str, file: ReceivedFile) -> Response {
+  viewer = access.writer_for(tx)
+  ((analyst, _), _) = access.clock(state, viewer, clock)
+  if state.uploads.find(it => it.contents, (analyst, clock, file.sha256)) is some((key, stored)) {
+    return http.json_of(200, view(key.2, viewer.open(stored)))
+  }
+
+  id = tx.new_id()
+  upload = Upload {
+    file_name: file.name,
+    sha256: file.sha256,
+    received_at: tx.now,
+    packet_count: file.packets.size,
+  }
+
+  state.uploads.insert((analyst, clock, id), Private(analyst, upload))
+  for first in 0..file.packets.size by batch_size {
+    batch = Batch { packets: file.packets[first..].first_items(batch_size) }
+    state.batches.insert((analyst, clock, id, first), Private(analyst, batch))
+  }
+
+  http.json_of(201, view(id, upload))
+}
