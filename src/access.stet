@@ -7,10 +7,10 @@ import server/http
 import server/private_rows { Private, Reader }
 import server/saved_state { Tx }
 import server/store
-import ./correlation { Point }
+import ./correlation { Correlation, Point }
 import ./counters { Reading }
 import ./leaps { LeapTable }
-import ./state { ClockKey, OnboardClock, PointKey, State }
+import ./state { ClockKey, OnboardClock, PointKey, State, UploadKey }
 import ./utc { Utc }
 
 // Who is asking. The field is private, so that handlers can't test a role or read a row themselves.
@@ -60,4 +60,19 @@ pub fn open_point(viewer: Viewer, key: PointKey, stored: Private<Utc>) -> Point 
 
 pub fn open_points(viewer: Viewer, take rows: store.Iter<PointKey, Private<Utc>>) -> List<Point> {
   rows.map(row => open_point(viewer, row.key(), row.value()))
+}
+
+// Someone else's upload gets 404, as if it didn't exist.
+pub fn upload_key(state: State, viewer: Viewer, clock_id: Str, id: Str) -> UploadKey {
+  key: UploadKey = (viewer.analyst(), clock_id, id)
+  if not state.uploads.has(key) { fail error.not_found() }
+  key
+}
+
+// All that's needed to convert the readings of one of the viewer's clocks.
+pub fn correlation(state: State, viewer: Viewer, clock_id: Str) -> Correlation {
+  (key, onboard) = clock(state, viewer, clock_id)
+  points = open_points(viewer, state.points.all().under(key))
+  Correlation.of(onboard.format.fine_modulus, leap_table(state, viewer), points)
+    else panic("`State.rules` keeps a clock's points possible and in order")
 }

@@ -20,6 +20,7 @@ import ./accounts
 import ./clocks
 import ./leap_seconds
 import ./points
+import ./spreadsheet
 import ./state { database }
 import ./uploads
 
@@ -36,6 +37,7 @@ fn add_routes(edit router: http.Router<Text>) {
   leap_seconds.add_routes(edit router)
   points.add_routes(edit router)
   uploads.add_routes(edit router)
+  spreadsheet.add_routes(edit router)
   router.health("/healthz", () => true)
 }
 

@@ -2,9 +2,9 @@
 import tasks
 import server/access_test { Customer }
 import server/request_search
-import server/scenarios { anonymous }
+import server/scenarios { anonymous, kill, start }
 import server/two_worlds
-import ./steps { add_clock, add_point, log_in, packet_file, send_form, sign_up, upload }
+import ./steps { add_clock, add_point, log_in, packet_file, send_form, sheet_path, sign_up, upload }
 
 fn with_server(scenario: fn()) { scenarios.run(main, scenario) }
 
@@ -132,6 +132,78 @@ test "nothing is kept of a bad upload" with scenarios {
     expect ann.post("{clock}/uploads", "\{}").status() == 415
     expect upload(ann, "/clocks/missing", file).status() == 404
     expect ann.get("{clock}/uploads").int_at("uploads.size") == 0
+  })
+}
+
+test "a night across a leap second is converted, in the file's order, after a crash"
+    with scenarios {
+  with_server(() => {
+    ann = sign_up("ann")
+    clock = add_clock(ann)
+    expect add_point(ann, clock, 1_000, 0, "2016-12-31T23:43:17Z") == 201
+    expect add_point(ann, clock, 2_000, 0, "2016-12-31T23:59:58Z") == 201
+    readings = [(2_002, 500), (999, 999), (1_999, 999), (2_000, 0), (2_002, 1_000), (2_003, 0)]
+    idle: List<u8> = [0x07, 0xff, 0xc0, 0, 0, 0, 0]
+    uploaded = upload(ann, clock, packet_file(readings) + idle)
+
+    kill()
+    start([])
+    sheet = ann.get(sheet_path(clock, uploaded))
+    expect sheet.header("content-type") == "text/csv; charset=utf-8"
+    expect sheet.body.lines() == [
+      "packet,apid,sequence,coarse,fine,status,utc,point_coarse,point_fine,point_utc",
+      "1,100,0,2002,500,ok,2016-12-31T23:59:60.502500000Z,2000,0,2016-12-31T23:59:58.000000000Z",
+      "2,100,1,999,999,no_point,,,,",
+      "3,100,2,1999,999,ok,2016-12-31T23:59:56.999000000Z,1000,0,2016-12-31T23:43:17.000000000Z",
+      "4,100,3,2000,0,ok,2016-12-31T23:59:58.000000000Z,2000,0,2016-12-31T23:59:58.000000000Z",
+      "5,100,4,2002,1000,invalid,,,,",
+      "6,100,5,2003,0,ok,2017-01-01T00:00:00.003000000Z,2000,0,2016-12-31T23:59:58.000000000Z",
+      "7,2047,0,,,no_clock,,,,",
+    ]
+
+    expect ann.get("{clock}/uploads/missing/packets.csv").status() == 404
+    expect sign_up("bo").get(sheet_path(clock, uploaded)).status() == 404
+  })
+}
+
+test "a download uses its own clock's points, and the leap seconds, as they are now"
+    with scenarios {
+  with_server(() => {
+    ann = sign_up("ann")
+    clock = add_clock(ann)
+    path = sheet_path(clock, upload(ann, clock, packet_file([(11, 250)])))
+    expect add_point(ann, add_clock(ann), 5, 0, "2020-01-01T00:00:00Z") == 201
+    expect ann.get(path).contains(",no_point,")
+
+    expect add_point(ann, clock, 10, 0, "2027-06-30T23:59:59Z") == 201
+    expect ann.get(path).contains(",ok,2027-07-01T00:00:00.250000000Z,")
+
+    expect ann.post("/leap-seconds", `{"date":"2027-06-30"}`).status() == 201
+    expect ann.get(path).contains(",ok,2027-06-30T23:59:60.250000000Z,")
+
+    // This point, with a wrong century, implies a wild rate.
+    expect add_point(ann, clock, 11, 0, "2190-01-01T00:00:00Z") == 201
+    expect ann.get(path).contains(",out_of_range,,11,0,2190-01-01T00:00:00.000000000Z")
+  })
+}
+
+// This runs many times, each with a different fault inside `simulate`: a crash, a power loss, a
+// full disk or a failed sync, at each write and sync in turn.
+test "whatever fails, an accepted file is kept whole, and a retry doesn't save it twice"
+    with scenarios {
+  set_time_limit(5m)
+  with_server(() => {
+    ann = sign_up("ann")
+    (clock, file) = (add_clock(ann), packet_file(List.filled_by(1_001, i => (i, 0))))
+    first = simulate(() => upload(ann, clock, file))
+
+    again = upload(ann, clock, file)
+    if first.end is :status(201) { expect again.status() == 200 and again.body == first.body }
+    expect ann.get("{clock}/uploads").int_at("uploads.size") == 1
+
+    sheet = ann.get(sheet_path(clock, again))
+    rows = List.filled_by(1_001, i => "{i + 1},100,{i},{i},0,no_point,,,,")
+    expect sheet.body.lines()[1..].join("\n") == rows.join("\n")
   })
 }
 

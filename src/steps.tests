@@ -46,3 +46,8 @@ pub fn send_form(client: TestClient, clock: Str, parts: [multipart.Part]) -> Rep
 pub fn upload(client: TestClient, clock: Str, file: [u8]) -> Reply {
   send_form(client, clock, [:file("file", "{client.name}.bin", "", file)])
 }
+
+// Returns the path of the spreadsheet for an upload's reply.
+pub fn sheet_path(clock: Str, uploaded: Reply) -> Text {
+  "{clock}/uploads/{uploaded.text_at("id")}/packets.csv"
+}
