@@ -11,6 +11,7 @@ import ./state { ClockName, database, OnboardClock }
 pub fn add_routes(edit router: http.Router<Text>) {
   router.read("GET /clocks", list)
   router.write("POST /clocks", create)
+  router.write("DELETE /clocks/:clock", remove)
 }
 
 data NewClock is Json { name: ClockName, fine_modulus: Modulus, fine_bytes: FineBytes }
@@ -39,5 +40,15 @@ fn create(caller: SignedIn<Text>, request: Request, new: NewClock) -> Response {
     (id, clock) = (tx.new_id(), OnboardClock { name: new.name, format })
     state.clocks.insert((access.writer_for(tx).analyst(), id), Private(tx.user_id, clock))
     Created(view(id, clock)).respond()
+  })
+}
+
+// The clock's points go with it. `State.rules` refuses this while it has uploads.
+fn remove(caller: SignedIn<Text>, request: Request, clock: Str) -> Response {
+  database.write(request, caller, (state, tx) => {
+    (key, _) = access.clock(state, access.writer_for(tx), clock)
+    state.clocks.remove(key)
+    _ = state.points.remove_range(:under(key))
+    http.empty(204)
   })
 }

@@ -207,6 +207,40 @@ test "whatever fails, an accepted file is kept whole, and a retry doesn't save i
   })
 }
 
+test "a clock can be deleted once its uploads have been" with scenarios {
+  with_server(() => {
+    ann = sign_up("ann")
+    (clock, file) = (add_clock(ann), packet_file([(1, 0)]))
+    expect add_point(ann, clock, 1, 0, "2016-12-31T23:59:60Z") == 201
+    uploaded = upload(ann, clock, file)
+    expect ann.delete(clock).text_at("message") == "Delete the clock's uploads first."
+
+    expect ann.delete("{clock}/uploads/{uploaded.text_at("id")}").status() == 204
+    expect ann.get(sheet_path(clock, uploaded)).status() == 404
+    expect ann.delete(clock).status() == 204
+    expect ann.get("/clocks").int_at("clocks.size") == 0
+
+    // No point is left inside this leap second.
+    expect ann.delete("/leap-seconds/2016-12-31").status() == 204
+  })
+}
+
+test "a clock isn't deleted from under an upload that arrives at the same time" with scenarios {
+  with_server(() => {
+    ann = sign_up("ann")
+    clock = add_clock(ann)
+    statuses = simulate(only: [], () => tasks.map_index(2, i => {
+      if i == 0 {
+        upload(ann, clock, packet_file([(1, 0)])).status()
+      } else {
+        ann.delete(clock).status()
+      }
+    }))
+
+    expect statuses == [201, 409] or statuses == [404, 204]
+  })
+}
+
 // Creates one analyst with a row in every table. The next three tests find each route by
 // themselves.
 fn set_up_customer(name: Str) -> Customer {
@@ -216,6 +250,7 @@ fn set_up_customer(name: Str) -> Customer {
   _ = add_point(owner, clock, 200, 0, "2017-01-01T00:01:39Z")
   _ = upload(owner, clock, packet_file([(100, 5), (200, 0)]))
   _ = owner.post("/leap-seconds", `{"date":"2027-06-30"}`)
+  _ = add_clock(owner)  // This one has no uploads, so it can be deleted.
   Customer { people: [owner], leavers: [(spare, spare.new_request("POST", "/logout", ""))] }
 }
 

@@ -6,8 +6,14 @@ const clock = OnboardClock { name: "probe", format: Format { fine_modulus: 1_000
 // Returns whether the rules let `user_id` make this edit, starting from a State in which Ann has
 // the clock "0".
 fn is_allowed(user_id: Str, make_edit: fn(edit State)) -> Bool {
+  is_allowed_after(_ => {}, user_id, make_edit)
+}
+
+// The same, with more rows to start from.
+fn is_allowed_after(set_up: fn(edit State), user_id: Str, make_edit: fn(edit State)) -> Bool {
   var before = State {}
   add_clock(edit before, "ann", 0)
+  set_up(edit before)
   var after = copy before, tx = saved_state.fake_tx(user_id, Moment.epoch())
   make_edit(edit after)
   saved_state.run_rules(before, after, edit tx)
@@ -105,4 +111,18 @@ test "an analyst has at most 500 million packets" {
     state => add_upload(edit state, "ann", "a", count, count.ceil_div(batch_size)),
   )
   expect allowed == (count == 500_000_000)
+}
+
+test "a removal leaves nothing behind" {
+  expect not is_allowed_after(
+    state => add_point(edit state, "ann", 5, 0, second_of_2020(0)),
+    "ann",
+    state => state.clocks.remove(("ann", "0")),
+  )
+
+  expect not is_allowed_after(
+    state => add_upload(edit state, "ann", "a", 1, batches: 1),
+    "ann",
+    state => state.uploads.remove(("ann", "0", "a")),
+  )
 }

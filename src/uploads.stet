@@ -17,6 +17,7 @@ import ./state { Batch, batch_size, database, FileName, State, Upload }
 
 pub fn add_routes(edit router: http.Router<Text>) {
   router.read("GET /clocks/:clock/uploads", list)
+  router.write("DELETE /clocks/:clock/uploads/:id", remove)
 
   large = http.Options { max_body: 4 << 30, stream_body: true, time_limit: 4h, cpu: 5s }
   router.with(large, group => group.write_stream("POST /clocks/:clock/uploads", receive))
@@ -46,6 +47,15 @@ fn list(caller: SignedIn<Text>, request: Request, clock: Str, wanted: Wanted) ->
     rows = state.uploads.all().under(clock_key).reversed()
     page = rows.page(wanted.from, wanted.limit, (key, stored) => view(key.2, viewer.open(stored)))
     UploadList { uploads: page.items, next: page.next }
+  })
+}
+
+fn remove(caller: SignedIn<Text>, request: Request, clock: Str, id: Str) -> Response {
+  database.write(request, caller, (state, tx) => {
+    key = access.upload_key(state, access.writer_for(tx), clock, id)
+    state.uploads.remove(key)
+    _ = state.batches.remove_range(:under(key))
+    http.empty(204)
   })
 }
 
