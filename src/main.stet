@@ -18,6 +18,7 @@ import server/saved_state_disk
 import ./access
 import ./accounts
 import ./clocks
+import ./keys
 import ./leap_seconds
 import ./points
 import ./spreadsheet
@@ -33,6 +34,7 @@ claim never uses private_rows.read_as except [access.viewer_for, access.writer_f
 
 fn add_routes(edit router: http.Router<Text>) {
   accounts.add_routes(edit router)
+  keys.add_routes(edit router)
   clocks.add_routes(edit router)
   leap_seconds.add_routes(edit router)
   points.add_routes(edit router)

@@ -2,9 +2,11 @@
 import tasks
 import server/access_test { Customer }
 import server/request_search
-import server/scenarios { anonymous, kill, start }
+import server/scenarios { anonymous, kill, start, wait }
 import server/two_worlds
-import ./steps { add_clock, add_point, log_in, packet_file, send_form, sheet_path, sign_up, upload }
+import ./steps {
+  add_clock, add_point, add_station, log_in, packet_file, send_form, sheet_path, sign_up, upload,
+}
 
 fn with_server(scenario: fn()) { scenarios.run(main, scenario) }
 
@@ -241,6 +243,47 @@ test "a clock isn't deleted from under an upload that arrives at the same time" 
   })
 }
 
+test "a key uploads packets and points, and does nothing else" with scenarios {
+  with_server(() => {
+    ann = sign_up("ann")
+    clock = add_clock(ann)
+    expect ann.post("/keys", `{"label":"no password"}`).status() == 403
+    (station, key_path) = add_station(ann)
+
+    expect add_point(station, clock, 1, 0, "2020-01-01T00:00:00Z") == 201
+    uploaded = upload(station, clock, packet_file([(2, 0)]))
+    expect ann.get(sheet_path(clock, uploaded)).contains(",ok,2020-01-01T00:00:01.000000000Z,")
+
+    expect station.get(sheet_path(clock, uploaded)).status() == 401
+    expect station.delete("{clock}/points/1/0").status() == 401
+    expect station.post("/leap-seconds", `{"date":"2027-06-30"}`).status() == 401
+    expect station.post("/keys", "label=more&password=ann+password", :form).status() == 401
+
+    expect ann.get("/keys").text_at("keys.0.label") == "ann station"
+    expect ann.delete(key_path).status() == 204
+    expect add_point(station, clock, 5, 0, "2020-01-01T00:00:04Z") == 401
+  })
+}
+
+test "a key that's revoked during an upload saves nothing" with scenarios {
+  with_server(() => {
+    ann = sign_up("ann")
+    clock = add_clock(ann)
+    (station, key_path) = add_station(ann)
+    statuses = tasks.map_index(2, i => {
+      if i == 0 {
+        return upload(station.with_slow_body(10s), clock, packet_file([(2, 0)])).status()
+      }
+
+      wait(5s)
+      ann.delete(key_path).status()
+    })
+
+    expect statuses == [401, 204]
+    expect ann.get("{clock}/uploads").int_at("uploads.size") == 0
+  })
+}
+
 // Creates one analyst with a row in every table. The next three tests find each route by
 // themselves.
 fn set_up_customer(name: Str) -> Customer {
@@ -251,7 +294,15 @@ fn set_up_customer(name: Str) -> Customer {
   _ = upload(owner, clock, packet_file([(100, 5), (200, 0)]))
   _ = owner.post("/leap-seconds", `{"date":"2027-06-30"}`)
   _ = add_clock(owner)  // This one has no uploads, so it can be deleted.
-  Customer { people: [owner], leavers: [(spare, spare.new_request("POST", "/logout", ""))] }
+  (station, _) = add_station(owner)
+  Customer {
+    people: [owner, station],
+    refused: [
+      (station, "POST DELETE /* except /clocks/:clock/points /clocks/:clock/uploads /join /login"),
+    ],
+    // A leaver is probed with reads, which a key can't make. So the scenes above test revoked keys.
+    leavers: [(spare, spare.new_request("POST", "/logout", ""))],
+  }
 }
 
 test "each route keeps analysts apart" with scenarios {
@@ -268,6 +319,7 @@ test "no sequence of requests breaks a rule" (seed: request_search.Seed) with sc
 // This runs in two worlds, and Ann adds her clock in only one. Then Bo and a guest try every route,
 // and the test fails if they're sent anything different.
 test "nobody else can tell that Ann has added a clock" with scenarios {
+  set_time_limit(5m)
   two_worlds.run(with_server, worlds => {
     (ann, bo) = (set_up_customer("ann").people[0], set_up_customer("bo").people[0])
     _ = worlds.secretly(

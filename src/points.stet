@@ -7,13 +7,14 @@ import server/private_rows { Private }
 import server/verbs { Verbs }
 import ./access
 import ./counters { Reading }
+import ./keys
 import ./paging { Wanted }
 import ./state { database, point_key }
 import ./utc { Utc }
 
 pub fn add_routes(edit router: http.Router<Text>) {
   router.read("GET /clocks/:clock/points", list)
-  router.write("POST /clocks/:clock/points", add)
+  router.with(keys.accepted, group => group.write("POST /clocks/:clock/points", add))
   router.write("DELETE /clocks/:clock/points/:coarse/:fine", remove)
 }
 

@@ -51,3 +51,13 @@ pub fn upload(client: TestClient, clock: Str, file: [u8]) -> Reply {
 pub fn sheet_path(clock: Str, uploaded: Reply) -> Text {
   "{clock}/uploads/{uploaded.text_at("id")}/packets.csv"
 }
+
+// Makes an API key, and returns a client that sends it, and the key's path.
+pub fn add_station(analyst: TestClient) -> (TestClient, Text) {
+  name = analyst.name
+  made = analyst.post("/keys", "label={name}+station&password={name}+password", :form)
+  (
+    as_user(name).with_header("authorization", "Bearer {made.text_at("key")}"),
+    "/keys/{made.text_at("id")}",
+  )
+}

@@ -11,6 +11,7 @@ import server/saved_state { Tx }
 import server/verbs { Verbs }
 import ./access
 import ./counters { FineBytes }
+import ./keys
 import ./packets { BadFile, max_packets, Packet }
 import ./paging { Wanted }
 import ./state { Batch, batch_size, database, FileName, State, Upload }
@@ -20,7 +21,9 @@ pub fn add_routes(edit router: http.Router<Text>) {
   router.write("DELETE /clocks/:clock/uploads/:id", remove)
 
   large = http.Options { max_body: 4 << 30, stream_body: true, time_limit: 4h, cpu: 5s }
-  router.with(large, group => group.write_stream("POST /clocks/:clock/uploads", receive))
+  router.with(keys.accepted, stations => {
+    stations.with(large, group => group.write_stream("POST /clocks/:clock/uploads", receive))
+  })
 }
 
 data UploadView is Json {
