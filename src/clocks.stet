@@ -11,7 +11,9 @@ import ./state { ClockName, database, OnboardClock }
 pub fn add_routes(edit router: http.Router<Text>) {
   router.read("GET /clocks", list)
   router.write("POST /clocks", create)
-  router.write("DELETE /clocks/:clock", remove)
+
+  // Removing the most points that a clock can have takes longer than the usual limit.
+  router.with(http.Options { cpu: 5s }, group => group.write("DELETE /clocks/:clock", remove))
 }
 
 data NewClock is Json { name: ClockName, fine_modulus: Modulus, fine_bytes: FineBytes }

@@ -57,5 +57,6 @@ fn remove(caller: SignedIn<Text>, request: Request, date: time.Date) -> Response
 }
 
 fn save(edit state: State, viewer: Viewer, take days: List<Day>) {
+  // allow(slow-guard): a table has a few dozen days, and is seldom edited.
   state.leap_tables.put(viewer.analyst(), Private(viewer.analyst(), LeapDays { days }))
 }

@@ -3,6 +3,7 @@ import csv
 import server/exports
 import server/http { Request, SignedIn }
 import server/sheets
+import server/store
 import server/verbs { Verbs }
 import ./access
 import ./correlation { Correlation, Point }
@@ -10,10 +11,10 @@ import ./packets { Packet }
 import ./state { database }
 
 pub fn add_routes(edit router: http.Router<Text>) {
-  router.with(
-    exports.long,
-    group => group.stream("GET /clocks/:clock/uploads/:id/packets.csv", download),
-  )
+  // The limit covers writing the whole sheet, which takes several seconds for the largest file.
+  router.with(http.Options { ..exports.long, cpu: 60s }, group => {
+    group.stream("GET /clocks/:clock/uploads/:id/packets.csv", download)
+  })
 }
 
 const headings: List<Text> = [
@@ -23,6 +24,13 @@ const headings: List<Text> = [
 
 // The packets, the points and the leap seconds all come from one version of the data.
 fn download(caller: SignedIn<Text>, edit out: http.Stream, clock: Str, id: Str) {
+  (snapshot, viewer) = (database.state(), access.viewer_for(caller))
+
+  // This is done once, here, since `sheets.send` may call its function for each chunk of the file.
+  (upload_key, correlation) = store.read_state(copy snapshot, state => {
+    (access.upload_key(state, viewer, clock, id), access.correlation(state, viewer, clock))
+  })
+
   // No cell has text that a user wrote, so none can run as a formula.
   var sheet = csv.Writer.for_programs(',')
   sheet.write_row(headings)
@@ -31,11 +39,8 @@ fn download(caller: SignedIn<Text>, edit out: http.Stream, clock: Str, id: Str) 
     caller.id,
     exports.File { name: "packets.csv" },
     take sheet,
-    database.state(),
+    snapshot,
     (state, rows) => {
-      viewer = access.viewer_for(caller)
-      upload_key = access.upload_key(state, viewer, clock, id)
-      correlation = access.correlation(state, viewer, clock)
       rows.of(state.batches.all().under(upload_key), ((_, _, _, first), stored, cells) => {
         for i, packet in viewer.open(stored).packets {
           cells.write_row(row_for(first + i + 1, packet, correlation))

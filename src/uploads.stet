@@ -18,7 +18,12 @@ import ./state { Batch, batch_size, database, FileName, State, Upload }
 
 pub fn add_routes(edit router: http.Router<Text>) {
   router.read("GET /clocks/:clock/uploads", list)
-  router.write("DELETE /clocks/:clock/uploads/:id", remove)
+
+  // Saving or removing the largest file takes longer than the usual limit on CPU time.
+  router.with(
+    http.Options { cpu: 5s },
+    group => group.write("DELETE /clocks/:clock/uploads/:id", remove),
+  )
 
   large = http.Options { max_body: 4 << 30, stream_body: true, time_limit: 4h, cpu: 5s }
   router.with(keys.accepted, stations => {

@@ -1,0 +1,126 @@
+#!/usr/bin/env python3
+"""Sends the built server a file of a million packets, kills it, and checks every row of the
+spreadsheet against a reference that's written with Python's own calendar.
+
+POINTS and PAYLOAD_BYTES raise the other sizes, as slow/limits.sh does.
+"""
+import bisect, http.client, json, os, random, struct, subprocess, time
+from concurrent.futures import ThreadPoolExecutor
+from datetime import datetime, timedelta
+from functools import cache
+
+PACKETS = 1_000_000
+POINTS = int(os.environ.get("POINTS", 200))
+PAYLOAD = bytes(int(os.environ.get("PAYLOAD_BYTES", 50)))
+MODULUS, SECOND = 4_000_000_000, 10**9
+
+# The night runs from 18:00 on the last day of 2016, through its leap second, to 06:00.
+DUSK, LEAP, NIGHT = datetime(2016, 12, 31, 18), 6 * 3600, 12 * 3600
+FIRST_COARSE = 2**32 - NIGHT - 1
+headers = {}
+
+
+@cache
+def whole_second(seconds):
+    if seconds == LEAP:
+        return "2016-12-31T23:59:60"
+    return (DUSK + timedelta(seconds=seconds - (seconds > LEAP))).isoformat()
+
+
+def utc(nanos):
+    return f"{whole_second(nanos // SECOND)}.{nanos % SECOND:09}Z"
+
+
+def expected_cells(points, coarse, fine):
+    if fine >= MODULUS:
+        return "invalid,,,,"
+    now = coarse * MODULUS + fine
+    index = bisect.bisect_left(points, (now + 1,)) - 1
+    if index < 0:
+        return "no_point,,,,"
+    ticks, nanos = points[index]
+    ticks_before, nanos_before = points[index - 1] if index else (ticks - MODULUS, nanos - SECOND)
+    since = (now - ticks) * (nanos - nanos_before) // (ticks - ticks_before)
+    return f"ok,{utc(nanos + since)},{ticks // MODULUS},{ticks % MODULUS},{utc(nanos)}"
+
+
+def start():
+    server = subprocess.Popen([os.environ["PROGRAM"]], stdout=subprocess.PIPE)
+    assert server.stdout.readline(), "the server didn't start"
+    return server
+
+
+def connect():
+    return http.client.HTTPConnection("127.0.0.1", int(os.environ["PORT"]), timeout=300)
+
+
+def call(status, method, path, body=None, content_type="application/json", connection=None):
+    link = connection or connect()
+    body = json.dumps(body) if isinstance(body, dict) else body
+    link.request(method, path, body, {"content-type": content_type, **headers})
+    response = link.getresponse()
+    reply = response.read().decode()
+    assert response.status == status, (method, path, response.status, reply[:200])
+    return reply
+
+
+def add_points(clock, points):
+    connection = connect()
+    for ticks, nanos in points:
+        point = {"coarse": ticks // MODULUS, "fine": ticks % MODULUS, "utc": utc(nanos)}
+        call(201, "POST", f"{clock}/points", point, connection=connection)
+
+
+def upload(status, clock, readings):
+    def body():
+        yield b'--cut\r\nContent-Disposition: form-data; name="file"; filename="night.bin"\r\n\r\n'
+        for first in range(0, len(readings), 1000):
+            yield b"".join(
+                struct.pack(">HHHII", 0x0FFE, 0xFFFF, 7 + len(PAYLOAD), *reading) + PAYLOAD
+                for reading in readings[first : first + 1000]
+            )
+        yield b"\r\n--cut--\r\n"
+
+    return call(status, "POST", f"{clock}/uploads", body(), "multipart/form-data; boundary=cut")
+
+
+def timed(label, work):
+    began = time.monotonic()
+    result = work()
+    print(f"{label}: {time.monotonic() - began:.1f} s", flush=True)
+    return result
+
+
+rng = random.Random(1)
+steps = [(i + 1) * NIGHT * SECOND // (POINTS + 1) for i in range(POINTS)]
+points = [(FIRST_COARSE * MODULUS + step * 4, step + rng.randrange(10**6)) for step in steps]
+readings = [(FIRST_COARSE + i * NIGHT // PACKETS, rng.getrandbits(32)) for i in range(PACKETS)]
+
+server = start()
+try:
+    joined = call(200, "POST", "/join", {"name": "ann", "password": "a long password"})
+    headers["authorization"] = "Bearer " + json.loads(joined)["token"]
+    made = call(201, "POST", "/clocks", {"name": "probe", "fine_modulus": MODULUS, "fine_bytes": 4})
+    clock = "/clocks/" + json.loads(made)["id"]
+    with ThreadPoolExecutor(8) as pool:
+        timed("points", lambda: list(pool.map(lambda i: add_points(clock, points[i::8]), range(8))))
+
+    upload(413, clock, readings + readings[:1])
+    path = f"{clock}/uploads/" + json.loads(timed("upload", lambda: upload(201, clock, readings)))["id"]
+    server.kill()
+    server.wait()
+    server = timed("restart", start)
+
+    sheet = timed("download", lambda: call(200, "GET", f"{path}/packets.csv"))
+    assert ",ok,2016-12-31T23:59:60." in sheet
+    rows = sheet.splitlines()[1:]
+    assert len(rows) == PACKETS, len(rows)
+    for number, (row, (coarse, fine)) in enumerate(zip(rows, readings), 1):
+        expected = f"{number},2046,16383,{coarse},{fine},{expected_cells(points, coarse, fine)}"
+        assert row == expected, (row, expected)
+
+    timed("delete the upload", lambda: call(204, "DELETE", path))
+    timed("delete the clock", lambda: call(204, "DELETE", clock))
+finally:
+    server.kill()
+    server.wait()
