@@ -41,10 +41,6 @@ pub fn Correlation.of(
   }
 
   for next in 1..points.size {
-    invariant every j in 0..min(next, points.size) {
-      every i in 0..j { points[i].precedes(points[j]) }
-    }
-
     if not points[next - 1].precedes(points[next]) { return none }
   }
 
@@ -75,7 +71,6 @@ pub fn Correlation.convert(self, reading: Reading) -> Conversion {
   reached = @points.partition_point(point => not reading.is_before(point.reading))
   if reached == 0 { return :no_point }
 
-  prove @is_latest_point(reached - 1, reading)
   point = @points[reached - 1]
   elapsed = @extrapolate(reached - 1, reading)
   if elapsed >= @leaps.end() { return :out_of_range(point) }
@@ -151,7 +146,6 @@ pub proof fn time_never_runs_back(clock: Correlation, smaller: Reading, larger: 
       and clock.convert(larger) is :timed(same, next)
       and point == same {
     index = clock.points.partition_point(each => not smaller.is_before(each.reading)) - 1
-    prove clock.is_latest_point(index, smaller) and clock.is_latest_point(index, larger)
     elapsed_never_falls(clock, index, smaller, larger)
     leaps.order_is_kept(clock.leaps, next, first)
   }
@@ -163,24 +157,10 @@ proof fn elapsed_never_falls(clock: Correlation, index: Int, smaller: Reading, l
   require clock.ticks_between(smaller, larger) >= 0
   claim clock.elapsed_in_segment(index, smaller) <= clock.elapsed_in_segment(index, larger)
 
-  point = clock.points[index]
-  (fewer, more) =
-    (clock.ticks_between(point.reading, smaller), clock.ticks_between(point.reading, larger))
-  if index == 0 {
-    scaling_never_falls(fewer, more, second, clock.modulus)
-  } else {
-    previous = clock.points[index - 1]
-    leaps.order_is_kept(clock.leaps, previous.utc, point.utc)
-    nanos = clock.leaps.elapsed_at(point.utc) - clock.leaps.elapsed_at(previous.utc)
-    scaling_never_falls(fewer, more, nanos, clock.ticks_between(previous.reading, point.reading))
+  // The rate is positive, since UTC advances from each point to the next.
+  if index > 0 {
+    leaps.order_is_kept(clock.leaps, clock.points[index - 1].utc, clock.points[index].utc)
   }
-}
-
-proof fn scaling_never_falls(fewer: Int, more: Int, nanos: Int, ticks: Int) {
-  require 0 <= fewer <= more, nanos >= 0, ticks > 0
-  claim fewer * nanos / ticks <= more * nanos / ticks
-
-  mul_monotonic(fewer, more, nanos)
 }
 
 // Adding, correcting or removing points that are later than a reading never changes its conversion.

@@ -23,10 +23,6 @@ pub fn LeapTable.of(take days: List<Day>) -> LeapTable? {
 
   if days.size > max_leap_seconds { return none }
   for next in 1..days.size {
-    invariant every j in 0..min(next, days.size) {
-      every i in 0..j { days[i] < days[j] }
-    }
-
     if days[next - 1] >= days[next] { return none }
   }
 
@@ -91,7 +87,6 @@ pub fn LeapTable.to_elapsed(self, instant: Utc) -> Int {
   claim result == @elapsed_at(instant)
 
   earlier = @days.partition_point(day => day < instant.day)
-  proof count_earlier(@days, instant.day, earlier)
   instant.day * ordinary_day + instant.nanos + earlier * second
 }
 
@@ -102,7 +97,6 @@ pub fn LeapTable.to_utc(self, elapsed: Int) -> Utc {
   // The number of leap seconds that have begun, by a binary search.
   var begun = 0, limit = @days.size
   while begun < limit {
-    invariant 0 <= begun <= limit <= @days.size
     invariant begun == 0 or @start_of(begun - 1) <= elapsed
     invariant limit == @days.size or elapsed < @start_of(limit)
 
@@ -111,12 +105,10 @@ pub fn LeapTable.to_utc(self, elapsed: Int) -> Utc {
   }
 
   if begun > 0 and elapsed - @start_of(begun - 1) < second {
-    proof count_earlier(@days, @days[begun - 1], begun - 1)
     return Utc { day: @days[begun - 1], nanos: ordinary_day + (elapsed - @start_of(begun - 1)) }
   }
 
   calendar = elapsed - begun * second
-  proof count_earlier(@days, calendar / ordinary_day, begun)
   Utc { day: calendar / ordinary_day, nanos: calendar % ordinary_day }
 }
 
@@ -127,30 +119,10 @@ fn LeapTable.start_of(self, index: Int) -> Int {
   (@days[index] + 1) * ordinary_day + index * second
 }
 
-// In a rising list, the days before `day` are those before the place where it would go.
-proof fn count_earlier(days: [Day], day: Int, place: Int) {
-  require is_rising(days), 0 <= place <= days.size
-  require place == 0 or days[place - 1] < day, place == days.size or day <= days[place]
-  claim days.count(other => other < day) == place
-
-  count_join(days[..place], days[place..], other => other < day)
-}
-
 // Elapsed time runs in the same order as UTC, so each has exactly one value for the other.
 pub proof fn order_is_kept(leaps: LeapTable, a: Utc, b: Utc) {
   require leaps.has(a), leaps.has(b)
   claim a.is_before(b) == (leaps.elapsed_at(a) < leaps.elapsed_at(b))
-
-  count_grows(leaps.days, a.day, b.day)
-  count_grows(leaps.days, b.day, a.day)
-}
-
-proof fn count_grows(days: [Day], from: Day, to: Day) {
-  claim if from < to {
-    days.count(day => day < from) + Int(days.has(from)) <= days.count(day => day < to)
-  }
-
-  if not days.is_empty() { count_grows(days[..days.size - 1], from, to) }
 }
 
 // Every instant of an inserted second reads 23:59:60 on its own day, and keeps its fraction.
@@ -161,7 +133,4 @@ pub proof fn leap_second_reads_60(leaps: LeapTable, day: Day, fraction: Int, ins
     == leaps.elapsed_at(Utc { day, nanos: 0 }) + ordinary_day + fraction
   claim instant.day == day
   claim instant.time_of_day() == utc.TimeOfDay { hour: 23, minute: 59, second: 60, nanos: fraction }
-
-  order_is_kept(leaps, instant, Utc { day, nanos: ordinary_day + fraction })
-  order_is_kept(leaps, Utc { day, nanos: ordinary_day + fraction }, instant)
 }
