@@ -27,3 +27,26 @@
 4. Within one correlation segment, a larger clock reading never gives an earlier UTC time.
 5. An accepted file is kept whole and once: its spreadsheet has one row for each of its packets.
 6. Nobody sees or changes another analyst's data.
+
+## Other rules
+
+- UTC times run from 1972 to 2199. They're written with `Z` and no other offset, and with at most
+  nine decimal places.
+- A reading has one point. Another at a different time gets 409.
+- A point gets 409 unless its UTC time is after the previous point's and before the next one's. No
+  limit is set on the drift that it implies, so a mistyped or noisy point skews its own segment and
+  the next.
+- A point at 23:59:60 gets 409 unless the table has that leap second, and a leap second can't be
+  deleted while a point is inside it.
+- A leap second has to end the last day of a month. One table serves all of an analyst's clocks.
+- A clock can't be edited, and its modulus has to fit its fine counter's width. Deleting one deletes
+  its points, and is refused while it has uploads.
+- A file that's empty, ends inside a packet, or has a packet whose version isn't 0, is refused whole.
+  The message gives the byte offset of a bad packet.
+- Only each packet's APID, sequence count and counters are kept, and not its payload. A packet that
+  a file repeats gets a row each time.
+- Two files are the same if their SHA-256 is, within one clock. The first one's name is kept, and a
+  name has at most 255 bytes.
+- An analyst may have 1,000 clocks, 100,000 points, 10,000 uploads and 500 million stored packets.
+  Past that, a write gets 409.
+- An account can't be deleted, and its password can't be changed.

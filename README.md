@@ -1,3 +1,102 @@
 # Spacecraft clock correlation service
 
-An HTTP service that converts the onboard clock counters in uploaded telemetry to UTC.
+An HTTP service that converts the onboard clock counters in uploaded telemetry to UTC, through
+stored correlation points and a leap second table, and exports the packets as CSV.
+
+## Running it
+
+    stet build
+    tmp/main
+
+It listens on 127.0.0.1:8080 and keeps its data in data/. `HOST`, `PORT` and `DATA` change those,
+and `HOSTS` lists the public names that it answers to.
+
+```sh
+api=http://127.0.0.1:8080
+field() { sed "s/.*\"$1\":\"\([^\"]*\)\".*/\1/"; }
+
+# An analyst signs up, declares the clock, and makes a key for the ground station.
+token=$(curl -s $api/join --json '{"name":"ann","password":"a long password"}' | field token)
+analyst="Authorization: Bearer $token"
+clock=$(curl -s $api/clocks -H "$analyst" \
+  --json '{"name":"Probe, first power-on","fine_modulus":1000,"fine_bytes":2}' | field id)
+key=$(curl -s $api/keys -H "$analyst" --json '{"label":"dish","password":"a long password"}' | field key)
+station="Authorization: Bearer $key"
+
+# The station sends a correlation point, and a file of three packets.
+curl -s -o /dev/null $api/clocks/$clock/points -H "$station" \
+  --json '{"coarse":100,"fine":0,"utc":"2016-12-31T23:59:58Z"}'
+python3 -c 'import struct, sys
+for n, (coarse, fine) in enumerate([(102, 250), (102, 1000), (103, 0)]):
+    sys.stdout.buffer.write(struct.pack(">HHHIH", 0x0864, 0xC000 + n, 5, coarse, fine))' > night.bin
+upload=$(curl -s $api/clocks/$clock/uploads -H "$station" -F file=@night.bin | field id)
+
+curl -s $api/clocks/$clock/uploads/$upload/packets.csv -H "$analyst"
+```
+```csv
+packet,apid,sequence,coarse,fine,status,utc,point_coarse,point_fine,point_utc
+1,100,0,102,250,ok,2016-12-31T23:59:60.250000000Z,100,0,2016-12-31T23:59:58.000000000Z
+2,100,1,102,1000,invalid,,,,
+3,100,2,103,0,ok,2017-01-01T00:00:00.000000000Z,100,0,2016-12-31T23:59:58.000000000Z
+```
+
+## How a packet gets its time
+
+A packet file holds CCSDS space packets, back to back. Each one's secondary header begins with four
+bytes of coarse counter and then `fine_bytes` (1 to 4) of fine counter, both big-endian.
+
+A packet's time starts from the latest point at or before its reading, and advances at the rate
+that the clock kept between that point and the one before it. The first point runs at one second
+for each coarse count. Times are rounded down to the nanosecond. They're worked out at each
+download, so adding a point or a leap second corrects the files that are already stored.
+
+| `status` | Meaning. Only `ok` has a time |
+|-|-|
+| `ok` | Converted through the point in the last three columns |
+| `invalid` | The fine counter is at or above the modulus |
+| `no_point` | There's no point at or before the reading |
+| `no_clock` | The packet has no secondary header, is too short for the counters, or is a command |
+| `out_of_range` | The time would be after 2199, which usually means a mistyped point |
+
+## Routes
+
+Bodies are JSON, apart from an upload's. An API key works only on the two routes marked *key*.
+
+| Route | |
+|-|-|
+| `POST /join`, `/login`, `/logout` | The first two take `{name, password}`, and return a bearer `token` |
+| `GET`, `POST /keys`; `DELETE /keys/:id` | `{label, password}`. The key is shown once |
+| `GET`, `POST /clocks`; `DELETE /clocks/:clock` | `{name, fine_modulus, fine_bytes}`. Declare a new clock after each reset |
+| `GET`, `POST /leap-seconds`; `DELETE /leap-seconds/:date` | `{date}`, the day that ends with 23:59:60. The table starts with the 27 up to 2016-12-31 |
+| `GET`, `POST` (*key*) `/clocks/:clock/points` | `{coarse, fine, utc}` |
+| `DELETE /clocks/:clock/points/:coarse/:fine` | To correct a point, delete it and add it again |
+| `GET`, `POST` (*key*) `/clocks/:clock/uploads` | A multipart form with one file, of up to 4 GiB and 1,000,000 packets |
+| `DELETE /clocks/:clock/uploads/:id` | |
+| `GET /clocks/:clock/uploads/:id/packets.csv` | The spreadsheet, in the file's order |
+| `GET /healthz` | |
+
+Points and uploads are listed in pages: pass `limit` (up to 1,000), and a reply's `next` as `from`.
+Sending the same point, leap second or file again gets 200 in place of 201, and saves nothing.
+
+## What's proved, and what isn't
+
+**Proved,** for any reading, given a clock's points and leap second table:
+- The point that's used is the latest at or before the reading, and later points have no effect.
+- The time is exactly the one described above, counting leap seconds, and a point's own reading
+  gets that point's time. The arithmetic never overflows.
+- A reading is invalid, and gets no time, exactly when its fine counter is at or above the modulus.
+- A time inside an inserted leap second has hour 23, minute 59, second 60 and its fraction, on the
+  day that the second ends.
+- Within one segment, a larger reading never gives an earlier time.
+
+It's also proved that the contents of a stored row are opened only for the analyst who owns it.
+That trusts sign-in and the store.
+
+**Checked on every change:** an analyst changes only their own rows; a clock's points are valid
+readings, advance in UTC and agree with the leap second table; an upload is saved and removed with
+all of its batches of packets; and the quotas hold.
+
+**Only tested:** reading packet files, finding the right clock's points and table, the list of past
+leap seconds, reading and writing times as text, the spreadsheet's cells, what an API key may do,
+and surviving crashes and races. test/largest.py checks a million rows against a reference in
+Python, and slow/limits.sh does so with a file of nearly 4 GiB and 100,000 points.

@@ -1,7 +1,12 @@
-// Converts the onboard clock readings in a spacecraft's telemetry to UTC. state.stet has the data,
-// and access.stet says who may see it.
+// Converts the onboard clock readings in a spacecraft's telemetry to UTC. correlation.stet and
+// leaps.stet do the arithmetic, state.stet has the data, and access.stet says who may see it.
 //
 // What must never happen, and what stops it:
+// - A packet is converted through the wrong point, or gets a time though its fine counter is out of
+//   range. The claims on `Correlation.convert` refuse that, as does `later_points_have_no_effect`.
+// - A leap second reads as the next day. See `leaps.leap_second_reads_60`.
+// - Time runs backward within a segment. See `correlation.time_never_runs_back`.
+// - A file is kept in part, or twice. `State.rules` and the index of uploads refuse that.
 // - Someone reads another analyst's data. access.stet's claims refuse that, whichever route tries.
 // - Someone changes another analyst's data. `State.rules` refuses that, whichever route tries.
 
