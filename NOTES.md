@@ -50,3 +50,4 @@
 - An analyst may have 1,000 clocks, 100,000 points, 10,000 uploads and 500 million stored packets.
   Past that, a write gets 409.
 - An account can't be deleted, and its password can't be changed.
+- A download breaks off if its upload is deleted meanwhile.

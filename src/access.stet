@@ -10,7 +10,7 @@ import server/store
 import ./correlation { Correlation, Point }
 import ./counters { Reading }
 import ./leaps { LeapTable }
-import ./state { ClockKey, OnboardClock, PointKey, State, UploadKey }
+import ./state { ClockKey, OnboardClock, PointKey, State, Upload, UploadKey }
 import ./utc { Utc }
 
 // Who is asking. The field is private, so that handlers can't test a role or read a row themselves.
@@ -63,10 +63,10 @@ pub fn open_points(viewer: Viewer, take rows: store.Iter<PointKey, Private<Utc>>
 }
 
 // Someone else's upload gets 404, as if it didn't exist.
-pub fn upload_key(state: State, viewer: Viewer, clock_id: Str, id: Str) -> UploadKey {
+pub fn upload(state: State, viewer: Viewer, clock_id: Str, id: Str) -> (UploadKey, Upload) {
   key: UploadKey = (viewer.analyst(), clock_id, id)
-  if not state.uploads.has(key) { fail error.not_found() }
-  key
+  stored = error.found(state.uploads.get(key))
+  (key, viewer.open(stored))
 }
 
 // All that's needed to convert the readings of one of the viewer's clocks.

@@ -243,6 +243,24 @@ test "a clock isn't deleted from under an upload that arrives at the same time" 
   })
 }
 
+test "a download that races a deletion is whole, or else visibly fails" with scenarios {
+  set_time_limit(5m)
+  with_server(() => {
+    ann = sign_up("ann")
+    clock = add_clock(ann)
+    uploaded = upload(ann, clock, packet_file(List.filled_by(1_001, i => (i, 0))))
+    replies = simulate(only: [], () => tasks.map_index(2, i => {
+      if i == 0 { return ann.get(sheet_path(clock, uploaded)) }
+      ann.delete("{clock}/uploads/{uploaded.text_at("id")}")
+    }))
+
+    // The first batch's rows are too few to be sent by themselves, so a failure still has a status.
+    (sheet, deleted) = (replies[0], replies[1])
+    expect deleted.status() == 204
+    expect sheet.status() == 404 or (sheet.status() == 200 and sheet.body.lines().size == 1_002)
+  })
+}
+
 test "a key uploads packets and points, and does nothing else" with scenarios {
   with_server(() => {
     ann = sign_up("ann")

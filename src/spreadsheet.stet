@@ -1,18 +1,17 @@
 // The download of an upload's packets, with their UTC times.
 import csv
-import server/exports
+import error
 import server/http { Request, SignedIn }
 import server/sheets
-import server/store
 import server/verbs { Verbs }
 import ./access
 import ./correlation { Correlation, Point }
 import ./packets { Packet }
-import ./state { database }
+import ./state { batch_size, database }
 
 pub fn add_routes(edit router: http.Router<Text>) {
-  // The limit covers writing the whole sheet, which takes several seconds for the largest file.
-  router.with(http.Options { ..exports.long, cpu: 60s }, group => {
+  // Reading the most points that a clock can have takes longer than the usual limit on CPU time.
+  router.with(http.Options { cpu: 5s }, group => {
     group.stream("GET /clocks/:clock/uploads/:id/packets.csv", download)
   })
 }
@@ -22,34 +21,31 @@ const headings: List<Text> = [
   "point_utc",
 ]
 
-// The packets, the points and the leap seconds all come from one version of the data.
-fn download(caller: SignedIn<Text>, edit out: http.Stream, clock: Str, id: Str) {
-  (snapshot, viewer) = (database.state(), access.viewer_for(caller))
-
-  // This is done once, here, since `sheets.send` may call its function for each chunk of the file.
-  (upload_key, correlation) = store.read_state(copy snapshot, state => {
-    (access.upload_key(state, viewer, clock, id), access.correlation(state, viewer, clock))
+// The points and leap seconds are read once, so every row agrees. The packets never change, and are
+// read a batch at a time, so that a slow client doesn't hold a view of the store.
+fn download(caller: SignedIn<Text>, edit out: http.Stream, request: Request, clock: Str, id: Str) {
+  viewer = access.viewer_for(caller)
+  ((key, upload), correlation) = database.read(request, state => {
+    (access.upload(state, viewer, clock, id), access.correlation(state, viewer, clock))
   })
 
   // No cell has text that a user wrote, so none can run as a formula.
   var sheet = csv.Writer.for_programs(',')
-  sheet.write_row(headings)
-  sheets.send(
-    database.upload_folder().path,
-    caller.id,
-    exports.File { name: "packets.csv" },
-    take sheet,
-    snapshot,
-    (state, rows) => {
-      rows.of(state.batches.all().under(upload_key), ((_, _, _, first), stored, cells) => {
-        for i, packet in viewer.open(stored).packets {
-          cells.write_row(row_for(first + i + 1, packet, correlation))
-        }
+  out.send_with(sheets.download("packets.csv", copy sheet), to => {
+    sheet.write_row(headings)
+    for first in 0..upload.packet_count by batch_size {
+      // If the upload is deleted meanwhile, this breaks off the response, and the client can tell.
+      batch = database.read(request, state => {
+        viewer.open(error.found(state.batches.get((key.0, key.1, key.2, first))))
       })
-    },
-    () => database.members().get(caller.id) is some(member) and not member.disabled,
-    edit out,
-  )
+
+      for i, packet in batch.packets {
+        sheet.write_row(row_for(first + i + 1, packet, correlation))
+      }
+
+      to.add(sheet.take_text())
+    }
+  })
 }
 
 // `number` is the packet's place in its file, from 1.

@@ -60,7 +60,7 @@ fn list(caller: SignedIn<Text>, request: Request, clock: Str, wanted: Wanted) ->
 
 fn remove(caller: SignedIn<Text>, request: Request, clock: Str, id: Str) -> Response {
   database.write(request, caller, (state, tx) => {
-    key = access.upload_key(state, access.writer_for(tx), clock, id)
+    (key, _) = access.upload(state, access.writer_for(tx), clock, id)
     state.uploads.remove(key)
     _ = state.batches.remove_range(:under(key))
     http.empty(204)
