@@ -216,6 +216,7 @@ test "a clock can be deleted once its uploads have been" with scenarios {
     expect add_point(ann, clock, 1, 0, "2016-12-31T23:59:60Z") == 201
     uploaded = upload(ann, clock, file)
     expect ann.delete(clock).text_at("message") == "Delete the clock's uploads first."
+    expect sign_up("bo").delete(clock).status() == 404
 
     expect ann.delete("{clock}/uploads/{uploaded.text_at("id")}").status() == 204
     expect ann.get(sheet_path(clock, uploaded)).status() == 404
