@@ -64,3 +64,19 @@ test "the announced table takes TAI - UTC from 10 s in 1972 to 37 s in 2017" {
     expect leaps.to_elapsed(midnight) - midnight.day * ordinary_day == (offset - 10) * second
   }
 }
+
+// The moments at which TAI - UTC rose by a second, from the IERS's leap-seconds.list. Each is the
+// midnight after a leap second, in seconds since 1900.
+const iers_steps: List<Int> = [
+  2_287_785_600, 2_303_683_200, 2_335_219_200, 2_366_755_200, 2_398_291_200, 2_429_913_600,
+  2_461_449_600, 2_492_985_600, 2_524_521_600, 2_571_782_400, 2_603_318_400, 2_634_854_400,
+  2_698_012_800, 2_776_982_400, 2_840_140_800, 2_871_676_800, 2_918_937_600, 2_950_473_600,
+  2_982_009_600, 3_029_443_200, 3_076_704_000, 3_124_137_600, 3_345_062_400, 3_439_756_800,
+  3_550_089_600, 3_644_697_600, 3_692_217_600,
+]
+
+test "each announced leap second is on the day that the IERS gives" {
+  seconds_from_1900_to_1970 = 2_208_988_800
+  midnights = announced_days().map(day => (day + 1) * 86_400 + seconds_from_1900_to_1970)
+  expect midnights == iers_steps
+}
