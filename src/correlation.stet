@@ -5,7 +5,7 @@
 // before it. The first point has none before it, so it runs at one second for each coarse count.
 import ./counters { Modulus, Reading }
 import ./leaps { LeapTable }
-import ./utc { second, Utc }
+import ./utc { Day, second, Utc }
 
 // A clock reading, and the UTC time that was measured for it on the ground.
 pub data Point { reading: Reading, utc: Utc }
@@ -21,10 +21,23 @@ pub type Correlation {
   pub readonly leaps: LeapTable,
   pub readonly points: List<Point>,
 }
-  claim every point in @points { point.reading.fine < @modulus and @leaps.has(point.utc) }
-  claim every j in 0..@points.size {
-    every i in 0..j { @points[i].precedes(@points[j]) }
+  claim are_sound(@points, @modulus, @leaps.days)
+
+// Every point is a valid reading at a time that happened, and they advance in both.
+pub spec fn are_sound(points: [Point], modulus: Int, leap_days: [Day]) -> Bool {
+  (every point in points { point.is_possible(modulus, leap_days) }) and every j in 0..points.size {
+    every i in 0..j { points[j].is_later_than(points[i]) }
   }
+}
+
+pub spec fn Point.is_possible(self, modulus: Int, leap_days: [Day]) -> Bool {
+  @reading.fine < modulus and (@utc.nanos < 86_400 * second or leap_days.has(@utc.day))
+}
+
+pub spec fn Point.is_later_than(self, other: Point) -> Bool {
+  (@reading.coarse, @reading.fine) > (other.reading.coarse, other.reading.fine)
+    and (@utc.day, @utc.nanos) > (other.utc.day, other.utc.nanos)
+}
 
 // Returns none unless every point is possible, and each precedes the next.
 pub fn Correlation.of(
@@ -32,6 +45,8 @@ pub fn Correlation.of(
   take leaps: LeapTable,
   take points: List<Point>,
 ) -> Correlation? {
+  claim never panics
+  claim (result is not none) == are_sound(old points, modulus, (old leaps).days)
   claim if result is some(made) {
     made.modulus == modulus and made.leaps.days == (old leaps).days and made.points == old points
   }

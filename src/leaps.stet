@@ -19,6 +19,8 @@ spec fn is_rising(days: [Day]) -> Bool {
 
 // Returns none unless `days` are in order, with no repeats.
 pub fn LeapTable.of(take days: List<Day>) -> LeapTable? {
+  claim never panics
+  claim (result is not none) == ((old days).size <= max_leap_seconds and is_rising(old days))
   claim if result is some(made) { made.days == old days }
 
   if days.size > max_leap_seconds { return none }
@@ -123,6 +125,12 @@ fn LeapTable.start_of(self, index: Int) -> Int {
 pub proof fn order_is_kept(leaps: LeapTable, a: Utc, b: Utc) {
   require leaps.has(a), leaps.has(b)
   claim a.is_before(b) == (leaps.elapsed_at(a) < leaps.elapsed_at(b))
+}
+
+// No time that a Utc can hold is at or after `end`, so none is ever called out of range.
+pub proof fn every_time_is_in_range(leaps: LeapTable, instant: Utc) {
+  require leaps.has(instant)
+  claim first_day * ordinary_day <= leaps.elapsed_at(instant) < leaps.end()
 }
 
 // Every instant of an inserted second reads 23:59:60 on its own day, and keeps its fraction.
