@@ -44,10 +44,42 @@ pub fn date_of(day: Day) -> time.Date { time.Date.from_day_number(day) }
 // The fraction always has nine digits, so that times sort as text.
 pub Utc is Shown {
   fn text(self) -> Text {
+    claim result == @written()
+
     face = @time_of_day()
+    prove @written() == written_as(@day, face.hour, face.minute, face.second, face.nanos)
     minute = "{date_of(@day)}T{face.hour.zero_pad(2)}:{face.minute.zero_pad(2)}"
     "{minute}:{face.second.zero_pad(2)}.{face.nanos.zero_pad(9)}Z"
   }
+}
+
+// What a time's text has to be.
+pub spec fn Utc.written(self) -> [u8] {
+  (seconds, fraction) = (@nanos / second, @nanos % second)
+  if seconds == 86_400 { return written_as(@day, 23, 59, 60, fraction) }
+  written_as(@day, seconds / 3_600, seconds % 3_600 / 60, seconds % 60, fraction)
+}
+
+spec fn written_as(day: Int, hour: Int, minute: Int, seconds: Int, fraction: Int) -> [u8] {
+  written_date(day)
+    + "T"
+    + zero_padded(hour, 2)
+    + ":"
+    + zero_padded(minute, 2)
+    + ":"
+    + zero_padded(seconds, 2)
+    + "."
+    + zero_padded(fraction, 9)
+    + "Z"
+}
+
+pub spec fn written_date(day: Int) -> [u8] { time.date_text(time.date_of_epoch_day(day)) }
+
+// A leap second is written as 23:59:60 and its fraction, after the date of the day that it ends.
+pub proof fn leap_second_is_written_60(instant: Utc) {
+  require instant.nanos >= ordinary_day
+  claim instant.written()
+    == written_date(instant.day) + "T23:59:60." + zero_padded(instant.nanos - ordinary_day, 9) + "Z"
 }
 
 pub Utc is FromText {
