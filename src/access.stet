@@ -10,7 +10,8 @@ import server/store
 import ./correlation { Correlation, Point }
 import ./counters { Reading }
 import ./leaps { LeapTable }
-import ./state { ClockKey, OnboardClock, PointKey, State, Upload, UploadKey }
+import ./packets { Packet }
+import ./state { BatchKey, ClockKey, OnboardClock, PointKey, State, Upload, UploadKey }
 import ./utc { Utc }
 
 // Who is asking. The field is private, so that handlers can't test a role or read a row themselves.
@@ -67,6 +68,10 @@ pub fn upload(state: State, viewer: Viewer, clock_id: Str, id: Str) -> (UploadKe
   key: UploadKey = (viewer.analyst(), clock_id, id)
   stored = error.found(state.uploads.get(key))
   (key, viewer.open(stored))
+}
+
+pub fn batch(state: State, viewer: Viewer, key: BatchKey) -> List<Packet> {
+  viewer.open(error.found(state.batches.get(key))).packets
 }
 
 // All that's needed to convert the readings of one of the viewer's clocks.

@@ -1,13 +1,13 @@
 // The download of an upload's packets, with their UTC times.
 import csv
-import error
 import server/http { Request, SignedIn }
 import server/sheets
 import server/verbs { Verbs }
-import ./access
+import ./access { Viewer }
 import ./correlation { Correlation, Point }
 import ./packets { Packet }
-import ./state { batch_size, database }
+import ./state { batch_size, database, Upload, UploadKey }
+import ./utc { Utc }
 
 pub fn add_routes(edit router: http.Router<Text>) {
   // Reading the most points that a clock can have takes longer than the usual limit on CPU time.
@@ -21,9 +21,14 @@ const headings: List<Text> = [
   "point_utc",
 ]
 
-// The points and leap seconds are read once, so every row agrees. The packets never change, and are
-// read a batch at a time, so that a slow client doesn't hold a view of the store.
+// The points and leap seconds are read once, so every row agrees.
 fn download(caller: SignedIn<Text>, edit out: http.Stream, request: Request, clock: Str, id: Str) {
+  // It sends the upload that was asked for, converted by that clock's own points.
+  claim before send_rows(_, _, _, _, sent_key, sent, used) {
+    access.upload(_, _, clock, id) returned (sent_key, sent)
+      and access.correlation(_, _, clock) returned used
+  }
+
   viewer = access.viewer_for(caller)
   ((key, upload), correlation) = database.read(request, state => {
     (access.upload(state, viewer, clock, id), access.correlation(state, viewer, clock))
@@ -33,23 +38,65 @@ fn download(caller: SignedIn<Text>, edit out: http.Stream, request: Request, clo
   var sheet = csv.Writer.for_programs(',')
   out.send_with(sheets.download("packets.csv", copy sheet), to => {
     sheet.write_row(headings)
-    for first in 0..upload.packet_count by batch_size {
-      // If the upload is deleted meanwhile, this breaks off the response, and the client can tell.
-      batch = database.read(request, state => {
-        viewer.open(error.found(state.batches.get((key.0, key.1, key.2, first))))
-      })
-
-      for i, packet in batch.packets {
-        sheet.write_row(row_for(first + i + 1, packet, correlation))
-      }
-
-      to.add(sheet.take_text())
-    }
+    send_rows(edit to, edit sheet, request, viewer, key, upload, correlation)
   })
+}
+
+// The packets never change, and are read a batch at a time, so that a slow client doesn't hold a
+// view of the store.
+fn send_rows(
+  edit to: http.BodyWriter,
+  edit sheet: csv.Writer,
+  request: Request,
+  viewer: Viewer,
+  key: UploadKey,
+  upload: Upload,
+  correlation: Correlation,
+) {
+  // Each of the upload's batches is written once, in order, and sent as it was written.
+  claim before write_rows(_, first, written, used) {
+    first == write_rows.calls.size * batch_size
+      and access.batch(_, _, (key.0, key.1, key.2, first)) returned written
+      and identical(used, correlation)
+  }
+
+  claim before http.BodyWriter.add(_, sent) {
+    last csv.Writer.take_text returned text and text == sent
+  }
+
+  claim after write_rows returned _ { http.BodyWriter.add called }
+  claim if succeeds {
+    write_rows.calls.size == upload.packet_count.ceil_div(batch_size)
+  }
+
+  for first in 0..upload.packet_count by batch_size {
+    invariant first == write_rows.calls.size * batch_size
+      and first < upload.packet_count + batch_size
+
+    // If the upload is deleted meanwhile, this breaks off the response, and the client can tell.
+    batch =
+      database.read(request, state => access.batch(state, viewer, (key.0, key.1, key.2, first)))
+    write_rows(edit sheet, first, batch, correlation)
+    to.add(sheet.take_text())
+  }
+}
+
+// `first` is how many of the file's packets come before these.
+fn write_rows(edit sheet: csv.Writer, first: Int, batch: [Packet], correlation: Correlation) {
+  // Each packet gets one row, in order.
+  claim csv.Writer.write_row.calls.size == batch.size
+  claim before csv.Writer.write_row(_, cells) {
+    done = csv.Writer.write_row.calls.size
+    done < batch.size and is_row(cells, first + done + 1, batch[done], correlation)
+  }
+
+  for i, packet in batch { sheet.write_row(row_for(first + i + 1, packet, correlation)) }
 }
 
 // `number` is the packet's place in its file, from 1.
 fn row_for(number: Int, packet: Packet, correlation: Correlation) -> List<Text> {
+  claim is_row(result, number, packet, correlation)
+
   identity: List<Text> = ["{number}", "{packet.apid}", "{packet.sequence}"]
   reading = packet.reading else return identity + ["", "", "no_clock", ""] + point_cells(none)
   (status, time, point): (Text, Text, Point?) = match correlation.convert(reading) {
@@ -65,4 +112,38 @@ fn row_for(number: Int, packet: Packet, correlation: Correlation) -> List<Text> 
 fn point_cells(used: Point?) -> List<Text> {
   point = used else return ["", "", ""]
   ["{point.reading.coarse}", "{point.reading.fine}", "{point.utc}"]
+}
+
+// The rest of this file says what a row has to be. None of it runs.
+
+spec fn is_row(cells: [Text], number: Int, packet: Packet, correlation: Correlation) -> Bool {
+  if cells.size != 10 { return false }
+  if cells[0] != signed_decimal(number) { return false }
+  if cells[1] != decimal(packet.apid) or cells[2] != decimal(packet.sequence) { return false }
+
+  reading = packet.reading
+    else return cells[3] == "" and cells[4] == "" and shows(cells, "no_clock", none, none)
+
+  cells[3] == decimal(reading.coarse)
+    and cells[4] == decimal(reading.fine)
+    and match correlation.convert(reading) {
+      :timed(point, time) => shows(cells, "ok", time, point)
+      :invalid => shows(cells, "invalid", none, none)
+      :no_point => shows(cells, "no_point", none, none)
+      :out_of_range(point) => shows(cells, "out_of_range", none, point)
+    }
+}
+
+// Whether a row's last five cells have this status, time and point.
+spec fn shows(cells: [Text], status: Str, time: Utc?, used: Point?) -> Bool {
+  cells.size == 10
+    and cells[5] == status
+    and (if time is some(instant) { cells[6] == instant.written() } else { cells[6] == "" })
+    and if used is some(point) {
+      cells[7] == decimal(point.reading.coarse)
+        and cells[8] == decimal(point.reading.fine)
+        and cells[9] == point.utc.written()
+    } else {
+      cells[7] == "" and cells[8] == "" and cells[9] == ""
+    }
 }
