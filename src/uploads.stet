@@ -84,6 +84,22 @@ fn receive(caller: SignedIn<Text>, edit out: http.Stream, request: Request, cloc
 data ReceivedFile { name: FileName, sha256: Text, packets: List<Packet> }
 
 fn read_file(request: Request, edit out: http.Stream, fine_bytes: FineBytes) -> ReceivedFile {
+  // The reader is given each of the file's chunks once, and what it finds is what's returned.
+  claim before packets.Reader.add(_, given) {
+    last multipart.Reader.next_chunk returned some(given)
+      and packets.Reader.add.calls.size + 1 == multipart.Reader.next_chunk.calls.size
+  }
+
+  claim before packets.Reader.finish(finished) {
+    finished.is_caught_up(fine_bytes)
+      and last multipart.Reader.next_chunk returned none
+      and packets.Reader.add.calls.size + 1 == multipart.Reader.next_chunk.calls.size
+  }
+
+  claim if succeeds {
+    last packets.Reader.finish returned found and result.packets == found
+  }
+
   var form = multipart.form(request.header("content-type"), max_files: 1)
   header = form.next_file(() => out.next_chunk(request))
     else fail error.bad_request("the form has no file", code: "no_file")
@@ -92,6 +108,8 @@ fn read_file(request: Request, edit out: http.Stream, fine_bytes: FineBytes) -> 
 
   var reader = packets.Reader(fine_bytes), hash = sha256.Sha256.new()
   while form.next_chunk(() => out.next_chunk(request)) is some(chunk) {
+    invariant reader.is_caught_up(fine_bytes)
+
     hash.add(chunk)
     reader.add(chunk)
   }
