@@ -38,8 +38,14 @@ pub fn Viewer.analyst(self) -> Str { @reader.owner }
 // and its key in step, so another owner here would be a bug.
 pub fn Viewer.open<T: Copy + Owned>(self, stored: Private<T>) -> T {
   claim stored.owner == @reader.owner
+  claim identical(result, inside(stored))
 
   stored.read(@reader) else panic("a row belongs to the analyst in its key")
+}
+
+// What a row holds. Only a claim can call this.
+pub spec fn inside<T: Copy + Owned>(stored: Private<T>) -> T {
+  stored.read(private_rows.read_as(stored.owner)) else never
 }
 
 pub fn leap_table(state: State, viewer: Viewer) -> LeapTable {

@@ -98,7 +98,8 @@ pub State is saved_state.Stored {
       and points.all_changes(before.points, (key, _, _) => key.0 == analyst)
       and uploads.all_changes(before.uploads, (key, _, _) => key.0 == analyst)
       and batches.all_changes(before.batches, (key, _, _) => key.0 == analyst)
-    tx.guard_rule("an analyst can change only their own rows", only_own_rows)
+    kept_own_rows = tx.keeps_rule("an analyst can change only their own rows", only_own_rows)
+    proved require kept_own_rows
 
     // A row's owner decides who can read it.
     true_owner = clocks.all_new_values(before.clocks, row => row.owner, id => id == analyst)
@@ -106,7 +107,8 @@ pub State is saved_state.Stored {
       and points.all_new_values(before.points, row => row.owner, id => id == analyst)
       and uploads.all_new_values(before.uploads, row => row.owner, id => id == analyst)
       and batches.all_new_values(before.batches, row => row.owner, id => id == analyst)
-    tx.guard_rule("a row belongs to the analyst who wrote it", true_owner)
+    kept_true_owner = tx.keeps_rule("a row belongs to the analyst who wrote it", true_owner)
+    proved require kept_true_owner
 
     tx.guard_rule(
       "an analyst's clocks are within the quota",
@@ -121,10 +123,14 @@ pub State is saved_state.Stored {
     )
 
     // The rest look inside the analyst's rows.
-    if only_own_rows and true_owner {
-      point_rules(before, after, edit tx)
-      upload_rules(before, after, edit tx)
-    }
+    if not (only_own_rows and true_owner) { return }
+    point_rules(before, after, edit tx)
+    upload_rules(before, after, edit tx)
+
+    in_place = batches_are_in_place(before, after, access.writer_for(tx))
+    kept_in_place =
+      tx.keeps_rule("a batch has just the packets that belong at its position", in_place)
+    proved require kept_in_place
   }
 }
 
@@ -225,4 +231,17 @@ fn upload_rules(before: State, after: State, edit tx: Tx) {
       message: "You have too much telemetry stored. Delete some uploads first.",
     )
   }
+}
+
+// With the right number of batches, this leaves no gap or overlap between them.
+fn batches_are_in_place(before: State, after: State, viewer: Viewer) -> Bool {
+  after.batches.all_changes(before.batches, ((analyst, clock, id, first), _, now) => {
+    stored = now else return true
+    upload = after.uploads.get((analyst, clock, id)) else return false
+    left = viewer.open(upload).packet_count - first
+    first >= 0
+      and first % batch_size == 0
+      and left > 0
+      and viewer.open(stored).packets.size == min(left, batch_size)
+  })
 }

@@ -75,40 +75,81 @@ test "an analyst has at most 100,000 points" {
   expect allowed == (count == 100_000)
 }
 
-// The rules count an upload's batches, and don't look inside them.
-fn add_upload(edit state: State, owner: Str, id: Str, packet_count: Size, batches: Int) {
+// Each batch is its position and its number of packets.
+fn add_upload(edit state: State, owner: Str, id: Str, packet_count: Size, batches: [(Int, Size)]) {
   upload = Upload { file_name: "night.bin", sha256: id, received_at: Moment.epoch(), packet_count }
   state.uploads.put((owner, "0", id), Private(owner, upload))
-  for i in 0..batches { add_batch(edit state, owner, id, i) }
+  for (first, size) in batches { add_batch(edit state, owner, id, first, size) }
 }
 
-fn add_batch(edit state: State, owner: Str, id: Str, number: Int) {
-  state.batches.put((owner, "0", id, number * batch_size), Private(owner, Batch { packets: [] }))
+fn add_batch(edit state: State, owner: Str, id: Str, first: Int, size: Size) {
+  packets = List.filled(size, Packet { apid: 100, sequence: 0, reading: none })
+  state.batches.put((owner, "0", id, first), Private(owner, Batch { packets }))
 }
 
-test "an upload is saved whole, under its owner's clock" {
-  expect is_allowed("ann", state => add_upload(edit state, "ann", "a", 1_001, batches: 2))
-  expect not is_allowed("ann", state => add_upload(edit state, "ann", "a", 1_001, batches: 1))
-  expect not is_allowed("ann", state => add_batch(edit state, "ann", "a", 0))
-  expect not is_allowed("bo", state => add_upload(edit state, "ann", "a", 1, batches: 1))
-  expect not is_allowed("bo", state => add_upload(edit state, "bo", "a", 1, batches: 1))
+fn add_small_upload(edit state: State, owner: Str, id: Str) {
+  add_upload(edit state, owner, id, 1, [(0, 1)])
+}
+
+fn may_save(packet_count: Size, batches: [(Int, Size)]) -> Bool {
+  is_allowed("ann", state => add_upload(edit state, "ann", "a", packet_count, batches))
+}
+
+test "an upload is saved under its owner's clock" {
+  expect is_allowed("ann", state => add_small_upload(edit state, "ann", "a"))
+  expect not is_allowed("ann", state => add_batch(edit state, "ann", "a", 0, 1))
+  expect not is_allowed("bo", state => add_small_upload(edit state, "ann", "a"))
+  expect not is_allowed("bo", state => add_small_upload(edit state, "bo", "a"))
+}
+
+test "an upload's batches hold as many packets as it has, with no gap or overlap" {
+  expect may_save(1_000, [(0, 1_000)])
+  expect may_save(1_001, [(0, 1_000), (1_000, 1)])
+
+  expect not may_save(1_001, [(0, 1_000)])
+  expect not may_save(1_001, [(0, 0), (1_000, 0)])
+  expect not may_save(1_001, [(0, 999), (1_000, 2)])
+  expect not may_save(1_001, [(0, 1_000), (1_000, 2)])
+  expect not may_save(1_001, [(0, 1_000), (999, 2)])
+  expect not may_save(1_001, [(-1_000, 1_000), (0, 1_000)])
+  expect not may_save(2_000, [(0, 1_000), (2_000, 0)])
+}
+
+test "a saved upload is never edited" {
+  expect not is_allowed_after(
+    state => add_upload(edit state, "ann", "a", 2, [(0, 2)]),
+    "ann",
+    state => add_small_upload(edit state, "ann", "a"),
+  )
+
+  other = Batch { packets: [Packet { apid: 101, sequence: 0, reading: none }] }
+  expect not is_allowed_after(
+    state => add_small_upload(edit state, "ann", "a"),
+    "ann",
+    state => state.batches.put(("ann", "0", "a", 0), Private("ann", other)),
+  )
+
+  expect not is_allowed_after(
+    state => add_small_upload(edit state, "ann", "a"),
+    "ann",
+    state => state.batches.remove(("ann", "0", "a", 0)),
+  )
 }
 
 test "an analyst has at most 10,000 uploads" {
   count = each(10_000, 10_001)
-  allowed = is_allowed(
-    "ann",
-    state => for i in 0..count { add_upload(edit state, "ann", "{i}", 1, batches: 1) },
-  )
+  allowed =
+    is_allowed("ann", state => for i in 0..count { add_small_upload(edit state, "ann", "{i}") })
   expect allowed == (count == 10_000)
 }
 
+// The rules don't look at an earlier upload's batches, which here would take gigabytes.
 test "an analyst has at most 500 million packets" {
-  set_time_limit(120s)
   count = each(500_000_000, 500_000_001)
-  allowed = is_allowed(
+  allowed = is_allowed_after(
+    state => add_upload(edit state, "ann", "earlier", count - 1, []),
     "ann",
-    state => add_upload(edit state, "ann", "a", count, count.ceil_div(batch_size)),
+    state => add_small_upload(edit state, "ann", "a"),
   )
   expect allowed == (count == 500_000_000)
 }
@@ -121,7 +162,7 @@ test "a removal leaves nothing behind" {
   )
 
   expect not is_allowed_after(
-    state => add_upload(edit state, "ann", "a", 1, batches: 1),
+    state => add_small_upload(edit state, "ann", "a"),
     "ann",
     state => state.uploads.remove(("ann", "0", "a")),
   )

@@ -14,7 +14,7 @@ import ./counters { FineBytes }
 import ./keys
 import ./packets { BadFile, max_packets, Packet }
 import ./paging { Wanted }
-import ./state { Batch, batch_size, database, FileName, State, Upload }
+import ./state { Batch, batch_size, BatchKey, database, FileName, State, Upload, UploadKey }
 
 pub fn add_routes(edit router: http.Router<Text>) {
   router.read("GET /clocks/:clock/uploads", list)
@@ -69,6 +69,13 @@ fn remove(caller: SignedIn<Text>, request: Request, clock: Str, id: Str) -> Resp
 
 // Nothing is saved until the whole body has been read, and then it's saved in one change.
 fn receive(caller: SignedIn<Text>, edit out: http.Stream, request: Request, clock: Str) {
+  // The file is read in this clock's format, and saved as it was read.
+  claim before read_file(_, _, width) {
+    any access.clock(_, _, id) returned found { id == clock and found.1.format.fine_bytes == width }
+  }
+
+  claim before save(_, _, id, saved) { id == clock and read_file returned saved }
+
   // A clock is never edited, so its format still holds when the file is saved.
   (_, onboard) =
     database.read(request, state => access.clock(state, access.viewer_for(caller), clock))
@@ -132,7 +139,19 @@ fn bad_file(take reason: error.Sentence) -> error.Error {
   error.bad_request(reason, code: "bad_packet_file")
 }
 
-fn save(edit state: State, edit tx: Tx, clock: Str, file: ReceivedFile) -> Response {
+// This is inline so that the proofs of `State.rules` can see each of its edits.
+inline fn save(edit state: State, edit tx: Tx, clock: Str, file: ReceivedFile) -> Response {
+  // A new upload is the caller's, on this clock, and its batches hold just the file's packets.
+  claim every key: UploadKey {
+    if (old state).uploads.row(key) is none and state.uploads.row(key) is some(stored) {
+      key.0 == old tx.user_id
+        and key.1 == clock
+        and access.inside(stored).sha256 == file.sha256
+        and access.inside(stored).packet_count == file.packets.size
+        and has_added(state, old state, key, file.packets, file.packets.size)
+    }
+  }
+
   viewer = access.writer_for(tx)
   ((analyst, _), _) = access.clock(state, viewer, clock)
   if state.uploads.find(it => it.contents, (analyst, clock, file.sha256)) is some((key, stored)) {
@@ -148,10 +167,37 @@ fn save(edit state: State, edit tx: Tx, clock: Str, file: ReceivedFile) -> Respo
   }
 
   state.uploads.insert((analyst, clock, id), Private(analyst, upload))
-  for first in 0..file.packets.size by batch_size {
-    batch = Batch { packets: file.packets[first..].first_items(batch_size) }
-    state.batches.insert((analyst, clock, id, first), Private(analyst, batch))
-  }
-
+  add_batches(edit state, (analyst, clock, id), file.packets)
   http.json_of(201, view(id, upload))
+}
+
+fn add_batches(edit state: State, upload: UploadKey, all: [Packet]) {
+  claim has_added(state, old state, upload, all, all.size)
+
+  for number in 0..all.size.ceil_div(batch_size) {
+    invariant has_added(state, old state, upload, all, number * batch_size)
+
+    first = number * batch_size
+    batch = Batch { packets: all[first..].first_items(batch_size) }
+    state.batches.insert((upload.0, upload.1, upload.2, first), Private(upload.0, batch))
+  }
+}
+
+// Whether the only new batches are one for each position before `end`, which holds the packets
+// that the file has there.
+spec fn has_added(now: State, was: State, upload: UploadKey, all: [Packet], end: Int) -> Bool {
+  every key: BatchKey {
+    first = key.3
+    if key.0 == upload.0
+        and key.1 == upload.1
+        and key.2 == upload.2
+        and 0 <= first < min(end, all.size)
+        and first % batch_size == 0 {
+      now.batches.row(key) is some(stored)
+        and stored.owner == upload.0
+        and access.inside(stored).packets == all[first..min(first + batch_size, all.size)]
+    } else {
+      identical(now.batches.row(key), was.batches.row(key))
+    }
+  }
 }
