@@ -11,6 +11,7 @@ import ./correlation { Correlation, Point }
 import ./counters { Reading }
 import ./leaps { LeapTable }
 import ./packets { Packet }
+import ./sound_points
 import ./state { BatchKey, ClockKey, OnboardClock, PointKey, State, Upload, UploadKey }
 import ./utc { Utc }
 
@@ -49,6 +50,8 @@ pub spec fn inside<T: Copy + Owned>(stored: Private<T>) -> T {
 }
 
 pub fn leap_table(state: State, viewer: Viewer) -> LeapTable {
+  claim result.days == sound_points.leap_days(state, viewer.reader.owner)
+
   own = state.leap_tables.get(viewer.analyst())
   days = if own is some(stored) { viewer.open(stored).days } else { leaps.announced_days() }
   LeapTable.of(days) else panic("a table's days are in order")
@@ -56,12 +59,21 @@ pub fn leap_table(state: State, viewer: Viewer) -> LeapTable {
 
 // Someone else's clock gets 404, as if it didn't exist.
 pub fn clock(state: State, viewer: Viewer, id: Str) -> (ClockKey, OnboardClock) {
+  spec asked = (viewer.reader.owner, id)
+  claim if state.clocks.row(asked) is some(row) {
+    succeeds and result == (asked, inside(row))
+  } else {
+    fails
+  }
+
   key: ClockKey = (viewer.analyst(), id)
   stored = error.found(state.clocks.get(key))
   (key, viewer.open(stored))
 }
 
 pub fn open_point(viewer: Viewer, key: PointKey, stored: Private<Utc>) -> Point {
+  claim result == sound_points.point_at(key, stored)
+
   Point { reading: Reading { coarse: key.2, fine: key.3 }, utc: viewer.open(stored) }
 }
 
@@ -71,19 +83,62 @@ pub fn open_points(viewer: Viewer, take rows: store.Iter<PointKey, Private<Utc>>
 
 // Someone else's upload gets 404, as if it didn't exist.
 pub fn upload(state: State, viewer: Viewer, clock_id: Str, id: Str) -> (UploadKey, Upload) {
+  spec asked = (viewer.reader.owner, clock_id, id)
+  claim if state.uploads.row(asked) is some(row) {
+    succeeds and result == (asked, inside(row))
+  } else {
+    fails
+  }
+
   key: UploadKey = (viewer.analyst(), clock_id, id)
   stored = error.found(state.uploads.get(key))
   (key, viewer.open(stored))
 }
 
 pub fn batch(state: State, viewer: Viewer, key: BatchKey) -> List<Packet> {
+  claim if state.batches.row(key) is some(row) {
+    succeeds and result == inside(row).packets
+  } else {
+    fails
+  }
+
   viewer.open(error.found(state.batches.get(key))).packets
+}
+
+fn points_of(state: State, viewer: Viewer, clock_key: ClockKey) -> List<Point> {
+  claim sound_points.are_points_of(result, state, clock_key)
+
+  rows = state.points.all().under(clock_key).to_list()
+  prove every (key, stored) in rows { identical(state.points.row(key), some(stored)) }
+  prove every (key, _) in rows { key.0 == clock_key.0 and key.1 == clock_key.1 }
+  prove every j in 0..rows.size {
+    every i in 0..j { rows[i].0 < rows[j].0 }
+  }
+
+  prove every key: PointKey {
+    if key.0 == clock_key.0 and key.1 == clock_key.1 and state.points.row(key) is not none {
+      any row in rows { row.0 == key }
+    }
+  }
+
+  points = rows.map(((key, stored)) => open_point(viewer, key, stored))
+  prove every i in 0..rows.size { points[i] == sound_points.point_at(rows[i].0, rows[i].1) }
+  points
 }
 
 // All that's needed to convert the readings of one of the viewer's clocks.
 pub fn correlation(state: State, viewer: Viewer, clock_id: Str) -> Correlation {
+  spec asked = (viewer.reader.owner, clock_id)
+  claim succeeds == (state.clocks.row(asked) is not none)
+  claim if succeeds {
+    state.clocks.row(asked) is some(stored)
+      and result.modulus == inside(stored).format.fine_modulus
+      and result.leaps.days == sound_points.leap_days(state, viewer.reader.owner)
+      and sound_points.are_points_of(result.points, state, asked)
+  }
+
   (key, onboard) = clock(state, viewer, clock_id)
-  points = open_points(viewer, state.points.all().under(key))
+  points = points_of(state, viewer, key)
   Correlation.of(onboard.format.fine_modulus, leap_table(state, viewer), points)
     else panic("`State.rules` keeps a clock's points possible and in order")
 }
