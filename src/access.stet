@@ -53,7 +53,7 @@ pub fn leap_table(state: State, viewer: Viewer) -> LeapTable {
   claim result.days == sound_points.leap_days(state, viewer.reader.owner)
 
   own = state.leap_tables.get(viewer.analyst())
-  days = if own is some(stored) { viewer.open(stored).days } else { leaps.announced_days() }
+  days = if own is some(stored) { viewer.open(stored).days } else { leaps.announced_days }
   LeapTable.of(days) else panic("a table's days are in order")
 }
 

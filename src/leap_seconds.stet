@@ -7,6 +7,7 @@ import server/private_rows { Private }
 import server/verbs { Verbs }
 import ./access { Viewer }
 import ./leaps
+import ./sound_points
 import ./state { database, LeapDays, State }
 import ./utc { Day }
 
@@ -51,12 +52,27 @@ fn remove(caller: SignedIn<Text>, request: Request, date: time.Date) -> Response
     viewer = access.writer_for(tx)
     days = access.leap_table(state, viewer).days
     if not days.has(day) { fail error.not_found() }
+    if state.has_point_in_leap_second(viewer.analyst(), day) {
+      fail error.conflict("A correlation point is inside that leap second.")
+    }
+
     save(edit state, viewer, days.filter(other => other != day))
     http.empty(204)
   })
 }
 
 fn save(edit state: State, viewer: Viewer, take days: List<Day>) {
+  claim state.leap_tables.differs_only_at(old state.leap_tables, viewer.analyst())
+  claim state.leap_tables.row(viewer.analyst()) is some(stored) and stored.owner == viewer.analyst()
+  claim every analyst: Text {
+    sound_points.leap_days(state, analyst)
+      == if analyst == viewer.analyst() {
+        old days
+      } else {
+        sound_points.leap_days(old state, analyst)
+      }
+  }
+
   // allow(slow-guard): a table has a few dozen days, and is seldom edited.
   state.leap_tables.put(viewer.analyst(), Private(viewer.analyst(), LeapDays { days }))
 }

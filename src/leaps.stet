@@ -62,9 +62,8 @@ const announced: List<(Int, Int)> = [
   (2016, 12),
 ]
 
-pub fn announced_days() -> List<Day> {
+pub const announced_days: List<Day> =
   announced.map(((year, month)) => Day(time.YearMonth { year, month }.last_day().day_number()))
-}
 
 // UTC only inserts a second at the end of a month.
 pub fn may_have_leap_second(day: Day) -> Bool {

@@ -57,7 +57,7 @@ test "a table may have a leap second in every month" {
 }
 
 test "the announced table takes TAI - UTC from 10 s in 1972 to 37 s in 2017" {
-  leaps = table_of(announced_days())
+  leaps = table_of(announced_days)
   expected = [("1972-06-30", 10), ("1980-01-06", 19), ("2000-01-01", 32), ("2017-01-01", 37)]
   for (date, offset) in expected {
     midnight = at("{date}T00:00:00Z")
@@ -77,6 +77,6 @@ const iers_steps: List<Int> = [
 
 test "each announced leap second is on the day that the IERS gives" {
   seconds_from_1900_to_1970 = 2_208_988_800
-  midnights = announced_days().map(day => (day + 1) * 86_400 + seconds_from_1900_to_1970)
+  midnights = announced_days.map(day => (day + 1) * 86_400 + seconds_from_1900_to_1970)
   expect midnights == iers_steps
 }

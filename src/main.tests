@@ -81,6 +81,24 @@ test "a point that's impossible, or contradicts its neighbours, is refused" with
   })
 }
 
+test "a leap second can be deleted, unless one of that analyst's points is inside it"
+    with scenarios {
+  with_server(() => {
+    (ann, bo) = (sign_up("ann"), sign_up("bo"))
+    clock = add_clock(ann)
+    expect add_point(ann, clock, 100, 0, "2015-06-30T23:59:59.999999999Z") == 201
+    expect add_point(ann, clock, 200, 0, "2016-12-31T23:59:60Z") == 201
+
+    refused = ann.delete("/leap-seconds/2016-12-31")
+    expect refused.status() == 409
+    expect refused.text_at("message") == "A correlation point is inside that leap second."
+    expect bo.delete("/leap-seconds/2016-12-31").status() == 204
+
+    expect ann.delete("/leap-seconds/2015-06-30").status() == 204
+    expect add_point(ann, clock, 101, 0, "2015-06-30T23:59:60Z") == 409
+  })
+}
+
 // `simulate(only: [])` runs this many times, with the server's tasks in different orders.
 test "of two requests at once that contradict each other, only one succeeds" with scenarios {
   with_server(() => {

@@ -1,5 +1,5 @@
 // The routes for a clock's correlation points. `State.rules` refuses a point that contradicts its
-// neighbours or the leap second table.
+// neighbours.
 import error
 import json { Json }
 import server/http { Request, Response, SignedIn }
@@ -53,6 +53,10 @@ fn add(caller: SignedIn<Text>, request: Request, clock: Str, new: PointView) -> 
     if state.points.get(key) is some(stored) {
       if viewer.open(stored) == new.utc { return http.json_of(200, new) }
       fail error.conflict("that reading already has a point, at another time", code: "point_exists")
+    }
+
+    if not access.leap_table(state, viewer).has(new.utc) {
+      fail error.conflict("The leap second table has no 23:59:60 on that day.")
     }
 
     state.points.insert(key, Private(tx.user_id, new.utc))

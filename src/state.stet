@@ -8,6 +8,7 @@ import ./correlation { Point }
 import ./counters { Format, Reading }
 import ./leaps { LeapTable }
 import ./packets { Packet }
+import ./sound_points
 import ./utc { Day, Utc }
 
 // Each analyst's quotas.
@@ -81,6 +82,19 @@ pub type State {
 
 pub State is store.Tables
 
+pub fn State.has_point_in_leap_second(self, analyst: Str, day: Day) -> Bool {
+  claim every key: PointKey {
+    if key.0 == analyst
+        and @points.row(key) is some(stored)
+        and access.inside(stored).day == day
+        and access.inside(stored).is_leap_second() {
+      result
+    }
+  }
+
+  @points.count_by(it => it.in_leap_second, (analyst, day)) > 0
+}
+
 pub const database = saved_state.Database<State>.new()
 
 pub State is saved_state.Stored {
@@ -131,6 +145,11 @@ pub State is saved_state.Stored {
     kept_in_place =
       tx.keeps_rule("a batch has just the packets that belong at its position", in_place)
     proved require kept_in_place
+
+    // Every route keeps the stored points sound, without the help of `point_rules`.
+    if not tx.skips_proof {
+      proved require if sound_points.are_possible(before) { sound_points.are_possible(after) }
+    }
   }
 }
 
@@ -168,19 +187,13 @@ fn point_rules(before: State, after: State, edit tx: Tx) {
   tx.guard_rule(
     "a point's time really happened",
     all_saved_points(before, after, viewer, (_, point) => leap_table.has(point.utc)),
-    message: "The leap second table has no 23:59:60 on that day.",
   )
 
   none_stranded = access.leap_table(before, viewer).days.all(day => {
-    leap_table.days.has(day)
-      or after.points.count_by(it => it.in_leap_second, (tx.user_id, day)) == 0
+    leap_table.days.has(day) or not after.has_point_in_leap_second(tx.user_id, day)
   })
 
-  tx.guard_rule(
-    "a leap second stays while a point is inside it",
-    none_stranded,
-    message: "A correlation point is inside that leap second.",
-  )
+  tx.guard_rule("a leap second stays while a point is inside it", none_stranded)
 }
 
 // Whether `rule` holds for each point that the change added or edited.

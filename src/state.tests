@@ -60,6 +60,34 @@ test "a point is a valid reading of its owner's clock" {
   expect not is_allowed("ann", state => state.points.put(("ann", "0", 5, 0), Private("bo", time)))
 }
 
+const leap_of_2016 = Utc { day: 17_166, nanos: utc.ordinary_day }
+
+fn clear_leap_table(edit state: State, owner: Str) {
+  state.leap_tables.put(owner, Private(owner, LeapDays { days: [] }))
+}
+
+test "a point at 23:59:60 needs that leap second in its own analyst's table" {
+  owner = each("ann", "bo")
+  allowed = is_allowed_after(
+    state => clear_leap_table(edit state, owner),
+    "ann",
+    state => add_point(edit state, "ann", 5, 0, leap_of_2016),
+  )
+
+  expect allowed == (owner == "bo")
+}
+
+test "a leap second stays while one of its own analyst's points is inside it" {
+  (owner, nanos) = (each("ann", "bo"), each(utc.ordinary_day - 1, utc.ordinary_day))
+  allowed = is_allowed_after(
+    state => add_point(edit state, "ann", 5, 0, Utc { ..leap_of_2016, nanos }),
+    owner,
+    state => clear_leap_table(edit state, owner),
+  )
+
+  expect allowed == (owner == "bo" or nanos < utc.ordinary_day)
+}
+
 test "a clock is never edited" {
   other = OnboardClock { ..clock, format: Format { fine_modulus: 2, fine_bytes: 1 } }
   expect not is_allowed("ann", state => state.clocks.put(("ann", "0"), Private("ann", other)))
