@@ -6,13 +6,12 @@ import error
 import server/http
 import server/private_rows { Private, Reader }
 import server/saved_state { Tx }
-import server/store
 import ./correlation { Correlation, Point }
 import ./counters { Reading }
 import ./leaps { LeapTable }
 import ./packets { Packet }
 import ./sound_points
-import ./state { BatchKey, ClockKey, OnboardClock, PointKey, State, Upload, UploadKey }
+import ./state { BatchKey, ClockKey, neighbours, OnboardClock, PointKey, State, Upload, UploadKey }
 import ./utc { Utc }
 
 // Who is asking. The field is private, so that handlers can't test a role or read a row themselves.
@@ -77,8 +76,23 @@ pub fn open_point(viewer: Viewer, key: PointKey, stored: Private<Utc>) -> Point 
   Point { reading: Reading { coarse: key.2, fine: key.3 }, utc: viewer.open(stored) }
 }
 
-pub fn open_points(viewer: Viewer, take rows: store.Iter<PointKey, Private<Utc>>) -> List<Point> {
-  rows.map(row => open_point(viewer, row.key(), row.value()))
+// Whether a point with this key and time would be after the one before it, and before the next.
+pub fn is_between_neighbours(state: State, viewer: Viewer, key: PointKey, time: Utc) -> Bool {
+  claim if sound_points.finds_neighbours(state.points) and sound_points.are_in_order(state) {
+    result == sound_points.fits_in(state, key, time)
+  }
+
+  (earlier, later) = neighbours(state.points, key)
+  if earlier is some(previous) and not time_of(state, viewer, previous).is_before(time) {
+    return false
+  }
+
+  if later is some(next) and not time.is_before(time_of(state, viewer, next)) { return false }
+  true
+}
+
+fn time_of(state: State, viewer: Viewer, key: PointKey) -> Utc {
+  viewer.open(state.points.get(key) else panic("a neighbour is a stored point"))
 }
 
 // Someone else's upload gets 404, as if it didn't exist.

@@ -61,6 +61,7 @@ fn remove(caller: SignedIn<Text>, request: Request, date: time.Date) -> Response
   })
 }
 
+// The claims are what the proofs of `State.rules` need to know of this edit.
 fn save(edit state: State, viewer: Viewer, take days: List<Day>) {
   claim state.leap_tables.differs_only_at(old state.leap_tables, viewer.analyst())
   claim state.leap_tables.row(viewer.analyst()) is some(stored) and stored.owner == viewer.analyst()

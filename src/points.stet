@@ -1,5 +1,4 @@
-// The routes for a clock's correlation points. `State.rules` refuses a point that contradicts its
-// neighbours.
+// The routes for a clock's correlation points.
 import error
 import json { Json }
 import server/http { Request, Response, SignedIn }
@@ -9,7 +8,8 @@ import ./access
 import ./counters { Reading }
 import ./keys
 import ./paging { Wanted }
-import ./state { database, point_key }
+import ./sound_points
+import ./state { database, point_key, PointKey, State }
 import ./utc { Utc }
 
 pub fn add_routes(edit router: http.Router<Text>) {
@@ -55,13 +55,32 @@ fn add(caller: SignedIn<Text>, request: Request, clock: Str, new: PointView) -> 
       fail error.conflict("that reading already has a point, at another time", code: "point_exists")
     }
 
+    if not access.is_between_neighbours(state, viewer, key, new.utc) {
+      fail error.conflict(
+        "A point's UTC time must be after the previous point's, and before the next one's."
+      )
+    }
+
     if not access.leap_table(state, viewer).has(new.utc) {
       fail error.conflict("The leap second table has no 23:59:60 on that day.")
     }
 
-    state.points.insert(key, Private(tx.user_id, new.utc))
+    save(edit state, key, new.utc)
     http.json_of(201, new)
   })
+}
+
+// The claims are what the proofs of `State.rules` need to know of this edit.
+fn save(edit state: State, key: PointKey, time: Utc) {
+  claim state.points.differs_only_at(old state.points, key) and (old state).points.row(key) is none
+  claim state.points.row(key) is some(stored)
+    and stored.owner == key.0
+    and access.inside(stored) == time
+  claim if sound_points.are_in_order(old state) and sound_points.fits_in(old state, key, time) {
+    sound_points.are_in_order(state)
+  }
+
+  state.points.insert(key, Private(key.0, time))
 }
 
 fn remove(

@@ -5,7 +5,7 @@ import ./access { inside }
 import ./correlation { Point }
 import ./counters { Reading }
 import ./leaps
-import ./state { ClockKey, PointKey, State }
+import ./state { ClockKey, neighbours, PointKey, Points, State }
 import ./utc { Day, Utc }
 
 pub spec fn point_at(key: PointKey, stored: Private<Utc>) -> Point {
@@ -54,4 +54,52 @@ pub spec fn are_possible(state: State) -> Bool {
   }
 }
 
-pub proof fn new_state_is_sound() { claim are_possible(State {}) }
+// Of two points of one clock, the one with the larger reading has the later time.
+pub spec fn are_in_order(state: State) -> Bool {
+  every a: PointKey {
+    every b: PointKey {
+      if comes_before(a, b)
+          and state.points.row(a) is some(first)
+          and state.points.row(b) is some(next) {
+        inside(first).is_before(inside(next))
+      }
+    }
+  }
+}
+
+// Whether a point with this key and time would be in order with each of its clock's others.
+pub spec fn fits_in(state: State, key: PointKey, time: Utc) -> Bool {
+  opaque
+
+  every other: PointKey {
+    if state.points.row(other) is some(stored) {
+      (if comes_before(other, key) { inside(stored).is_before(time) })
+        and (if comes_before(key, other) { time.is_before(inside(stored)) })
+    }
+  }
+}
+
+// Whether `neighbours` is right about this table. That's only tested, since the prover doesn't know
+// what a walk's `before` and `after` do with a key of more than two parts.
+pub spec fn finds_neighbours(points: Points) -> Bool {
+  opaque
+
+  every key: PointKey {
+    if neighbours(points, key) returns found { are_nearest(points, key, found.0, found.1) }
+  }
+}
+
+spec fn are_nearest(points: Points, key: PointKey, earlier: PointKey?, later: PointKey?) -> Bool {
+  (if earlier is some(found) { points.row(found) is not none and comes_before(found, key) })
+    and (if later is some(found) { points.row(found) is not none and comes_before(key, found) })
+    and every other: PointKey {
+      if points.row(other) is not none {
+        (if comes_before(other, key) { earlier is some(found) and not comes_before(found, other) })
+          and (if comes_before(key, other) {
+            later is some(found) and not comes_before(other, found)
+          })
+      }
+    }
+}
+
+pub proof fn new_state_is_sound() { claim are_possible(State {}) and are_in_order(State {}) }

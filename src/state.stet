@@ -82,6 +82,15 @@ pub type State {
 
 pub State is store.Tables
 
+// The keys of the same clock's nearest points, on either side of this key.
+pub fn neighbours(points: Points, key: PointKey) -> (PointKey?, PointKey?) {
+  earlier = points.all().under((key.0, key.1)).before(key).reversed().limit(1).keys()
+  later = points.all().under((key.0, key.1)).after(key).limit(1).keys()
+  (earlier.first(), later.first())
+}
+
+pub type Points = store.Table<PointKey, Private<Utc>, store.InMemory, PointIndexes>
+
 pub fn State.has_point_in_leap_second(self, analyst: Str, day: Day) -> Bool {
   claim every key: PointKey {
     if key.0 == analyst
@@ -149,6 +158,10 @@ pub State is saved_state.Stored {
     // Every route keeps the stored points sound, without the help of `point_rules`.
     if not tx.skips_proof {
       proved require if sound_points.are_possible(before) { sound_points.are_possible(after) }
+      proved require if sound_points.finds_neighbours(before.points)
+          and sound_points.are_in_order(before) {
+        sound_points.are_in_order(after)
+      }
     }
   }
 }
@@ -171,17 +184,10 @@ fn point_rules(before: State, after: State, edit tx: Tx) {
   tx.guard_rule("a point is a valid reading of a clock", valid_reading)
 
   in_order = all_saved_points(before, after, viewer, (key, point) => {
-    earlier = after.points.all().under((key.0, key.1)).before(key).reversed().limit(1)
-    later = after.points.all().under((key.0, key.1)).after(key).limit(1)
-    access.open_points(viewer, earlier).all(previous => previous.precedes(point))
-      and access.open_points(viewer, later).all(next => point.precedes(next))
+    access.is_between_neighbours(after, viewer, key, point.utc)
   })
 
-  tx.guard_rule(
-    "UTC advances from each point to the next",
-    in_order,
-    message: "A point's UTC time must be after the previous point's, and before the next one's.",
-  )
+  tx.guard_rule("UTC advances from each point to the next", in_order)
 
   leap_table = access.leap_table(after, viewer)
   tx.guard_rule(

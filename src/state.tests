@@ -60,6 +60,50 @@ test "a point is a valid reading of its owner's clock" {
   expect not is_allowed("ann", state => state.points.put(("ann", "0", 5, 0), Private("bo", time)))
 }
 
+test "a point is after the one before it, and before the next" {
+  (coarse, fine) = each((10, 4), (10, 6), (19, 999), (20, 1))
+  number = each(99, 100, 101, 199, 200, 201)
+  allowed = is_allowed_after(
+    state => {
+      add_point(edit state, "ann", 10, 5, second_of_2020(100))
+      add_point(edit state, "ann", 20, 0, second_of_2020(200))
+    },
+    "ann",
+    state => add_point(edit state, "ann", u32(coarse), u32(fine), second_of_2020(number)),
+  )
+
+  expect allowed == match (coarse, fine) {
+    (10, 4) => number < 100
+    (20, 1) => number > 200
+    else => 100 < number < 200
+  }
+}
+
+// 81 keys, in which each name is a prefix of the next, and each counter has both ends of its range.
+fn awkward_keys() -> List<PointKey> {
+  names: List<Text> = ["a", "a1", "a10"]
+  counts: List<u32> = [0, 256, 0xffff_ffff]
+  List.filled_by(81, i => (names[i / 27], names[i / 9 % 3], counts[i / 3 % 3], counts[i % 3]))
+}
+
+// The proof that points stay in order takes this for granted, as `finds_neighbours`.
+test "a key's neighbours are the nearest points of its own clock" (is_stored: [Bool; 81]) {
+  keys = awkward_keys()
+  var state = State {}, stored = List<PointKey>()
+  for i, key in keys {
+    if not is_stored[i] { continue }
+    state.points.put(key, Private(key.0, second_of_2020(i)))
+    stored.push(key)
+  }
+
+  for key in keys {
+    own = stored.filter(other => other.0 == key.0 and other.1 == key.1).sorted()
+    (earlier, later) = neighbours(state.points, key)
+    expect earlier == own.filter(other => other < key).last()
+    expect later == own.filter(other => other > key).first()
+  }
+}
+
 const leap_of_2016 = Utc { day: 17_166, nanos: utc.ordinary_day }
 
 fn clear_leap_table(edit state: State, owner: Str) {
