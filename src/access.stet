@@ -49,6 +49,7 @@ pub spec fn inside<T: Copy + Owned>(stored: Private<T>) -> T {
 }
 
 pub fn leap_table(state: State, viewer: Viewer) -> LeapTable {
+  claim never panics except [Viewer.open]
   claim result.days == sound_points.leap_days(state, viewer.reader.owner)
 
   own = state.leap_tables.get(viewer.analyst())
@@ -151,8 +152,14 @@ pub fn correlation(state: State, viewer: Viewer, clock_id: Str) -> Correlation {
       and sound_points.are_points_of(result.points, state, asked)
   }
 
+  // So the panic below can't happen in any state that the routes can reach.
+  claim if sound_points.are_possible(state) and sound_points.are_in_order(state) {
+    Correlation.of never returned none
+  }
+
   (key, onboard) = clock(state, viewer, clock_id)
   points = points_of(state, viewer, key)
+  proof sound_points.stored_points_are_sound(state, key, onboard.format.fine_modulus, points)
   Correlation.of(onboard.format.fine_modulus, leap_table(state, viewer), points)
     else panic("`State.rules` keeps a clock's points possible and in order")
 }

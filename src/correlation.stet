@@ -210,3 +210,25 @@ pub proof fn points_are_exact(clock: Correlation, index: Int) {
   claim clock.convert(clock.points[index].reading)
     == :timed(clock.points[index], clock.points[index].utc)
 }
+
+// A packet that was sent during an inserted second gets 23:59:60 on that day, with its fraction.
+pub proof fn leap_second_is_kept(
+  clock: Correlation,
+  index: Int,
+  reading: Reading,
+  day: Day,
+  fraction: Int,
+) {
+  require reading.fine < clock.modulus, clock.is_latest_point(index, reading)
+  require clock.leaps.days.has(day), 0 <= fraction < second
+  require clock.elapsed_in_segment(index, reading)
+    == clock.leaps.elapsed_at(Utc { day, nanos: 0 }) + 86_400 * second + fraction
+  claim clock.convert(reading) is :timed(_, time)
+    and time.written() == utc.written_date(day) + "T23:59:60." + zero_padded(fraction, 9) + "Z"
+
+  leaps.every_time_is_in_range(clock.leaps, Utc { day, nanos: 86_400 * second + fraction })
+  if clock.convert(reading) is :timed(_, time) {
+    leaps.leap_second_reads_60(clock.leaps, day, fraction, time)
+    utc.leap_second_is_written_60(time)
+  }
+}
