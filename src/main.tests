@@ -2,7 +2,7 @@
 import tasks
 import server/access_test { Customer }
 import server/request_search
-import server/scenarios { anonymous, kill, start, wait }
+import server/scenarios { anonymous, kill, Reply, start, TestClient, wait }
 import server/two_worlds
 import ./steps {
   add_clock, add_point, add_station, log_in, packet_file, send_form, sheet_path, sign_up, upload,
@@ -353,16 +353,56 @@ test "no sequence of requests breaks a rule" (seed: request_search.Seed) with sc
   request_search.run(with_server, seed, set_up_customer)
 }
 
-// This runs in two worlds, and Ann adds her clock in only one. Then Bo and a guest try every route,
-// and the test fails if they're sent anything different.
-test "nobody else can tell that Ann has added a clock" with scenarios {
-  set_time_limit(5m)
+type Secret = clock | point | upload | key | added_leap_second | removed_leap_second
+
+// Does something that only this analyst may know of, on an empty clock of theirs.
+fn make_secret(analyst: TestClient, clock: Str, secret: Secret) -> Reply {
+  match secret {
+    :clock => analyst.post("/clocks", `{"name":"lander","fine_modulus":256,"fine_bytes":1}`)
+    :point => analyst.post("{clock}/points", `{"coarse":7,"fine":0,"utc":"2015-06-30T23:59:60Z"}`)
+    :upload => upload(analyst, clock, packet_file([(8, 0)]))
+    :key => analyst.post("/keys", "label=dish&password={analyst.name}+password", :form)
+    :added_leap_second => analyst.post("/leap-seconds", `{"date":"2028-12-31"}`)
+    :removed_leap_second => analyst.delete("/leap-seconds/2012-06-30")
+  }
+}
+
+// This runs in two worlds, and Ann makes her secret in only one. Then Bo, his station and a guest
+// try every route, and the test fails if they're sent anything different.
+test "nobody else can tell what Ann has saved" with scenarios {
+  set_time_limit(10m)
+  secret = each(Secret.all)
   two_worlds.run(with_server, worlds => {
-    (ann, bo) = (set_up_customer("ann").people[0], set_up_customer("bo").people[0])
-    _ = worlds.secretly(
+    (ann, others) = (sign_up("ann"), set_up_customer("bo").people)
+    (bo, anns_clock) = (others[0], add_clock(ann))
+    made = worlds.secretly(
       owner: ann,
-      outsiders: [bo, anonymous()],
-      () => ann.post("/clocks", `{"name":"lander","fine_modulus":256,"fine_bytes":1}`),
+      outsiders: others + [anonymous()],
+      () => make_secret(ann, anns_clock, secret),
     )
+
+    // Bo asks for it by name.
+    expect bo.delete("{anns_clock}/points/7/0").status() == 404
+    expect bo.delete(anns_clock).status() == 404
+    match secret {
+      :clock => expect bo.delete("/clocks/{made.text_at("id")}").status() == 404
+      :key => expect bo.delete("/keys/{made.text_at("id")}").status() == 404
+      :upload => expect bo.get(sheet_path(anns_clock, made)).status() == 404
+      else => {}
+    }
+
+    // He removes the leap second that her point is in, and puts it back.
+    expect bo.delete("/leap-seconds/2015-06-30").status() == 204
+    expect bo.post("/leap-seconds", `{"date":"2015-06-30"}`).status() == 201
+
+    // He saves the very same things, each of which is new to him, and converts a packet by them.
+    bos_clock = add_clock(bo)
+    for same in Secret.all {
+      reply = make_secret(bo, bos_clock, same)
+      expect reply.status() == if same is :removed_leap_second { 204 } else { 201 }
+      if same is :upload { expect bo.get(sheet_path(bos_clock, reply)).contains(",ok,") }
+    }
+
+    expect bo.delete(add_clock(bo)).status() == 204
   })
 }
