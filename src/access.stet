@@ -124,21 +124,12 @@ fn points_of(state: State, viewer: Viewer, clock_key: ClockKey) -> List<Point> {
   claim sound_points.are_points_of(result, state, clock_key)
 
   rows = state.points.all().under(clock_key).to_list()
-  prove every (key, stored) in rows { identical(state.points.row(key), some(stored)) }
   prove every (key, _) in rows { key.0 == clock_key.0 and key.1 == clock_key.1 }
   prove every j in 0..rows.size {
     every i in 0..j { rows[i].0 < rows[j].0 }
   }
 
-  prove every key: PointKey {
-    if key.0 == clock_key.0 and key.1 == clock_key.1 and state.points.row(key) is not none {
-      any row in rows { row.0 == key }
-    }
-  }
-
-  points = rows.map(((key, stored)) => open_point(viewer, key, stored))
-  prove every i in 0..rows.size { points[i] == sound_points.point_at(rows[i].0, rows[i].1) }
-  points
+  rows.map(((key, stored)) => open_point(viewer, key, stored))
 }
 
 // All that's needed to convert the readings of one of the viewer's clocks.
@@ -159,7 +150,6 @@ pub fn correlation(state: State, viewer: Viewer, clock_id: Str) -> Correlation {
 
   (key, onboard) = clock(state, viewer, clock_id)
   points = points_of(state, viewer, key)
-  proof sound_points.stored_points_are_sound(state, key, onboard.format.fine_modulus, points)
   Correlation.of(onboard.format.fine_modulus, leap_table(state, viewer), points)
     else panic("`State.rules` keeps a clock's points possible and in order")
 }

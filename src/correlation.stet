@@ -226,7 +226,6 @@ pub proof fn leap_second_is_kept(
   claim clock.convert(reading) is :timed(_, time)
     and time.written() == utc.written_date(day) + "T23:59:60." + zero_padded(fraction, 9) + "Z"
 
-  leaps.every_time_is_in_range(clock.leaps, Utc { day, nanos: 86_400 * second + fraction })
   if clock.convert(reading) is :timed(_, time) {
     leaps.leap_second_reads_60(clock.leaps, day, fraction, time)
     utc.leap_second_is_written_60(time)

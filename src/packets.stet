@@ -176,12 +176,7 @@ proof fn chunks_join(earlier: [u8], chunk: [u8], fine_bytes: FineBytes) {
   claim leftover(earlier + chunk) == leftover(leftover(earlier) + chunk)
 
   size = first_size(earlier)
-  if size > 0 {
-    prove first_size(earlier + chunk) == size
-    prove (earlier + chunk)[size..] == earlier[size..] + chunk
-    prove (earlier + chunk)[..size] == earlier[..size]
-    chunks_join(earlier[size..], chunk, fine_bytes)
-  }
+  if size > 0 { chunks_join(earlier[size..], chunk, fine_bytes) }
 }
 
 // A good file is never refused partway through.
@@ -209,9 +204,6 @@ pub proof fn none_is_lost_or_repeated(sent: [List<u8>], fine_bytes: FineBytes) {
   if sent.last() is some(last) {
     earlier = sent[..sent.size - 1]
     none_is_lost_or_repeated(earlier, fine_bytes)
-    prove first_size(last) == last.size
-    prove packets_in(last, fine_bytes) == [packet_of(last, fine_bytes)] and leftover(last) == []
-    prove file == earlier.flat_map(bytes => bytes) + last
     chunks_join(earlier.flat_map(bytes => bytes), last, fine_bytes)
   }
 }

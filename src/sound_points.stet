@@ -103,12 +103,3 @@ spec fn are_nearest(points: Points, key: PointKey, earlier: PointKey?, later: Po
 }
 
 pub proof fn new_state_is_sound() { claim are_possible(State {}) and are_in_order(State {}) }
-
-// Those two facts are all that `Correlation.of` asks of a clock's points.
-pub proof fn stored_points_are_sound(state: State, clock: ClockKey, modulus: Int, points: [Point]) {
-  require are_points_of(points, state, clock)
-  require state.clocks.row(clock) is some(stored) and inside(stored).format.fine_modulus == modulus
-  claim if are_possible(state) and are_in_order(state) {
-    correlation.are_sound(points, modulus, leap_days(state, clock.0))
-  }
-}

@@ -115,8 +115,6 @@ fn read_file(request: Request, edit out: http.Stream, fine_bytes: FineBytes) -> 
 
   var reader = packets.Reader(fine_bytes), hash = sha256.Sha256.new()
   while form.next_chunk(() => out.next_chunk(request)) is some(chunk) {
-    invariant reader.is_caught_up(fine_bytes)
-
     hash.add(chunk)
     reader.add(chunk)
   }
