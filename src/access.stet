@@ -123,13 +123,29 @@ pub fn batch(state: State, viewer: Viewer, key: BatchKey) -> List<Packet> {
 fn points_of(state: State, viewer: Viewer, clock_key: ClockKey) -> List<Point> {
   claim sound_points.are_points_of(result, state, clock_key)
 
-  rows = state.points.all().under(clock_key).to_list()
-  prove every (key, _) in rows { key.0 == clock_key.0 and key.1 == clock_key.1 }
-  prove every j in 0..rows.size {
-    every i in 0..j { rows[i].0 < rows[j].0 }
+  var points = List<Point>()
+  for row in state.points.all().under(clock_key) {
+    invariant every point in points { sound_points.is_stored(state, clock_key, point) }
+    invariant every key: PointKey {
+      if key.0 == clock_key.0 and key.1 == clock_key.1 and state.points.row(key) is some(stored) {
+        if _rest.rows_left().has(key) {
+          every point in points {
+            point.reading.is_before(Reading { coarse: key.2, fine: key.3 })
+          }
+        } else {
+          points.has(sound_points.point_at(key, stored))
+        }
+      }
+    }
+
+    invariant every j in 0..points.size {
+      every i in 0..j { points[i].reading.is_before(points[j].reading) }
+    }
+
+    points.push(open_point(viewer, row.key(), row.value()))
   }
 
-  rows.map(((key, stored)) => open_point(viewer, key, stored))
+  points
 }
 
 // All that's needed to convert the readings of one of the viewer's clocks.
