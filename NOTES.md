@@ -27,6 +27,7 @@
 4. Within one correlation segment, a larger clock reading never gives an earlier UTC time.
 5. An accepted file is kept whole and once: its spreadsheet has one row for each of its packets.
 6. Nobody sees or changes another analyst's data.
+7. A clock's stored points are valid readings, advance in UTC, and agree with the leap second table.
 
 ## Other rules
 

@@ -80,23 +80,63 @@ Sending the same point, leap second or file again gets 200 in place of 201, and 
 
 ## What's proved, and what isn't
 
-**Proved,** for any reading, given a clock's points and leap second table:
+The proofs trust sign-in, the store and the other libraries. They're about requests that finish, so
+they don't promise that there's time or memory enough.
+
+### Proved
+
+**Converting a reading,** given a clock's points and leap second table:
 - The point that's used is the latest at or before the reading, and later points have no effect.
 - The time is exactly the one described above, counting leap seconds, and a point's own reading
   gets that point's time. The arithmetic never overflows.
 - A reading is invalid, and gets no time, exactly when its fine counter is at or above the modulus.
-- A time inside an inserted leap second has hour 23, minute 59, second 60 and its fraction, on the
-  day that the second ends.
+- A time inside an inserted leap second is written as 23:59:60 and its fraction, after the date of
+  the day that the second ends.
 - Within one segment, a larger reading never gives an earlier time.
 
-It's also proved that the contents of a stored row are opened only for the analyst who owns it.
-That trusts sign-in and the store.
+**Reading and saving a file:**
+- However a file is cut into chunks, the reader accepts it exactly when it's 1 to 1,000,000 whole
+  packets of version 0. Each packet comes out once, in order, with the APID, sequence count and
+  counters that its bytes hold.
+- When an upload is saved, it has just those packets, each at its position in the file.
 
-**Checked on every change:** an analyst changes only their own rows; a clock's points are valid
-readings, advance in UTC and agree with the leap second table; an upload is saved and removed with
-all of its batches of packets; and the quotas hold.
+**The stored points,** for every route, including any that's added later:
+- Each point is a valid reading of a stored clock, and is at 23:59:60 only if its analyst's table
+  has that leap second.
+- A clock's points advance in UTC. This takes for granted that the store finds a point's two
+  nearest neighbours, which is only tested.
+- While those hold, a download never rejects the stored points or the leap second table.
 
-**Only tested:** reading packet files, finding the right clock's points and table, the list of past
-leap seconds, reading and writing times as text, the spreadsheet's cells, what an API key may do,
-and surviving crashes and races. test/largest.py checks a million rows against a reference in
-Python, and slow/limits.sh does so with a file of nearly 4 GiB and 100,000 points.
+These start from an empty store, so they don't cover data that another program has edited.
+
+**A download:**
+- Its rows are converted by all of that clock's stored points and no others, its modulus, and the
+  analyst's own table.
+- If the rows are sent to the end, each of the upload's stored packets has one, in order. The row
+  holds the packet's number and counters, and the status, time and point that the conversion gave.
+  The proof ends at the cells that are given to the CSV writer, and at handing its text to the
+  response.
+
+**Privacy:** the contents of a stored row are opened only for the analyst who owns it, and no route
+changes another analyst's clocks, points, uploads or table.
+
+### Checked on every change
+
+A change that breaks one of these saves nothing:
+- The rules above on points, on a batch's position and size, and on changing only your own rows.
+- An upload is saved and removed with all of its batches of packets, is never edited, and belongs
+  to a clock. A clock has each file once.
+- A clock is never edited, a leap second table is in order, and the quotas hold.
+
+### Only tested
+
+- That a valid request is accepted and answered, and that a point or a leap second is saved as it
+  was sent. That includes reading times from text.
+- Taking a file out of its multipart form, its hash, and the offset that a refusal gives.
+- The spreadsheet's headings, and the CSV that reaches the client. test/largest.py checks a million
+  rows against a reference in Python, and slow/limits.sh does so with a file of nearly 4 GiB and
+  100,000 points.
+- The 27 past leap seconds, each of which is compared with the IERS's list.
+- That no reply tells anyone else of an analyst's clock, point, upload, key or edit to their table,
+  even if they save the same things themselves. How long a reply takes isn't compared.
+- What an API key may do, and surviving crashes and races.

@@ -4,8 +4,13 @@
 // What must never happen, and what stops it:
 // - A packet is converted through the wrong point, or gets a time though its fine counter is out of
 //   range. The claims on `Correlation.convert` refuse that, as does `later_points_have_no_effect`.
-// - A leap second reads as the next day. See `leaps.leap_second_reads_60`.
+// - A leap second reads as the next day. See `correlation.leap_second_is_kept`.
 // - Time runs backward within a segment. See `correlation.time_never_runs_back`.
+// - A row shows something other than its packet's conversion, or a download misses a point. The
+//   claims in spreadsheet.stet and on `access.correlation` refuse that.
+// - Stored points contradict each other or the leap second table, so that downloads fail.
+//   `State.rules` refuses that, and proves that every route keeps sound_points.stet's facts true.
+// - A packet is lost, repeated or moved. The claims in packets.stet and uploads.stet refuse that.
 // - A file is kept in part, or twice. `State.rules` and the index of uploads refuse that.
 // - Someone reads another analyst's data. access.stet's claims refuse that, whichever route tries.
 // - Someone changes another analyst's data. `State.rules` refuses that, whichever route tries.
