@@ -4,10 +4,12 @@ spreadsheet against a reference that's written with Python's own calendar.
 
 POINTS and PAYLOAD_BYTES raise the other sizes, as slow/limits.sh does.
 """
-import bisect, http.client, json, os, random, struct, subprocess, time
+import bisect, json, os, random, struct, time
 from concurrent.futures import ThreadPoolExecutor
 from datetime import datetime, timedelta
 from functools import cache
+
+from api import FORM_END, FORM_START, FORM_TYPE, Analyst, connect, start
 
 PACKETS = 1_000_000
 POINTS = int(os.environ.get("POINTS", 200))
@@ -17,7 +19,6 @@ MODULUS, SECOND = 4_000_000_000, 10**9
 # The night runs from 18:00 on the last day of 2016, through its leap second, to 06:00.
 DUSK, LEAP, NIGHT = datetime(2016, 12, 31, 18), 6 * 3600, 12 * 3600
 FIRST_COARSE = 2**32 - NIGHT - 1
-headers = {}
 
 
 @cache
@@ -44,44 +45,24 @@ def expected_cells(points, coarse, fine):
     return f"ok,{utc(nanos + since)},{ticks // MODULUS},{ticks % MODULUS},{utc(nanos)}"
 
 
-def start():
-    server = subprocess.Popen([os.environ["PROGRAM"]], stdout=subprocess.PIPE)
-    assert server.stdout.readline(), "the server didn't start"
-    return server
-
-
-def connect():
-    return http.client.HTTPConnection("127.0.0.1", int(os.environ["PORT"]), timeout=300)
-
-
-def call(status, method, path, body=None, content_type="application/json", connection=None):
-    link = connection or connect()
-    body = json.dumps(body) if isinstance(body, dict) else body
-    link.request(method, path, body, {"content-type": content_type, **headers})
-    response = link.getresponse()
-    reply = response.read().decode()
-    assert response.status == status, (method, path, response.status, reply[:200])
-    return reply
-
-
 def add_points(clock, points):
     connection = connect()
     for ticks, nanos in points:
         point = {"coarse": ticks // MODULUS, "fine": ticks % MODULUS, "utc": utc(nanos)}
-        call(201, "POST", f"{clock}/points", point, connection=connection)
+        ann.call(201, "POST", f"{clock}/points", point, connection=connection)
 
 
 def upload(status, clock, readings):
     def body():
-        yield b'--cut\r\nContent-Disposition: form-data; name="file"; filename="night.bin"\r\n\r\n'
+        yield FORM_START
         for first in range(0, len(readings), 1000):
             yield b"".join(
                 struct.pack(">HHHII", 0x0FFE, 0xFFFF, 7 + len(PAYLOAD), *reading) + PAYLOAD
                 for reading in readings[first : first + 1000]
             )
-        yield b"\r\n--cut--\r\n"
+        yield FORM_END
 
-    return call(status, "POST", f"{clock}/uploads", body(), "multipart/form-data; boundary=cut")
+    return ann.call(status, "POST", f"{clock}/uploads", body(), FORM_TYPE)
 
 
 def timed(label, work):
@@ -98,10 +79,8 @@ readings = [(FIRST_COARSE + i * NIGHT // PACKETS, rng.getrandbits(32)) for i in 
 
 server = start()
 try:
-    joined = call(200, "POST", "/join", {"name": "ann", "password": "a long password"})
-    headers["authorization"] = "Bearer " + json.loads(joined)["token"]
-    made = call(201, "POST", "/clocks", {"name": "probe", "fine_modulus": MODULUS, "fine_bytes": 4})
-    clock = "/clocks/" + json.loads(made)["id"]
+    ann = Analyst("ann")
+    clock = ann.add_clock(MODULUS, fine_bytes=4)
     with ThreadPoolExecutor(8) as pool:
         timed("points", lambda: list(pool.map(lambda i: add_points(clock, points[i::8]), range(8))))
 
@@ -111,7 +90,7 @@ try:
     server.wait()
     server = timed("restart", start)
 
-    sheet = timed("download", lambda: call(200, "GET", f"{path}/packets.csv"))
+    sheet = timed("download", lambda: ann.call(200, "GET", f"{path}/packets.csv"))
     assert ",ok,2016-12-31T23:59:60." in sheet
     rows = sheet.splitlines()[1:]
     assert len(rows) == PACKETS, len(rows)
@@ -119,8 +98,8 @@ try:
         expected = f"{number},2046,16383,{coarse},{fine},{expected_cells(points, coarse, fine)}"
         assert row == expected, (row, expected)
 
-    timed("delete the upload", lambda: call(204, "DELETE", path))
-    timed("delete the clock", lambda: call(204, "DELETE", clock))
+    timed("delete the upload", lambda: ann.call(204, "DELETE", path))
+    timed("delete the clock", lambda: ann.call(204, "DELETE", clock))
 finally:
     server.kill()
     server.wait()
