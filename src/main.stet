@@ -25,6 +25,7 @@ import server/members
 import server/private_rows
 import server/saved_state
 import server/saved_state_disk
+import server/slots
 import ./access
 import ./accounts
 import ./clocks
@@ -41,6 +42,12 @@ import ./uploads
 // - It doesn't follow a row's contents once they're read. Nor does it hide keys, counts or what's
 //   in an index, and `==` can confirm an exact guess.
 claim never uses private_rows.read_as except [access.viewer_for, access.writer_for]
+
+// A handler that streams keeps its memory for as long as its client likes. So whichever route does
+// that, it first has to get one of a limited number of slots.
+claim before http.Stream.next_chunk(_, _) inside slots.run_when_free { true }
+claim before http.Stream.each_chunk(_, _, _) inside slots.run_when_free { true }
+claim before http.Stream.send_with(_, _, _) inside slots.run_when_free { true }
 
 fn add_routes(edit router: http.Router<Text>) {
   accounts.add_routes(edit router)
