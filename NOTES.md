@@ -28,6 +28,7 @@
 5. An accepted file is kept whole and once: its spreadsheet has one row for each of its packets.
 6. Nobody sees or changes another analyst's data.
 7. A clock's stored points are valid readings, advance in UTC, and agree with the leap second table.
+8. One analyst's uploads and downloads, however many or slow, hold a bounded amount of memory.
 
 ## Other rules
 
@@ -50,5 +51,7 @@
   name has at most 255 bytes.
 - An analyst may have 1,000 clocks, 100,000 points, 10,000 uploads and 500 million stored packets.
   Past that, a write gets 409.
+- An analyst and their keys may have 8 uploads and 8 downloads running at once. Any more wait their
+  turn, and get 429 with `Retry-After` if it hasn't come in a minute.
 - An account can't be deleted, and its password can't be changed.
 - A download breaks off if its upload is deleted meanwhile.

@@ -120,6 +120,9 @@ These start from an empty store, so they don't cover data that another program h
 **Privacy:** the contents of a stored row are opened only for the analyst who owns it, and no route
 changes another analyst's clocks, points, uploads or table.
 
+**Sharing the server:** a route reads an upload's chunks, or sends a download's, only while it holds
+a slot. How many slots an analyst gets is only tested.
+
 ### Checked on every change
 
 A change that breaks one of these saves nothing:
@@ -139,4 +142,6 @@ A change that breaks one of these saves nothing:
 - The 27 past leap seconds, each of which is compared with the IERS's list.
 - That no reply tells anyone else of an analyst's clock, point, upload, key or edit to their table,
   even if they save the same things themselves. How long a reply takes isn't compared.
+- That one analyst's stalled uploads or downloads leave room for another's largest file, on a server
+  with 512 MB (test/crowding.py).
 - What an API key may do, and surviving crashes and races.

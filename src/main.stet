@@ -14,6 +14,8 @@
 // - A file is kept in part, or twice. `State.rules` and the index of uploads refuse that.
 // - Someone reads another analyst's data. access.stet's claims refuse that, whichever route tries.
 // - Someone changes another analyst's data. `State.rules` refuses that, whichever route tries.
+// - One analyst's slow uploads or downloads take the memory that the others need. transfers.stet
+//   limits them, and the claims below make each streaming route get a slot.
 
 import cores
 import settings
@@ -44,7 +46,7 @@ import ./uploads
 claim never uses private_rows.read_as except [access.viewer_for, access.writer_for]
 
 // A handler that streams keeps its memory for as long as its client likes. So whichever route does
-// that, it first has to get one of a limited number of slots.
+// that, it first has to get one of a limited number of slots, as from `transfers.in_turn`.
 claim before http.Stream.next_chunk(_, _) inside slots.run_when_free { true }
 claim before http.Stream.each_chunk(_, _, _) inside slots.run_when_free { true }
 claim before http.Stream.send_with(_, _, _) inside slots.run_when_free { true }

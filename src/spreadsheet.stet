@@ -7,12 +7,13 @@ import ./access { Viewer }
 import ./correlation { Correlation, Point }
 import ./packets { Packet }
 import ./state { batch_size, database, Upload, UploadKey }
+import ./transfers
 import ./utc { Utc }
 
 pub fn add_routes(edit router: http.Router<Text>) {
   // Reading the most points that a clock can have takes longer than the usual limit on CPU time.
   router.with(http.Options { cpu: 5s }, group => {
-    group.stream("GET /clocks/:clock/uploads/:id/packets.csv", download)
+    group.stream("GET /clocks/:clock/uploads/:id/packets.csv", download_in_turn)
   })
 }
 
@@ -20,6 +21,16 @@ const headings: List<Text> = [
   "packet", "apid", "sequence", "coarse", "fine", "status", "utc", "point_coarse", "point_fine",
   "point_utc",
 ]
+
+fn download_in_turn(
+  caller: SignedIn<Text>,
+  edit out: http.Stream,
+  request: Request,
+  clock: Str,
+  id: Str,
+) {
+  transfers.in_turn(caller, :download, () => download(caller, edit out, request, clock, id))
+}
 
 // The points and leap seconds are read once, so every row agrees.
 fn download(caller: SignedIn<Text>, edit out: http.Stream, request: Request, clock: Str, id: Str) {

@@ -15,6 +15,7 @@ import ./keys
 import ./packets { BadFile, max_packets, Packet }
 import ./paging { Wanted }
 import ./state { Batch, batch_size, BatchKey, database, FileName, State, Upload, UploadKey }
+import ./transfers
 
 pub fn add_routes(edit router: http.Router<Text>) {
   router.read("GET /clocks/:clock/uploads", list)
@@ -27,7 +28,10 @@ pub fn add_routes(edit router: http.Router<Text>) {
 
   large = http.Options { max_body: 4 << 30, stream_body: true, time_limit: 4h, cpu: 5s }
   router.with(keys.accepted, stations => {
-    stations.with(large, group => group.write_stream("POST /clocks/:clock/uploads", receive))
+    stations.with(
+      large,
+      group => group.write_stream("POST /clocks/:clock/uploads", receive_in_turn),
+    )
   })
 }
 
@@ -65,6 +69,10 @@ fn remove(caller: SignedIn<Text>, request: Request, clock: Str, id: Str) -> Resp
     _ = state.batches.remove_range(:under(key))
     http.empty(204)
   })
+}
+
+fn receive_in_turn(caller: SignedIn<Text>, edit out: http.Stream, request: Request, clock: Str) {
+  transfers.in_turn(caller, :upload, () => receive(caller, edit out, request, clock))
 }
 
 // Nothing is saved until the whole body has been read, and then it's saved in one change.
