@@ -155,6 +155,23 @@ test "nothing is kept of a bad upload" with scenarios {
   })
 }
 
+test "a form's text fields are ignored, whatever bytes they hold" with scenarios {
+  with_server(() => {
+    ann = sign_up("ann")
+    tromso_in_latin_1 = concat(["Troms", [0xf8]])
+    body = concat([
+      "--cut\r\nContent-Disposition: form-data; name=\"station\"\r\n\r\n",
+      tromso_in_latin_1,
+      "\r\n--cut\r\nContent-Disposition: form-data; name=\"file\"; filename=\"a\"\r\n\r\n",
+      packet_file([(1, 0)]),
+      "\r\n--cut--\r\n",
+    ])
+
+    sender = ann.with_header("content-type", "multipart/form-data; boundary=cut")
+    expect sender.call_with_bytes("POST", "{add_clock(ann)}/uploads", body).status() == 201
+  })
+}
+
 test "a night across a leap second is converted, in the file's order, after a crash"
     with scenarios {
   with_server(() => {
