@@ -45,6 +45,7 @@
   its points, and is refused while it has uploads.
 - A file that's empty, ends inside a packet, or has a packet whose version isn't 0, is refused whole.
   The message gives the byte offset of a bad packet.
+- An upload's text fields are ignored.
 - Only each packet's APID, sequence count and counters are kept, and not its payload. A packet that
   a file repeats gets a row each time.
 - Two files are the same if their SHA-256 is, within one clock. The first one's name is kept, and a

@@ -127,7 +127,7 @@ fn read_file(request: Request, edit out: http.Stream, fine_bytes: FineBytes) -> 
     reader.add(chunk)
   }
 
-  _ = form.finish()
+  _ = form.finish_as_bytes()
   ReceivedFile { name, sha256: codec.hex(hash.digest()), packets: reader.finish() }
 }
 
