@@ -99,6 +99,8 @@ they don't promise that there's time or memory enough.
   packets of version 0. Each packet comes out once, in order, with the APID, sequence count and
   counters that its bytes hold.
 - When an upload is saved, it has just those packets, each at its position in the file.
+- A file's hash is the SHA-256 of all of its bytes. The file is accepted only after a change has
+  succeeded that left an upload with that hash on the sender's clock.
 
 **The stored points,** for every route, including any that's added later:
 - Each point is a valid reading of a stored clock, and is at 23:59:60 only if its analyst's table
@@ -135,7 +137,7 @@ A change that breaks one of these saves nothing:
 
 - That a valid request is accepted and answered, and that a point or a leap second is saved as it
   was sent. That includes reading times from text.
-- Taking a file out of its multipart form, its hash, and the offset that a refusal gives.
+- Taking a file out of its multipart form, and the offset that a refusal gives.
 - The spreadsheet's headings, and the CSV that reaches the client. test/largest.py checks a million
   rows against a reference in Python, and slow/limits.sh does so with a file of nearly 4 GiB and
   100,000 points.

@@ -134,6 +134,17 @@ test "a file is kept once, even if it's sent twice at the same time" with scenar
   })
 }
 
+test "a file isn't taken for a repeat of one that differs only in its last byte" with scenarios {
+  with_server(() => {
+    ann = sign_up("ann")
+    clock = add_clock(ann)
+    first = upload(ann, clock, packet_file([(0, 0), (1, 0)]))
+    expect first.text_at("sha256")  // from Python's hashlib
+      == "bd96b6220c05b825c1e87347fe300453875f0866ec5fd3bba3d3b448363d53be"
+    expect upload(ann, clock, packet_file([(0, 0), (1, 1)])).status() == 201
+  })
+}
+
 test "nothing is kept of a bad upload" with scenarios {
   with_server(() => {
     ann = sign_up("ann")

@@ -17,6 +17,8 @@ import ./paging { Wanted }
 import ./state { Batch, batch_size, BatchKey, database, FileName, State, Upload, UploadKey }
 import ./transfers
 
+const max_body = 4 << 30
+
 pub fn add_routes(edit router: http.Router<Text>) {
   router.read("GET /clocks/:clock/uploads", list)
 
@@ -26,7 +28,7 @@ pub fn add_routes(edit router: http.Router<Text>) {
     group => group.write("DELETE /clocks/:clock/uploads/:id", remove),
   )
 
-  large = http.Options { max_body: 4 << 30, stream_body: true, time_limit: 4h, cpu: 5s }
+  large = http.Options { max_body, stream_body: true, time_limit: 4h, cpu: 5s }
   router.with(keys.accepted, stations => {
     stations.with(
       large,
@@ -84,6 +86,9 @@ fn receive(caller: SignedIn<Text>, edit out: http.Stream, request: Request, cloc
 
   claim before save(_, _, id, saved) { id == clock and read_file returned saved }
 
+  // The station is told that its file was accepted only once that's on disk.
+  claim before http.Stream.send(_, _) { saved_state.Database.change returned _ and save returned _ }
+
   // A clock is never edited, so its format still holds when the file is saved.
   (_, onboard) =
     database.read(request, state => access.clock(state, access.viewer_for(caller), clock))
@@ -115,6 +120,14 @@ fn read_file(request: Request, edit out: http.Stream, fine_bytes: FineBytes) -> 
     last packets.Reader.finish returned found and result.packets == found
   }
 
+  // The hash is of the whole file, so that one night is never taken for a repeat of another.
+  claim if succeeds {
+    last packets.Reader.finish(finished) returned _
+      and if finished.file.size <= max_body {
+        result.sha256 == codec.hex(sha256.sha256(finished.file))
+      }
+  }
+
   var form = multipart.form(request.header("content-type"), max_files: 1)
   header = form.next_file(() => out.next_chunk(request))
     else fail error.bad_request("the form has no file", code: "no_file")
@@ -123,6 +136,8 @@ fn read_file(request: Request, edit out: http.Stream, fine_bytes: FineBytes) -> 
 
   var reader = packets.Reader(fine_bytes), hash = sha256.Sha256.new()
   while form.next_chunk(() => out.next_chunk(request)) is some(chunk) {
+    invariant if reader.file.size <= max_body { hash.has_input(reader.file) }
+
     hash.add(chunk)
     reader.add(chunk)
   }
@@ -155,6 +170,16 @@ inline fn save(edit state: State, edit tx: Tx, clock: Str, file: ReceivedFile) -
         and access.inside(stored).sha256 == file.sha256
         and access.inside(stored).packet_count == file.packets.size
         and has_added(state, old state, key, file.packets, file.packets.size)
+    }
+  }
+
+  // A file that's accepted is now on this clock, whether it's new or a repeat.
+  claim if succeeds {
+    any key: UploadKey {
+      key.0 == old tx.user_id
+        and key.1 == clock
+        and state.uploads.row(key) is some(stored)
+        and access.inside(stored).sha256 == file.sha256
     }
   }
 
