@@ -118,6 +118,8 @@ These start from an empty store, so they don't cover data that another program h
   holds the packet's number and counters, and the status, time and point that the conversion gave.
   The proof ends at the cells that are given to the CSV writer, and at handing its text to the
   response.
+- If a batch can't be read or sent, the code that writes the rows fails. That this breaks off the
+  response, so that a short sheet doesn't look whole, is only tested.
 
 **Privacy:** the contents of a stored row are opened only for the analyst who owns it, and no route
 changes another analyst's clocks, points, uploads or table.

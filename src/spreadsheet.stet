@@ -48,6 +48,10 @@ fn download(caller: SignedIn<Text>, edit out: http.Stream, request: Request, clo
   // No cell has text that a user wrote, so none can run as a formula.
   var sheet = csv.Writer.for_programs(',')
   out.send_with(sheets.download("packets.csv", copy sheet), to => {
+    // Only a failure breaks off the response, so hiding one would leave a short sheet that looked
+    // whole.
+    claim if succeeds { send_rows returned _ }
+
     sheet.write_row(headings)
     send_rows(edit to, edit sheet, request, viewer, key, upload, correlation)
   })
@@ -72,12 +76,15 @@ fn send_rows(
   }
 
   claim before http.BodyWriter.add(_, sent) {
-    last csv.Writer.take_text returned text and text == sent
+    last csv.Writer.take_text returned text
+      and text == sent
+      and csv.Writer.take_text.calls.size == http.BodyWriter.add.calls.size + 1
   }
 
   claim after write_rows returned _ { http.BodyWriter.add called }
   claim if succeeds {
     write_rows.calls.size == upload.packet_count.ceil_div(batch_size)
+      and http.BodyWriter.add never failed
   }
 
   for first in 0..upload.packet_count by batch_size {

@@ -4,7 +4,7 @@ spreadsheet against a reference that's written with Python's own calendar.
 
 POINTS and PAYLOAD_BYTES raise the other sizes, as slow/limits.sh does.
 """
-import bisect, json, os, random, struct, time
+import bisect, http.client, json, os, random, struct, time
 from concurrent.futures import ThreadPoolExecutor
 from datetime import datetime, timedelta
 from functools import cache
@@ -65,6 +65,14 @@ def upload(status, clock, readings):
     return ann.call(status, "POST", f"{clock}/uploads", body(), FORM_TYPE)
 
 
+def breaks_off(response):
+    try:
+        response.read()
+    except http.client.IncompleteRead:
+        return True
+    return False
+
+
 def timed(label, work):
     began = time.monotonic()
     result = work()
@@ -98,7 +106,14 @@ try:
         expected = f"{number},2046,16383,{coarse},{fine},{expected_cells(points, coarse, fine)}"
         assert row == expected, (row, expected)
 
+    # A download that's under way when its upload is deleted mustn't end as if it were whole.
+    link = connect()
+    link.request("GET", f"{path}/packets.csv", headers=ann.headers)
+    unread = link.getresponse()
+    assert unread.status == 200
     timed("delete the upload", lambda: ann.call(204, "DELETE", path))
+    assert breaks_off(unread)
+
     timed("delete the clock", lambda: ann.call(204, "DELETE", clock))
 finally:
     server.kill()
