@@ -92,13 +92,11 @@ pub fn neighbours(points: Points, key: PointKey) -> (PointKey?, PointKey?) {
 pub type Points = store.Table<PointKey, Private<Utc>, store.InMemory, PointIndexes>
 
 pub fn State.has_point_in_leap_second(self, analyst: Str, day: Day) -> Bool {
-  claim every key: PointKey {
-    if key.0 == analyst
-        and @points.row(key) is some(stored)
-        and access.inside(stored).day == day
-        and access.inside(stored).is_leap_second() {
-      result
-    }
+  claim result == any key: PointKey {
+    key.0 == analyst
+      and @points.row(key) is some(stored)
+      and access.inside(stored).day == day
+      and access.inside(stored).is_leap_second()
   }
 
   @points.count_by(it => it.in_leap_second, (analyst, day)) > 0
