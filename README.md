@@ -139,6 +139,8 @@ A change that breaks one of these saves nothing:
 
 - That a valid request is accepted and answered, and that a point or a leap second is saved as it
   was sent. That includes reading times from text.
+- That a deletion removes nothing else of the analyst's own, and that lists are complete and in
+  order. Generated runs of requests are compared with a plain model (src/model.tests).
 - Taking a file out of its multipart form, and the offset that a refusal gives.
 - The spreadsheet's headings, and the CSV that reaches the client. test/largest.py checks a million
   rows against a reference in Python, and slow/limits.sh does so with a file of nearly 4 GiB and

@@ -4,6 +4,7 @@ import server/access_test { Customer }
 import server/request_search
 import server/scenarios { anonymous, kill, Reply, start, TestClient, wait }
 import server/two_worlds
+import ./model { Model, Step }
 import ./steps {
   add_clock, add_point, add_station, log_in, packet_file, send_form, sheet_path, sign_up, upload,
 }
@@ -384,6 +385,17 @@ test "an analyst's ninth upload at once gets 429 after a minute, and nothing els
     expect replies.map(reply => reply.status()) == List.filled(8, 201) + [429, 201, 200]
     expect replies[8].header("retry-after") == "60"
     expect upload(station, clock, packet_file([(8, 0)])).status() == 201
+  })
+}
+
+test "after any steps, the server has what a plain model has" (taken: [Step; 30]) with scenarios {
+  set_time_limit(5m)
+  with_server(() => {
+    var expected = Model(sign_up("ann"))
+    for step in taken {
+      expected.take_step(step)
+      expected.compare()
+    }
   })
 }
 

@@ -1,0 +1,158 @@
+// A plain model of what one analyst has saved, written from README.md and NOTES.md. It shares no
+// code with the server. There are few values of each kind, so that steps often meet.
+import server/scenarios { kill, start, TestClient }
+import ./steps { add_clock, add_point, packet_file, upload }
+
+const readings: List<(Int, Int)> = [(1, 0), (1, 999), (2, 0), (256, 0)]
+const leap_dates: List<Text> = ["2016-12-31", "2027-06-30"]
+
+const times: List<Text> = [
+  "2016-12-31T23:59:59.999999999Z",
+  "2016-12-31T23:59:60.000000000Z",
+  "2017-01-01T00:00:00.000000000Z",
+  "2027-06-30T23:59:60.500000000Z",
+]
+
+// Positions in the lists above, which are in order. File number n has one packet, with reading n.
+pub type OneOfTwo = Int where 0 <= it < 2
+pub type OneOfFour = Int where 0 <= it < 4
+
+pub type Step =
+  | add_point(clock: OneOfTwo, reading: OneOfFour, time: OneOfFour)
+  | remove_point(clock: OneOfTwo, reading: OneOfFour)
+  | add_file(clock: OneOfTwo, file: OneOfFour)
+  | remove_oldest_file(clock: OneOfTwo)
+  | replace_clock(clock: OneOfTwo)
+  | add_leap_second(date: OneOfTwo)
+  | remove_leap_second(date: OneOfTwo)
+  | crash
+
+// `points` has each one's reading and time, in order, and `files` its number and id, oldest first.
+data ModelClock { path: Text, points: List<(Int, Int)> = [], files: List<(Int, Text)> = [] }
+
+pub type Model { analyst: TestClient, clocks: List<ModelClock>, leap_dates: Set<Text> }
+
+pub fn Model.new(take analyst: TestClient) -> Model {
+  clocks = List.filled_by(2, _ => ModelClock { path: add_clock(analyst) })
+  Model { analyst, clocks, leap_dates: Set.of([leap_dates[0]]) }
+}
+
+// Takes the step on both the server and the model, and checks the server's reply.
+pub fn Model.take_step(edit self, step: Step) {
+  match step {
+    :add_point(clock, reading, time) => @add_point(clock, reading, time)
+    :remove_point(clock, reading) => @remove_point(clock, reading)
+    :add_file(clock, file) => @add_file(clock, file)
+    :remove_oldest_file(clock) => @remove_oldest_file(clock)
+    :replace_clock(clock) => @replace_clock(clock)
+    :add_leap_second(date) => @add_leap_second(leap_dates[date])
+    :remove_leap_second(date) => @remove_leap_second(leap_dates[date])
+    :crash => {
+      kill()
+      start([])
+    }
+  }
+}
+
+fn Model.add_point(edit self, number: OneOfTwo, reading: OneOfFour, time: OneOfFour) {
+  edit clock = @clocks[number]
+  (coarse, fine) = readings[reading]
+  status = add_point(@analyst, clock.path, coarse, fine, times[time])
+
+  in_order = clock.points.all(((r, t)) => (r < reading and t < time) or (r > reading and t > time))
+  happened = not times[time].contains(":60.") or @leap_dates.has(times[time].first_bytes(10))
+  if in_order and happened {
+    expect status == 201
+    clock.points = (clock.points + [(reading, time)]).sorted()
+  } else {
+    expect status == if clock.points.has((reading, time)) { 200 } else { 409 }
+  }
+}
+
+fn Model.remove_point(edit self, number: OneOfTwo, reading: OneOfFour) {
+  edit clock = @clocks[number]
+  (coarse, fine) = readings[reading]
+  status = @analyst.delete("{clock.path}/points/{coarse}/{fine}").status()
+  expect status == if clock.points.any(point => point.0 == reading) { 204 } else { 404 }
+  clock.points.retain(point => point.0 != reading)
+}
+
+fn Model.add_file(edit self, number: OneOfTwo, file: OneOfFour) {
+  edit clock = @clocks[number]
+  reply = upload(@analyst, clock.path, packet_file([readings[file]]))
+  if clock.files.first_where(saved => saved.0 == file) is some((_, id)) {
+    expect reply.status() == 200 and reply.text_at("id") == id
+  } else {
+    expect reply.status() == 201
+    clock.files.push((file, reply.text_at("id")))
+  }
+}
+
+fn Model.remove_oldest_file(edit self, number: OneOfTwo) {
+  edit clock = @clocks[number]
+  if clock.files.is_empty() { return }
+  (_, id) = clock.files.remove(0)
+  expect @analyst.delete("{clock.path}/uploads/{id}").status() == 204
+}
+
+fn Model.replace_clock(edit self, number: OneOfTwo) {
+  edit clock = @clocks[number]
+  expect @analyst.delete(clock.path).status() == if clock.files.is_empty() { 204 } else { 409 }
+  if clock.files.is_empty() { clock = ModelClock { path: add_clock(@analyst) } }
+}
+
+fn Model.add_leap_second(edit self, date: Str) {
+  status = @analyst.post("/leap-seconds", "\{\"date\":\"{date}\"}").status()
+  expect status == if @leap_dates.has(date) { 200 } else { 201 }
+  @leap_dates.add(date)
+}
+
+fn Model.remove_leap_second(edit self, date: Str) {
+  status = @analyst.delete("/leap-seconds/{date}").status()
+  leap_second = "{date}T23:59:60"
+  if @clocks.any(clock => clock.points.any(point => times[point.1].starts_with(leap_second))) {
+    expect status == 409
+  } else {
+    expect status == if @leap_dates.has(date) { 204 } else { 404 }
+    _ = @leap_dates.swap_remove(date)
+  }
+}
+
+// Checks every list and spreadsheet.
+pub fn Model.compare(self) {
+  leap_table = @analyst.get("/leap-seconds")
+  expect leap_table.int_at("dates.size") == 26 + @leap_dates.size
+  for date in leap_dates { expect leap_table.contains(date) == @leap_dates.has(date) }
+
+  expect @analyst.get("/clocks").int_at("clocks.size") == 2
+  for clock in @clocks {
+    expect @listed(clock, "points", ["coarse", "fine", "utc"]) == clock.points.map(point_cells)
+    expect @listed(clock, "uploads", ["id"]) == clock.files.reversed().map(file => file.1)
+    for (file, id) in clock.files {
+      row = @analyst.get("{clock.path}/uploads/{id}/packets.csv").body.lines()[1]
+      used = clock.points.last_where(point => point.0 <= file)
+      expect row.ends_with(
+        if used is some(point) { ",{point_cells(point)}" } else { ",no_point,,,," }
+      )
+    }
+  }
+}
+
+fn point_cells(point: (Int, Int)) -> Text {
+  (coarse, fine) = readings[point.0]
+  "{coarse},{fine},{times[point.1]}"
+}
+
+// Reads one of a clock's lists a page at a time, and returns these fields of each item.
+fn Model.listed(self, clock: ModelClock, list: Str, fields: [Text]) -> List<Text> {
+  var items = List<Text>(), from = ""
+  loop {
+    page = @analyst.get("{clock.path}/{list}?limit=2&from={from}")
+    for i in 0..page.int_at("{list}.size") {
+      items.push(fields.map(field => page.text_at("{list}.{i}.{field}")).join(","))
+    }
+
+    if page.json_at("next") == "null" { return items }
+    from = page.text_at("next")
+  }
+}
