@@ -6,15 +6,28 @@
    also never converts a packet through a later point. Interpolating toward the next point would
    let a later point move a packet's time. So the rate is measured between the packet's point and
    the one *before* it, and the first point runs at one second for each count. The price is that
-   time can step, forward or back, where one segment meets the next.
+   time can step, forward or back, where one segment meets the next, and that a night between a
+   clock's first two points gets no correction for drift at all.
 2. **What is in a packet file?** The spec gives no format. It's taken to be CCSDS space packets,
    back to back, whose secondary header begins with the two counters.
 3. **What happens when the clock restarts?** It counts from power-on, so readings repeat after a
    reset, and nothing in a packet says which run it's from. The analyst registers another clock.
 4. **Do analysts share their work?** The spec speaks of one analyst, so each account sees only its
-   own data. Anyone who can reach the service may sign up.
+   own data.
 5. **Can a leap second be removed?** The spec speaks only of inserted ones, and UTC has never
    dropped a second, so the table can't express that.
+6. **Should an unlikely drift be refused or flagged?** The spec gives no tolerance, so any rate is
+   used, and its rows say `ok`. Two points a second apart, with 2 ms of noise between them, put a
+   packet eight hours later out by 58 s. The alternatives are a tolerance for each clock, or a least
+   span over which to measure the rate.
+7. **Who may have an account?** Anyone who can reach the service may sign up, and every limit is for
+   one account. Each can store over 4 GB, so someone with many can fill the disk or the memory. The
+   alternative is that an operator makes the accounts.
+8. **How is a stolen password dealt with?** The spec doesn't mention accounts. One can't be deleted
+   or disabled, and its password can't be changed, so a thief can't be shut out.
+9. **Who adds the next leap second?** Each analyst does, and nothing warns of a stale table. One
+   that's added to the built-in list wouldn't reach anyone who has edited theirs. The alternative
+   is one table, which an operator keeps.
 
 ## Rules that must always hold
 
@@ -54,5 +67,4 @@
   Past that, a write gets 409.
 - An analyst and their keys may have 8 uploads and 8 downloads running at once. Any more wait their
   turn, and get 429 with `Retry-After` if it hasn't come in a minute.
-- An account can't be deleted, and its password can't be changed.
 - A download breaks off if its upload is deleted meanwhile.

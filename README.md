@@ -122,7 +122,9 @@ These start from an empty store, so they don't cover data that another program h
   response, so that a short sheet doesn't look whole, is only tested.
 
 **Privacy:** the contents of a stored row are opened only for the analyst who owns it, and no route
-changes another analyst's clocks, points, uploads or table.
+changes another analyst's clocks, points, uploads or table. The proof doesn't hide what rows are
+found by: their ids, a point's two counters, a file's hash, and the day of a point that's inside a
+leap second. Nor does it cover the list of API keys. Keeping those private is only tested.
 
 **Sharing the server:** a route reads an upload's chunks, or sends a download's, only while it holds
 a slot. How many slots an analyst gets is only tested.
@@ -131,6 +133,7 @@ a slot. How many slots an analyst gets is only tested.
 
 A change that breaks one of these saves nothing:
 - The rules above on points, on a batch's position and size, and on changing only your own rows.
+  The check of the points' order uses the same lookup of neighbours that the proof takes for granted.
 - An upload is saved and removed with all of its batches of packets, is never edited, and belongs
   to a clock. A clock has each file once.
 - A clock is never edited, a leap second table is in order, and the quotas hold.
