@@ -127,7 +127,8 @@ found by: their ids, a point's two counters, a file's hash, and the day of a poi
 leap second. Nor does it cover the list of API keys. Keeping those private is only tested.
 
 **Sharing the server:** a route reads an upload's chunks, or sends a download's, only while it holds
-a slot. How many slots an analyst gets is only tested.
+a slot. That covers `next_chunk`, `each_chunk` and `send_with`, and not a stream's raw reads and
+writes, which no route uses. How many slots an analyst gets is only tested.
 
 ### Checked on every change
 
