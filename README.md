@@ -19,7 +19,8 @@ field() { sed "s/.*\"$1\":\"\([^\"]*\)\".*/\1/"; }
 token=$(curl -s $api/join --json '{"name":"ann","password":"a long password"}' | field token)
 analyst="Authorization: Bearer $token"
 clock=$(curl -s $api/clocks -H "$analyst" \
-  --json '{"name":"Probe, first power-on","fine_modulus":1000,"fine_bytes":2}' | field id)
+  --json '{"name":"Probe, first power-on","fine_modulus":1000,"fine_bytes":2,"min_drift_span":3600}' |
+  field id)
 key=$(curl -s $api/keys -H "$analyst" --json '{"label":"dish","password":"a long password"}' | field key)
 station="Authorization: Bearer $key"
 
@@ -46,9 +47,19 @@ A packet file holds CCSDS space packets, back to back. Each one's secondary head
 bytes of coarse counter and then `fine_bytes` (1 to 4) of fine counter, both big-endian.
 
 A packet's time starts from the latest point at or before its reading, and advances at the rate
-that the clock kept between that point and the one before it. The first point runs at one second
-for each coarse count. Times are rounded down to the nanosecond. They're worked out at each
-download, so adding a point or a leap second corrects the files that are already stored.
+that the clock kept between that point and the latest earlier one that's at least the clock's
+`min_drift_span` coarse counts before it. Fine ticks count in that distance. If no point is that far
+back, the time advances one second for each coarse count. Times are rounded down to the nanosecond.
+They're worked out at each download, so adding a point or a leap second corrects the files that are
+already stored.
+
+**Choose a `min_drift_span` that's longer than a pass, and shorter than the gap between passes,**
+such as 3600. The rate then comes from one pass to the next. Noise in the points is multiplied by
+the time since the last point, over the span: 2 ms puts a packet eight hours later out by up to
+16 ms with a span of 3600, and by 58 s if the rate comes from points a second apart. A longer span
+is slower to follow a change in the drift, and corrects none until the points cover it. The default
+is 0, which measures from the point just before. A clock can't be edited, so to change its span,
+declare a new one and send its points and files again.
 
 | `status` | Meaning. Only `ok` has a time |
 |-|-|
@@ -66,7 +77,7 @@ Bodies are JSON, apart from an upload's. An API key works only on the two routes
 |-|-|
 | `POST /join`, `/login`, `/logout` | The first two take `{name, password}`, and return a bearer `token` |
 | `GET`, `POST /keys`; `DELETE /keys/:id` | `{label, password}`. The key is shown once |
-| `GET`, `POST /clocks`; `DELETE /clocks/:clock` | `{name, fine_modulus, fine_bytes}`. Declare a new clock after each reset |
+| `GET`, `POST /clocks`; `DELETE /clocks/:clock` | `{name, fine_modulus, fine_bytes}`, and optionally `min_drift_span`, from 0 to 4,294,967,295. Declare a new clock after each reset |
 | `GET`, `POST /leap-seconds`; `DELETE /leap-seconds/:date` | `{date}`, the day that ends with 23:59:60. The table starts with the 27 up to 2016-12-31 |
 | `GET`, `POST` (*key*) `/clocks/:clock/points` | `{coarse, fine, utc}` |
 | `DELETE /clocks/:clock/points/:coarse/:fine` | To correct a point, delete it and add it again |
@@ -85,7 +96,7 @@ they don't promise that there's time or memory enough.
 
 ### Proved
 
-**Converting a reading,** given a clock's points and leap second table:
+**Converting a reading,** given a clock's points and leap second table, and with any span:
 - The point that's used is the latest at or before the reading, and later points have no effect.
 - The time is exactly the one described above, counting leap seconds, and a point's own reading
   gets that point's time. The arithmetic never overflows.
@@ -112,8 +123,8 @@ they don't promise that there's time or memory enough.
 These start from an empty store, so they don't cover data that another program has edited.
 
 **A download:**
-- Its rows are converted by all of that clock's stored points and no others, its modulus, and the
-  analyst's own table.
+- Its rows are converted by all of that clock's stored points and no others, its modulus and span, and
+  the analyst's own table.
 - If the rows are sent to the end, each of the upload's stored packets has one, in order. The row
   holds the packet's number and counters, and the status, time and point that the conversion gave.
   The proof ends at the cells that are given to the CSV writer, and at handing its text to the

@@ -155,6 +155,7 @@ pub fn correlation(state: State, viewer: Viewer, clock_id: Str) -> Correlation {
   claim if succeeds {
     state.clocks.row(asked) is some(stored)
       and result.modulus == inside(stored).format.fine_modulus
+      and result.min_drift_span == inside(stored).min_drift_span
       and result.leaps.days == sound_points.leap_days(state, viewer.reader.owner)
       and sound_points.are_points_of(result.points, state, asked)
   }
@@ -166,6 +167,10 @@ pub fn correlation(state: State, viewer: Viewer, clock_id: Str) -> Correlation {
 
   (key, onboard) = clock(state, viewer, clock_id)
   points = points_of(state, viewer, key)
-  Correlation.of(onboard.format.fine_modulus, leap_table(state, viewer), points)
-    else panic("`State.rules` keeps a clock's points possible and in order")
+  Correlation.of(
+    onboard.format.fine_modulus,
+    onboard.min_drift_span,
+    leap_table(state, viewer),
+    points,
+  ) else panic("`State.rules` keeps a clock's points possible and in order")
 }

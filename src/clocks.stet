@@ -16,12 +16,24 @@ pub fn add_routes(edit router: http.Router<Text>) {
   router.with(http.Options { cpu: 5s }, group => group.write("DELETE /clocks/:clock", remove))
 }
 
-data NewClock is Json { name: ClockName, fine_modulus: Modulus, fine_bytes: FineBytes }
-data ClockView is Json { id: Text, name: Text, fine_modulus: Int, fine_bytes: Int }
+data NewClock is Json {
+  name: ClockName,
+  fine_modulus: Modulus,
+  fine_bytes: FineBytes,
+  min_drift_span: u32 = 0,
+}
+
+data ClockView is Json {
+  id: Text,
+  name: Text,
+  fine_modulus: Int,
+  fine_bytes: Int,
+  min_drift_span: Int,
+}
 
 fn view(id: Str, clock: OnboardClock) -> ClockView {
   Format { fine_modulus, fine_bytes } = clock.format
-  ClockView { id, name: clock.name, fine_modulus, fine_bytes }
+  ClockView { id, name: clock.name, fine_modulus, fine_bytes, min_drift_span: clock.min_drift_span }
 }
 
 data ClockList is Json { clocks: List<ClockView> }
@@ -39,7 +51,8 @@ fn create(caller: SignedIn<Text>, request: Request, new: NewClock) -> Response {
   error.check(format.fits(), "fine_modulus is too large for fine_bytes", code: "bad_modulus")
 
   database.write(request, caller, (state, tx) => {
-    (id, clock) = (tx.new_id(), OnboardClock { name: new.name, format })
+    id = tx.new_id()
+    clock = OnboardClock { name: new.name, format, min_drift_span: new.min_drift_span }
     state.clocks.insert((access.writer_for(tx).analyst(), id), Private(tx.user_id, clock))
     Created(view(id, clock)).respond()
   })

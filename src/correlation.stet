@@ -1,8 +1,9 @@
 // Converts a clock reading to UTC.
 //
 // Each point begins a *segment*, which lasts until the next point's reading. A segment's time
-// starts at its point, and runs at the rate that the clock kept between that point and the one
-// before it. The first point has none before it, so it runs at one second for each coarse count.
+// starts at its point, and runs at the rate that the clock kept between that point and its
+// *baseline*: the latest earlier point that's at least `min_drift_span` coarse counts before it. A
+// point that has no baseline, such as the first, runs at one second for each coarse count.
 import ./counters { Modulus, Reading }
 import ./leaps { LeapTable }
 import ./utc { Day, second, Utc }
@@ -18,6 +19,7 @@ pub fn Point.precedes(self, other: Point) -> Bool {
 // Everything that a conversion depends on.
 pub type Correlation {
   pub readonly modulus: Modulus,
+  pub readonly min_drift_span: u32,
   pub readonly leaps: LeapTable,
   pub readonly points: List<Point>,
 }
@@ -42,13 +44,17 @@ pub spec fn Point.is_later_than(self, other: Point) -> Bool {
 // Returns none unless every point is possible, and each precedes the next.
 pub fn Correlation.of(
   modulus: Modulus,
+  min_drift_span: u32,
   take leaps: LeapTable,
   take points: List<Point>,
 ) -> Correlation? {
   claim never panics
   claim (result is not none) == are_sound(old points, modulus, (old leaps).days)
   claim if result is some(made) {
-    made.modulus == modulus and made.leaps.days == (old leaps).days and made.points == old points
+    made.modulus == modulus
+      and made.min_drift_span == min_drift_span
+      and made.leaps.days == (old leaps).days
+      and made.points == old points
   }
 
   if not points.all(point => point.reading.is_valid(modulus) and leaps.has(point.utc)) {
@@ -59,7 +65,7 @@ pub fn Correlation.of(
     if not points[next - 1].precedes(points[next]) { return none }
   }
 
-  Correlation { modulus, leaps, points }
+  Correlation { modulus, min_drift_span, leaps, points }
 }
 
 pub type Conversion =
@@ -103,13 +109,26 @@ fn Correlation.extrapolate(self, index: Int, reading: Reading) -> i128 {
   point = @points[index]
   (start, start_ticks) = (@leaps.to_elapsed(point.utc), point.reading.ticks(@modulus))
   ticks = reading.ticks(@modulus) - start_ticks
-  if index == 0 { return start + ticks * second / @modulus }
+  earlier = @find_baseline(index) else return start + ticks * second / @modulus
 
-  previous = @points[index - 1]
-  proof leaps.order_is_kept(@leaps, previous.utc, point.utc)
-  measured_nanos = start - @leaps.to_elapsed(previous.utc)
-  measured_ticks = start_ticks - previous.reading.ticks(@modulus)
+  baseline = @points[earlier]
+  proof leaps.order_is_kept(@leaps, baseline.utc, point.utc)
+  measured_nanos = start - @leaps.to_elapsed(baseline.utc)
+  measured_ticks = start_ticks - baseline.reading.ticks(@modulus)
   start + ticks * measured_nanos / measured_ticks
+}
+
+// This runs for each packet, and all of a clock's points may be within the span, so it's a binary
+// search.
+fn Correlation.find_baseline(self, index: Int) -> Int? {
+  require 0 <= index < @points.size
+  claim result == @baseline_of(index)
+
+  reading = @points[index].reading
+  coarse = try u32.of(Int(reading.coarse) - @min_drift_span)
+  latest = Reading { coarse, fine: reading.fine }
+  far_enough = @points[..index].partition_point(point => not latest.is_before(point.reading))
+  if far_enough == 0 { none } else { far_enough - 1 }
 }
 
 // The rest of this file says what a conversion has to be. None of it runs.
@@ -125,16 +144,23 @@ spec fn Correlation.ticks_between(self, from: Reading, to: Reading) -> Int {
   (Int(to.coarse) - from.coarse) * @modulus + (Int(to.fine) - from.fine)
 }
 
+// The latest of the points before number `index` that's at least the span before it.
+spec fn Correlation.baseline_of(self, index: Int) -> Int? {
+  @points[..index].find_last_where(earlier => {
+    @ticks_between(earlier.reading, @points[index].reading) >= @min_drift_span * @modulus
+  })
+}
+
 spec fn Correlation.elapsed_in_segment(self, index: Int, reading: Reading) -> Int {
   point = @points[index]
   start = @leaps.elapsed_at(point.utc)
   ticks = @ticks_between(point.reading, reading)
-  if index == 0 { return start + ticks * second / @modulus }
+  earlier = @baseline_of(index) else return start + ticks * second / @modulus
 
-  previous = @points[index - 1]
+  baseline = @points[earlier]
   start
-    + ticks * (start - @leaps.elapsed_at(previous.utc))
-      / @ticks_between(previous.reading, point.reading)
+    + ticks * (start - @leaps.elapsed_at(baseline.utc))
+      / @ticks_between(baseline.reading, point.reading)
 }
 
 spec fn Correlation.is_right(self, conversion: Conversion, index: Int, reading: Reading) -> Bool {
@@ -173,8 +199,8 @@ proof fn elapsed_never_falls(clock: Correlation, index: Int, smaller: Reading, l
   claim clock.elapsed_in_segment(index, smaller) <= clock.elapsed_in_segment(index, larger)
 
   // The rate is positive, since UTC advances from each point to the next.
-  if index > 0 {
-    leaps.order_is_kept(clock.leaps, clock.points[index - 1].utc, clock.points[index].utc)
+  if clock.baseline_of(index) is some(baseline) {
+    leaps.order_is_kept(clock.leaps, clock.points[baseline].utc, clock.points[index].utc)
   }
 }
 
@@ -185,7 +211,7 @@ pub proof fn later_points_have_no_effect(
   shared: Int,
   reading: Reading,
 ) {
-  require a.modulus == b.modulus, a.leaps.days == b.leaps.days
+  require a.modulus == b.modulus, a.min_drift_span == b.min_drift_span, a.leaps.days == b.leaps.days
   require 0 <= shared <= a.points.size, shared <= b.points.size
   require every i in 0..shared { a.points[i] == b.points[i] }
   require every i in shared..a.points.size { a.ticks_between(reading, a.points[i].reading) > 0 }

@@ -8,8 +8,8 @@ fn leap_in_2016() -> LeapTable {
   LeapTable.of([at("2016-12-31T00:00:00Z").day]) else panic("that's a table")
 }
 
-fn clock(modulus: Modulus, points: [Point]) -> Correlation {
-  Correlation.of(modulus, leap_in_2016(), copy points) else panic("those are in order")
+fn clock(modulus: Modulus, points: [Point], span: u32 = 0) -> Correlation {
+  Correlation.of(modulus, span, leap_in_2016(), copy points) else panic("those are in order")
 }
 
 fn Correlation.show(self, coarse: u32, fine: u32) -> Text {
@@ -46,6 +46,26 @@ test "time steps back at a point that the segment before it overshot" {
   expect drifting().show(3_000, 0) == "2020-01-01T00:33:20.000000000Z by 3000"
 }
 
+test "a point that's exactly the span back gives the rate, and one tick less doesn't" {
+  first = point(0, 500, "2026-03-01T00:00:00Z")
+  expect clock(1_000, [first, point(3_600, 500, "2026-03-01T01:00:00.036Z")], span: 3_600)
+      .show(7_200, 500)
+    == "2026-03-01T02:00:00.072000000Z by 3600"
+  expect clock(1_000, [first, point(3_600, 499, "2026-03-01T01:00:00.036Z")], span: 3_600)
+      .show(7_200, 499)
+    == "2026-03-01T02:00:00.036000000Z by 3600"
+}
+
+test "the largest span is met only from one end of the coarse counter to the other" {
+  // Over its whole range, this clock runs at half a second for each count.
+  last = point(0xffff_ffff, 0, "2068-01-19T03:14:06.5Z")
+  points = [point(0, 0, "2000-01-01T00:00:00Z"), point(1, 0, "2000-01-01T00:00:01Z"), last]
+  expect clock(10, points, span: 0xffff_ffff).show(0xffff_ffff, 8)
+    == "2068-01-19T03:14:06.900000000Z by 4294967295"
+  expect clock(10, points[1..], span: 0xffff_ffff).show(0xffff_ffff, 8)
+    == "2068-01-19T03:14:07.300000000Z by 4294967295"
+}
+
 test "a reading before every point gets no time" {
   expect drifting().show(999, 999) == "no point"
   expect clock(1_000, []).show(5, 0) == "no point"
@@ -68,6 +88,17 @@ test "a leap second between two points isn't taken for drift" {
   correlation =
     clock(4, [point(0, 0, "2016-12-31T23:59:50Z"), point(21, 0, "2017-01-01T00:00:10Z")])
   expect correlation.show(31, 0) == "2017-01-01T00:00:20.000000000Z by 21"
+}
+
+test "a rate that's measured over the span carries a packet into a leap second" {
+  points = [
+    point(0, 0, "2016-12-31T21:59:58Z"),
+    point(7_199, 0, "2016-12-31T23:59:57.070Z"),
+    point(7_200, 0, "2016-12-31T23:59:58.072Z"),
+  ]
+
+  expect clock(1_000, points, span: 3_600).show(7_202, 0)
+    == "2016-12-31T23:59:60.072020000Z by 7200"
 }
 
 test "a point may be inside a leap second" {
@@ -97,7 +128,7 @@ test "points that are impossible, tied or out of order are refused" {
     point(20, 0, "2019-01-01T00:00:00Z"),
   )
 
-  expect Correlation.of(4, leap_in_2016(), [first, next]) is none
+  expect Correlation.of(4, 0, leap_in_2016(), [first, next]) is none
 }
 
 // A plain model, which walks a wall clock forward one second at a time. It starts 20 seconds before
@@ -120,12 +151,15 @@ fn wall_clock(nanos_since_start: Int) -> Text {
 type Ticks = Int where 1 <= it <= 40
 type Tenths = Int where 1 <= it <= 100
 type SmallModulus = Int where 1 <= it <= 7
+type SmallSpan = u32 where it <= 30
 type Gaps = List<(Ticks, Tenths)> where it.size <= 5
 
 test "every reading around a leap second matches a plain model" (
   modulus: SmallModulus,
   gaps: Gaps,
+  some_span: SmallSpan,
 ) {
+  span = each(0, some_span)
   var measured = List<(Int, Int)>(), ticks = 0, nanos = 0
   for (more_ticks, more_tenths) in gaps {
     ticks += more_ticks
@@ -134,13 +168,19 @@ test "every reading around a leap second matches a plain model" (
   }
 
   points = measured.map(((t, n)) => point(u32(t / modulus), u32(t % modulus), wall_clock(n)))
-  correlation = clock(modulus, points)
+  correlation = clock(modulus, points, span)
   for now in 0..ticks + 40 {
     shown = correlation.show(u32(now / modulus), u32(now % modulus))
     expected = match measured.filter(((t, _)) => t <= now).reversed() {
       [] => "no point"
-      [(t, n)] => "{wall_clock(n + (now - t) * 1_000_000_000 / modulus)} by {t / modulus}"
-      [(t, n), (t0, n0), ..] => "{wall_clock(n + (now - t) * (n - n0) / (t - t0))} by {t / modulus}"
+      [(t, n), ..] => {
+        since = match measured.last_where(((t0, _)) => t0 < t and t - t0 >= span * modulus) {
+          some((t0, n0)) => (now - t) * (n - n0) / (t - t0)
+          none => (now - t) * 1_000_000_000 / modulus
+        }
+
+        "{wall_clock(n + since)} by {t / modulus}"
+      }
     }
 
     expect shown == expected

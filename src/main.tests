@@ -6,7 +6,8 @@ import server/scenarios { anonymous, kill, Reply, start, TestClient, wait }
 import server/two_worlds
 import ./model { Model, Step }
 import ./steps {
-  add_clock, add_point, add_station, log_in, packet_file, send_form, sheet_path, sign_up, upload,
+  add_clock, add_point, add_station, log_in, packet_file, post_clock_with_span, send_form,
+  sheet_path, sign_up, upload,
 }
 
 fn with_server(scenario: fn()) { scenarios.run(main, scenario) }
@@ -18,6 +19,59 @@ test "a clock's modulus has to fit its fine counter" with scenarios {
     expect ann.post("/clocks", `{"name":"a","fine_modulus":257,"fine_bytes":1}`).status() == 400
     expect ann.post("/clocks", `{"name":"a","fine_modulus":0,"fine_bytes":1}`).status() == 400
     expect ann.get("/clocks").int_at("clocks.size") == 1
+  })
+}
+
+test "a clock's span is a whole number that fits the coarse counter, and 0 if it's left out"
+    with scenarios {
+  with_server(() => {
+    ann = sign_up("ann")
+    for span in ["-1", "1.5", "4294967296", "null", "true", `"3600"`] {
+      expect post_clock_with_span(ann, span).status() == 400
+    }
+
+    expect ann.get("/clocks").int_at("clocks.size") == 0
+
+    expect post_clock_with_span(ann, "4294967295").int_at("min_drift_span") == 4_294_967_295
+    plain = ann.post("/clocks", `{"name":"a","fine_modulus":1000,"fine_bytes":2}`)
+    expect plain.int_at("min_drift_span") == 0
+
+    listed = ann.get("/clocks")
+    expect listed.int_at("clocks.0.min_drift_span") == 4_294_967_295
+    expect listed.int_at("clocks.1.min_drift_span") == 0
+  })
+}
+
+test "a span keeps the noise between close points out of the night's times" with scenarios {
+  with_server(() => {
+    ann = sign_up("ann")
+    spanned = "/clocks/{post_clock_with_span(ann, "3600").text_at("id")}"
+    plain = add_clock(ann)
+    for clock in [spanned, plain] {
+      expect add_point(ann, clock, 1_000, 0, "2026-03-01T00:00:00Z") == 201
+      expect add_point(ann, clock, 1_001, 0, "2026-03-01T00:00:01.002Z") == 201
+    }
+
+    file = packet_file([(29_801, 0), (116_201, 0)])
+    sheet = sheet_path(spanned, upload(ann, spanned, file))
+    first_night = ",29801,0,ok,2026-03-01T08:00:01.002000000Z,1001,0,"
+    expect ann.get(sheet).contains(first_night)
+    expect ann.get(sheet_path(plain, upload(ann, plain, file)))
+      .contains(",29801,0,ok,2026-03-01T08:00:58.602000000Z,1001,0,")
+
+    // The next pass measures its rate from the last point of the pass before.
+    expect add_point(ann, spanned, 87_400, 0, "2026-03-02T00:00:01.728Z") == 201
+    expect add_point(ann, spanned, 87_401, 0, "2026-03-02T00:00:02.730Z") == 201
+    expect ann.get(sheet).contains(first_night)
+    expect ann.get(sheet).contains(",116201,0,ok,2026-03-02T08:00:03.306000000Z,87401,0,")
+
+    expect ann.delete("{spanned}/points/1001/0").status() == 204
+    corrected = ann.get(sheet)
+    expect corrected.contains(",116201,0,ok,2026-03-02T08:00:03.306659992Z,87401,0,")
+
+    kill()
+    start([])
+    expect ann.get(sheet).body == corrected.body
   })
 }
 

@@ -133,7 +133,11 @@ test "a leap second stays while one of its own analyst's points is inside it" {
 }
 
 test "a clock is never edited" {
-  other = OnboardClock { ..clock, format: Format { fine_modulus: 2, fine_bytes: 1 } }
+  other = each(
+    OnboardClock { ..clock, format: Format { fine_modulus: 2, fine_bytes: 1 } },
+    OnboardClock { ..clock, min_drift_span: 1 },
+  )
+
   expect not is_allowed("ann", state => state.clocks.put(("ann", "0"), Private("ann", other)))
 }
 

@@ -18,6 +18,14 @@ pub fn add_clock(client: TestClient) -> Text {
   "/clocks/{client.post("/clocks", body).text_at("id")}"
 }
 
+// The same, with this JSON as its `min_drift_span`. Returns the reply.
+pub fn post_clock_with_span(client: TestClient, span: Str) -> Reply {
+  client.post(
+    "/clocks",
+    "\{\"name\":\"a\",\"fine_modulus\":1000,\"fine_bytes\":2,\"min_drift_span\":{span}}",
+  )
+}
+
 pub fn add_point(client: TestClient, clock: Str, coarse: Int, fine: Int, utc: Str) -> Int {
   body = json.object().put("coarse", coarse).put("fine", fine).put("utc", utc).finish()
   client.post("{clock}/points", body).status()
