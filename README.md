@@ -160,6 +160,8 @@ A change that breaks one of these saves nothing:
 - The spreadsheet's headings, and the CSV that reaches the client. test/largest.py checks a million
   rows against a reference in Python, and slow/limits.sh does so with a file of nearly 4 GiB and
   100,000 points.
+- That a clock which was stored before there were spans shows 0, and keeps its times
+  (test/upgrade.py).
 - The 27 past leap seconds, each of which is compared with the IERS's list.
 - That no reply tells anyone else of an analyst's clock, point, upload, key or edit to their table,
   even if they save the same things themselves. How long a reply takes isn't compared.

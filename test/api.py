@@ -19,10 +19,10 @@ def connect():
 
 
 class Analyst:
-    def __init__(self, name):
+    def __init__(self, name, route="/join"):
         self.headers = {}
-        joined = self.call(200, "POST", "/join", {"name": name, "password": "a long password"})
-        self.headers["authorization"] = "Bearer " + json.loads(joined)["token"]
+        session = self.call(200, "POST", route, {"name": name, "password": "a long password"})
+        self.headers["authorization"] = "Bearer " + json.loads(session)["token"]
 
     def call(self, status, method, path, body=None, content_type="application/json", connection=None):
         link = connection or connect()

@@ -1,0 +1,33 @@
+#!/usr/bin/env python3
+"""Starts the built server on data that was saved before clocks had a span.
+
+before_spans.tar.gz is the data folder that the server of that time left, without the files that only
+reserve space. In it, Ann has one clock, with two points and one upload. SHEET is what she downloaded.
+"""
+import json, tarfile
+from pathlib import Path
+
+from api import Analyst, start
+
+SHEET = [
+    "packet,apid,sequence,coarse,fine,status,utc,point_coarse,point_fine,point_utc",
+    "1,100,0,1000,500,ok,2026-03-01T00:00:00.500000000Z,1000,0,2026-03-01T00:00:00.000000000Z",
+    "2,100,1,29801,0,ok,2026-03-01T08:00:58.602000000Z,1001,0,2026-03-01T00:00:01.002000000Z",
+]
+
+with tarfile.open(Path(__file__).with_name("before_spans.tar.gz")) as saved:
+    saved.extractall()
+
+server = start(DATA="data")
+try:
+    ann = Analyst("ann", route="/login")
+    [clock] = json.loads(ann.call(200, "GET", "/clocks"))["clocks"]
+    assert clock["min_drift_span"] == 0, clock
+
+    uploads = f"/clocks/{clock['id']}/uploads"
+    [upload] = json.loads(ann.call(200, "GET", uploads))["uploads"]
+    sheet = ann.call(200, "GET", f"{uploads}/{upload['id']}/packets.csv")
+    assert sheet.splitlines() == SHEET, sheet
+finally:
+    server.kill()
+    server.wait()
