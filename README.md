@@ -158,8 +158,8 @@ A change that breaks one of these saves nothing:
   order. Generated runs of requests are compared with a plain model (src/model.tests).
 - Taking a file out of its multipart form, and the offset that a refusal gives.
 - The spreadsheet's headings, and the CSV that reaches the client. test/largest.py checks a million
-  rows against a reference in Python, and slow/limits.sh does so with a file of nearly 4 GiB and
-  100,000 points.
+  rows against a reference in Python, with a span of 0, of four hours and of the most that's allowed.
+  slow/limits.sh does so with a file of nearly 4 GiB and 100,000 points.
 - That a clock which was stored before there were spans shows 0, and keeps its times
   (test/upgrade.py).
 - The 27 past leap seconds, each of which is compared with the IERS's list.

@@ -33,7 +33,7 @@ class Analyst:
         assert response.status == status, (method, path, response.status, reply[:200])
         return reply
 
-    def add_clock(self, fine_modulus, fine_bytes):
+    def add_clock(self, fine_modulus, fine_bytes, **more):
         """Returns the new clock's path."""
-        clock = {"name": "probe", "fine_modulus": fine_modulus, "fine_bytes": fine_bytes}
+        clock = {"name": "probe", "fine_modulus": fine_modulus, "fine_bytes": fine_bytes, **more}
         return "/clocks/" + json.loads(self.call(201, "POST", "/clocks", clock))["id"]

@@ -1,6 +1,7 @@
 #!/usr/bin/env python3
 """Sends the built server a file of a million packets, kills it, and checks every row of the
-spreadsheet against a reference that's written with Python's own calendar.
+spreadsheet against a reference that's written with Python's own calendar. It does that for
+each of SPANS.
 
 POINTS and PAYLOAD_BYTES raise the other sizes, as slow/limits.sh does.
 """
@@ -15,6 +16,9 @@ PACKETS = 1_000_000
 POINTS = int(os.environ.get("POINTS", 200))
 PAYLOAD = bytes(int(os.environ.get("PAYLOAD_BYTES", 50)))
 MODULUS, SECOND = 4_000_000_000, 10**9
+
+# With these, the rate comes from the point before, from one that's far back, and from none.
+SPANS = [0, 4 * 3600, 2**32 - 1]
 
 # The night runs from 18:00 on the last day of 2016, through its leap second, to 06:00.
 DUSK, LEAP, NIGHT = datetime(2016, 12, 31, 18), 6 * 3600, 12 * 3600
@@ -32,7 +36,20 @@ def utc(nanos):
     return f"{whole_second(nanos // SECOND)}.{nanos % SECOND:09}Z"
 
 
-def expected_cells(points, coarse, fine):
+def measure_rates(points, span):
+    """Yields each point's rate, as nanoseconds and the ticks that they took."""
+    far_enough = 0
+    for index, (ticks, nanos) in enumerate(points):
+        while far_enough < index and ticks - points[far_enough][0] >= span * MODULUS:
+            far_enough += 1
+        if far_enough:
+            ticks_before, nanos_before = points[far_enough - 1]
+            yield nanos - nanos_before, ticks - ticks_before
+        else:
+            yield SECOND, MODULUS
+
+
+def expected_cells(points, rates, coarse, fine):
     if fine >= MODULUS:
         return "invalid,,,,"
     now = coarse * MODULUS + fine
@@ -40,8 +57,8 @@ def expected_cells(points, coarse, fine):
     if index < 0:
         return "no_point,,,,"
     ticks, nanos = points[index]
-    ticks_before, nanos_before = points[index - 1] if index else (ticks - MODULUS, nanos - SECOND)
-    since = (now - ticks) * (nanos - nanos_before) // (ticks - ticks_before)
+    measured_nanos, measured_ticks = rates[index]
+    since = (now - ticks) * measured_nanos // measured_ticks
     return f"ok,{utc(nanos + since)},{ticks // MODULUS},{ticks % MODULUS},{utc(nanos)}"
 
 
@@ -85,10 +102,11 @@ steps = [(i + 1) * NIGHT * SECOND // (POINTS + 1) for i in range(POINTS)]
 points = [(FIRST_COARSE * MODULUS + step * 4, step + rng.randrange(10**6)) for step in steps]
 readings = [(FIRST_COARSE + i * NIGHT // PACKETS, rng.getrandbits(32)) for i in range(PACKETS)]
 
-server = start()
-try:
-    ann = Analyst("ann")
-    clock = ann.add_clock(MODULUS, fine_bytes=4)
+
+def check(span):
+    global server
+    print(f"with a span of {span}")
+    clock = ann.add_clock(MODULUS, fine_bytes=4, min_drift_span=span)
     with ThreadPoolExecutor(8) as pool:
         timed("points", lambda: list(pool.map(lambda i: add_points(clock, points[i::8]), range(8))))
 
@@ -102,8 +120,9 @@ try:
     assert ",ok,2016-12-31T23:59:60." in sheet
     rows = sheet.splitlines()[1:]
     assert len(rows) == PACKETS, len(rows)
+    rates = list(measure_rates(points, span))
     for number, (row, (coarse, fine)) in enumerate(zip(rows, readings), 1):
-        expected = f"{number},2046,16383,{coarse},{fine},{expected_cells(points, coarse, fine)}"
+        expected = f"{number},2046,16383,{coarse},{fine},{expected_cells(points, rates, coarse, fine)}"
         assert row == expected, (row, expected)
 
     # A download that's under way when its upload is deleted mustn't end as if it were whole.
@@ -115,6 +134,13 @@ try:
     assert breaks_off(unread)
 
     timed("delete the clock", lambda: ann.call(204, "DELETE", clock))
+
+
+server = start()
+try:
+    ann = Analyst("ann")
+    for span in SPANS:
+        check(span)
 finally:
     server.kill()
     server.wait()
