@@ -127,6 +127,10 @@ fn Correlation.find_baseline(self, index: Int) -> Int? {
   reading = @points[index].reading
   coarse = try u32.of(Int(reading.coarse) - @min_drift_span)
   latest = Reading { coarse, fine: reading.fine }
+
+  // With a span of 0, it's always the point just before, which saves the search.
+  if index > 0 and not latest.is_before(@points[index - 1].reading) { return index - 1 }
+
   far_enough = @points[..index].partition_point(point => not latest.is_before(point.reading))
   if far_enough == 0 { none } else { far_enough - 1 }
 }
