@@ -11,6 +11,11 @@ stored correlation points and a leap second table, and exports the packets as CS
 It listens on 127.0.0.1:8080 and keeps its data in data/. `HOST`, `PORT` and `DATA` change those,
 and `HOSTS` lists the public names that it answers to.
 
+**Set `JOIN_CODE` before others can reach the server.** Without it anyone may make an account, and a
+few accounts can fill the disk. With it, `POST /join` needs a `code` that's exactly the same, or gets
+403. The server won't start if it's empty or under 16 characters. Wrong guesses aren't limited, so
+choose a random one, as from `openssl rand -hex 16`.
+
 ```sh
 api=http://127.0.0.1:8080
 field() { sed "s/.*\"$1\":\"\([^\"]*\)\".*/\1/"; }
@@ -75,7 +80,7 @@ Bodies are JSON, apart from an upload's. An API key works only on the two routes
 
 | Route | |
 |-|-|
-| `POST /join`, `/login`, `/logout` | The first two take `{name, password}`, and return a bearer `token` |
+| `POST /join`, `/login`, `/logout` | The first two take `{name, password}`, and return a bearer `token`. Joining also takes `code`, if `JOIN_CODE` is set |
 | `GET`, `POST /keys`; `DELETE /keys/:id` | `{label, password}`. The key is shown once |
 | `GET`, `POST /clocks`; `DELETE /clocks/:clock` | `{name, fine_modulus, fine_bytes}`, and optionally `min_drift_span`, from 0 to 4,294,967,295. Declare a new clock after each reset |
 | `GET`, `POST /leap-seconds`; `DELETE /leap-seconds/:date` | `{date}`, the day that ends with 23:59:60. The table starts with the 27 up to 2016-12-31 |
@@ -137,6 +142,9 @@ changes another analyst's clocks, points, uploads or table. The proof doesn't hi
 found by: their ids, a point's two counters, a file's hash, and the day of a point that's inside a
 leap second. Nor does it cover the list of API keys. Keeping those private is only tested.
 
+**Joining:** while `JOIN_CODE` is set, no route signs anyone up with a password unless it has been
+given exactly that code, and the server doesn't start with one of under 16 characters.
+
 **Sharing the server:** a route reads an upload's chunks, or sends a download's, only while it holds
 a slot. That covers `next_chunk`, `each_chunk` and `send_with`, and not a stream's raw reads and
 writes, which no route uses. How many slots an analyst gets is only tested.
@@ -167,4 +175,6 @@ A change that breaks one of these saves nothing:
   even if they save the same things themselves. How long a reply takes isn't compared.
 - That one analyst's stalled uploads or downloads leave room for another's largest file, on a server
   with 512 MB (test/crowding.py).
+- That the right code is read from a request and accepted, that a wrong one gets the same 403 whether
+  or not the name is taken, and that the code is in no reply, log or file.
 - What an API key may do, and surviving crashes and races.

@@ -1,7 +1,11 @@
 // Signing up, logging in and logging out.
+import error
+import settings
+import server/account
 import server/http { Anyone, NoLimit, Request, Response, SignedIn }
 import server/members
 import server/verbs { Verbs }
+import ./joining
 import ./state { database }
 
 pub fn add_routes(edit router: http.Router<Text>) {
@@ -16,6 +20,18 @@ pub fn add_routes(edit router: http.Router<Text>) {
 
 // server/members limits these two itself.
 fn join(_: Anyone<NoLimit>, request: Request) -> Response {
+  claim before account.sign_up_with_rules(_, _, _, _, _) {
+    last joining.Policy.admits returned true
+  }
+
+  // A `code` that can't be read as text is no code.
+  code = account.text_if_sent(request, "code") catch error.Error { status: 400, .. } { none }
+
+  // This comes first, or a 409 would tell a stranger which names are taken.
+  if not settings.Given<joining.Policy>.get().admits(code) {
+    fail error.forbidden("joining needs the right code", code: "bad_code")
+  }
+
   members.sign_up_by_name(request, database)
 }
 

@@ -16,10 +16,13 @@
 // - Someone changes another analyst's data. `State.rules` refuses that, whichever route tries.
 // - One analyst's slow uploads or downloads take the memory that the others need. transfers.stet
 //   limits them, and the claims below make each streaming route get a slot.
+// - A stranger makes an account while JOIN_CODE is set. The claims below, on `accounts.join` and on
+//   `joining.Policy.admits` refuse that.
 
 import cores
 import settings
 import system
+import server/account
 import server/auth
 import server/config
 import server/http
@@ -31,6 +34,7 @@ import server/slots
 import ./access
 import ./accounts
 import ./clocks
+import ./joining
 import ./keys
 import ./leap_seconds
 import ./points
@@ -51,6 +55,11 @@ claim before http.Stream.next_chunk(_, _) inside slots.run_when_free { true }
 claim before http.Stream.each_chunk(_, _, _) inside slots.run_when_free { true }
 claim before http.Stream.send_with(_, _, _) inside slots.run_when_free { true }
 
+// Only `accounts.join`, which checks the code, makes an account. Each of the library's sign-ups
+// with a password goes through the first of these.
+claim never uses account.sign_up_with_rules except [accounts.join]
+claim never uses members.add_account
+
 fn add_routes(edit router: http.Router<Text>) {
   accounts.add_routes(edit router)
   keys.add_routes(edit router)
@@ -66,11 +75,13 @@ fn sign_in(request: http.SignInRequest) -> auth.SignIn<Text> {
   members.identify_caller(request, database.members())
 }
 
-// HOSTS lists the names that the server answers to, and DATA is the folder for its data.
+// HOSTS lists the names that the server answers to, DATA is the folder for its data, and JOIN_CODE
+// is what a new analyst has to send.
 fn main() {
   system.private_file_modes()  // so that this machine's other users can't read what it saves
   host = settings.host("HOST") else "127.0.0.1"
   port = settings.port("PORT") else 8080
+  join_policy = joining.Policy.from_settings()
 
   http_config = http.Config {
     max_body: 65_536,
@@ -80,7 +91,8 @@ fn main() {
 
   // Check the settings first, since opening the data may upgrade it, and that can't be undone.
   http_config.validate(host)
-  with saved_state.Store = saved_state_disk.open(database) {
+  with saved_state.Store = saved_state_disk.open(database),
+      settings.Given = settings.give(join_policy) {
     // Up to four cores serve requests. They share what's provided above, and each has its own
     // copy of anything that's created inside this call.
     cores.each(config.core_count(port), _ => {
