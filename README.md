@@ -81,6 +81,7 @@ Bodies are JSON, apart from an upload's. An API key works only on the two routes
 | Route | |
 |-|-|
 | `POST /join`, `/login`, `/logout` | The first two take `{name, password}`, and return a bearer `token`. Joining also takes `code`, if `JOIN_CODE` is set |
+| `POST /password` | `{password, new_password}`. Ends all of the analyst's sessions and API keys, and returns a new `token` |
 | `GET`, `POST /keys`; `DELETE /keys/:id` | `{label, password}`. The key is shown once |
 | `GET`, `POST /clocks`; `DELETE /clocks/:clock` | `{name, fine_modulus, fine_bytes}`, and optionally `min_drift_span`, from 0 to 4,294,967,295. Declare a new clock after each reset |
 | `GET`, `POST /leap-seconds`; `DELETE /leap-seconds/:date` | `{date}`, the day that ends with 23:59:60. The table starts with the 27 up to 2016-12-31 |
@@ -93,6 +94,9 @@ Bodies are JSON, apart from an upload's. An API key works only on the two routes
 
 Points and uploads are listed in pages: pass `limit` (up to 1,000), and a reply's `next` as `from`.
 Sending the same point, leap second or file again gets 200 in place of 201, and saves nothing.
+
+If a password is stolen, change it, and then make new keys for the stations. **There's no reset for a
+lost password,** or for one that a thief changed first, and an account can't be disabled or deleted.
 
 ## What's proved, and what isn't
 
@@ -177,4 +181,6 @@ A change that breaks one of these saves nothing:
   with 512 MB (test/crowding.py).
 - That the right code is read from a request and accepted, that a wrong one gets the same 403 whether
   or not the name is taken, and that the code is in no reply, log or file.
+- That a change of password ends the old password and all of that analyst's sessions and keys, and
+  nobody else's, even across a crash or in a race with a login or a new key.
 - What an API key may do, and surviving crashes and races.

@@ -1,4 +1,4 @@
-// Signing up, logging in and logging out.
+// Signing up, logging in, logging out and changing a password.
 import error
 import settings
 import server/account
@@ -15,6 +15,7 @@ pub fn add_routes(edit router: http.Router<Text>) {
   router.with(members.slow, group => {
     group.write("POST /join", join)
     group.write("POST /login", log_in)
+    group.write("POST /password", change_password)
   })
 }
 
@@ -37,6 +38,14 @@ fn join(_: Anyone<NoLimit>, request: Request) -> Response {
 
 fn log_in(_: Anyone<NoLimit>, request: Request) -> Response {
   members.log_in_by_name(request, database)
+}
+
+// This ends all of the analyst's sessions and keys, in the change that saves the password. A new
+// session is added to the response as "token".
+fn change_password(caller: SignedIn<Text>, request: Request) -> Response {
+  present = account.password_if_sent(request)
+  new = account.password_in(request, "new_password")
+  members.new_password(request, caller, present, new, database, (_, member) => member.to_response())
 }
 
 fn log_out(caller: SignedIn<Text>, request: Request) -> Response {

@@ -18,6 +18,8 @@
 //   limits them, and the claims below make each streaming route get a slot.
 // - A stranger makes an account while JOIN_CODE is set. The claims below, on `accounts.join` and on
 //   `joining.Policy.admits` refuse that.
+// - A thief keeps their access after the password is changed. `members.new_password` ends every
+//   session and key, and the store checks the caller again inside each change.
 
 import cores
 import settings

@@ -3,14 +3,14 @@ import tasks
 import server/access_test { Customer }
 import server/request_search
 import server/scenarios {
-  anonymous, as_user, checkpoint, count_writes_containing, kill, program_is_running, Reply,
-  send_sigterm, start, TestClient, wait,
+  anonymous, as_user, checkpoint, count_writes_containing, kill, power_loss, program_is_running,
+  Reply, send_sigterm, start, TestClient, wait,
 }
 import server/two_worlds
 import ./model { Model, Step }
 import ./steps {
-  add_clock, add_point, add_station, log_in, packet_file, post_clock_with_span, send_form,
-  sheet_path, sign_up, upload,
+  add_clock, add_point, add_station, change_password, try_to_log_in, log_in, packet_file,
+  post_clock_with_span, send_form, sheet_path, sign_up, upload,
 }
 
 fn with_server(scenario: fn()) { scenarios.run(main, scenario) }
@@ -522,6 +522,141 @@ test "the server refuses to start with a code of under 16 characters" with scena
   })
 }
 
+// A key can't read, so this tries a write that's harmless to repeat.
+fn send_point(client: TestClient, clock: Str) -> Int {
+  add_point(client, clock, 1, 0, "2020-01-01T00:00:00Z")
+}
+
+test "a new password ends the analyst's sessions and keys, and keeps their data" with scenarios {
+  with_server(() => {
+    (ann, bob) = (sign_up("ann"), sign_up("bob"))
+    (clock, bobs_clock) = (add_clock(ann), add_clock(bob))
+    (anns, bobs) = ([ann, log_in("ann"), add_station(ann).0], [bob, add_station(bob).0])
+    expect send_point(ann, clock) == 201 and send_point(bob, bobs_clock) == 201
+    path = sheet_path(clock, upload(ann, clock, packet_file([(2, 0)])))
+    sheet = ann.get(path).body
+
+    expect change_password(anns[2], "ann password", "a fresh password").status() == 401
+    expect change_password(anonymous(), "ann password", "a fresh password").status() == 401
+    expect change_password(ann, "bob password", "a fresh password").status() == 403
+    expect ann.post("/password", `{"new_password":"a fresh password"}`).status() == 403
+    expect ann.post("/password", `{"password":"ann password"}`).status() == 400
+    for weak in ["short", "", "password", "long ".repeat(1_000)] {
+      expect anonymous().post("/join", "name=cy&password={weak.percent_encode()}", :form).status()
+        == 400
+      expect change_password(ann, "ann password", weak).status() == 400
+    }
+
+    for client in anns { expect send_point(client, clock) == 200 }
+    expect try_to_log_in("ann", "ann password").status() == 200
+
+    changed = change_password(ann, "ann password", "a fresh password")
+    expect changed.status() == 200
+    if each(false, true) {
+      power_loss()
+      start([])
+    }
+
+    for client in anns { expect send_point(client, clock) == 401 }
+    expect try_to_log_in("ann", "ann password").status() == 401
+    expect as_user("ann").with_login(changed).get(path).body == sheet
+    expect try_to_log_in("ann", "a fresh password").status() == 200
+    for client in bobs { expect send_point(client, bobs_clock) == 200 }
+  })
+}
+
+test "going back to an earlier password doesn't bring back its sessions or keys" with scenarios {
+  with_server(() => {
+    ann = sign_up("ann")
+    (clock, (station, _)) = (add_clock(ann), add_station(ann))
+    between = each("ann password", "a fresh password")
+    second = as_user("ann").with_login(change_password(ann, "ann password", between))
+    third = as_user("ann").with_login(change_password(second, between, "ann password"))
+
+    for client in [ann, station, second] { expect send_point(client, clock) == 401 }
+    expect third.get("/keys").int_at("keys.size") == 0
+    expect send_point(add_station(third).0, clock) == 201
+  })
+}
+
+test "a thief who logs in or makes a key as the password changes is left with nothing"
+    with scenarios {
+  with_server(() => {
+    (ann, thief) = (sign_up("ann"), log_in("ann"))
+    clock = add_clock(ann)
+    replies = simulate(only: [], () => tasks.map_index(3, i => match i {
+      0 => change_password(ann, "ann password", "a fresh password")
+      1 => try_to_log_in("ann", "ann password")
+      else => thief.post("/keys", "label=mine&password=ann+password", :form)
+    }))
+
+    expect replies[0].status() == 200
+    for (reply, field) in [(replies[1], "token"), (replies[2], "key")] {
+      if reply.status() is 401 | 403 { continue }
+      stolen = as_user("ann").with_header("authorization", "Bearer {reply.text_at(field)}")
+      expect send_point(stolen, clock) == 401
+    }
+  })
+}
+
+test "of two changes of password at once, only one takes effect" with scenarios {
+  with_server(() => {
+    sessions = [sign_up("ann"), log_in("ann")]
+    replies = simulate(only: [], () => tasks.map_index(2, i => {
+      change_password(sessions[i], "ann password", "fresh password {i}")
+    }))
+
+    expect replies.count(reply => reply.status() == 200) == 1
+    for i, reply in replies {
+      expect try_to_log_in("ann", "fresh password {i}").status()
+        == if reply.status() == 200 { 200 } else { 401 }
+    }
+  })
+}
+
+test "whatever fails, the password, sessions and keys change together or not at all"
+    with scenarios {
+  set_time_limit(5m)
+  with_server(() => {
+    ann = sign_up("ann")
+    (clock, (station, _)) = (add_clock(ann), add_station(ann))
+    expect send_point(ann, clock) == 201
+    reply = simulate(() => change_password(ann, "ann password", "a fresh password"))
+
+    is_changed = try_to_log_in("ann", "a fresh password").status() == 200
+    if reply.end is :status(200) { expect is_changed }
+    earlier = [
+      try_to_log_in("ann", "ann password").status(),
+      send_point(ann, clock),
+      send_point(station, clock),
+    ]
+    expect earlier == [if is_changed { 401 } else { 200 }; 3]
+  })
+}
+
+test "a request that began before the password changed gets nothing once its body arrives"
+    with scenarios {
+  with_server(() => {
+    ann = sign_up("ann")
+    (clock, thief) = (add_clock(ann), log_in("ann").with_slow_body(10s))
+    sheet = sheet_path(clock, upload(ann, clock, packet_file([(1, 0)])))
+    statuses = tasks.map_index(5, i => match i {
+      0 => thief.call("GET", "/clocks", "padding", :text).status()
+      1 => thief.call("GET", sheet, "padding", :text).status()
+      2 => send_point(thief, clock)
+      3 => upload(thief, clock, packet_file([(2, 0)])).status()
+      else => {
+        wait(5s)
+        change_password(ann, "ann password", "a fresh password").status()
+      }
+    })
+
+    // The library signs in again after a slow body, and drops the request with 503 if that fails.
+    // An upload's handler has already begun, and its change is refused.
+    expect statuses == [503, 503, 503, 401, 200]
+  })
+}
+
 test "after any steps, the server has what a plain model has" (taken: [Step; 30]) with scenarios {
   set_time_limit(5m)
   with_server(() => {
@@ -536,7 +671,8 @@ test "after any steps, the server has what a plain model has" (taken: [Step; 30]
 // Creates one analyst with a row in every table. The next three tests find each route by
 // themselves.
 fn set_up_customer(name: Str) -> Customer {
-  (owner, spare) = (sign_up(name), log_in(name))
+  changed = change_password(sign_up(name), "{name} password", "{name} password")
+  (owner, spare) = (as_user(name).with_login(changed), log_in(name))
   clock = add_clock(owner)
   _ = add_point(owner, clock, 100, 0, "2016-12-31T23:59:60Z")
   _ = add_point(owner, clock, 200, 0, "2017-01-01T00:01:39Z")

@@ -1,7 +1,7 @@
 // A plain model of what one analyst has saved, written from README.md and NOTES.md. It shares no
 // code with the server. There are few values of each kind, so that steps often meet.
-import server/scenarios { kill, start, TestClient }
-import ./steps { add_clock, add_point, packet_file, upload }
+import server/scenarios { as_user, kill, start, TestClient }
+import ./steps { add_clock, add_point, change_password, packet_file, upload }
 
 const readings: List<(Int, Int)> = [(1, 0), (1, 999), (2, 0), (256, 0)]
 const leap_dates: List<Text> = ["2016-12-31", "2027-06-30"]
@@ -25,16 +25,23 @@ pub type Step =
   | replace_clock(clock: OneOfTwo)
   | add_leap_second(date: OneOfTwo)
   | remove_leap_second(date: OneOfTwo)
+  | change_password
   | crash
 
 // `points` has each one's reading and time, in order, and `files` its number and id, oldest first.
 data ModelClock { path: Text, points: List<(Int, Int)> = [], files: List<(Int, Text)> = [] }
 
-pub type Model { analyst: TestClient, clocks: List<ModelClock>, leap_dates: Set<Text> }
+pub type Model {
+  analyst: TestClient,
+  clocks: List<ModelClock>,
+  leap_dates: Set<Text>,
+  password: Text,
+}
 
 pub fn Model.new(take analyst: TestClient) -> Model {
   clocks = List.filled_by(2, _ => ModelClock { path: add_clock(analyst) })
-  Model { analyst, clocks, leap_dates: Set.of([leap_dates[0]]) }
+  password = "{analyst.name} password"
+  Model { analyst, clocks, leap_dates: Set.of([leap_dates[0]]), password }
 }
 
 // Takes the step on both the server and the model, and checks the server's reply.
@@ -47,6 +54,7 @@ pub fn Model.take_step(edit self, step: Step) {
     :replace_clock(clock) => @replace_clock(clock)
     :add_leap_second(date) => @add_leap_second(leap_dates[date])
     :remove_leap_second(date) => @remove_leap_second(leap_dates[date])
+    :change_password => @change_password()
     :crash => {
       kill()
       start([])
@@ -116,6 +124,13 @@ fn Model.remove_leap_second(edit self, date: Str) {
     expect status == if @leap_dates.has(date) { 204 } else { 404 }
     _ = @leap_dates.swap_remove(date)
   }
+}
+
+fn Model.change_password(edit self) {
+  changed = change_password(@analyst, @password, "{@password}!")
+  expect @analyst.get("/clocks").status() == 401
+  @analyst = as_user(@analyst.name).with_login(changed)
+  @password.add("!")
 }
 
 // Checks every list and spreadsheet.

@@ -12,6 +12,15 @@ pub fn log_in(name: Str) -> TestClient {
     .with_login(anonymous().post("/login", "name={name}&password={name}+password", :form))
 }
 
+pub fn try_to_log_in(name: Str, password: Str) -> Reply {
+  anonymous().post("/login", json.object().put("name", name).put("password", password).finish())
+}
+
+pub fn change_password(client: TestClient, password: Str, new_password: Str) -> Reply {
+  body = json.object().put("password", password).put("new_password", new_password).finish()
+  client.post("/password", body)
+}
+
 // Registers a clock whose fine counter is in milliseconds, and returns its path.
 pub fn add_clock(client: TestClient) -> Text {
   body = "\{\"name\":\"{client.name} probe\",\"fine_modulus\":1000,\"fine_bytes\":2}"
