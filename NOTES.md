@@ -59,7 +59,7 @@ None.
   Past that, a write gets 409.
 - An analyst and their keys may have 8 uploads and 8 downloads running at once. Any more wait their
   turn, and get 429 with `Retry-After` if it hasn't come in a minute.
-- A download breaks off if its upload is deleted meanwhile.
+- A download breaks off if its upload is deleted meanwhile, or its session ends.
 - While `JOIN_CODE` is set, a join whose `code` isn't exactly that gets the same 403, whatever its
   name and password. Logging in needs no code. Without `JOIN_CODE`, anyone may join, and any `code`
   is ignored.

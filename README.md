@@ -138,6 +138,7 @@ These start from an empty store, so they don't cover data that another program h
   holds the packet's number and counters, and the status, time and point that the conversion gave.
   The proof ends at the cells that are given to the CSV writer, and at handing its text to the
   response.
+- Before each batch of rows is written, a new check has found that the session hasn't ended.
 - If a batch can't be read or sent, the code that writes the rows fails. That this breaks off the
   response, so that a short sheet doesn't look whole, is only tested.
 
@@ -182,5 +183,5 @@ A change that breaks one of these saves nothing:
 - That the right code is read from a request and accepted, that a wrong one gets the same 403 whether
   or not the name is taken, and that the code is in no reply, log or file.
 - That a change of password ends the old password and all of that analyst's sessions and keys, and
-  nobody else's, even across a crash or in a race with a login or a new key.
+  nobody else's, even across a crash or in a race with a login, a new key or a transfer.
 - What an API key may do, and surviving crashes and races.

@@ -19,7 +19,8 @@
 // - A stranger makes an account while JOIN_CODE is set. The claims below, on `accounts.join` and on
 //   `joining.Policy.admits` refuse that.
 // - A thief keeps their access after the password is changed. `members.new_password` ends every
-//   session and key, and the store checks the caller again inside each change.
+//   session and key, and the store checks the caller again inside each change. A download checks
+//   before each batch, as a claim on `spreadsheet.send_rows` says.
 
 import cores
 import settings

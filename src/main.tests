@@ -3,8 +3,8 @@ import tasks
 import server/access_test { Customer }
 import server/request_search
 import server/scenarios {
-  anonymous, as_user, checkpoint, count_writes_containing, kill, power_loss, program_is_running,
-  Reply, send_sigterm, start, TestClient, wait,
+  anonymous, as_user, checkpoint, close, count_writes_containing, kill, power_loss,
+  program_is_running, Reply, send_sigterm, start, TestClient, wait, write,
 }
 import server/two_worlds
 import ./model { Model, Step }
@@ -654,6 +654,31 @@ test "a request that began before the password changed gets nothing once its bod
     // The library signs in again after a slow body, and drops the request with 503 if that fails.
     // An upload's handler has already begun, and its change is refused.
     expect statuses == [503, 503, 503, 401, 200]
+  })
+}
+
+test "a download that's waiting for its turn gets nothing once the password has changed"
+    with scenarios {
+  with_server(() => {
+    (ann, thief) = (sign_up("ann"), log_in("ann"))
+    clock = add_clock(ann)
+    sheet = sheet_path(clock, upload(ann, clock, packet_file(List.filled(5_000, (1, 0)))))
+
+    // Eight downloads that nobody reads take all of her slots, until one of them is closed.
+    token = try_to_log_in("ann", "ann password").text_at("token")
+    request = "GET {sheet} HTTP/1.1\r\nhost: localhost\r\nauthorization: Bearer {token}\r\n\r\n"
+    for i in 0..8 { _ = write("unread {i}", request, 0s) }
+    wait(1s)
+
+    statuses = tasks.map_index(2, i => {
+      if i == 0 { return thief.get(sheet).status() }
+      wait(1s)
+      changed = change_password(ann, "ann password", "a fresh password")
+      close("unread 0")
+      changed.status()
+    })
+
+    expect statuses == [401, 200]
   })
 }
 

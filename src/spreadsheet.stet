@@ -1,5 +1,6 @@
 // The download of an upload's packets, with their UTC times.
 import csv
+import error
 import server/http { Request, SignedIn }
 import server/sheets
 import server/verbs { Verbs }
@@ -81,6 +82,12 @@ fn send_rows(
       and csv.Writer.take_text.calls.size == http.BodyWriter.add.calls.size + 1
   }
 
+  // Each batch gets its own check that the session hasn't ended.
+  claim before write_rows(_, _, _, _) {
+    last http.BodyWriter.still_signed_in returned :yes
+      and http.BodyWriter.still_signed_in.calls.size == write_rows.calls.size + 1
+  }
+
   claim after write_rows returned _ { http.BodyWriter.add called }
   claim if succeeds {
     write_rows.calls.size == upload.packet_count.ceil_div(batch_size)
@@ -90,10 +97,15 @@ fn send_rows(
   for first in 0..upload.packet_count by batch_size {
     invariant first == write_rows.calls.size * batch_size
       and first < upload.packet_count + batch_size
+    invariant http.BodyWriter.still_signed_in.calls.size == write_rows.calls.size
 
     // If the upload is deleted meanwhile, this breaks off the response, and the client can tell.
     batch =
       database.read(request, state => access.batch(state, viewer, (key.0, key.1, key.2, first)))
+
+    // The library only checks every 30 s, which is long enough for a thief to get the whole sheet.
+    if to.still_signed_in() is not :yes { fail error.new(401, "the session has ended") }
+
     write_rows(edit sheet, first, batch, correlation)
     to.add(sheet.take_text())
   }

@@ -21,8 +21,16 @@ def connect():
 class Analyst:
     def __init__(self, name, route="/join"):
         self.headers = {}
-        session = self.call(200, "POST", route, {"name": name, "password": "a long password"})
+        self.password = "a long password"
+        self.begin_session(route, {"name": name, "password": self.password})
+
+    def begin_session(self, route, body):
+        session = self.call(200, "POST", route, body)
         self.headers["authorization"] = "Bearer " + json.loads(session)["token"]
+
+    def change_password(self):
+        self.begin_session("/password", {"password": self.password, "new_password": self.password + "!"})
+        self.password += "!"
 
     def call(self, status, method, path, body=None, content_type="application/json", connection=None):
         link = connection or connect()

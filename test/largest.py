@@ -82,6 +82,14 @@ def upload(status, clock, readings):
     return ann.call(status, "POST", f"{clock}/uploads", body(), FORM_TYPE)
 
 
+def begin_download(path):
+    link = connect()
+    link.request("GET", f"{path}/packets.csv", headers=ann.headers)
+    unread = link.getresponse()
+    assert unread.status == 200
+    return unread
+
+
 def breaks_off(response):
     try:
         response.read()
@@ -125,11 +133,13 @@ def check(span):
         expected = f"{number},2046,16383,{coarse},{fine},{expected_cells(points, rates, coarse, fine)}"
         assert row == expected, (row, expected)
 
+    # A download that's under way when a new password ends its session mustn't go on.
+    unread = begin_download(path)
+    ann.change_password()
+    assert breaks_off(unread)
+
     # A download that's under way when its upload is deleted mustn't end as if it were whole.
-    link = connect()
-    link.request("GET", f"{path}/packets.csv", headers=ann.headers)
-    unread = link.getresponse()
-    assert unread.status == 200
+    unread = begin_download(path)
     timed("delete the upload", lambda: ann.call(204, "DELETE", path))
     assert breaks_off(unread)
 
