@@ -1,6 +1,7 @@
 // Signing up, logging in, logging out and changing a password.
 import error
 import settings
+import unicode
 import server/account
 import server/http { Anyone, NoLimit, Request, Response, SignedIn }
 import server/members
@@ -45,7 +46,29 @@ fn log_in(_: Anyone<NoLimit>, request: Request) -> Response {
 fn change_password(caller: SignedIn<Text>, request: Request) -> Response {
   present = account.password_if_sent(request)
   new = account.password_in(request, "new_password")
-  members.new_password(request, caller, present, new, database, (_, member) => member.to_response())
+
+  // Joining refuses a password that's the analyst's name, but the library's change doesn't. A
+  // password that has a NUL can't be read as text, and is no name.
+  typed = account.text_in(request, "new_password") catch error.Error { status: 400, .. } { "" }
+  members.new_password(request, caller, present, new, database, (_, member) => {
+    error.check(
+      without_case(typed) != without_case(member.name),
+      "the password can't be the name that you sign in with",
+      code: "bad_password",
+    )
+
+    member.to_response()
+  })
+}
+
+// This is how joining compares the two, which differs a little from `unicode.name_key`.
+fn without_case(text: Str) -> Text {
+  var folded = ""
+  for letter in unicode.nfc(unicode.trim(text)).chars {
+    folded.push_char(unicode.lower_char(unicode.upper_char(letter)))
+  }
+
+  folded.replace("ß", "ss")
 }
 
 fn log_out(caller: SignedIn<Text>, request: Request) -> Response {

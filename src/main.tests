@@ -1,4 +1,5 @@
 // These tests run the real server on a simulated network, disk and clock.
+import json
 import tasks
 import server/access_test { Customer }
 import server/request_search
@@ -562,6 +563,34 @@ test "a new password ends the analyst's sessions and keys, and keeps their data"
     expect as_user("ann").with_login(changed).get(path).body == sheet
     expect try_to_log_in("ann", "a fresh password").status() == 200
     for client in bobs { expect send_point(client, bobs_clock) == 200 }
+  })
+}
+
+test "a new password can't be the analyst's name, just where a first one can't" with scenarios {
+  (name, password, status) = each(
+    ("annabella", "annabella", 400),
+    ("AnnaBella", " aNNAbELLA ", 400),
+    ("Renée Tromsø", "RENE\u{301}E TROMSØ", 400),
+    ("Ann Strauß", "ANN STRAUSS", 400),
+    ("İpek Kaya", "ipek kaya", 400),
+    ("İpek Kaya", "i\u{307}pek kaya", 200),
+    ("Işık Kaya", "IŞIK KAYA", 400),
+    ("ﬁona smith", "fiona smith", 200),
+    ("annabella", "annabella 2", 200),
+    ("annabella", "annabella\u{0}", 200),
+  )
+
+  with_server(() => {
+    body = json.object().put("name", name).put("password", password).finish()
+    expect anonymous().post("/join", body).status() == status
+  })
+
+  with_server(() => {
+    body = json.object().put("name", name).put("password", "a first password").finish()
+    analyst = as_user("ann").with_login(anonymous().post("/join", body))
+    expect change_password(analyst, "a first password", password).status() == status
+    expect analyst.get("/clocks").status() == if status == 400 { 200 } else { 401 }
+    expect try_to_log_in(name, password).status() == if status == 400 { 401 } else { 200 }
   })
 }
 
