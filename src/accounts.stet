@@ -26,8 +26,8 @@ fn join(_: Anyone<NoLimit>, request: Request) -> Response {
     last joining.Policy.admits returned true
   }
 
-  // A `code` that can't be read as text is no code.
-  code = account.text_if_sent(request, "code") catch error.Error { status: 400, .. } { none }
+  // A body or a `code` that can't be read is no code.
+  code = account.text_if_sent(request, "code") catch error.Error { status: 400 | 415, .. } { none }
 
   // This comes first, or a 409 would tell a stranger which names are taken.
   if not settings.Given<joining.Policy>.get().admits(code) {

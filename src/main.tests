@@ -484,6 +484,7 @@ test "while there's a code, joining needs it, and logging in doesn't" with scena
       }
     }
 
+    for body in ["", "[]", "\{"] { expect anonymous().post("/join", body).body == refused.body }
     expect anonymous()
         .post("/join?code={join_code}", "name=bob&password=bob+password", :form)
         .status()
