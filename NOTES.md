@@ -24,11 +24,7 @@ None.
 
 ## Other rules
 
-- A segment's rate is measured between its point and the latest earlier one whose reading is at
-  least the clock's `min_drift_span` counts before. Fine ticks count, and exactly the span is enough.
-  With no such point, the segment runs at one second for each count.
-- `min_drift_span` is a whole number from 0 to 4,294,967,295, and anything else gets 400, even null.
-  It's 0 if it's left out, and for a clock that was stored without one.
+- A `min_drift_span` that isn't a whole number in its range gets 400, even null.
 - Drift comes only from earlier points, even in a clock's first night. So time can step, forward or
   back, where one segment meets the next.
 - A packet file holds CCSDS space packets, back to back, whose secondary header begins with the two
@@ -60,11 +56,9 @@ None.
 - An analyst and their keys may have 8 uploads and 8 downloads running at once. Any more wait their
   turn, and get 429 with `Retry-After` if it hasn't come in a minute.
 - A download breaks off if its upload is deleted meanwhile, or its session ends.
-- While `JOIN_CODE` is set, a join whose `code` isn't exactly that gets the same 403, whatever its
-  name and password. Logging in needs no code. Without `JOIN_CODE`, anyone may join, and any `code`
-  is ignored.
-- The server refuses to start, and says why, if `JOIN_CODE` is empty or has fewer than 16 characters.
-- Changing a password takes a session and the present password. It ends all of that analyst's
-  sessions and keys, returns a new session, and keeps their data. A wrong password gets 403, a new
-  one that joining would refuse gets 400, and neither changes anything.
-- A lost password can't be reset, and an account can't be disabled or deleted.
+- While `JOIN_CODE` is set, a join without it gets the same 403, whatever its name and password.
+  Logging in needs no code. Without `JOIN_CODE`, any `code` is ignored.
+- A change of password gets 403 if `password` is wrong or missing, and 400 if joining would refuse
+  `new_password`, as it does the analyst's own name. Neither changes anything. Repeated wrong
+  passwords are slowed down, as at login.
+- A new password may be the same as the old one, and still ends every session and key.

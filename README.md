@@ -12,8 +12,8 @@ It listens on 127.0.0.1:8080 and keeps its data in data/. `HOST`, `PORT` and `DA
 and `HOSTS` lists the public names that it answers to.
 
 **Set `JOIN_CODE` before others can reach the server.** Without it anyone may make an account, and a
-few accounts can fill the disk. With it, `POST /join` needs a `code` that's exactly the same, or gets
-403. The server won't start if it's empty or under 16 characters. Wrong guesses aren't limited, so
+few accounts can fill the disk. With it, `POST /join` gets 403 unless its `code` is exactly the
+same. The server won't start if it's empty or under 16 characters. Wrong guesses aren't limited, so
 choose a random one, as from `openssl rand -hex 16`.
 
 ```sh
@@ -66,6 +66,10 @@ is slower to follow a change in the drift, and corrects none until the points co
 is 0, which measures from the point just before. A clock can't be edited, so to change its span,
 declare a new one and send its points and files again.
 
+**Keep your own leap second table up to date.** When the IERS announces a leap second, add it with
+`POST /leap-seconds`. Nobody does that for you, nothing warns of a stale table, and once you've
+edited yours, a new version of the server won't add to it.
+
 | `status` | Meaning. Only `ok` has a time |
 |-|-|
 | `ok` | Converted through the point in the last three columns |
@@ -95,8 +99,9 @@ Bodies are JSON, apart from an upload's. An API key works only on the two routes
 Points and uploads are listed in pages: pass `limit` (up to 1,000), and a reply's `next` as `from`.
 Sending the same point, leap second or file again gets 200 in place of 201, and saves nothing.
 
-If a password is stolen, change it, and then make new keys for the stations. **There's no reset for a
-lost password,** or for one that a thief changed first, and an account can't be disabled or deleted.
+If a password is stolen, change it, and then make new keys for the stations. **There's no reset for
+a lost password,** or for one that a thief changed first, and an account can't be disabled or
+deleted.
 
 ## What's proved, and what isn't
 
@@ -132,8 +137,8 @@ they don't promise that there's time or memory enough.
 These start from an empty store, so they don't cover data that another program has edited.
 
 **A download:**
-- Its rows are converted by all of that clock's stored points and no others, its modulus and span, and
-  the analyst's own table.
+- Its rows are converted by all of that clock's stored points and no others, its modulus and span,
+  and the analyst's own table.
 - If the rows are sent to the end, each of the upload's stored packets has one, in order. The row
   holds the packet's number and counters, and the status, time and point that the conversion gave.
   The proof ends at the cells that are given to the CSV writer, and at handing its text to the
@@ -147,8 +152,9 @@ changes another analyst's clocks, points, uploads or table. The proof doesn't hi
 found by: their ids, a point's two counters, a file's hash, and the day of a point that's inside a
 leap second. Nor does it cover the list of API keys. Keeping those private is only tested.
 
-**Joining:** while `JOIN_CODE` is set, no route signs anyone up with a password unless it has been
-given exactly that code, and the server doesn't start with one of under 16 characters.
+**Joining:** if the server has a code, no route signs anyone up with a password unless it has been
+given exactly that code. The code has at least 16 characters, and the server goes without one only
+if `JOIN_CODE` isn't set at all.
 
 **Sharing the server:** a route reads an upload's chunks, or sends a download's, only while it holds
 a slot. That covers `next_chunk`, `each_chunk` and `send_with`, and not a stream's raw reads and
@@ -171,7 +177,7 @@ A change that breaks one of these saves nothing:
   order. Generated runs of requests are compared with a plain model (src/model.tests).
 - Taking a file out of its multipart form, and the offset that a refusal gives.
 - The spreadsheet's headings, and the CSV that reaches the client. test/largest.py checks a million
-  rows against a reference in Python, with a span of 0, of four hours and of the most that's allowed.
+  rows against a reference in Python, with a span of 0, of four hours and of the most allowed.
   slow/limits.sh does so with a file of nearly 4 GiB and 100,000 points.
 - That a clock which was stored before there were spans shows 0, and keeps its times
   (test/upgrade.py).
@@ -180,8 +186,11 @@ A change that breaks one of these saves nothing:
   even if they save the same things themselves. How long a reply takes isn't compared.
 - That one analyst's stalled uploads or downloads leave room for another's largest file, on a server
   with 512 MB (test/crowding.py).
-- That the right code is read from a request and accepted, that a wrong one gets the same 403 whether
+- Reading the code from `JOIN_CODE` and from a request, that a wrong one gets the same 403 whether
   or not the name is taken, and that the code is in no reply, log or file.
 - That a change of password ends the old password and all of that analyst's sessions and keys, and
-  nobody else's, even across a crash or in a race with a login, a new key or a transfer.
+  nobody else's, even across a crash or in a race with a login, a new key or a transfer. A read that
+  had already begun can still be answered, unless it's a download or its body is over about three
+  seconds late.
+- That a new password is refused where joining would refuse it.
 - What an API key may do, and surviving crashes and races.

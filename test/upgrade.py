@@ -1,8 +1,9 @@
 #!/usr/bin/env python3
 """Starts the built server on data that was saved before clocks had a span.
 
-before_spans.tar.gz is the data folder that the server of that time left, without the files that only
-reserve space. In it, Ann has one clock, with two points and one upload. SHEET is what she downloaded.
+before_spans.tar.gz is the data folder that the server of that time left, without the files that
+only reserve space. In it, Ann has one clock, with two points and one upload. SHEET is what she
+downloaded then.
 """
 import json, tarfile
 from pathlib import Path
