@@ -11,7 +11,9 @@ import ./counters { Reading }
 import ./leaps { LeapTable }
 import ./packets { Packet }
 import ./sound_points
-import ./state { BatchKey, ClockKey, neighbours, OnboardClock, PointKey, State, Upload, UploadKey }
+import ./state {
+  BatchKey, ClockKey, neighbours, OnboardClock, PointKey, reading_of, State, Upload, UploadKey,
+}
 import ./utc { Utc }
 
 // Who is asking. The field is private, so that handlers can't test a role or read a row themselves.
@@ -71,13 +73,7 @@ pub fn clock(state: State, viewer: Viewer, id: Str) -> (ClockKey, OnboardClock) 
   (key, viewer.open(stored))
 }
 
-pub fn open_point(viewer: Viewer, key: PointKey, stored: Private<Utc>) -> Point {
-  claim result == sound_points.point_at(key, stored)
-
-  Point { reading: Reading { coarse: key.2, fine: key.3 }, utc: viewer.open(stored) }
-}
-
-// Whether a point with this key and time would be after the one before it, and before the next.
+// Whether a point with this key and time would be between its neighbours in use.
 pub fn is_between_neighbours(state: State, viewer: Viewer, key: PointKey, time: Utc) -> Bool {
   claim if sound_points.finds_neighbours(state.points) and sound_points.are_in_order(state) {
     result == sound_points.fits_in(state, key, time)
@@ -93,7 +89,7 @@ pub fn is_between_neighbours(state: State, viewer: Viewer, key: PointKey, time: 
 }
 
 fn time_of(state: State, viewer: Viewer, key: PointKey) -> Utc {
-  viewer.open(state.points.get(key) else panic("a neighbour is a stored point"))
+  viewer.open(state.points.get(key) else panic("a neighbour is a stored point")).utc
 }
 
 // Someone else's upload gets 404, as if it didn't exist.
@@ -133,7 +129,7 @@ fn points_of(state: State, viewer: Viewer, clock_key: ClockKey) -> List<Point> {
             point.reading.is_before(Reading { coarse: key.2, fine: key.3 })
           }
         } else {
-          points.has(sound_points.point_at(key, stored))
+          inside(stored).is_set_aside or points.has(sound_points.point_at(key, stored))
         }
       }
     }
@@ -142,7 +138,10 @@ fn points_of(state: State, viewer: Viewer, clock_key: ClockKey) -> List<Point> {
       every i in 0..j { points[i].reading.is_before(points[j].reading) }
     }
 
-    points.push(open_point(viewer, row.key(), row.value()))
+    point = viewer.open(row.value())
+    if not point.is_set_aside {
+      points.push(Point { reading: reading_of(row.key()), utc: point.utc })
+    }
   }
 
   points

@@ -109,7 +109,7 @@ test "points are listed in clock order, and a repeat is harmless" with scenarios
 
     first = ann.get("{clock}/points?limit=1")
     expect first.json_at("points")
-      == `[{"coarse":100,"fine":999,"utc":"2020-01-01T00:01:40.500000000Z"}]`
+      == `[{"coarse":100,"fine":999,"utc":"2020-01-01T00:01:40.500000000Z","set_aside":false}]`
     expect ann.get("{clock}/points?from={first.text_at("next")}").int_at("points.0.coarse") == 300
 
     expect ann.delete("{clock}/points/100/999").status() == 204

@@ -9,7 +9,7 @@ import ./counters { Reading }
 import ./keys
 import ./paging { Wanted }
 import ./sound_points
-import ./state { database, point_key, PointKey, State }
+import ./state { database, point_key, PointKey, State, StoredPoint }
 import ./utc { Utc }
 
 pub fn add_routes(edit router: http.Router<Text>) {
@@ -18,7 +18,8 @@ pub fn add_routes(edit router: http.Router<Text>) {
   router.write("DELETE /clocks/:clock/points/:coarse/:fine", remove)
 }
 
-data PointView is Json { coarse: u32, fine: u32, utc: Utc }
+data NewPoint is Json { coarse: u32, fine: u32, utc: Utc }
+data PointView is Json { coarse: u32, fine: u32, utc: Utc, set_aside: Bool }
 
 data PointList { points: List<PointView>, next: Text? }
 PointList is Json { writes_null = true }
@@ -28,16 +29,16 @@ fn list(caller: SignedIn<Text>, request: Request, clock: Str, wanted: Wanted) ->
     viewer = access.viewer_for(caller)
     (clock_key, _) = access.clock(state, viewer, clock)
     page = state.points.all().under(clock_key).page(wanted.from, wanted.limit, (key, stored) => {
-      point = access.open_point(viewer, key, stored)
-      PointView { coarse: point.reading.coarse, fine: point.reading.fine, utc: point.utc }
+      point = viewer.open(stored)
+      PointView { coarse: key.2, fine: key.3, utc: point.utc, set_aside: point.is_set_aside }
     })
 
     PointList { points: page.items, next: page.next }
   })
 }
 
-// Sending the same point again is harmless, so a script can retry.
-fn add(caller: SignedIn<Text>, request: Request, clock: Str, new: PointView) -> Response {
+// Sending the same point again is harmless, so a script can retry. One that's set aside stays so.
+fn add(caller: SignedIn<Text>, request: Request, clock: Str, new: NewPoint) -> Response {
   database.write(request, caller, (state, tx) => {
     viewer = access.writer_for(tx)
     (clock_key, onboard) = access.clock(state, viewer, clock)
@@ -51,7 +52,7 @@ fn add(caller: SignedIn<Text>, request: Request, clock: Str, new: PointView) -> 
 
     key = point_key(clock_key, reading)
     if state.points.get(key) is some(stored) {
-      if viewer.open(stored) == new.utc { return http.json_of(200, new) }
+      if viewer.open(stored).utc == new.utc { return http.json_of(200, new) }
       fail error.conflict("that reading already has a point, at another time", code: "point_exists")
     }
 
@@ -75,12 +76,12 @@ fn save(edit state: State, key: PointKey, time: Utc) {
   claim state.points.differs_only_at(old state.points, key) and (old state).points.row(key) is none
   claim state.points.row(key) is some(stored)
     and stored.owner == key.0
-    and access.inside(stored) == time
+    and access.inside(stored) == StoredPoint { utc: time, is_set_aside: false }
   claim if sound_points.are_in_order(old state) and sound_points.fits_in(old state, key, time) {
     sound_points.are_in_order(state)
   }
 
-  state.points.insert(key, Private(key.0, time))
+  state.points.insert(key, Private(key.0, StoredPoint { utc: time }))
 }
 
 fn remove(

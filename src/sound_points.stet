@@ -5,11 +5,17 @@ import ./access { inside }
 import ./correlation { Point }
 import ./counters { Reading }
 import ./leaps
-import ./state { ClockKey, neighbours, PointKey, Points, State }
+import ./state { ClockKey, neighbours, PointKey, Points, State, StoredPoint }
 import ./utc { Day, Utc }
 
-pub spec fn point_at(key: PointKey, stored: Private<Utc>) -> Point {
-  Point { reading: Reading { coarse: key.2, fine: key.3 }, utc: inside(stored) }
+pub spec fn point_at(key: PointKey, stored: Private<StoredPoint>) -> Point {
+  Point { reading: Reading { coarse: key.2, fine: key.3 }, utc: inside(stored).utc }
+}
+
+// The time of the point with this key, if there is one and it's in use.
+pub spec fn time_in_use(points: Points, key: PointKey) -> Utc? {
+  stored = try points.row(key)
+  if inside(stored).is_set_aside { none } else { inside(stored).utc }
 }
 
 pub spec fn leap_days(state: State, analyst: Text) -> [Day] {
@@ -20,12 +26,12 @@ pub spec fn leap_days(state: State, analyst: Text) -> [Day] {
   }
 }
 
-// Whether these are all of the clock's stored points and no others, in the order of their readings.
+// Whether these are all of the clock's points in use and no others, in the order of their readings.
 pub spec fn are_points_of(points: [Point], state: State, clock: ClockKey) -> Bool {
   (every point in points { is_stored(state, clock, point) })
     and (every key: PointKey {
       if key.0 == clock.0 and key.1 == clock.1 and state.points.row(key) is some(stored) {
-        points.has(point_at(key, stored))
+        inside(stored).is_set_aside or points.has(point_at(key, stored))
       }
     })
     and every j in 0..points.size {
@@ -35,7 +41,7 @@ pub spec fn are_points_of(points: [Point], state: State, clock: ClockKey) -> Boo
 
 pub spec fn is_stored(state: State, clock: ClockKey, point: Point) -> Bool {
   state.points.row((clock.0, clock.1, point.reading.coarse, point.reading.fine)) is some(stored)
-    and inside(stored) == point.utc
+    and inside(stored) == StoredPoint { utc: point.utc, is_set_aside: false }
 }
 
 // Whether these are keys of one clock, and `a` has the smaller reading.
@@ -54,27 +60,27 @@ pub spec fn are_possible(state: State) -> Bool {
   }
 }
 
-// Of two points of one clock, the one with the larger reading has the later time.
+// Of two points in use on one clock, the one with the larger reading has the later time.
 pub spec fn are_in_order(state: State) -> Bool {
   every a: PointKey {
     every b: PointKey {
       if comes_before(a, b)
-          and state.points.row(a) is some(first)
-          and state.points.row(b) is some(next) {
-        inside(first).is_before(inside(next))
+          and time_in_use(state.points, a) is some(first)
+          and time_in_use(state.points, b) is some(next) {
+        first.is_before(next)
       }
     }
   }
 }
 
-// Whether a point with this key and time would be in order with each of its clock's others.
+// Whether a point with this key and time would be in order with its clock's others in use.
 pub spec fn fits_in(state: State, key: PointKey, time: Utc) -> Bool {
   opaque
 
   every other: PointKey {
-    if state.points.row(other) is some(stored) {
-      (if comes_before(other, key) { inside(stored).is_before(time) })
-        and (if comes_before(key, other) { time.is_before(inside(stored)) })
+    if time_in_use(state.points, other) is some(other_time) {
+      (if comes_before(other, key) { other_time.is_before(time) })
+        and (if comes_before(key, other) { time.is_before(other_time) })
     }
   }
 }
@@ -90,10 +96,14 @@ pub spec fn finds_neighbours(points: Points) -> Bool {
 }
 
 spec fn are_nearest(points: Points, key: PointKey, earlier: PointKey?, later: PointKey?) -> Bool {
-  (if earlier is some(found) { points.row(found) is not none and comes_before(found, key) })
-    and (if later is some(found) { points.row(found) is not none and comes_before(key, found) })
+  (if earlier is some(found) {
+    time_in_use(points, found) is not none and comes_before(found, key)
+  })
+    and (if later is some(found) {
+      time_in_use(points, found) is not none and comes_before(key, found)
+    })
     and every other: PointKey {
-      if points.row(other) is not none {
+      if time_in_use(points, other) is not none {
         (if comes_before(other, key) { earlier is some(found) and not comes_before(found, other) })
           and (if comes_before(key, other) {
             later is some(found) and not comes_before(other, found)

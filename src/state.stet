@@ -4,7 +4,6 @@ import server/private_rows { Private }
 import server/saved_state { Tx }
 import server/store
 import ./access { Viewer }
-import ./correlation { Point }
 import ./counters { Format, Reading }
 import ./leaps { LeapTable }
 import ./packets { Packet }
@@ -37,13 +36,29 @@ pub fn point_key(clock: ClockKey, reading: Reading) -> PointKey {
   (clock.0, clock.1, reading.coarse, reading.fine)
 }
 
-// Finds an analyst's points that are inside a day's leap second.
-pub data PointIndexes { in_leap_second: store.Index<(Text, Int)> }
+pub fn reading_of(key: PointKey) -> Reading { Reading { coarse: key.2, fine: key.3 } }
 
-pub PointIndexes is store.Indexes<PointKey, Private<Utc>> {
-  fn add_keys(edit self, key: PointKey, stored: Private<Utc>) {
-    time = stored.read_for_index(@in_leap_second)
+// A point is *in use* unless it's set aside, and then it's only kept as evidence.
+pub data StoredPoint { utc: Utc, is_set_aside: Bool = false }
+
+pub StoredPoint is store.Row {
+  version = 2
+  fn upgrade(take time: Utc) -> StoredPoint { StoredPoint { utc: time } }
+}
+
+pub data PointIndexes {
+  // Finds an analyst's points that are inside a day's leap second.
+  in_leap_second: store.Index<(Text, Int)>,
+
+  // Finds a point's neighbours, however many are set aside in between.
+  in_use: store.Index<PointKey>,
+}
+
+pub PointIndexes is store.Indexes<PointKey, Private<StoredPoint>> {
+  fn add_keys(edit self, key: PointKey, stored: Private<StoredPoint>) {
+    time = stored.read_for_index(@in_leap_second).utc
     if time.is_leap_second() { @in_leap_second.add((key.0, time.day)) }
+    if not stored.read_for_index(@in_use).is_set_aside { @in_use.add(key) }
   }
 }
 
@@ -75,7 +90,7 @@ pub data Batch { packets: List<Packet> }
 pub type State {
   pub clocks: store.Table<ClockKey, Private<OnboardClock>> = store.Table(),
   pub leap_tables: store.Table<Text, Private<LeapDays>> = store.Table(),
-  pub points: store.Table<PointKey, Private<Utc>, store.InMemory, PointIndexes> = store.Table(),
+  pub points: Points = store.Table(),
   pub uploads: store.Table<UploadKey, Private<Upload>, store.InMemory, UploadIndexes> =
     store.Table(),
   pub batches: store.Table<BatchKey, Private<Batch>, store.OnDisk> = store.Table(),
@@ -83,21 +98,22 @@ pub type State {
 
 pub State is store.Tables
 
-// The keys of the same clock's nearest points, on either side of this key.
+// The keys of the same clock's nearest points in use, on either side of this key.
 pub fn neighbours(points: Points, key: PointKey) -> (PointKey?, PointKey?) {
-  earlier = points.all().under((key.0, key.1)).before(key).reversed().limit(1).keys()
-  later = points.all().under((key.0, key.1)).after(key).limit(1).keys()
+  clock = (key.0, key.1)
+  earlier = points.all_by(it => it.in_use).under(clock).before(key).reversed().limit(1).keys()
+  later = points.all_by(it => it.in_use).under(clock).after(key).limit(1).keys()
   (earlier.first(), later.first())
 }
 
-pub type Points = store.Table<PointKey, Private<Utc>, store.InMemory, PointIndexes>
+pub type Points = store.Table<PointKey, Private<StoredPoint>, store.InMemory, PointIndexes>
 
 pub fn State.has_point_in_leap_second(self, analyst: Str, day: Day) -> Bool {
   claim result == any key: PointKey {
     key.0 == analyst
       and @points.row(key) is some(stored)
-      and access.inside(stored).day == day
-      and access.inside(stored).is_leap_second()
+      and access.inside(stored).utc.day == day
+      and access.inside(stored).utc.is_leap_second()
   }
 
   @points.count_by(it => it.in_leap_second, (analyst, day)) > 0
@@ -175,18 +191,18 @@ fn point_rules(before: State, after: State, edit tx: Tx) {
 
   tx.guard_rule("a clock is never edited, and leaves no points behind", format_is_fixed)
 
-  valid_reading = all_saved_points(before, after, viewer, (key, point) => {
+  valid_reading = all_saved_points(before, after, viewer, (key, _) => {
     after.clocks.get((key.0, key.1)) is some(clock)
-      and point.reading.is_valid(viewer.open(clock).format.fine_modulus)
+      and reading_of(key).is_valid(viewer.open(clock).format.fine_modulus)
   })
 
   tx.guard_rule("a point is a valid reading of a clock", valid_reading)
 
   in_order = all_saved_points(before, after, viewer, (key, point) => {
-    access.is_between_neighbours(after, viewer, key, point.utc)
+    point.is_set_aside or access.is_between_neighbours(after, viewer, key, point.utc)
   })
 
-  tx.guard_rule("UTC advances from each point to the next", in_order)
+  tx.guard_rule("UTC advances from each point in use to the next", in_order)
 
   leap_table = access.leap_table(after, viewer)
   tx.guard_rule(
@@ -206,11 +222,11 @@ fn all_saved_points(
   before: State,
   after: State,
   viewer: Viewer,
-  rule: fn(PointKey, Point) -> Bool,
+  rule: fn(PointKey, StoredPoint) -> Bool,
 ) -> Bool {
   after.points.all_changes(before.points, (key, _, now) => {
     stored = now else return true
-    rule(key, access.open_point(viewer, key, stored))
+    rule(key, viewer.open(stored))
   })
 }
 

@@ -44,7 +44,12 @@ test "an analyst can change only their own leap second table" {
 }
 
 fn add_point(edit state: State, owner: Str, coarse: u32, fine: u32, time: Utc) {
-  state.points.put((owner, "0", coarse, fine), Private(owner, time))
+  state.points.put((owner, "0", coarse, fine), Private(owner, StoredPoint { utc: time }))
+}
+
+fn put_aside(edit state: State, coarse: u32, fine: u32, time: Utc) {
+  point = StoredPoint { utc: time, is_set_aside: true }
+  state.points.put(("ann", "0", coarse, fine), Private("ann", point))
 }
 
 fn second_of_2020(number: Int) -> Utc {
@@ -57,7 +62,10 @@ test "a point is a valid reading of its owner's clock" {
   expect not is_allowed("ann", state => add_point(edit state, "ann", 5, 1_000, time))
   expect not is_allowed("bo", state => add_point(edit state, "ann", 5, 0, time))
   expect not is_allowed("bo", state => add_point(edit state, "bo", 5, 0, time))
-  expect not is_allowed("ann", state => state.points.put(("ann", "0", 5, 0), Private("bo", time)))
+  expect not is_allowed("ann", state => put_aside(edit state, 5, 1_000, time))
+
+  bos = Private("bo", StoredPoint { utc: time })
+  expect not is_allowed("ann", state => state.points.put(("ann", "0", 5, 0), bos))
 }
 
 test "a point is after the one before it, and before the next" {
@@ -79,6 +87,22 @@ test "a point is after the one before it, and before the next" {
   }
 }
 
+test "only the points in use have to be in order" {
+  wild = second_of_2020(99_000_000)
+  (coarse, time) = each((30, second_of_2020(300)), (20, wild))
+  allowed = is_allowed_after(
+    state => {
+      put_aside(edit state, 20, 0, wild)
+      put_aside(edit state, 35, 0, second_of_2020(0))
+      add_point(edit state, "ann", 40, 0, second_of_2020(400))
+    },
+    "ann",
+    state => add_point(edit state, "ann", u32(coarse), 0, time),
+  )
+
+  expect allowed == (coarse == 30)
+}
+
 // 81 keys, in which each name is a prefix of the next, and each counter has both ends of its range.
 fn awkward_keys() -> List<PointKey> {
   names: List<Text> = ["a", "a1", "a10"]
@@ -86,18 +110,21 @@ fn awkward_keys() -> List<PointKey> {
   List.filled_by(81, i => (names[i / 27], names[i / 9 % 3], counts[i / 3 % 3], counts[i % 3]))
 }
 
+type Slot = empty | in_use | set_aside
+
 // The proof that points stay in order takes this for granted, as `finds_neighbours`.
-test "a key's neighbours are the nearest points of its own clock" (is_stored: [Bool; 81]) {
+test "a key's neighbours are the nearest points in use on its own clock" (slots: [Slot; 81]) {
   keys = awkward_keys()
-  var state = State {}, stored = List<PointKey>()
+  var state = State {}, in_use = List<PointKey>()
   for i, key in keys {
-    if not is_stored[i] { continue }
-    state.points.put(key, Private(key.0, second_of_2020(i)))
-    stored.push(key)
+    if slots[i] is :empty { continue }
+    point = StoredPoint { utc: second_of_2020(i), is_set_aside: slots[i] is :set_aside }
+    state.points.put(key, Private(key.0, point))
+    if not point.is_set_aside { in_use.push(key) }
   }
 
   for key in keys {
-    own = stored.filter(other => other.0 == key.0 and other.1 == key.1).sorted()
+    own = in_use.filter(other => other.0 == key.0 and other.1 == key.1).sorted()
     (earlier, later) = neighbours(state.points, key)
     expect earlier == own.filter(other => other < key).last()
     expect later == own.filter(other => other > key).first()
@@ -132,6 +159,14 @@ test "a leap second stays while one of its own analyst's points is inside it" {
   expect allowed == (owner == "bo" or nanos < utc.ordinary_day)
 }
 
+test "a point that's set aside still holds its leap second" {
+  expect not is_allowed_after(
+    state => put_aside(edit state, 5, 0, leap_of_2016),
+    "ann",
+    state => clear_leap_table(edit state, "ann"),
+  )
+}
+
 test "a clock is never edited" {
   other = each(
     OnboardClock { ..clock, format: Format { fine_modulus: 2, fine_bytes: 1 } },
@@ -141,11 +176,12 @@ test "a clock is never edited" {
   expect not is_allowed("ann", state => state.clocks.put(("ann", "0"), Private("ann", other)))
 }
 
-test "an analyst has at most 100,000 points" {
+test "an analyst has at most 100,000 points, counting those that are set aside" {
   set_time_limit(120s)
   count = each(100_000, 100_001)
   allowed = is_allowed("ann", state => {
-    for i in 0..count { add_point(edit state, "ann", u32(i), 0, second_of_2020(i)) }
+    put_aside(edit state, 0, 0, second_of_2020(0))
+    for i in 1..count { add_point(edit state, "ann", u32(i), 0, second_of_2020(i)) }
   })
 
   expect allowed == (count == 100_000)

@@ -25,6 +25,13 @@ try:
     [clock] = json.loads(ann.call(200, "GET", "/clocks"))["clocks"]
     assert clock["min_drift_span"] == 0, clock
 
+    points = json.loads(ann.call(200, "GET", f"/clocks/{clock['id']}/points"))["points"]
+    assert [point["set_aside"] for point in points] == [False, False], points
+
+    # The old points are in use, so a new one has to come after them.
+    early = {"coarse": 2000, "fine": 0, "utc": "2026-03-01T00:00:01Z"}
+    ann.call(409, "POST", f"/clocks/{clock['id']}/points", early)
+
     uploads = f"/clocks/{clock['id']}/uploads"
     [upload] = json.loads(ann.call(200, "GET", uploads))["uploads"]
     sheet = ann.call(200, "GET", f"{uploads}/{upload['id']}/packets.csv")
