@@ -147,6 +147,16 @@ fn points_of(state: State, viewer: Viewer, clock_key: ClockKey) -> List<Point> {
   points
 }
 
+// Whether UTC advances from each of the clock's points in use to the next.
+pub fn points_advance(state: State, viewer: Viewer, clock_key: ClockKey) -> Bool {
+  points = points_of(state, viewer, clock_key)
+  for next in 1..points.size {
+    if not points[next - 1].precedes(points[next]) { return false }
+  }
+
+  true
+}
+
 // All that's needed to convert the readings of one of the viewer's clocks.
 pub fn correlation(state: State, viewer: Viewer, clock_id: Str) -> Correlation {
   spec asked = (viewer.reader.owner, clock_id)

@@ -1,7 +1,9 @@
 // The onboard clock's two counters: whole seconds since power-on, and fine ticks within a second.
+import json { Json }
 
 // The counters as they were read, so `fine` may be over the modulus.
 pub data Reading { coarse: u32, fine: u32 }
+pub Reading is Json
 
 pub fn Reading.is_before(self, other: Reading) -> Bool {
   @coarse < other.coarse or (@coarse == other.coarse and @fine < other.fine)

@@ -41,6 +41,7 @@ import ./joining
 import ./keys
 import ./leap_seconds
 import ./points
+import ./setting_aside
 import ./spreadsheet
 import ./state { database }
 import ./uploads
@@ -69,6 +70,7 @@ fn add_routes(edit router: http.Router<Text>) {
   clocks.add_routes(edit router)
   leap_seconds.add_routes(edit router)
   points.add_routes(edit router)
+  setting_aside.add_routes(edit router)
   uploads.add_routes(edit router)
   spreadsheet.add_routes(edit router)
   router.health("/healthz", () => true)

@@ -11,7 +11,8 @@ import server/two_worlds
 import ./model { Model, Step }
 import ./steps {
   add_clock, add_point, add_station, change_password, try_to_log_in, log_in, packet_file,
-  post_clock_with_span, send_form, sheet_path, sign_up, upload,
+  post_clock_with_span, post_range, restore, send_form, set_aside, set_aside_flags, sheet_path,
+  sign_up, upload,
 }
 
 fn with_server(scenario: fn()) { scenarios.run(main, scenario) }
@@ -172,6 +173,148 @@ test "of two requests at once that contradict each other, only one succeeds" wit
 
     expect statuses[..2].sorted() == [201, 409]
     expect statuses[2..] == [201, 409] or statuses[2..] == [409, 204]
+  })
+}
+
+// The fourth of these is an hour late.
+fn add_five_daily_points(analyst: TestClient, clock: Str) {
+  times = [
+    "01T00:00:00", "02T00:00:01.728", "03T00:00:03.454", "04T01:00:05.184", "05T00:00:06.912",
+  ]
+  for day, time in times {
+    expect add_point(analyst, clock, day * 86_400, 0, "2026-03-{time}Z") == 201
+  }
+}
+
+test "a point that's set aside is kept, and packets are converted as if it had been deleted"
+    with scenarios {
+  with_server(() => {
+    ann = sign_up("ann")
+    clock = add_clock(ann)
+    add_five_daily_points(ann, clock)
+    file = packet_file([(216_000, 0), (259_200, 0), (302_400, 0), (388_800, 0)])
+    path = sheet_path(clock, upload(ann, clock, file))
+    with_bad_point = ann.get(path).body
+
+    expect set_aside(ann, clock, 259_200, 259_200).body == `{"changed":1}`
+    expect set_aside(ann, clock, 259_200, 259_200).body == `{"changed":0}`
+    expect add_point(ann, clock, 259_200, 0, "2026-03-04T01:00:05.184Z") == 200
+    expect add_point(ann, clock, 259_200, 0, "2026-03-04T00:00:05.184Z") == 409
+
+    power_loss()
+    start([])
+    expect set_aside_flags(ann, clock) == [false, false, false, true, false]
+    sheet = ann.get(path)
+    expect sheet.contains(",302400,0,ok,2026-03-04T12:00:06.043000000Z,172800,0,")
+    expect sheet.contains(",388800,0,ok,2026-03-05T12:00:07.776500000Z,345600,0,")
+
+    expect restore(ann, clock, 0, 345_600).body == `{"changed":1}`
+    expect ann.get(path).body == with_bad_point
+
+    expect set_aside(ann, clock, 200_000, 300_000).int_at("changed") == 1
+    expect ann.delete("{clock}/points/259200/0").status() == 204
+    expect set_aside_flags(ann, clock) == [false; 4]
+    expect ann.get(path).body == sheet.body
+  })
+}
+
+test "a point that's years ahead stops blocking the rest, and then can't be restored"
+    with scenarios {
+  with_server(() => {
+    ann = sign_up("ann")
+    clock = add_clock(ann)
+    expect add_point(ann, clock, 0, 0, "2026-03-01T00:00:00Z") == 201
+    expect add_point(ann, clock, 50, 0, "2026-03-01T00:00:50Z") == 201
+    expect add_point(ann, clock, 100, 0, "2062-03-01T00:01:40Z") == 201
+    expect add_point(ann, clock, 200, 0, "2026-03-01T00:03:20Z") == 409
+
+    expect set_aside(ann, clock, 50, 100).int_at("changed") == 2
+    expect add_point(ann, clock, 200, 0, "2026-03-01T00:03:20Z") == 201
+    expect restore(ann, clock, 0, 200).status() == 409
+    expect set_aside_flags(ann, clock) == [false, true, true, false]
+    expect restore(ann, clock, 50, 50).int_at("changed") == 1
+    expect set_aside_flags(ann, clock) == [false, false, true, false]
+  })
+}
+
+test "points that each fit alone aren't restored together if they contradict each other"
+    with scenarios {
+  with_server(() => {
+    ann = sign_up("ann")
+    clock = add_clock(ann)
+    expect add_point(ann, clock, 1, 0, "2026-03-01T00:00:01Z") == 201
+    expect set_aside(ann, clock, 1, 1).status() == 200
+    expect add_point(ann, clock, 2, 0, each("2026-03-01T00:00:00Z", "2026-03-01T00:00:01Z")) == 201
+    expect set_aside(ann, clock, 2, 2).status() == 200
+
+    expect restore(ann, clock, 1, 2).status() == 409
+    expect set_aside_flags(ann, clock) == [true, true]
+  })
+}
+
+test "a range is two valid readings in order, and includes just its ends and what's between"
+    with scenarios {
+  with_server(() => {
+    ann = sign_up("ann")
+    clock = add_clock(ann)
+    last = (0xffff_ffff, 999)
+    for i, (coarse, fine) in [(4, 999), (5, 0), (5, 1), (5, 2), last] {
+      expect add_point(ann, clock, coarse, fine, "2026-03-01T00:00:0{i}Z") == 201
+    }
+
+    bad_ranges = [
+      ((5, 0), (4, 999)),
+      ((5, 1), (5, 0)),
+      ((0, 0), (5, 1_000)),
+      ((0, 1_000), (5, 0)),
+      ((-1, 0), (5, 0)),
+      ((0, 0), (1 << 32, 0)),
+    ]
+
+    for action in ["set-aside", "restore"] {
+      for (from, to) in bad_ranges {
+        expect post_range(ann, clock, action, from, to).status() == 400
+      }
+
+      expect ann.post("{clock}/points/{action}", `{"from":{"coarse":0,"fine":0}}`).status() == 400
+    }
+
+    expect post_range(ann, clock, "set-aside", (5, 0), (5, 1)).int_at("changed") == 2
+    expect set_aside_flags(ann, clock) == [false, true, true, false, false]
+    expect post_range(ann, clock, "set-aside", (0, 0), last).int_at("changed") == 3
+  })
+}
+
+test "of a restore and a new point at once that contradict each other, only one succeeds"
+    with scenarios {
+  with_server(() => {
+    ann = sign_up("ann")
+    clock = add_clock(ann)
+    expect add_point(ann, clock, 100, 0, "2062-03-01T00:00:00Z") == 201
+    expect set_aside(ann, clock, 100, 100).status() == 200
+    statuses = simulate(only: [], () => tasks.map_index(2, i => match i {
+      0 => restore(ann, clock, 100, 100).status()
+      else => add_point(ann, clock, 200, 0, "2026-03-01T00:00:00Z")
+    }))
+
+    expect statuses == [200, 409] or statuses == [409, 201]
+  })
+}
+
+test "whatever fails, a range is set aside or restored whole or not at all" with scenarios {
+  set_time_limit(5m)
+  with_server(() => {
+    ann = sign_up("ann")
+    clock = add_clock(ann)
+    add_five_daily_points(ann, clock)
+    was_aside = each(false, true)
+    if was_aside { expect set_aside(ann, clock, 0, 345_600).status() == 200 }
+    action = if was_aside { "restore" } else { "set-aside" }
+    reply = simulate(() => post_range(ann, clock, action, (0, 0), (345_600, 0)))
+
+    flags = set_aside_flags(ann, clock)
+    expect flags == [flags[0]; 5]
+    if reply.end is :status(200) { expect flags[0] != was_aside }
   })
 }
 
@@ -380,6 +523,8 @@ test "a key uploads packets and points, and does nothing else" with scenarios {
 
     expect station.get(sheet_path(clock, uploaded)).status() == 401
     expect station.delete("{clock}/points/1/0").status() == 401
+    expect set_aside(station, clock, 1, 1).status() == 401
+    expect restore(station, clock, 1, 1).status() == 401
     expect station.post("/leap-seconds", `{"date":"2027-06-30"}`).status() == 401
     expect station.post("/keys", "label=more&password=ann+password", :form).status() == 401
 
@@ -731,6 +876,9 @@ fn set_up_customer(name: Str) -> Customer {
   clock = add_clock(owner)
   _ = add_point(owner, clock, 100, 0, "2016-12-31T23:59:60Z")
   _ = add_point(owner, clock, 200, 0, "2017-01-01T00:01:39Z")
+  _ = add_point(owner, clock, 300, 0, "2062-01-01T00:00:00Z")
+  _ = set_aside(owner, clock, 300, 300)
+  _ = restore(owner, clock, 100, 200)
   _ = upload(owner, clock, packet_file([(100, 5), (200, 0)]))
   _ = owner.post("/leap-seconds", `{"date":"2027-06-30"}`)
   _ = add_clock(owner)  // This one has no uploads, so it can be deleted.
@@ -756,13 +904,24 @@ test "no sequence of requests breaks a rule" (seed: request_search.Seed) with sc
   request_search.run(with_server, seed, set_up_customer)
 }
 
-type Secret = clock | point | upload | key | added_leap_second | removed_leap_second
+type Secret =
+  | clock
+  | point
+  | point_set_aside
+  | upload
+  | key
+  | added_leap_second
+  | removed_leap_second
 
 // Does something that only this analyst may know of, on an empty clock of theirs.
 fn make_secret(analyst: TestClient, clock: Str, secret: Secret) -> Reply {
   match secret {
     :clock => analyst.post("/clocks", `{"name":"lander","fine_modulus":256,"fine_bytes":1}`)
     :point => analyst.post("{clock}/points", `{"coarse":7,"fine":0,"utc":"2015-06-30T23:59:60Z"}`)
+    :point_set_aside => {
+      _ = add_point(analyst, clock, 9, 0, "2062-01-01T00:00:00Z")
+      set_aside(analyst, clock, 9, 9)
+    }
     :upload => upload(analyst, clock, packet_file([(8, 0)]))
     :key => analyst.post("/keys", "label=dish&password={analyst.name}+password", :form)
     :added_leap_second => analyst.post("/leap-seconds", `{"date":"2028-12-31"}`)
@@ -786,6 +945,8 @@ test "nobody else can tell what Ann has saved" with scenarios {
 
     // Bo asks for it by name.
     expect bo.delete("{anns_clock}/points/7/0").status() == 404
+    expect set_aside(bo, anns_clock, 0, 9).status() == 404
+    expect restore(bo, anns_clock, 0, 9).status() == 404
     expect bo.delete(anns_clock).status() == 404
     match secret {
       :clock => expect bo.delete("/clocks/{made.text_at("id")}").status() == 404
@@ -802,7 +963,12 @@ test "nobody else can tell what Ann has saved" with scenarios {
     bos_clock = add_clock(bo)
     for same in Secret.all {
       reply = make_secret(bo, bos_clock, same)
-      expect reply.status() == if same is :removed_leap_second { 204 } else { 201 }
+      expect reply.status() == match same {
+        :point_set_aside => 200
+        :removed_leap_second => 204
+        else => 201
+      }
+
       if same is :upload { expect bo.get(sheet_path(bos_clock, reply)).contains(",ok,") }
     }
 

@@ -1,7 +1,7 @@
 // A plain model of what one analyst has saved, written from README.md and NOTES.md. It shares no
 // code with the server. There are few values of each kind, so that steps often meet.
 import server/scenarios { as_user, kill, start, TestClient }
-import ./steps { add_clock, add_point, change_password, packet_file, upload }
+import ./steps { add_clock, add_point, change_password, packet_file, post_range, upload }
 
 const readings: List<(Int, Int)> = [(1, 0), (1, 999), (2, 0), (256, 0)]
 const leap_dates: List<Text> = ["2016-12-31", "2027-06-30"]
@@ -20,6 +20,8 @@ pub type OneOfFour = Int where 0 <= it < 4
 pub type Step =
   | add_point(clock: OneOfTwo, reading: OneOfFour, time: OneOfFour)
   | remove_point(clock: OneOfTwo, reading: OneOfFour)
+  | set_aside(clock: OneOfTwo, one_end: OneOfFour, other_end: OneOfFour)
+  | restore(clock: OneOfTwo, one_end: OneOfFour, other_end: OneOfFour)
   | add_file(clock: OneOfTwo, file: OneOfFour)
   | remove_oldest_file(clock: OneOfTwo)
   | replace_clock(clock: OneOfTwo)
@@ -29,7 +31,15 @@ pub type Step =
   | crash
 
 // `points` has each one's reading and time, in order, and `files` its number and id, oldest first.
-data ModelClock { path: Text, points: List<(Int, Int)> = [], files: List<(Int, Text)> = [] }
+// `aside` has the readings of the points that are set aside.
+data ModelClock {
+  path: Text,
+  points: List<(Int, Int)> = [],
+  aside: List<Int> = [],
+  files: List<(Int, Text)> = [],
+}
+
+fn ModelClock.in_use(self) -> List<(Int, Int)> { @points.filter(point => not @aside.has(point.0)) }
 
 pub type Model {
   analyst: TestClient,
@@ -49,6 +59,8 @@ pub fn Model.take_step(edit self, step: Step) {
   match step {
     :add_point(clock, reading, time) => @add_point(clock, reading, time)
     :remove_point(clock, reading) => @remove_point(clock, reading)
+    :set_aside(clock, a, b) => @set_aside(clock, min(a, b), max(a, b))
+    :restore(clock, a, b) => @restore(clock, min(a, b), max(a, b))
     :add_file(clock, file) => @add_file(clock, file)
     :remove_oldest_file(clock) => @remove_oldest_file(clock)
     :replace_clock(clock) => @replace_clock(clock)
@@ -67,9 +79,11 @@ fn Model.add_point(edit self, number: OneOfTwo, reading: OneOfFour, time: OneOfF
   (coarse, fine) = readings[reading]
   status = add_point(@analyst, clock.path, coarse, fine, times[time])
 
-  in_order = clock.points.all(((r, t)) => (r < reading and t < time) or (r > reading and t > time))
+  is_new = clock.points.all(point => point.0 != reading)
+  in_order =
+    clock.in_use().all(((r, t)) => (r < reading and t < time) or (r > reading and t > time))
   happened = not times[time].contains(":60.") or @leap_dates.has(times[time].first_bytes(10))
-  if in_order and happened {
+  if is_new and in_order and happened {
     expect status == 201
     clock.points = (clock.points + [(reading, time)]).sorted()
   } else {
@@ -83,6 +97,29 @@ fn Model.remove_point(edit self, number: OneOfTwo, reading: OneOfFour) {
   status = @analyst.delete("{clock.path}/points/{coarse}/{fine}").status()
   expect status == if clock.points.any(point => point.0 == reading) { 204 } else { 404 }
   clock.points.retain(point => point.0 != reading)
+  clock.aside.retain(other => other != reading)
+}
+
+fn Model.set_aside(edit self, number: OneOfTwo, from: OneOfFour, to: OneOfFour) {
+  edit clock = @clocks[number]
+  reply = post_range(@analyst, clock.path, "set-aside", readings[from], readings[to])
+  more = clock.in_use().map(point => point.0).filter(reading => from <= reading <= to)
+  expect reply.status() == 200 and reply.int_at("changed") == more.size
+  clock.aside.extend(more)
+}
+
+fn Model.restore(edit self, number: OneOfTwo, from: OneOfFour, to: OneOfFour) {
+  edit clock = @clocks[number]
+  reply = post_range(@analyst, clock.path, "restore", readings[from], readings[to])
+  restored = ModelClock { ..clock, aside: clock.aside.filter(r => r < from or r > to) }
+  in_use = restored.in_use()
+  if in_use.all(a => in_use.all(b => a.0 >= b.0 or a.1 < b.1)) {
+    expect reply.status() == 200
+    expect reply.int_at("changed") == clock.aside.size - restored.aside.size
+    clock = restored
+  } else {
+    expect reply.status() == 409
+  }
 }
 
 fn Model.add_file(edit self, number: OneOfTwo, file: OneOfFour) {
@@ -141,11 +178,12 @@ pub fn Model.compare(self) {
 
   expect @analyst.get("/clocks").int_at("clocks.size") == 2
   for clock in @clocks {
-    expect @listed(clock, "points", ["coarse", "fine", "utc"]) == clock.points.map(point_cells)
+    expect @listed(clock, "points", ["coarse", "fine", "utc", "set_aside"])
+      == clock.points.map(point => "{point_cells(point)},{clock.aside.has(point.0)}")
     expect @listed(clock, "uploads", ["id"]) == clock.files.reversed().map(file => file.1)
     for (file, id) in clock.files {
       row = @analyst.get("{clock.path}/uploads/{id}/packets.csv").body.lines()[1]
-      used = clock.points.last_where(point => point.0 <= file)
+      used = clock.in_use().last_where(point => point.0 <= file)
       expect row.ends_with(
         if used is some(point) { ",{point_cells(point)}" } else { ",no_point,,,," }
       )

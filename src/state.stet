@@ -198,11 +198,10 @@ fn point_rules(before: State, after: State, edit tx: Tx) {
 
   tx.guard_rule("a point is a valid reading of a clock", valid_reading)
 
-  in_order = all_saved_points(before, after, viewer, (key, point) => {
-    point.is_set_aside or access.is_between_neighbours(after, viewer, key, point.utc)
-  })
-
-  tx.guard_rule("UTC advances from each point in use to the next", in_order)
+  tx.guard_rule(
+    "UTC advances from each point in use to the next",
+    points_are_in_order(before, after, viewer),
+  )
 
   leap_table = access.leap_table(after, viewer)
   tx.guard_rule(
@@ -215,6 +214,24 @@ fn point_rules(before: State, after: State, edit tx: Tx) {
   })
 
   tx.guard_rule("a leap second stays while a point is inside it", none_stranded)
+}
+
+// A new point is compared with its neighbours. A restore may edit all of a clock's points, and
+// finding each one's neighbours would take seconds, so it gets one pass over the clock.
+fn points_are_in_order(before: State, after: State, viewer: Viewer) -> Bool {
+  var edited = Set<ClockKey>()
+  new_ones_fit = after.points.all_changes(before.points, (key, was, now) => {
+    point = viewer.open(now else return true)
+    if point.is_set_aside { return true }
+    if was is none {
+      return access.is_between_neighbours(after, viewer, key, point.utc)
+    }
+
+    edited.add((key.0, key.1))
+    true
+  })
+
+  new_ones_fit and edited.all(clock => access.points_advance(after, viewer, clock))
 }
 
 // Whether `rule` holds for each point that the change added or edited.

@@ -40,6 +40,39 @@ pub fn add_point(client: TestClient, clock: Str, coarse: Int, fine: Int, utc: St
   client.post("{clock}/points", body).status()
 }
 
+// Sets aside or restores the points between two readings, each of which is a (coarse, fine).
+pub fn post_range(
+  client: TestClient,
+  clock: Str,
+  action: Str,
+  from: (Int, Int),
+  to: (Int, Int),
+) -> Reply {
+  body = json
+    .object()
+    .object("from", json.object().put("coarse", from.0).put("fine", from.1))
+    .object("to", json.object().put("coarse", to.0).put("fine", to.1))
+  client.post("{clock}/points/{action}", body.finish())
+}
+
+// These two take whole coarse counts.
+pub fn set_aside(client: TestClient, clock: Str, from: Int, to: Int) -> Reply {
+  post_range(client, clock, "set-aside", (from, 0), (to, 0))
+}
+
+pub fn restore(client: TestClient, clock: Str, from: Int, to: Int) -> Reply {
+  post_range(client, clock, "restore", (from, 0), (to, 0))
+}
+
+// Whether each of the clock's points is set aside, in order.
+pub fn set_aside_flags(client: TestClient, clock: Str) -> List<Bool> {
+  listed = client.get("{clock}/points")
+  List.filled_by(
+    listed.int_at("points.size"),
+    i => listed.json_at("points.{i}.set_aside") == "true",
+  )
+}
+
 // A file with a packet for each (coarse, fine), for the clock of `add_clock`.
 pub fn packet_file(readings: [(Int, Int)]) -> List<u8> {
   var file = List<u8>()
