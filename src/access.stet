@@ -14,6 +14,7 @@ import ./sound_points
 import ./state {
   BatchKey, ClockKey, neighbours, OnboardClock, PointKey, reading_of, State, Upload, UploadKey,
 }
+import ./tolerance { Judged }
 import ./utc { Utc }
 
 // Who is asking. The field is private, so that handlers can't test a role or read a row themselves.
@@ -157,16 +158,17 @@ pub fn points_advance(state: State, viewer: Viewer, clock_key: ClockKey) -> Bool
   true
 }
 
-// All that's needed to convert the readings of one of the viewer's clocks.
-pub fn correlation(state: State, viewer: Viewer, clock_id: Str) -> Correlation {
+// All that's needed to give a time and a status to the readings of one of the viewer's clocks.
+pub fn judged(state: State, viewer: Viewer, clock_id: Str) -> Judged {
   spec asked = (viewer.reader.owner, clock_id)
   claim succeeds == (state.clocks.row(asked) is not none)
   claim if succeeds {
     state.clocks.row(asked) is some(stored)
-      and result.modulus == inside(stored).format.fine_modulus
-      and result.min_drift_span == inside(stored).min_drift_span
-      and result.leaps.days == sound_points.leap_days(state, viewer.reader.owner)
-      and sound_points.are_points_of(result.points, state, asked)
+      and result.correlation.modulus == inside(stored).format.fine_modulus
+      and result.max_step_us == inside(stored).max_step_us
+      and result.correlation.min_drift_span == inside(stored).min_drift_span
+      and result.correlation.leaps.days == sound_points.leap_days(state, viewer.reader.owner)
+      and sound_points.are_points_of(result.correlation.points, state, asked)
   }
 
   // So the panic below can't happen in any state that the routes can reach.
@@ -176,10 +178,12 @@ pub fn correlation(state: State, viewer: Viewer, clock_id: Str) -> Correlation {
 
   (key, onboard) = clock(state, viewer, clock_id)
   points = points_of(state, viewer, key)
-  Correlation.of(
+  correlation = Correlation.of(
     onboard.format.fine_modulus,
     onboard.min_drift_span,
     leap_table(state, viewer),
     points,
   ) else panic("`State.rules` keeps a clock's points possible and in order")
+
+  Judged(correlation, onboard.max_step_us)
 }

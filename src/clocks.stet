@@ -21,19 +21,24 @@ data NewClock is Json {
   fine_modulus: Modulus,
   fine_bytes: FineBytes,
   min_drift_span: u32 = 0,
+  max_step_us: u32?,
 }
 
-data ClockView is Json {
+data ClockView {
   id: Text,
   name: Text,
   fine_modulus: Int,
   fine_bytes: Int,
   min_drift_span: Int,
+  max_step_us: u32?,
 }
 
+ClockView is Json { writes_null = true }
+
 fn view(id: Str, clock: OnboardClock) -> ClockView {
-  Format { fine_modulus, fine_bytes } = clock.format
-  ClockView { id, name: clock.name, fine_modulus, fine_bytes, min_drift_span: clock.min_drift_span }
+  OnboardClock { name, format, min_drift_span, max_step_us } = clock
+  Format { fine_modulus, fine_bytes } = format
+  ClockView { id, name, fine_modulus, fine_bytes, min_drift_span, max_step_us }
 }
 
 data ClockList is Json { clocks: List<ClockView> }
@@ -52,7 +57,13 @@ fn create(caller: SignedIn<Text>, request: Request, new: NewClock) -> Response {
 
   database.write(request, caller, (state, tx) => {
     id = tx.new_id()
-    clock = OnboardClock { name: new.name, format, min_drift_span: new.min_drift_span }
+    clock = OnboardClock {
+      name: new.name,
+      format,
+      min_drift_span: new.min_drift_span,
+      max_step_us: new.max_step_us,
+    }
+
     state.clocks.insert((access.writer_for(tx).analyst(), id), Private(tx.user_id, clock))
     Created(view(id, clock)).respond()
   })

@@ -89,13 +89,30 @@ pub fn Correlation.convert(self, reading: Reading) -> Conversion {
     or any index in 0..@points.size { @is_latest_point(index, reading) }
 
   if not reading.is_valid(@modulus) { return :invalid }
-  reached = @points.partition_point(point => not reading.is_before(point.reading))
-  if reached == 0 { return :no_point }
+  index = @find_segment(reading) else return :no_point
 
-  point = @points[reached - 1]
-  elapsed = @extrapolate(reached - 1, reading)
+  point = @points[index]
+  elapsed = @extrapolate(index, reading)
   if elapsed >= @leaps.end() { return :out_of_range(point) }
   :timed(point, @leaps.to_utc(Int(elapsed)))
+}
+
+// The number of the latest point at or before the reading.
+pub fn Correlation.find_segment(self, reading: Reading) -> Int? {
+  reached = @points.partition_point(point => not reading.is_before(point.reading))
+  if reached == 0 { none } else { reached - 1 }
+}
+
+// A point's *step*: its time, minus the time that the segment of point number `index` would give
+// its reading, in nanoseconds. Returns none if that time would be out of range.
+pub fn Correlation.step_from(self, index: Int, point: Point) -> Int? {
+  require 0 <= index < @points.size, not point.reading.is_before(@points[index].reading)
+  require point.reading.fine < @modulus
+  claim result == @step_in_segment(index, point)
+
+  expected = @extrapolate(index, point.reading)
+  if expected >= @leaps.end() { return none }
+  @leaps.to_elapsed(point.utc) - Int(expected)
 }
 
 // The elapsed time of a reading in the segment of point number `index`. It's rounded down to the
@@ -120,7 +137,7 @@ fn Correlation.extrapolate(self, index: Int, reading: Reading) -> i128 {
 
 // This runs for each packet, and all of a clock's points may be within the span, so it's a binary
 // search.
-fn Correlation.find_baseline(self, index: Int) -> Int? {
+pub fn Correlation.find_baseline(self, index: Int) -> Int? {
   require 0 <= index < @points.size
   claim result == @baseline_of(index)
 
@@ -138,7 +155,7 @@ fn Correlation.find_baseline(self, index: Int) -> Int? {
 // The rest of this file says what a conversion has to be. None of it runs.
 
 // Whether this is the latest point at or before the reading.
-spec fn Correlation.is_latest_point(self, index: Int, reading: Reading) -> Bool {
+pub spec fn Correlation.is_latest_point(self, index: Int, reading: Reading) -> Bool {
   0 <= index < @points.size
     and not reading.is_before(@points[index].reading)
     and every later in index + 1..@points.size { reading.is_before(@points[later].reading) }
@@ -149,7 +166,7 @@ spec fn Correlation.ticks_between(self, from: Reading, to: Reading) -> Int {
 }
 
 // The latest of the points before number `index` that's at least the span before it.
-spec fn Correlation.baseline_of(self, index: Int) -> Int? {
+pub spec fn Correlation.baseline_of(self, index: Int) -> Int? {
   @points[..index].find_last_where(earlier => {
     @ticks_between(earlier.reading, @points[index].reading) >= @min_drift_span * @modulus
   })
@@ -165,6 +182,11 @@ spec fn Correlation.elapsed_in_segment(self, index: Int, reading: Reading) -> In
   start
     + ticks * (start - @leaps.elapsed_at(baseline.utc))
       / @ticks_between(baseline.reading, point.reading)
+}
+
+pub spec fn Correlation.step_in_segment(self, index: Int, point: Point) -> Int? {
+  expected = @elapsed_in_segment(index, point.reading)
+  if expected < @leaps.end() { @leaps.elapsed_at(point.utc) - expected } else { none }
 }
 
 spec fn Correlation.is_right(self, conversion: Conversion, index: Int, reading: Reading) -> Bool {

@@ -7,7 +7,7 @@
 // - A leap second reads as the next day. See `correlation.leap_second_is_kept`.
 // - Time runs backward within a segment. See `correlation.time_never_runs_back`.
 // - A row shows something other than its packet's conversion, or a download misses a point. The
-//   claims in spreadsheet.stet and on `access.correlation` refuse that.
+//   claims in spreadsheet.stet and on `access.judged` refuse that.
 // - Stored points contradict each other or the leap second table, so that downloads fail.
 //   `State.rules` refuses that, and proves that every route keeps sound_points.stet's facts true.
 // - A packet is lost, repeated or moved. The claims in packets.stet and uploads.stet refuse that.

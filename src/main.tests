@@ -10,9 +10,9 @@ import server/scenarios {
 import server/two_worlds
 import ./model { Model, Step }
 import ./steps {
-  add_clock, add_point, add_station, change_password, try_to_log_in, log_in, packet_file,
-  post_clock_with_span, post_range, restore, send_form, set_aside, set_aside_flags, sheet_path,
-  sign_up, upload,
+  add_clock, add_clock_with_tolerance, add_point, add_station, change_password, try_to_log_in,
+  log_in, packet_file, post_clock_with_span, post_range, restore, send_form, set_aside,
+  set_aside_flags, sheet_path, sign_up, upload,
 }
 
 fn with_server(scenario: fn()) { scenarios.run(main, scenario) }
@@ -44,6 +44,27 @@ test "a clock's span is a whole number that fits the coarse counter, and 0 if it
     listed = ann.get("/clocks")
     expect listed.int_at("clocks.0.min_drift_span") == 4_294_967_295
     expect listed.int_at("clocks.1.min_drift_span") == 0
+  })
+}
+
+const bad_tolerances: List<Text> = ["-1", "1.5", "4294967296", "true", `"50000"`, "[]"]
+
+test "a clock's tolerance is a whole number of microseconds, and null if it's left out"
+    with scenarios {
+  with_server(() => {
+    ann = sign_up("ann")
+    fields = `"name":"a","fine_modulus":1000,"fine_bytes":2`
+    for bad in bad_tolerances {
+      expect ann.post("/clocks", "\{{fields},\"max_step_us\":{bad}}").status() == 400
+    }
+
+    for i, good in ["0", "4294967295", "null"] {
+      expect ann.post("/clocks", "\{{fields},\"max_step_us\":{good}}").json_at("max_step_us")
+        == good
+      expect ann.get("/clocks").json_at("clocks.{i}.max_step_us") == good
+    }
+
+    expect ann.post("/clocks", "\{{fields}}").json_at("max_step_us") == "null"
   })
 }
 
@@ -186,11 +207,46 @@ fn add_five_daily_points(analyst: TestClient, clock: Str) {
   }
 }
 
+test "packets after a point that's an hour wrong are suspect, and keep their times" with scenarios {
+  with_server(() => {
+    ann = sign_up("ann")
+    (clock, plain) = (add_clock_with_tolerance(ann, 0, 50_000), add_clock(ann))
+    for path in [clock, plain] { add_five_daily_points(ann, path) }
+    file = packet_file([(216_000, 0), (302_400, 0), (388_800, 0), (302_400, 1_000)])
+    sheet = ann.get(sheet_path(clock, upload(ann, clock, file)))
+    expect sheet.contains(",216000,0,ok,2026-03-03T12:00:04.317000000Z,172800,0,")
+    expect sheet.contains(",302400,0,suspect,2026-03-04T13:30:06.049000000Z,259200,0,")
+    expect sheet.contains(",388800,0,suspect,2026-03-05T11:30:07.776000000Z,345600,0,")
+    expect sheet.contains(",302400,1000,invalid,,,,")
+
+    expect ann.get(sheet_path(plain, upload(ann, plain, file))).body
+      == sheet.body.replace("suspect", "ok")
+  })
+}
+
+test "a pass that's a second late makes its night suspect, though its last point fits"
+    with scenarios {
+  with_server(() => {
+    ann = sign_up("ann")
+    clock = add_clock_with_tolerance(ann, 3_600, 50_000)
+    expect add_point(ann, clock, 0, 0, "2026-03-01T00:00:00Z") == 201
+    expect add_point(ann, clock, 86_400, 0, "2026-03-02T00:00:01.728Z") == 201
+    expect add_point(ann, clock, 172_800, 0, "2026-03-03T00:00:04.456Z") == 201
+    expect add_point(ann, clock, 172_900, 0, "2026-03-03T00:01:44.458Z") == 201
+    sheet = sheet_path(clock, upload(ann, clock, packet_file([(172_799, 0), (216_000, 0)])))
+    expect ann.get(sheet).contains(",172799,0,ok,")
+    expect ann.get(sheet).contains(",216000,0,suspect,2026-03-03T12:00:05.818265895Z,172900,0,")
+
+    expect set_aside(ann, clock, 172_000, 173_000).int_at("changed") == 2
+    expect ann.get(sheet).contains(",216000,0,ok,2026-03-03T12:00:04.320000000Z,")
+  })
+}
+
 test "a point that's set aside is kept, and packets are converted as if it had been deleted"
     with scenarios {
   with_server(() => {
     ann = sign_up("ann")
-    clock = add_clock(ann)
+    clock = add_clock_with_tolerance(ann, 0, 50_000)
     add_five_daily_points(ann, clock)
     file = packet_file([(216_000, 0), (259_200, 0), (302_400, 0), (388_800, 0)])
     path = sheet_path(clock, upload(ann, clock, file))

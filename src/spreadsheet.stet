@@ -5,9 +5,10 @@ import server/http { Request, SignedIn }
 import server/sheets
 import server/verbs { Verbs }
 import ./access { Viewer }
-import ./correlation { Correlation, Point }
+import ./correlation { Point }
 import ./packets { Packet }
 import ./state { batch_size, database, Upload, UploadKey }
+import ./tolerance { Judged }
 import ./transfers
 import ./utc { Utc }
 
@@ -33,17 +34,17 @@ fn download_in_turn(
   transfers.in_turn(caller, :download, () => download(caller, edit out, request, clock, id))
 }
 
-// The points and leap seconds are read once, so every row agrees.
+// The clock, its points and the leap seconds are read once, so every row agrees.
 fn download(caller: SignedIn<Text>, edit out: http.Stream, request: Request, clock: Str, id: Str) {
   // It sends the upload that was asked for, converted by that clock's own points.
   claim before send_rows(_, _, _, _, sent_key, sent, used) {
     access.upload(_, _, clock, id) returned (sent_key, sent)
-      and access.correlation(_, _, clock) returned used
+      and access.judged(_, _, clock) returned used
   }
 
   viewer = access.viewer_for(caller)
-  ((key, upload), correlation) = database.read(request, state => {
-    (access.upload(state, viewer, clock, id), access.correlation(state, viewer, clock))
+  ((key, upload), judged) = database.read(request, state => {
+    (access.upload(state, viewer, clock, id), access.judged(state, viewer, clock))
   })
 
   // No cell has text that a user wrote, so none can run as a formula.
@@ -54,7 +55,7 @@ fn download(caller: SignedIn<Text>, edit out: http.Stream, request: Request, clo
     claim if succeeds { send_rows returned _ }
 
     sheet.write_row(headings)
-    send_rows(edit to, edit sheet, request, viewer, key, upload, correlation)
+    send_rows(edit to, edit sheet, request, viewer, key, upload, judged)
   })
 }
 
@@ -67,13 +68,13 @@ fn send_rows(
   viewer: Viewer,
   key: UploadKey,
   upload: Upload,
-  correlation: Correlation,
+  judged: Judged,
 ) {
   // Each of the upload's batches is written once, in order, and sent as it was written.
   claim before write_rows(_, first, written, used) {
     first == write_rows.calls.size * batch_size
       and access.batch(_, _, (key.0, key.1, key.2, first)) returned written
-      and identical(used, correlation)
+      and identical(used, judged)
   }
 
   claim before http.BodyWriter.add(_, sent) {
@@ -106,31 +107,32 @@ fn send_rows(
     // The library only checks every 30 s, which is long enough for a thief to get the whole sheet.
     if to.still_signed_in() is not :yes { fail error.new(401, "the session has ended") }
 
-    write_rows(edit sheet, first, batch, correlation)
+    write_rows(edit sheet, first, batch, judged)
     to.add(sheet.take_text())
   }
 }
 
 // `first` is how many of the file's packets come before these.
-fn write_rows(edit sheet: csv.Writer, first: Int, batch: [Packet], correlation: Correlation) {
+fn write_rows(edit sheet: csv.Writer, first: Int, batch: [Packet], judged: Judged) {
   // Each packet gets one row, in order.
   claim csv.Writer.write_row.calls.size == batch.size
   claim before csv.Writer.write_row(_, cells) {
     done = csv.Writer.write_row.calls.size
-    done < batch.size and is_row(cells, first + done + 1, batch[done], correlation)
+    done < batch.size and is_row(cells, first + done + 1, batch[done], judged)
   }
 
-  for i, packet in batch { sheet.write_row(row_for(first + i + 1, packet, correlation)) }
+  for i, packet in batch { sheet.write_row(row_for(first + i + 1, packet, judged)) }
 }
 
 // `number` is the packet's place in its file, from 1.
-fn row_for(number: Int, packet: Packet, correlation: Correlation) -> List<Text> {
-  claim is_row(result, number, packet, correlation)
+fn row_for(number: Int, packet: Packet, judged: Judged) -> List<Text> {
+  claim is_row(result, number, packet, judged)
 
   identity: List<Text> = ["{number}", "{packet.apid}", "{packet.sequence}"]
   reading = packet.reading else return identity + ["", "", "no_clock", ""] + point_cells(none)
-  (status, time, point): (Text, Text, Point?) = match correlation.convert(reading) {
-    :timed(point, time) => ("ok", "{time}", point)
+  (status, time, point): (Text, Text, Point?) = match judged.correlation.convert(reading) {
+    :timed(point, time) =>
+      (if judged.is_suspect(reading) { "suspect" } else { "ok" }, "{time}", point)
     :invalid => ("invalid", "", none)
     :no_point => ("no_point", "", none)
     :out_of_range(point) => ("out_of_range", "", point)
@@ -146,7 +148,7 @@ fn point_cells(used: Point?) -> List<Text> {
 
 // The rest of this file says what a row has to be. None of it runs.
 
-spec fn is_row(cells: [Text], number: Int, packet: Packet, correlation: Correlation) -> Bool {
+spec fn is_row(cells: [Text], number: Int, packet: Packet, judged: Judged) -> Bool {
   if cells.size != 10 { return false }
   if cells[0] != signed_decimal(number) { return false }
   if cells[1] != decimal(packet.apid) or cells[2] != decimal(packet.sequence) { return false }
@@ -156,7 +158,8 @@ spec fn is_row(cells: [Text], number: Int, packet: Packet, correlation: Correlat
 
   cells[3] == decimal(reading.coarse)
     and cells[4] == decimal(reading.fine)
-    and match correlation.convert(reading) {
+    and match judged.correlation.convert(reading) {
+      :timed(point, time) if judged.is_suspect(reading) => shows(cells, "suspect", time, point)
       :timed(point, time) => shows(cells, "ok", time, point)
       :invalid => shows(cells, "invalid", none, none)
       :no_point => shows(cells, "no_point", none, none)

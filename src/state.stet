@@ -19,8 +19,13 @@ const max_stored_packets = 500_000_000
 pub type ClockName = Text where 1 <= it.char_count() <= 200
 
 // One run of a spacecraft's clock, from a power-on to the next. Its drift is measured over at least
-// `min_drift_span` coarse counts.
-pub data OnboardClock { name: ClockName, format: Format, min_drift_span: u32 = 0 }
+// `min_drift_span` coarse counts, and `max_step_us` is its tolerance for a point's step.
+pub data OnboardClock {
+  name: ClockName,
+  format: Format,
+  min_drift_span: u32 = 0,
+  max_step_us: u32? = none,
+}
 
 // An analyst's id, and then their clock's.
 pub type ClockKey = (Text, Text)

@@ -35,6 +35,17 @@ pub fn post_clock_with_span(client: TestClient, span: Str) -> Reply {
   )
 }
 
+// Registers such a clock with a span and a tolerance, and returns its path.
+pub fn add_clock_with_tolerance(client: TestClient, span: Int, max_step_us: Int) -> Text {
+  body = json.object()
+    .put("name", "{client.name} probe")
+    .put("fine_modulus", 1_000)
+    .put("fine_bytes", 2)
+    .put("min_drift_span", span)
+    .put("max_step_us", max_step_us)
+  "/clocks/{client.post("/clocks", body.finish()).text_at("id")}"
+}
+
 pub fn add_point(client: TestClient, clock: Str, coarse: Int, fine: Int, utc: Str) -> Int {
   body = json.object().put("coarse", coarse).put("fine", fine).put("utc", utc).finish()
   client.post("{clock}/points", body).status()

@@ -23,7 +23,7 @@ server = start(DATA="data")
 try:
     ann = Analyst("ann", route="/login")
     [clock] = json.loads(ann.call(200, "GET", "/clocks"))["clocks"]
-    assert clock["min_drift_span"] == 0, clock
+    assert clock["min_drift_span"] == 0 and clock["max_step_us"] is None, clock
 
     points = json.loads(ann.call(200, "GET", f"/clocks/{clock['id']}/points"))["points"]
     assert [point["set_aside"] for point in points] == [False, False], points

@@ -1,0 +1,82 @@
+// Judges a clock's points in use against its tolerance, `max_step_us`.
+//
+// A point is *suspect* if it's further than that from where the points before it would put it. So
+// is each segment whose rate is measured across such a point. A Correlation knows nothing of the
+// tolerance, which therefore can't change a time.
+import ./correlation { Correlation }
+import ./counters { Reading }
+
+const microsecond = 1_000
+
+pub type Judged {
+  pub readonly correlation: Correlation,
+  pub readonly max_step_us: u32?,
+
+  // Whether each point's segment is suspect, so that a packet needn't look through the span.
+  suspect_segments: List<Bool>,
+}
+  claim @suspect_segments.size == @correlation.points.size
+  claim every index in 0..@suspect_segments.size {
+    @suspect_segments[index] == has_suspect_rate(@correlation, @max_step_us, index)
+  }
+
+pub fn Judged.new(take correlation: Correlation, max_step_us: u32?) -> Judged {
+  claim never panics
+  claim identical(result.correlation, old correlation) and result.max_step_us == max_step_us
+
+  var suspect_segments = List<Bool>(), latest_suspect: Int? = none
+  for index in 0..correlation.points.size {
+    if is_suspect_point(correlation, max_step_us, index) { latest_suspect = index }
+    suspect_segments.push(
+      latest_suspect is some(suspect)
+        and correlation.find_baseline(index) is some(baseline)
+        and baseline < suspect
+    )
+  }
+
+  Judged { correlation, max_step_us, suspect_segments }
+}
+
+pub fn is_suspect_point(clock: Correlation, max_step_us: u32?, index: Int) -> Bool {
+  require 0 <= index < clock.points.size
+  claim result == is_out_of_tolerance(clock, max_step_us, index)
+
+  limit = max_step_us else return false
+
+  // Until a rate has been measured, a step is mostly the clock's own drift.
+  if index == 0 or clock.find_baseline(index - 1) is none { return false }
+
+  step = clock.step_from(index - 1, clock.points[index]) else return true
+  step.abs() > Int(limit) * microsecond
+}
+
+// Whether a packet with this reading is suspect, if it gets a time.
+pub fn Judged.is_suspect(self, reading: Reading) -> Bool {
+  claim never panics
+  claim result == any index in 0..@correlation.points.size {
+    @correlation.is_latest_point(index, reading)
+      and has_suspect_rate(@correlation, @max_step_us, index)
+  }
+
+  if @max_step_us is none { return false }
+  @correlation.find_segment(reading) is some(index) and @suspect_segments[index]
+}
+
+// The rest of this file says what's suspect. None of it runs.
+
+pub spec fn is_out_of_tolerance(clock: Correlation, max_step_us: u32?, index: Int) -> Bool {
+  limit = max_step_us else return false
+  1 <= index < clock.points.size
+    and clock.baseline_of(index - 1) is not none
+    and match clock.step_in_segment(index - 1, clock.points[index]) {
+      some(nanos) => nanos > limit * 1_000 or nanos < limit * -1_000
+      none => true
+    }
+}
+
+// Whether a point after this one's baseline, up to and including itself, is suspect.
+spec fn has_suspect_rate(clock: Correlation, max_step_us: u32?, index: Int) -> Bool {
+  0 <= index < clock.points.size
+    and clock.baseline_of(index) is some(baseline)
+    and any across in baseline + 1..index + 1 { is_out_of_tolerance(clock, max_step_us, across) }
+}
