@@ -12,7 +12,8 @@ import ./leaps { LeapTable }
 import ./packets { Packet }
 import ./sound_points
 import ./state {
-  BatchKey, ClockKey, neighbours, OnboardClock, PointKey, reading_of, State, Upload, UploadKey,
+  BatchKey, ClockKey, neighbours, OnboardClock, PointKey, reading_of, Selection, State, Upload,
+  UploadKey,
 }
 import ./tolerance { Judged }
 import ./utc { Utc }
@@ -117,20 +118,25 @@ pub fn batch(state: State, viewer: Viewer, key: BatchKey) -> List<Packet> {
   viewer.open(error.found(state.batches.get(key))).packets
 }
 
-fn points_of(state: State, viewer: Viewer, clock_key: ClockKey) -> List<Point> {
-  claim sound_points.are_points_of(result, state, clock_key)
+pub fn points_of(
+  state: State,
+  viewer: Viewer,
+  clock_key: ClockKey,
+  wanted: Selection,
+) -> List<Point> {
+  claim sound_points.are_points_of(result, state, clock_key, wanted)
 
   var points = List<Point>()
   for row in state.points.all().under(clock_key) {
-    invariant every point in points { sound_points.is_stored(state, clock_key, point) }
+    invariant every point in points { sound_points.is_stored(state, clock_key, point, wanted) }
     invariant every key: PointKey {
       if key.0 == clock_key.0 and key.1 == clock_key.1 and state.points.row(key) is some(stored) {
         if _rest.rows_left().has(key) {
           every point in points {
             point.reading.is_before(Reading { coarse: key.2, fine: key.3 })
           }
-        } else {
-          inside(stored).is_set_aside or points.has(sound_points.point_at(key, stored))
+        } else if sound_points.is_wanted(stored, wanted) {
+          points.has(sound_points.point_at(key, stored))
         }
       }
     }
@@ -140,7 +146,7 @@ fn points_of(state: State, viewer: Viewer, clock_key: ClockKey) -> List<Point> {
     }
 
     point = viewer.open(row.value())
-    if not point.is_set_aside {
+    if wanted is :all_points or not point.is_set_aside {
       points.push(Point { reading: reading_of(row.key()), utc: point.utc })
     }
   }
@@ -150,7 +156,7 @@ fn points_of(state: State, viewer: Viewer, clock_key: ClockKey) -> List<Point> {
 
 // Whether UTC advances from each of the clock's points in use to the next.
 pub fn points_advance(state: State, viewer: Viewer, clock_key: ClockKey) -> Bool {
-  points = points_of(state, viewer, clock_key)
+  points = points_of(state, viewer, clock_key, :points_in_use)
   for next in 1..points.size {
     if not points[next - 1].precedes(points[next]) { return false }
   }
@@ -168,7 +174,7 @@ pub fn judged(state: State, viewer: Viewer, clock_id: Str) -> Judged {
       and result.max_step_us == inside(stored).max_step_us
       and result.correlation.min_drift_span == inside(stored).min_drift_span
       and result.correlation.leaps.days == sound_points.leap_days(state, viewer.reader.owner)
-      and sound_points.are_points_of(result.correlation.points, state, asked)
+      and sound_points.are_points_of(result.correlation.points, state, asked, :points_in_use)
   }
 
   // So the panic below can't happen in any state that the routes can reach.
@@ -177,7 +183,7 @@ pub fn judged(state: State, viewer: Viewer, clock_id: Str) -> Judged {
   }
 
   (key, onboard) = clock(state, viewer, clock_id)
-  points = points_of(state, viewer, key)
+  points = points_of(state, viewer, key, :points_in_use)
   correlation = Correlation.of(
     onboard.format.fine_modulus,
     onboard.min_drift_span,

@@ -115,6 +115,17 @@ pub fn Correlation.step_from(self, index: Int, point: Point) -> Int? {
   @leaps.to_elapsed(point.utc) - Int(expected)
 }
 
+// How much longer than a second a count lasts in the segment of point number `index`, in parts per
+// billion, rounded toward zero. Returns none if the segment's rate isn't measured.
+pub fn Correlation.drift_ppb(self, index: Int) -> i128? {
+  require 0 <= index < @points.size
+
+  (point, baseline) = (@points[index], @points[try @find_baseline(index)])
+  nanos = @leaps.to_elapsed(point.utc) - @leaps.to_elapsed(baseline.utc)
+  ticks = point.reading.ticks(@modulus) - baseline.reading.ticks(@modulus)
+  (i128(nanos) * @modulus - ticks * second) / ticks
+}
+
 // The elapsed time of a reading in the segment of point number `index`. It's rounded down to the
 // nanosecond, so that a packet is never moved into a second that it hadn't reached.
 fn Correlation.extrapolate(self, index: Int, reading: Reading) -> i128 {

@@ -41,6 +41,7 @@ import ./joining
 import ./keys
 import ./leap_seconds
 import ./points
+import ./report
 import ./setting_aside
 import ./spreadsheet
 import ./state { database }
@@ -71,6 +72,7 @@ fn add_routes(edit router: http.Router<Text>) {
   leap_seconds.add_routes(edit router)
   points.add_routes(edit router)
   setting_aside.add_routes(edit router)
+  report.add_routes(edit router)
   uploads.add_routes(edit router)
   spreadsheet.add_routes(edit router)
   router.health("/healthz", () => true)

@@ -11,8 +11,8 @@ import server/two_worlds
 import ./model { Model, Step }
 import ./steps {
   add_clock, add_clock_with_tolerance, add_point, add_station, change_password, try_to_log_in,
-  log_in, packet_file, post_clock_with_span, post_range, restore, send_form, set_aside,
-  set_aside_flags, sheet_path, sign_up, upload,
+  log_in, packet_file, post_clock_with_span, post_range, report_lines, restore, send_form,
+  set_aside, set_aside_flags, sheet_path, sign_up, upload,
 }
 
 fn with_server(scenario: fn()) { scenarios.run(main, scenario) }
@@ -221,6 +221,15 @@ test "packets after a point that's an hour wrong are suspect, and keep their tim
 
     expect ann.get(sheet_path(plain, upload(ann, plain, file))).body
       == sheet.body.replace("suspect", "ok")
+
+    expect report_lines(ann, clock) == [
+      "coarse,fine,utc,status,step_s,drift_ppm",
+      "0,0,2026-03-01T00:00:00.000000000Z,ok,,",
+      "86400,0,2026-03-02T00:00:01.728000000Z,ok,1.728000000,20.000",
+      "172800,0,2026-03-03T00:00:03.454000000Z,ok,-0.002000000,19.976",
+      "259200,0,2026-03-04T01:00:05.184000000Z,suspect,3600.004000000,41686.689",
+      "345600,0,2026-03-05T00:00:06.912000000Z,suspect,-7200.002000000,-41646.666",
+    ]
   })
 }
 
@@ -236,6 +245,10 @@ test "a pass that's a second late makes its night suspect, though its last point
     sheet = sheet_path(clock, upload(ann, clock, packet_file([(172_799, 0), (216_000, 0)])))
     expect ann.get(sheet).contains(",172799,0,ok,")
     expect ann.get(sheet).contains(",216000,0,suspect,2026-03-03T12:00:05.818265895Z,172900,0,")
+
+    report = report_lines(ann, clock)
+    expect report[3].ends_with(",suspect,1.000000000,31.574")
+    expect report[4].ends_with(",ok,-0.001157407,31.560")
 
     expect set_aside(ann, clock, 172_000, 173_000).int_at("changed") == 2
     expect ann.get(sheet).contains(",216000,0,ok,2026-03-03T12:00:04.320000000Z,")
@@ -257,8 +270,15 @@ test "a point that's set aside is kept, and packets are converted as if it had b
     expect add_point(ann, clock, 259_200, 0, "2026-03-04T01:00:05.184Z") == 200
     expect add_point(ann, clock, 259_200, 0, "2026-03-04T00:00:05.184Z") == 409
 
+    report = report_lines(ann, clock)
+    expect report[4..] == [
+      "259200,0,2026-03-04T01:00:05.184000000Z,set_aside,3600.004000000,",
+      "345600,0,2026-03-05T00:00:06.912000000Z,ok,0.006000000,20.011",
+    ]
+
     power_loss()
     start([])
+    expect report_lines(ann, clock) == report
     expect set_aside_flags(ann, clock) == [false, false, false, true, false]
     sheet = ann.get(path)
     expect sheet.contains(",302400,0,ok,2026-03-04T12:00:06.043000000Z,172800,0,")
@@ -290,6 +310,36 @@ test "a point that's years ahead stops blocking the rest, and then can't be rest
     expect set_aside_flags(ann, clock) == [false, true, true, false]
     expect restore(ann, clock, 50, 50).int_at("changed") == 1
     expect set_aside_flags(ann, clock) == [false, false, true, false]
+    expect report_lines(ann, clock)[2..] == [
+      "50,0,2026-03-01T00:00:50.000000000Z,ok,0.000000000,0.000",
+      "100,0,2062-03-01T00:01:40.000000000Z,set_aside,1136073600.000000000,",
+      "200,0,2026-03-01T00:03:20.000000000Z,ok,0.000000000,0.000",
+    ]
+  })
+}
+
+test "a leap second that's missing from the table shows as a step of a second" with scenarios {
+  with_server(() => {
+    ann = sign_up("ann")
+    clock = add_clock_with_tolerance(ann, 0, 1_000)
+    expect add_point(ann, clock, 0, 0, "2016-12-31T21:00:00Z") == 201
+    expect add_point(ann, clock, 3_600, 0, "2016-12-31T21:59:59.964Z") == 201
+    expect add_point(ann, clock, 14_400, 0, "2017-01-01T00:59:58.856Z") == 201
+    expect report_lines(ann, clock)[3].ends_with(",ok,0.000000000,-10.000")
+
+    expect ann.delete("/leap-seconds/2016-12-31").status() == 204
+    expect report_lines(ann, clock)[3].ends_with(",suspect,-1.000000000,-102.592")
+  })
+}
+
+test "a clock with no points has a report of just the headings, for its owner" with scenarios {
+  with_server(() => {
+    ann = sign_up("ann")
+    clock = add_clock(ann)
+    report = ann.get("{clock}/points.csv")
+    expect report.header("content-type") == "text/csv; charset=utf-8"
+    expect report.body.lines() == ["coarse,fine,utc,status,step_s,drift_ppm"]
+    expect sign_up("bo").get("{clock}/points.csv").status() == 404
   })
 }
 
@@ -579,6 +629,7 @@ test "a key uploads packets and points, and does nothing else" with scenarios {
 
     expect station.get(sheet_path(clock, uploaded)).status() == 401
     expect station.delete("{clock}/points/1/0").status() == 401
+    expect station.get("{clock}/points.csv").status() == 401
     expect set_aside(station, clock, 1, 1).status() == 401
     expect restore(station, clock, 1, 1).status() == 401
     expect station.post("/leap-seconds", `{"date":"2027-06-30"}`).status() == 401
@@ -901,8 +952,9 @@ test "a download that's waiting for its turn gets nothing once the password has 
     for i in 0..8 { _ = write("unread {i}", request, 0s) }
     wait(1s)
 
+    wanted = if each(false, true) { "{clock}/points.csv" } else { sheet }
     statuses = tasks.map_index(2, i => {
-      if i == 0 { return thief.get(sheet).status() }
+      if i == 0 { return thief.get(wanted).status() }
       wait(1s)
       changed = change_password(ann, "ann password", "a fresh password")
       close("unread 0")
@@ -1003,6 +1055,7 @@ test "nobody else can tell what Ann has saved" with scenarios {
     expect bo.delete("{anns_clock}/points/7/0").status() == 404
     expect set_aside(bo, anns_clock, 0, 9).status() == 404
     expect restore(bo, anns_clock, 0, 9).status() == 404
+    expect bo.get("{anns_clock}/points.csv").status() == 404
     expect bo.delete(anns_clock).status() == 404
     match secret {
       :clock => expect bo.delete("/clocks/{made.text_at("id")}").status() == 404

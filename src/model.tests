@@ -1,7 +1,9 @@
 // A plain model of what one analyst has saved, written from README.md and NOTES.md. It shares no
 // code with the server. There are few values of each kind, so that steps often meet.
 import server/scenarios { as_user, kill, start, TestClient }
-import ./steps { add_clock, add_point, change_password, packet_file, post_range, upload }
+import ./steps {
+  add_clock, add_point, change_password, packet_file, post_range, report_lines, upload,
+}
 
 const readings: List<(Int, Int)> = [(1, 0), (1, 999), (2, 0), (256, 0)]
 const leap_dates: List<Text> = ["2016-12-31", "2027-06-30"]
@@ -170,7 +172,7 @@ fn Model.change_password(edit self) {
   @password.add("!")
 }
 
-// Checks every list and spreadsheet.
+// Checks every list, report and spreadsheet.
 pub fn Model.compare(self) {
   leap_table = @analyst.get("/leap-seconds")
   expect leap_table.int_at("dates.size") == 26 + @leap_dates.size
@@ -181,6 +183,14 @@ pub fn Model.compare(self) {
     expect @listed(clock, "points", ["coarse", "fine", "utc", "set_aside"])
       == clock.points.map(point => "{point_cells(point)},{clock.aside.has(point.0)}")
     expect @listed(clock, "uploads", ["id"]) == clock.files.reversed().map(file => file.1)
+
+    report = report_lines(@analyst, clock.path)
+    expect report.size == clock.points.size + 1
+    for i, point in clock.points {
+      status = if clock.aside.has(point.0) { "set_aside" } else { "ok" }
+      expect report[i + 1].starts_with("{point_cells(point)},{status},")
+    }
+
     for (file, id) in clock.files {
       row = @analyst.get("{clock.path}/uploads/{id}/packets.csv").body.lines()[1]
       used = clock.in_use().last_where(point => point.0 <= file)

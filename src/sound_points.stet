@@ -5,7 +5,7 @@ import ./access { inside }
 import ./correlation { Point }
 import ./counters { Reading }
 import ./leaps
-import ./state { ClockKey, neighbours, PointKey, Points, State, StoredPoint }
+import ./state { ClockKey, neighbours, PointKey, Points, Selection, State, StoredPoint }
 import ./utc { Day, Utc }
 
 pub spec fn point_at(key: PointKey, stored: Private<StoredPoint>) -> Point {
@@ -26,12 +26,17 @@ pub spec fn leap_days(state: State, analyst: Text) -> [Day] {
   }
 }
 
-// Whether these are all of the clock's points in use and no others, in the order of their readings.
-pub spec fn are_points_of(points: [Point], state: State, clock: ClockKey) -> Bool {
-  (every point in points { is_stored(state, clock, point) })
+// Whether these are all of the clock's wanted points and no others, in the order of their readings.
+pub spec fn are_points_of(
+  points: [Point],
+  state: State,
+  clock: ClockKey,
+  wanted: Selection,
+) -> Bool {
+  (every point in points { is_stored(state, clock, point, wanted) })
     and (every key: PointKey {
       if key.0 == clock.0 and key.1 == clock.1 and state.points.row(key) is some(stored) {
-        inside(stored).is_set_aside or points.has(point_at(key, stored))
+        if is_wanted(stored, wanted) { points.has(point_at(key, stored)) }
       }
     })
     and every j in 0..points.size {
@@ -39,9 +44,17 @@ pub spec fn are_points_of(points: [Point], state: State, clock: ClockKey) -> Boo
     }
 }
 
-pub spec fn is_stored(state: State, clock: ClockKey, point: Point) -> Bool {
+pub spec fn is_stored(state: State, clock: ClockKey, point: Point, wanted: Selection) -> Bool {
   state.points.row((clock.0, clock.1, point.reading.coarse, point.reading.fine)) is some(stored)
-    and inside(stored) == StoredPoint { utc: point.utc, is_set_aside: false }
+    and inside(stored).utc == point.utc
+    and is_wanted(stored, wanted)
+}
+
+pub spec fn is_wanted(stored: Private<StoredPoint>, wanted: Selection) -> Bool {
+  match wanted {
+    :all_points => true
+    :points_in_use => not inside(stored).is_set_aside
+  }
 }
 
 // Whether these are keys of one clock, and `a` has the smaller reading.

@@ -1,6 +1,5 @@
 // The download of an upload's packets, with their UTC times.
 import csv
-import error
 import server/http { Request, SignedIn }
 import server/sheets
 import server/verbs { Verbs }
@@ -104,9 +103,7 @@ fn send_rows(
     batch =
       database.read(request, state => access.batch(state, viewer, (key.0, key.1, key.2, first)))
 
-    // The library only checks every 30 s, which is long enough for a thief to get the whole sheet.
-    if to.still_signed_in() is not :yes { fail error.new(401, "the session has ended") }
-
+    transfers.check_session(edit to)
     write_rows(edit sheet, first, batch, judged)
     to.add(sheet.take_text())
   }

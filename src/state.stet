@@ -51,6 +51,9 @@ pub StoredPoint is store.Row {
   fn upgrade(take time: Utc) -> StoredPoint { StoredPoint { utc: time } }
 }
 
+// Which of a clock's points are wanted.
+pub type Selection = all_points | points_in_use
+
 pub data PointIndexes {
   // Finds an analyst's points that are inside a day's leap second.
   in_leap_second: store.Index<(Text, Int)>,

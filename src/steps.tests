@@ -84,6 +84,10 @@ pub fn set_aside_flags(client: TestClient, clock: Str) -> List<Bool> {
   )
 }
 
+pub fn report_lines(client: TestClient, clock: Str) -> List<Text> {
+  client.get("{clock}/points.csv").body.lines().map(line => "{line}")
+}
+
 // A file with a packet for each (coarse, fine), for the clock of `add_clock`.
 pub fn packet_file(readings: [(Int, Int)]) -> List<u8> {
   var file = List<u8>()

@@ -1,0 +1,71 @@
+// The download of a clock's points, with each one's status, step and drift.
+import csv
+import decimal
+import server/http { Request, SignedIn }
+import server/sheets
+import server/verbs { Verbs }
+import ./access
+import ./correlation { Point }
+import ./state { batch_size, database }
+import ./tolerance { Judged }
+import ./transfers
+
+pub fn add_routes(edit router: http.Router<Text>) {
+  // Reading the most points that a clock can have takes longer than the usual limit on CPU time.
+  router.with(http.Options { cpu: 5s }, group => {
+    group.stream("GET /clocks/:clock/points.csv", download_in_turn)
+  })
+}
+
+const headings: List<Text> = ["coarse", "fine", "utc", "status", "step_s", "drift_ppm"]
+
+fn download_in_turn(caller: SignedIn<Text>, edit out: http.Stream, request: Request, clock: Str) {
+  transfers.in_turn(caller, :download, () => download(caller, edit out, request, clock))
+}
+
+// The clock, its points and the leap seconds are read once, so every row agrees.
+fn download(caller: SignedIn<Text>, edit out: http.Stream, request: Request, clock: Str) {
+  viewer = access.viewer_for(caller)
+  (points, judged) = database.read(request, state => {
+    (clock_key, _) = access.clock(state, viewer, clock)
+    (access.points_of(state, viewer, clock_key, :all_points), access.judged(state, viewer, clock))
+  })
+
+  // No cell has text that a user wrote, so none can run as a formula.
+  var sheet = csv.Writer.for_programs(',')
+  out.send_with(sheets.download("points.csv", copy sheet), to => {
+    sheet.write_row(headings)
+    send_rows(edit to, edit sheet, points, judged)
+  })
+}
+
+fn send_rows(edit to: http.BodyWriter, edit sheet: csv.Writer, points: [Point], judged: Judged) {
+  // With no points there's still one batch, which sends the headings.
+  for first in 0..max(points.size, 1) by batch_size {
+    transfers.check_session(edit to)
+    for point in points[first..].first_items(batch_size) { sheet.write_row(row_for(point, judged)) }
+    to.add(sheet.take_text())
+  }
+}
+
+fn row_for(point: Point, judged: Judged) -> List<Text> {
+  (status, step, drift) = findings(point, judged)
+  step_s: Text = if step is some(nanos) { decimal.text(nanos, 9) } else { "" }
+  drift_ppm: Text = if drift is some(per_billion) { decimal.text(per_billion, 3) } else { "" }
+  ["{point.reading.coarse}", "{point.reading.fine}", "{point.utc}", "{status}", step_s, drift_ppm]
+}
+
+type Status = ok | suspect | set_aside
+
+// A stored point's status, its step in nanoseconds, and its drift in parts per billion.
+fn findings(point: Point, judged: Judged) -> (Status, Int?, i128?) {
+  clock = judged.correlation
+
+  // A point that's in use begins its own segment, so any other is set aside.
+  index = clock.find_segment(point.reading) else return (:set_aside, none, none)
+  if clock.points[index] != point { return (:set_aside, clock.step_from(index, point), none) }
+
+  is_suspect = tolerance.is_suspect_point(clock, judged.max_step_us, index)
+  step = if index == 0 { none } else { clock.step_from(index - 1, point) }
+  (if is_suspect { :suspect } else { :ok }, step, clock.drift_ppb(index))
+}
