@@ -11,6 +11,7 @@ import ./state { ClockName, database, OnboardClock }
 pub fn add_routes(edit router: http.Router<Text>) {
   router.read("GET /clocks", list)
   router.write("POST /clocks", create)
+  router.write("PATCH /clocks/:clock", update)
 
   // Removing the most points that a clock can have takes longer than the usual limit.
   router.with(http.Options { cpu: 5s }, group => group.write("DELETE /clocks/:clock", remove))
@@ -66,6 +67,29 @@ fn create(caller: SignedIn<Text>, request: Request, new: NewClock) -> Response {
 
     state.clocks.insert((access.writer_for(tx).analyst(), id), Private(tx.user_id, clock))
     Created(view(id, clock)).respond()
+  })
+}
+
+// What can be edited. The format can't, since the stored points and packets were read by it.
+data Settings is Json { name: ClockName, min_drift_span: u32, max_step_us: u32? }
+
+fn update(
+  caller: SignedIn<Text>,
+  request: Request,
+  clock: Str,
+  patch: http.Patch<Settings>,
+) -> Response {
+  database.write(request, caller, (state, tx) => {
+    (key, was) = access.clock(state, access.writer_for(tx), clock)
+    Settings { name, min_drift_span, max_step_us } = patch.applied_to(Settings {
+      name: was.name,
+      min_drift_span: was.min_drift_span,
+      max_step_us: was.max_step_us,
+    })
+
+    edited = OnboardClock { ..was, name, min_drift_span, max_step_us }
+    state.clocks.put(key, Private(tx.user_id, edited))
+    http.json_of(200, view(clock, edited))
   })
 }
 

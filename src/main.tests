@@ -294,6 +294,79 @@ test "a point that's set aside is kept, and packets are converted as if it had b
   })
 }
 
+test "editing a clock changes the files that it already has" with scenarios {
+  with_server(() => {
+    ann = sign_up("ann")
+    clock = add_clock_with_tolerance(ann, 0, 50_000)
+    add_five_daily_points(ann, clock)
+    expect set_aside(ann, clock, 259_200, 259_200).status() == 200
+    sheet = sheet_path(clock, upload(ann, clock, packet_file([(216_000, 0)])))
+
+    for (body, status, cells) in [
+      (`{"max_step_us":2000}`, 200, ",ok,2026-03-03T12:00:04.317000000Z,"),
+      (`{"max_step_us":1999}`, 200, ",suspect,2026-03-03T12:00:04.317000000Z,"),
+      (`{"name":"Probe"}`, 200, ",suspect,2026-03-03T12:00:04.317000000Z,"),
+      (`{"max_step_us":null}`, 200, ",ok,2026-03-03T12:00:04.317000000Z,"),
+      (`{"min_drift_span":172800,"fine_modulus":500}`, 400, ",ok,2026-03-03T12:00:04.317000000Z,"),
+      (`{"max_step_us":-1}`, 400, ",ok,2026-03-03T12:00:04.317000000Z,"),
+      (`{"min_drift_span":172800}`, 200, ",ok,2026-03-03T12:00:04.317500000Z,"),
+    ] {
+      expect ann.patch(clock, body).status() == status
+      expect ann.get(sheet).contains(cells)
+    }
+
+    power_loss()
+    start([])
+    shown = ann.get("/clocks").json_at("clocks.0")
+    expect shown.ends_with(
+      `"name":"Probe","fine_modulus":1000,"fine_bytes":2,"min_drift_span":172800,"max_step_us":null}`
+    )
+    expect ann.patch(clock, "\{}").body == shown
+  })
+}
+
+test "an edit takes just the values that declaring does, and no other field" with scenarios {
+  with_server(() => {
+    ann = sign_up("ann")
+    clock = add_clock_with_tolerance(ann, 3_600, 50_000)
+    before = ann.get("/clocks").body
+    bad_fields = bad_tolerances.map(bad => "\"max_step_us\":{bad}") + [
+      `"max_step_us":{}`,
+      `"name":""`,
+      `"name":null`,
+      `"name":{}`,
+      "\"name\":\"{"a".repeat(201)}\"",
+      `"min_drift_span":null`,
+      `"min_drift_span":4294967296`,
+      `"fine_modulus":1000`,
+      `"fine_bytes":null`,
+      `"id":"a"`,
+      `"name":"Probe","max_step":5`,
+    ]
+
+    for fields in bad_fields { expect ann.patch(clock, "\{{fields}}").status() == 400 }
+    for body in ["", "null", "[]", "5"] { expect ann.patch(clock, body).status() == 400 }
+    expect ann.get("/clocks").body == before
+
+    // JSON has other ways to write a whole number.
+    for span in ["1e3", "1000.0", "-0", "4294967295", `1,"min_drift_span":2`] {
+      is_declared = post_clock_with_span(ann, span).status() == 201
+      expect ann.patch(clock, "\{\"min_drift_span\":{span}}").status()
+        == if is_declared { 200 } else { 400 }
+    }
+  })
+}
+
+test "two edits at once of different fields both take effect" with scenarios {
+  with_server(() => {
+    ann = sign_up("ann")
+    clock = add_clock(ann)
+    bodies = [`{"min_drift_span":60}`, `{"max_step_us":7}`]
+    _ = simulate(only: [], () => tasks.map_index(2, i => ann.patch(clock, bodies[i])))
+    expect ann.get("/clocks").contains(`"min_drift_span":60,"max_step_us":7}`)
+  })
+}
+
 test "a point that's years ahead stops blocking the rest, and then can't be restored"
     with scenarios {
   with_server(() => {
@@ -630,6 +703,7 @@ test "a key uploads packets and points, and does nothing else" with scenarios {
     expect station.get(sheet_path(clock, uploaded)).status() == 401
     expect station.delete("{clock}/points/1/0").status() == 401
     expect station.get("{clock}/points.csv").status() == 401
+    expect station.patch(clock, `{"name":"mine"}`).status() == 401
     expect set_aside(station, clock, 1, 1).status() == 401
     expect restore(station, clock, 1, 1).status() == 401
     expect station.post("/leap-seconds", `{"date":"2027-06-30"}`).status() == 401
@@ -987,6 +1061,7 @@ fn set_up_customer(name: Str) -> Customer {
   _ = add_point(owner, clock, 300, 0, "2062-01-01T00:00:00Z")
   _ = set_aside(owner, clock, 300, 300)
   _ = restore(owner, clock, 100, 200)
+  _ = owner.patch(clock, `{"max_step_us":1000}`)
   _ = upload(owner, clock, packet_file([(100, 5), (200, 0)]))
   _ = owner.post("/leap-seconds", `{"date":"2027-06-30"}`)
   _ = add_clock(owner)  // This one has no uploads, so it can be deleted.
@@ -994,7 +1069,10 @@ fn set_up_customer(name: Str) -> Customer {
   Customer {
     people: [owner, station],
     refused: [
-      (station, "POST DELETE /* except /clocks/:clock/points /clocks/:clock/uploads /join /login"),
+      (
+        station,
+        "POST PATCH DELETE /* except /clocks/:clock/points /clocks/:clock/uploads /join /login",
+      ),
     ],
     // A leaver is probed with reads, which a key can't make. So the scenes above test revoked keys.
     leavers: [(spare, spare.new_request("POST", "/logout", ""))],
@@ -1056,6 +1134,7 @@ test "nobody else can tell what Ann has saved" with scenarios {
     expect set_aside(bo, anns_clock, 0, 9).status() == 404
     expect restore(bo, anns_clock, 0, 9).status() == 404
     expect bo.get("{anns_clock}/points.csv").status() == 404
+    expect bo.patch(anns_clock, `{"name":"mine"}`).status() == 404
     expect bo.delete(anns_clock).status() == 404
     match secret {
       :clock => expect bo.delete("/clocks/{made.text_at("id")}").status() == 404

@@ -26,6 +26,8 @@ pub type Step =
   | restore(clock: OneOfTwo, one_end: OneOfFour, other_end: OneOfFour)
   | add_file(clock: OneOfTwo, file: OneOfFour)
   | remove_oldest_file(clock: OneOfTwo)
+  | edit_span(clock: OneOfTwo, span: OneOfTwo)
+  | edit_tolerance(clock: OneOfTwo, is_strict: Bool)
   | replace_clock(clock: OneOfTwo)
   | add_leap_second(date: OneOfTwo)
   | remove_leap_second(date: OneOfTwo)
@@ -33,12 +35,15 @@ pub type Step =
   | crash
 
 // `points` has each one's reading and time, in order, and `files` its number and id, oldest first.
-// `aside` has the readings of the points that are set aside.
+// `aside` has the readings of the points that are set aside. A strict clock's tolerance is 0, and
+// any other has none.
 data ModelClock {
   path: Text,
   points: List<(Int, Int)> = [],
   aside: List<Int> = [],
   files: List<(Int, Text)> = [],
+  span: Int = 0,
+  is_strict: Bool = false,
 }
 
 fn ModelClock.in_use(self) -> List<(Int, Int)> { @points.filter(point => not @aside.has(point.0)) }
@@ -65,6 +70,14 @@ pub fn Model.take_step(edit self, step: Step) {
     :restore(clock, a, b) => @restore(clock, min(a, b), max(a, b))
     :add_file(clock, file) => @add_file(clock, file)
     :remove_oldest_file(clock) => @remove_oldest_file(clock)
+    :edit_span(clock, span) => {
+      @clocks[clock].span = span
+      @edit_clock(clock, "min_drift_span", "{span}")
+    }
+    :edit_tolerance(clock, is_strict) => {
+      @clocks[clock].is_strict = is_strict
+      @edit_clock(clock, "max_step_us", if is_strict { "0" } else { "null" })
+    }
     :replace_clock(clock) => @replace_clock(clock)
     :add_leap_second(date) => @add_leap_second(leap_dates[date])
     :remove_leap_second(date) => @remove_leap_second(leap_dates[date])
@@ -142,6 +155,13 @@ fn Model.remove_oldest_file(edit self, number: OneOfTwo) {
   expect @analyst.delete("{clock.path}/uploads/{id}").status() == 204
 }
 
+fn Model.edit_clock(self, number: OneOfTwo, field: Str, value: Str) {
+  clock = @clocks[number]
+  reply = @analyst.patch(clock.path, "\{\"{field}\":{value}}")
+  expect reply.int_at("min_drift_span") == clock.span
+  expect reply.json_at("max_step_us") == if clock.is_strict { "0" } else { "null" }
+}
+
 fn Model.replace_clock(edit self, number: OneOfTwo) {
   edit clock = @clocks[number]
   expect @analyst.delete(clock.path).status() == if clock.files.is_empty() { 204 } else { 409 }
@@ -187,7 +207,14 @@ pub fn Model.compare(self) {
     report = report_lines(@analyst, clock.path)
     expect report.size == clock.points.size + 1
     for i, point in clock.points {
-      status = if clock.aside.has(point.0) { "set_aside" } else { "ok" }
+      status = if clock.aside.has(point.0) {
+        "set_aside"
+      } else if @is_suspect(clock, point) {
+        "suspect"
+      } else {
+        "ok"
+      }
+
       expect report[i + 1].starts_with("{point_cells(point)},{status},")
     }
 
@@ -199,6 +226,27 @@ pub fn Model.compare(self) {
       )
     }
   }
+}
+
+// Whether a point in use is judged, and isn't just where the earlier ones would put it.
+fn Model.is_suspect(self, clock: ModelClock, point: (Int, Int)) -> Bool {
+  in_use = clock.in_use()
+  previous = in_use.last_where(other => other.0 < point.0) else return false
+  baseline = in_use.last_where(other => {
+    other.0 < previous.0 and ticks(previous) - ticks(other) >= clock.span * 1_000
+  }) else return false
+
+  expected = (ticks(point) - ticks(previous)) * (@nanos(previous) - @nanos(baseline))
+    / (ticks(previous) - ticks(baseline))
+  clock.is_strict and @nanos(point) - @nanos(previous) != expected
+}
+
+fn ticks(point: (Int, Int)) -> i128 { readings[point.0].0 * 1_000 + readings[point.0].1 }
+
+// A point's time, counted from the start of any leap second of 2016.
+fn Model.nanos(self, point: (Int, Int)) -> i128 {
+  new_year = if @leap_dates.has("2016-12-31") { 1_000_000_000 } else { 0 }
+  [-1, 0, new_year, new_year + 3_833 * 86_400_000_000_000 + 500_000_000][point.1]
 }
 
 fn point_cells(point: (Int, Int)) -> Text {

@@ -194,10 +194,12 @@ fn point_rules(before: State, after: State, edit tx: Tx) {
   viewer = access.writer_for(tx)
 
   format_is_fixed = after.clocks.all_changes(before.clocks, (key, was, now) => {
-    was is none or (now is none and after.points.count_under(key) == 0)
+    earlier = was else return true
+    stored = now else return after.points.count_under(key) == 0
+    viewer.open(stored).format == viewer.open(earlier).format
   })
 
-  tx.guard_rule("a clock is never edited, and leaves no points behind", format_is_fixed)
+  tx.guard_rule("a clock keeps its format, and leaves no points behind", format_is_fixed)
 
   valid_reading = all_saved_points(before, after, viewer, (key, _) => {
     after.clocks.get((key.0, key.1)) is some(clock)
@@ -278,7 +280,10 @@ fn upload_rules(before: State, after: State, edit tx: Tx) {
 
   tx.guard_rule(
     "a clock stays while it has uploads",
-    after.clocks.all_changes(before.clocks, (key, _, _) => after.uploads.count_under(key) == 0),
+    after.clocks.all_changes(
+      before.clocks,
+      (key, _, now) => now is not none or after.uploads.count_under(key) == 0,
+    ),
     message: "Delete the clock's uploads first.",
   )
 

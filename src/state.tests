@@ -167,13 +167,20 @@ test "a point that's set aside still holds its leap second" {
   )
 }
 
-test "a clock is never edited" {
+test "a clock can be edited, apart from its format, even while it has uploads" {
   other = each(
-    OnboardClock { ..clock, format: Format { fine_modulus: 2, fine_bytes: 1 } },
-    OnboardClock { ..clock, min_drift_span: 1 },
+    OnboardClock { ..clock, format: Format { fine_modulus: 2, fine_bytes: 2 } },
+    OnboardClock { ..clock, format: Format { fine_modulus: 1_000, fine_bytes: 3 } },
+    OnboardClock { ..clock, name: "lander", min_drift_span: 1, max_step_us: 1 },
   )
 
-  expect not is_allowed("ann", state => state.clocks.put(("ann", "0"), Private("ann", other)))
+  allowed = is_allowed_after(
+    state => add_small_upload(edit state, "ann", "a"),
+    "ann",
+    state => state.clocks.put(("ann", "0"), Private("ann", other)),
+  )
+
+  expect allowed == (other.format == clock.format)
 }
 
 test "an analyst has at most 100,000 points, counting those that are set aside" {

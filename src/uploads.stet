@@ -89,7 +89,7 @@ fn receive(caller: SignedIn<Text>, edit out: http.Stream, request: Request, cloc
   // The station is told that its file was accepted only once that's on disk.
   claim before http.Stream.send(_, _) { saved_state.Database.change returned _ and save returned _ }
 
-  // A clock is never edited, so its format still holds when the file is saved.
+  // A clock's format is never edited, so it still holds when the file is saved.
   (_, onboard) =
     database.read(request, state => access.clock(state, access.viewer_for(caller), clock))
   file = read_file(request, edit out, onboard.format.fine_bytes) catch BadFile(why) {
