@@ -133,6 +133,13 @@ def check(span):
         expected = f"{number},2046,16383,{coarse},{fine},{expected_cells(points, rates, coarse, fine)}"
         assert row == expected, (row, expected)
 
+    # A download that's under way keeps the points and the settings that it began with.
+    unread = begin_download(path)
+    ann.call(200, "PATCH", clock, {"min_drift_span": 1, "max_step_us": 0})
+    late = {"from": {"coarse": FIRST_COARSE + LEAP, "fine": 0}, "to": {"coarse": 2**32 - 1, "fine": 0}}
+    ann.call(200, "POST", f"{clock}/points/set-aside", late)
+    assert unread.read().decode() == sheet
+
     # A download that's under way when a new password ends its session mustn't go on.
     unread = begin_download(path)
     ann.change_password()

@@ -1,5 +1,6 @@
 #!/usr/bin/env python3
-"""Starts the built server on data that was saved before clocks had a span.
+"""Starts the built server on data that was saved before clocks had a span or a tolerance, and
+before points could be set aside.
 
 before_spans.tar.gz is the data folder that the server of that time left, without the files that
 only reserve space. In it, Ann has one clock, with two points and one upload. SHEET is what she
@@ -36,6 +37,17 @@ try:
     [upload] = json.loads(ann.call(200, "GET", uploads))["uploads"]
     sheet = ann.call(200, "GET", f"{uploads}/{upload['id']}/packets.csv")
     assert sheet.splitlines() == SHEET, sheet
+
+    # An old point can be set aside, and then the store has rows of both versions.
+    ends = {"from": {"coarse": 1001, "fine": 0}, "to": {"coarse": 1001, "fine": 0}}
+    ann.call(200, "POST", f"/clocks/{clock['id']}/points/set-aside", ends)
+    server.kill()
+    server.wait()
+    server = start(DATA="data")
+    assert ann.call(200, "GET", f"/clocks/{clock['id']}/points.csv").splitlines()[1:] == [
+        "1000,0,2026-03-01T00:00:00.000000000Z,ok,,",
+        "1001,0,2026-03-01T00:00:01.002000000Z,set_aside,0.002000000,",
+    ]
 finally:
     server.kill()
     server.wait()

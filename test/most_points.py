@@ -1,0 +1,151 @@
+#!/usr/bin/env python3
+"""Gives a clock 100,000 points, of which some are wrong. With each of SETTINGS, it checks every row
+of the report and of a spreadsheet against a reference, and then sets aside and restores them all.
+"""
+import bisect, itertools, json, random, struct, time
+from concurrent.futures import ThreadPoolExecutor
+from datetime import datetime, timedelta
+from fractions import Fraction
+
+from api import FORM_END, FORM_START, FORM_TYPE, Analyst, connect, start
+
+POINTS, MODULUS, SECOND = 100_000, 1000, 10**9
+
+# Each is a span and a tolerance. The points are about 100 s apart, so the second span covers half.
+SETTINGS = [(0, 50_000), (5_000_000, 500_000), (3600, 0), (2**32 - 1, 2**32 - 1), (0, None)]
+
+
+def utc(nanos):
+    whole = datetime(2026, 1, 1) + timedelta(seconds=nanos // SECOND)
+    return f"{whole.isoformat()}.{nanos % SECOND:09}Z"
+
+
+def reading(ticks):
+    return {"coarse": ticks // MODULUS, "fine": ticks % MODULUS}
+
+
+def decimals(count, places):
+    return f"{'-' * (count < 0)}{abs(count) // 10**places}.{abs(count) % 10**places:0{places}}"
+
+
+class Reference:
+    """Follows README.md. A point is its ticks and its nanoseconds, and no leap second is near."""
+
+    def __init__(self, in_use, span, tolerance):
+        self.points, self.ticks = in_use, [ticks for ticks, _ in in_use]
+        self.baselines = [
+            min(bisect.bisect_right(self.ticks, ticks - span * MODULUS), index) - 1
+            for index, ticks in enumerate(self.ticks)
+        ]
+        self.is_suspect = [
+            tolerance is not None
+            and index > 0
+            and self.baselines[index - 1] >= 0
+            and abs(self.step(*point)) > tolerance * 1000
+            for index, point in enumerate(in_use)
+        ]
+        self.suspects_so_far = list(itertools.accumulate(self.is_suspect))
+
+    def rate(self, index):
+        if self.baselines[index] < 0:
+            return SECOND, MODULUS
+        (ticks, nanos), (ticks_before, nanos_before) = self.points[index], self.points[self.baselines[index]]
+        return nanos - nanos_before, ticks - ticks_before
+
+    def time(self, index, now):
+        (ticks, nanos), (measured_nanos, measured_ticks) = self.points[index], self.rate(index)
+        return nanos + (now - ticks) * measured_nanos // measured_ticks
+
+    def step(self, ticks, nanos):
+        previous = bisect.bisect_left(self.ticks, ticks) - 1
+        return nanos - self.time(previous, ticks) if previous >= 0 else None
+
+    def report_row(self, ticks, nanos, is_aside):
+        step, status, drift = self.step(ticks, nanos), "set_aside", ""
+        if not is_aside:
+            index = bisect.bisect_left(self.ticks, ticks)
+            status = "suspect" if self.is_suspect[index] else "ok"
+            if self.baselines[index] >= 0:
+                drift = decimals(int(Fraction(*self.rate(index)) * MODULUS - SECOND), 3)
+        step_s = "" if step is None else decimals(step, 9)
+        return f"{ticks // MODULUS},{ticks % MODULUS},{utc(nanos)},{status},{step_s},{drift}"
+
+    def packet_cells(self, now):
+        index = bisect.bisect_right(self.ticks, now) - 1
+        if index < 0:
+            return "no_point,,,,"
+        baseline, (ticks, nanos) = self.baselines[index], self.points[index]
+        is_suspect = baseline >= 0 and self.suspects_so_far[index] > self.suspects_so_far[baseline]
+        point = f"{ticks // MODULUS},{ticks % MODULUS},{utc(nanos)}"
+        return f"{'suspect' if is_suspect else 'ok'},{utc(self.time(index, now))},{point}"
+
+
+def add_points(some):
+    connection = connect()
+    for ticks, nanos in some:
+        point = {**reading(ticks), "utc": utc(nanos)}
+        ann.call(201, "POST", f"{clock}/points", point, connection=connection)
+
+
+def timed(method, path, body=None):
+    began = time.monotonic()
+    reply = ann.call(200, method, f"{clock}{path}", body)
+    print(f"{method} {path}: {time.monotonic() - began:.1f} s", flush=True)
+    return reply
+
+
+def change(action, first, last):
+    ends = {"from": reading(points[first][0]), "to": reading(points[last][0])}
+    return json.loads(timed("POST", f"/points/{action}", ends))["changed"]
+
+
+def check(span, tolerance, aside):
+    timed("PATCH", "", {"min_drift_span": span, "max_step_us": tolerance})
+    reference = Reference([point for i, point in enumerate(points) if i not in aside], span, tolerance)
+    rows = timed("GET", "/points.csv").splitlines()[1:]
+    for i, (row, point) in enumerate(zip(rows, points, strict=True)):
+        assert row == reference.report_row(*point, i in aside), (row, span, tolerance)
+
+    rows = timed("GET", sheet).splitlines()[1:]
+    for row, now in zip(rows, packets, strict=True):
+        assert row.split(",", 5)[5] == reference.packet_cells(now), (row, span, tolerance)
+
+
+# Each point has up to 2 ms of noise, and a few are a second late.
+rng = random.Random(1)
+counts = [i * 100 * MODULUS + rng.randrange(1, MODULUS) for i in range(POINTS)]
+points = [
+    (ticks, ticks * 1_000_020 + rng.randrange(2 * 10**6) + SECOND * (i % 30_000 == 29_999))
+    for i, ticks in enumerate(counts)
+]
+packets = range(0, counts[-1] + 200 * MODULUS, 333_333)
+
+server = start()
+try:
+    ann = Analyst("ann")
+    clock = ann.add_clock(MODULUS, fine_bytes=2)
+    with ThreadPoolExecutor(8) as pool:
+        list(pool.map(add_points, [points[i::8] for i in range(8)]))
+
+    file = b"".join(struct.pack(">HHHIH", 0x0864, 0xC000, 5, *divmod(now, MODULUS)) for now in packets)
+    saved = ann.call(201, "POST", f"{clock}/uploads", FORM_START + file + FORM_END, FORM_TYPE)
+    sheet = f"/uploads/{json.loads(saved)['id']}/packets.csv"
+
+    assert change("set-aside", 29_000, 31_000) == 2_001
+    for span, tolerance in SETTINGS:
+        check(span, tolerance, aside=range(29_000, 31_001))
+
+    assert change("set-aside", 0, -1) == POINTS - 2_001
+    server.kill()
+    server.wait()
+    server = start()
+    check(*SETTINGS[0], aside=range(POINTS))
+
+    one_more = {"coarse": 0, "fine": 0, "utc": utc(0)}
+    assert "too many" in ann.call(409, "POST", f"{clock}/points", one_more)
+
+    assert change("restore", 0, -1) == POINTS
+    check(*SETTINGS[0], aside=range(0))
+finally:
+    server.kill()
+    server.wait()
