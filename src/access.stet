@@ -156,8 +156,14 @@ pub fn points_of(
 
 // Whether UTC advances from each of the clock's points in use to the next.
 pub fn points_advance(state: State, viewer: Viewer, clock_key: ClockKey) -> Bool {
+  claim result == sound_points.advance_on(state, clock_key)
+
   points = points_of(state, viewer, clock_key, :points_in_use)
   for next in 1..points.size {
+    invariant every j in 0..next {
+      every i in 0..j { points[i].utc.is_before(points[j].utc) }
+    }
+
     if not points[next - 1].precedes(points[next]) { return false }
   }
 

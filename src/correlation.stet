@@ -119,6 +119,7 @@ pub fn Correlation.step_from(self, index: Int, point: Point) -> Int? {
 // billion, rounded toward zero. Returns none if the segment's rate isn't measured.
 pub fn Correlation.drift_ppb(self, index: Int) -> i128? {
   require 0 <= index < @points.size
+  claim result == @drift_in_segment(index)
 
   (point, baseline) = (@points[index], @points[try @find_baseline(index)])
   nanos = @leaps.to_elapsed(point.utc) - @leaps.to_elapsed(baseline.utc)
@@ -183,7 +184,7 @@ pub spec fn Correlation.baseline_of(self, index: Int) -> Int? {
   })
 }
 
-spec fn Correlation.elapsed_in_segment(self, index: Int, reading: Reading) -> Int {
+pub spec fn Correlation.elapsed_in_segment(self, index: Int, reading: Reading) -> Int {
   point = @points[index]
   start = @leaps.elapsed_at(point.utc)
   ticks = @ticks_between(point.reading, reading)
@@ -198,6 +199,23 @@ spec fn Correlation.elapsed_in_segment(self, index: Int, reading: Reading) -> In
 pub spec fn Correlation.step_in_segment(self, index: Int, point: Point) -> Int? {
   expected = @elapsed_in_segment(index, point.reading)
   if expected < @leaps.end() { @leaps.elapsed_at(point.utc) - expected } else { none }
+}
+
+pub spec fn Correlation.drift_in_segment(self, index: Int) -> Int? {
+  (point, baseline) = (@points[index], @points[try @baseline_of(index)])
+  ticks = @ticks_between(baseline.reading, point.reading)
+  ((@leaps.elapsed_at(point.utc) - @leaps.elapsed_at(baseline.utc)) * @modulus - ticks * second)
+    / ticks
+}
+
+// Whether two correlations differ only in the points after their first `shared`.
+pub spec fn Correlation.starts_like(self, other: Correlation, shared: Int) -> Bool {
+  @modulus == other.modulus
+    and @min_drift_span == other.min_drift_span
+    and @leaps.days == other.leaps.days
+    and 0 <= shared <= @points.size
+    and shared <= other.points.size
+    and every i in 0..shared { @points[i] == other.points[i] }
 }
 
 spec fn Correlation.is_right(self, conversion: Conversion, index: Int, reading: Reading) -> Bool {
@@ -248,9 +266,7 @@ pub proof fn later_points_have_no_effect(
   shared: Int,
   reading: Reading,
 ) {
-  require a.modulus == b.modulus, a.min_drift_span == b.min_drift_span, a.leaps.days == b.leaps.days
-  require 0 <= shared <= a.points.size, shared <= b.points.size
-  require every i in 0..shared { a.points[i] == b.points[i] }
+  require a.starts_like(b, shared)
   require every i in shared..a.points.size { a.ticks_between(reading, a.points[i].reading) > 0 }
   require every i in shared..b.points.size { b.ticks_between(reading, b.points[i].reading) > 0 }
   claim a.convert(reading) == b.convert(reading)
@@ -259,12 +275,44 @@ pub proof fn later_points_have_no_effect(
   if a.convert(reading) is :timed(_, _) | :out_of_range(_) {
     prove a.is_latest_point(index, reading) and index < shared
     prove b.is_latest_point(index, reading)
-    prove a.elapsed_in_segment(index, reading) == b.elapsed_in_segment(index, reading)
+    segments_agree(a, b, shared, index, reading)
     if a.convert(reading) is :timed(_, in_a) and b.convert(reading) is :timed(_, in_b) {
       leaps.order_is_kept(a.leaps, in_a, in_b)
       leaps.order_is_kept(a.leaps, in_b, in_a)
     }
   }
+}
+
+// A segment depends only on its own point and the earlier ones.
+pub proof fn segments_agree(
+  a: Correlation,
+  b: Correlation,
+  shared: Int,
+  index: Int,
+  reading: Reading,
+) {
+  require a.starts_like(b, shared), 0 <= index < shared
+  claim a.baseline_of(index) == b.baseline_of(index)
+  claim a.elapsed_in_segment(index, reading) == b.elapsed_in_segment(index, reading)
+}
+
+// A point's step is how far it is from the time that a packet at its reading would get, if there
+// were only the earlier points.
+pub proof fn step_is_from_earlier_points(clock: Correlation, earlier: Correlation, point: Point) {
+  spec count = earlier.points.size
+
+  require clock.starts_like(earlier, count), count > 0
+  require point.reading.fine < clock.modulus,
+    clock.points[count - 1].reading.is_before(point.reading)
+
+  claim clock.step_in_segment(count - 1, point) == match earlier.convert(point.reading) {
+    :timed(_, time) => some(clock.leaps.elapsed_at(point.utc) - clock.leaps.elapsed_at(time))
+    else => none
+  }
+
+  segments_agree(clock, earlier, count, count - 1, point.reading)
+  prove clock.points[count - 1] == earlier.points[count - 1]
+  prove earlier.is_latest_point(count - 1, point.reading)
 }
 
 // A packet that was sent at a point's own reading gets the time that was measured for it.

@@ -6,7 +6,7 @@ import server/private_rows { Private }
 import server/verbs { Verbs }
 import ./access { Viewer }
 import ./counters { Modulus, Reading }
-import ./state { ClockKey, database, point_key, State }
+import ./state { ClockKey, database, PointKey, reading_of, State, StoredPoint }
 
 pub fn add_routes(edit router: http.Router<Text>) {
   // Changing the most points that a clock can have takes longer than the usual limit on CPU time.
@@ -65,15 +65,58 @@ fn mark(
   range: Range,
   is_set_aside: Bool,
 ) -> Int {
-  (first, last) = (point_key(clock, range.from), point_key(clock, range.to))
+  claim every key: PointKey {
+    is_marked(state, old state, key, range.has(clock, key), is_set_aside)
+  }
+
+  // This passes over the whole clock, since the prover doesn't know what a walk's `from` and
+  // `through` do with a key of more than two parts.
+  rows = state.points.all().under(clock).to_list()
   var changed = 0
-  for (key, stored) in state.points.all().under(clock).from(first).through(last).to_list() {
+  for done, (key, stored) in rows {
+    invariant every other: PointKey {
+      is_marked(
+        state,
+        old state,
+        other,
+        range.has(clock, other) and any i in 0..done { rows[i].0 == other },
+        is_set_aside,
+      )
+    }
+
+    if reading_of(key).is_before(range.from) or range.to.is_before(reading_of(key)) { continue }
     var point = viewer.open(stored)
     if point.is_set_aside == is_set_aside { continue }
     point.is_set_aside = is_set_aside
-    state.points.put(key, Private(key.0, point))
+    state.points.put(key, Private(stored.owner, point))
     changed += 1
   }
 
   changed
+}
+
+// The rest of this file says what marking has to do. None of it runs.
+
+spec fn Range.has(self, clock: ClockKey, key: PointKey) -> Bool {
+  key.0 == clock.0
+    and key.1 == clock.1
+    and (@from.coarse, @from.fine) <= (key.2, key.3)
+    and (key.2, key.3) <= (@to.coarse, @to.fine)
+}
+
+// A chosen point has the new mark, and keeps its time and its owner. Any other key is as it was.
+spec fn is_marked(
+  now: State,
+  was: State,
+  key: PointKey,
+  is_chosen: Bool,
+  is_set_aside: Bool,
+) -> Bool {
+  if is_chosen and was.points.row(key) is some(earlier) {
+    now.points.row(key) is some(stored)
+      and stored.owner == earlier.owner
+      and access.inside(stored) == StoredPoint { utc: access.inside(earlier).utc, is_set_aside }
+  } else {
+    identical(now.points.row(key), was.points.row(key))
+  }
 }

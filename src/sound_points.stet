@@ -86,6 +86,21 @@ pub spec fn are_in_order(state: State) -> Bool {
   }
 }
 
+// The same, for one clock.
+pub spec fn advance_on(state: State, clock: ClockKey) -> Bool {
+  every a: PointKey {
+    every b: PointKey {
+      if a.0 == clock.0
+          and a.1 == clock.1
+          and comes_before(a, b)
+          and time_in_use(state.points, a) is some(first)
+          and time_in_use(state.points, b) is some(next) {
+        first.is_before(next)
+      }
+    }
+  }
+}
+
 // Whether a point with this key and time would be in order with its clock's others in use.
 pub spec fn fits_in(state: State, key: PointKey, time: Utc) -> Bool {
   opaque
@@ -126,3 +141,22 @@ spec fn are_nearest(points: Points, key: PointKey, earlier: PointKey?, later: Po
 }
 
 pub proof fn new_state_is_sound() { claim are_possible(State {}) and are_in_order(State {}) }
+
+// Setting points aside leaves a clock with the same points to convert by as deleting them would.
+pub proof fn set_aside_is_as_deleted(
+  aside: State,
+  deleted: State,
+  clock: ClockKey,
+  points: [Point],
+) {
+  require every key: PointKey {
+    if aside.points.row(key) is some(stored) and inside(stored).is_set_aside {
+      deleted.points.row(key) is none
+    } else {
+      identical(deleted.points.row(key), aside.points.row(key))
+    }
+  }
+
+  claim are_points_of(points, aside, clock, :points_in_use)
+    == are_points_of(points, deleted, clock, :all_points)
+}

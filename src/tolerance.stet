@@ -26,6 +26,21 @@ pub fn Judged.new(take correlation: Correlation, max_step_us: u32?) -> Judged {
 
   var suspect_segments = List<Bool>(), latest_suspect: Int? = none
   for index in 0..correlation.points.size {
+    invariant suspect_segments.size == index
+    invariant every done in 0..index {
+      suspect_segments[done] == has_suspect_rate(correlation, max_step_us, done)
+    }
+
+    invariant if latest_suspect is some(suspect) {
+      0 <= suspect < index and is_out_of_tolerance(correlation, max_step_us, suspect)
+    }
+
+    invariant every done in 0..index {
+      if is_out_of_tolerance(correlation, max_step_us, done) {
+        latest_suspect is some(suspect) and done <= suspect
+      }
+    }
+
     if is_suspect_point(correlation, max_step_us, index) { latest_suspect = index }
     suspect_segments.push(
       latest_suspect is some(suspect)
@@ -79,4 +94,43 @@ spec fn has_suspect_rate(clock: Correlation, max_step_us: u32?, index: Int) -> B
   0 <= index < clock.points.size
     and clock.baseline_of(index) is some(baseline)
     and any across in baseline + 1..index + 1 { is_out_of_tolerance(clock, max_step_us, across) }
+}
+
+// Adding, correcting or removing points that are later than a reading never makes it suspect, or
+// clears it.
+pub proof fn later_points_change_no_status(a: Judged, b: Judged, shared: Int, reading: Reading) {
+  require a.max_step_us == b.max_step_us, a.correlation.starts_like(b.correlation, shared)
+  require every i in shared..a.correlation.points.size {
+    reading.is_before(a.correlation.points[i].reading)
+  }
+
+  require every i in shared..b.correlation.points.size {
+    reading.is_before(b.correlation.points[i].reading)
+  }
+
+  claim a.is_suspect(reading) == b.is_suspect(reading)
+
+  prove every i in 0..shared {
+    a.correlation.baseline_of(i) == b.correlation.baseline_of(i)
+      and is_out_of_tolerance(a.correlation, a.max_step_us, i)
+        == is_out_of_tolerance(b.correlation, b.max_step_us, i)
+  } by {
+    correlation.segments_agree(a.correlation, b.correlation, shared, i, reading)
+    if i > 0 {
+      correlation.segments_agree(
+        a.correlation,
+        b.correlation,
+        shared,
+        i - 1,
+        a.correlation.points[i].reading,
+      )
+    }
+  }
+}
+
+// A packet that goes through a suspect point is never passed as `ok`.
+pub proof fn suspect_point_taints_its_packets(judged: Judged, index: Int, reading: Reading) {
+  require judged.correlation.is_latest_point(index, reading)
+  require is_out_of_tolerance(judged.correlation, judged.max_step_us, index)
+  claim judged.is_suspect(reading)
 }
