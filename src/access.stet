@@ -118,12 +118,7 @@ pub fn batch(state: State, viewer: Viewer, key: BatchKey) -> List<Packet> {
   viewer.open(error.found(state.batches.get(key))).packets
 }
 
-pub fn points_of(
-  state: State,
-  viewer: Viewer,
-  clock_key: ClockKey,
-  wanted: Selection,
-) -> List<Point> {
+fn points_of(state: State, viewer: Viewer, clock_key: ClockKey, wanted: Selection) -> List<Point> {
   claim sound_points.are_points_of(result, state, clock_key, wanted)
 
   var points = List<Point>()
@@ -152,6 +147,16 @@ pub fn points_of(
   }
 
   points
+}
+
+// The points of one of the viewer's clocks, including those that are set aside.
+pub fn all_points(state: State, viewer: Viewer, clock_id: Str) -> List<Point> {
+  claim if succeeds {
+    sound_points.are_points_of(result, state, (viewer.reader.owner, clock_id), :all_points)
+  }
+
+  (key, _) = clock(state, viewer, clock_id)
+  points_of(state, viewer, key, :all_points)
 }
 
 // Whether UTC advances from each of the clock's points in use to the next.

@@ -25,23 +25,51 @@ fn download_in_turn(caller: SignedIn<Text>, edit out: http.Stream, request: Requ
 
 // The clock, its points and the leap seconds are read once, so every row agrees.
 fn download(caller: SignedIn<Text>, edit out: http.Stream, request: Request, clock: Str) {
+  // It sends all of the points of the clock that was asked for, judged by that clock's own
+  // settings.
+  claim before send_rows(_, _, sent, used) {
+    access.all_points(_, _, clock) returned sent and access.judged(_, _, clock) returned used
+  }
+
   viewer = access.viewer_for(caller)
   (points, judged) = database.read(request, state => {
-    (clock_key, _) = access.clock(state, viewer, clock)
-    (access.points_of(state, viewer, clock_key, :all_points), access.judged(state, viewer, clock))
+    (access.all_points(state, viewer, clock), access.judged(state, viewer, clock))
   })
 
   // No cell has text that a user wrote, so none can run as a formula.
   var sheet = csv.Writer.for_programs(',')
   out.send_with(sheets.download("points.csv", copy sheet), to => {
+    // Hiding a failure would leave a short report that looked whole.
+    claim if succeeds { send_rows returned _ }
+
     sheet.write_row(headings)
     send_rows(edit to, edit sheet, points, judged)
   })
 }
 
 fn send_rows(edit to: http.BodyWriter, edit sheet: csv.Writer, points: [Point], judged: Judged) {
+  // Each point gets one row, in order.
+  claim if succeeds {
+    row_for.calls.size == points.size and http.BodyWriter.add never failed
+  }
+
+  claim before row_for(point, used) {
+    row_for.calls.size < points.size
+      and point == points[row_for.calls.size]
+      and identical(used, judged)
+  }
+
+  // Each batch gets its own check that the session hasn't ended.
+  claim before http.BodyWriter.add(_, _) {
+    last http.BodyWriter.still_signed_in returned :yes
+      and http.BodyWriter.still_signed_in.calls.size == http.BodyWriter.add.calls.size + 1
+  }
+
   // With no points there's still one batch, which sends the headings.
   for first in 0..max(points.size, 1) by batch_size {
+    invariant row_for.calls.size == min(first, points.size)
+    invariant http.BodyWriter.still_signed_in.calls.size == http.BodyWriter.add.calls.size
+
     transfers.check_session(edit to)
     for point in points[first..].first_items(batch_size) { sheet.write_row(row_for(point, judged)) }
     to.add(sheet.take_text())
@@ -59,6 +87,8 @@ type Status = ok | suspect | set_aside
 
 // A stored point's status, its step in nanoseconds, and its drift in parts per billion.
 fn findings(point: Point, judged: Judged) -> (Status, Int?, i128?) {
+  claim are_right(result.0, result.1, result.2, point, judged)
+
   clock = judged.correlation
 
   // A point that's in use begins its own segment, so any other is set aside.
@@ -68,4 +98,24 @@ fn findings(point: Point, judged: Judged) -> (Status, Int?, i128?) {
   is_suspect = tolerance.is_suspect_point(clock, judged.max_step_us, index)
   step = if index == 0 { none } else { clock.step_from(index - 1, point) }
   (if is_suspect { :suspect } else { :ok }, step, clock.drift_ppb(index))
+}
+
+// What a point's findings have to be. This doesn't run.
+spec fn are_right(status: Status, step: Int?, drift: i128?, point: Point, judged: Judged) -> Bool {
+  clock = judged.correlation
+  own = clock.points.find_last_where(other => not point.reading.is_before(other.reading))
+  if own is some(index) and clock.points[index] == point {
+    is_suspect = tolerance.is_out_of_tolerance(clock, judged.max_step_us, index)
+    status == (if is_suspect { :suspect } else { :ok })
+      and (if index == 0 { step is none } else { step == clock.step_in_segment(index - 1, point) })
+      and drift == clock.drift_in_segment(index)
+  } else {
+    status == :set_aside
+      and (if own is some(index) {
+        step == clock.step_in_segment(index, point)
+      } else {
+        step is none
+      })
+      and drift is none
+  }
 }
