@@ -9,7 +9,8 @@ stored correlation points and a leap second table, and exports the packets as CS
     tmp/main
 
 It listens on 127.0.0.1:8080 and keeps its data in data/. `HOST`, `PORT` and `DATA` change those,
-and `HOSTS` lists the public names that it answers to.
+and `HOSTS` lists the public names that it answers to. **Back up data/ before an upgrade,** since a
+release from before points could be set aside won't open data that this one has written.
 
 **Set `JOIN_CODE` before others can reach the server.** Without it anyone may make an account, and a
 few accounts can fill the disk. With it, `POST /join` gets 403 unless its `code` is exactly the
@@ -51,32 +52,96 @@ packet,apid,sequence,coarse,fine,status,utc,point_coarse,point_fine,point_utc
 A packet file holds CCSDS space packets, back to back. Each one's secondary header begins with four
 bytes of coarse counter and then `fine_bytes` (1 to 4) of fine counter, both big-endian.
 
+Only the points *in use* count, which are those that haven't been set aside.
 A packet's time starts from the latest point at or before its reading, and advances at the rate
 that the clock kept between that point and the latest earlier one that's at least the clock's
 `min_drift_span` coarse counts before it. Fine ticks count in that distance. If no point is that far
 back, the time advances one second for each coarse count. Times are rounded down to the nanosecond.
-They're worked out at each download, so adding a point or a leap second corrects the files that are
-already stored.
+They're worked out at each download, so a change to the points, the leap seconds or the clock applies
+to the files that are already stored, though not to a download that's under way.
 
 **Choose a `min_drift_span` that's longer than a pass, and shorter than the gap between passes,**
 such as 3600. The rate then comes from one pass to the next. Noise in the points is multiplied by
 the time since the last point, over the span: 2 ms puts a packet eight hours later out by up to
 16 ms with a span of 3600, and by 58 s if the rate comes from points a second apart. A longer span
 is slower to follow a change in the drift, and corrects none until the points cover it. The default
-is 0, which measures from the point just before. A clock can't be edited, so to change its span,
-declare a new one and send its points and files again.
+is 0, which measures from the point just before. `PATCH /clocks/:clock` changes it.
 
 **Keep your own leap second table up to date.** When the IERS announces a leap second, add it with
 `POST /leap-seconds`. Nobody does that for you, nothing warns of a stale table, and once you've
 edited yours, a new version of the server won't add to it.
 
-| `status` | Meaning. Only `ok` has a time |
+| `status` | Meaning. Only `ok` and `suspect` have a time |
 |-|-|
 | `ok` | Converted through the point in the last three columns |
+| `suspect` | The same, but its rate is measured across a suspect point, as below |
 | `invalid` | The fine counter is at or above the modulus |
 | `no_point` | There's no point at or before the reading |
 | `no_clock` | The packet has no secondary header, is too short for the counters, or is a command |
 | `out_of_range` | The time would be after 2199, which usually means a mistyped point |
+
+## Finding a bad point
+
+A point's *step* is its time, minus the time that the earlier points in use would give a packet at
+its reading. If the clock has a tolerance, `max_step_us`, a point in use is *suspect* when its step,
+forward or back, is larger than that, or when that packet would be `out_of_range`. A packet is
+suspect if any point after the earlier of the two that give its rate is, up to and including its
+own. A tolerance never changes a time.
+
+**A clock's first points aren't judged.** A new clock's drift is unknown, so a point is judged only
+if the previous one in use has a measured rate. With a span of 0, that starts at the third point.
+With a longer one, it starts just after the first point that's a whole span from the clock's first.
+A bad point before then is `ok`, and so are its packets, so check those by hand.
+
+`GET /clocks/:clock/points.csv` has a row for every stored point, in order of reading. This is a
+clock with a span of 0 and a tolerance of 50000, whose fourth point is an hour late:
+
+```csv
+coarse,fine,utc,status,step_s,drift_ppm
+0,0,2026-03-01T00:00:00.000000000Z,ok,,
+86400,0,2026-03-02T00:00:01.728000000Z,ok,1.728000000,20.000
+172800,0,2026-03-03T00:00:03.454000000Z,ok,-0.002000000,19.976
+259200,0,2026-03-04T01:00:05.184000000Z,suspect,3600.004000000,41686.689
+345600,0,2026-03-05T00:00:06.912000000Z,suspect,-7200.002000000,-41646.666
+```
+
+| Column | |
+|-|-|
+| `status` | `ok`, `suspect` or `set_aside` |
+| `step_s` | The step, in seconds. It's empty if that packet would get no time |
+| `drift_ppm` | How much longer than a second a count lasts in the point's segment, in parts per million, rounded toward zero. It's empty if the rate isn't measured, or the point is set aside |
+
+**To choose a tolerance,** set the span first, and then read `step_s` over some days that you trust,
+leaving out the points that aren't judged. Take several times the largest step, but less than the
+smallest mistake that you need to catch: under 1 s finds a missing leap second. Above, an ordinary
+step is 2 ms, so 50 ms is plenty. A long gap between passes makes for a larger step.
+
+```sh
+curl -s -X PATCH $api/clocks/$clock -H "$analyst" --json '{"max_step_us":50000}'
+curl -s $api/clocks/$clock/points.csv -H "$analyst" | grep -m 1 ,suspect,
+```
+
+**To find the bad point, start from the earliest suspect.** Later points are judged by the bad one,
+so good ones can be suspect too, as the last is above.
+
+1. If its step is about a second, and a month has ended since the point before, check the leap
+   second table first.
+2. Set it aside. If its whole pass is wrong, set all of the pass aside, since the later points of
+   that pass agree with the first, and can be `ok`.
+3. Download the report again. If the points after it are now `ok`, that was the one. Go on to the
+   next suspect, if there is one.
+4. If the next point is now suspect in its place, the fault may be earlier, in a point that wasn't
+   judged or that was just within the tolerance. Restore this one, and look at the `step_s` and
+   `drift_ppm` of those before it.
+
+```sh
+curl -s $api/clocks/$clock/points/set-aside -H "$analyst" \
+  --json '{"from":{"coarse":259200,"fine":0},"to":{"coarse":259200,"fine":0}}'
+```
+
+Packets are then converted just as if the point had been deleted. But it's still listed, and it stays
+aside if the station sends it again. A point that's years ahead gets the station's later ones refused
+with 409, so once it's aside, have the station send those again.
 
 ## Routes
 
@@ -87,9 +152,12 @@ Bodies are JSON, apart from an upload's. An API key works only on the two routes
 | `POST /join`, `/login`, `/logout` | The first two take `{name, password}`, and return a bearer `token`. Joining also takes `code`, if `JOIN_CODE` is set |
 | `POST /password` | `{password, new_password}`. Ends all of the analyst's sessions and API keys, and returns a new `token` |
 | `GET`, `POST /keys`; `DELETE /keys/:id` | `{label, password}`. The key is shown once |
-| `GET`, `POST /clocks`; `DELETE /clocks/:clock` | `{name, fine_modulus, fine_bytes}`, and optionally `min_drift_span`, from 0 to 4,294,967,295. Declare a new clock after each reset |
+| `GET`, `POST /clocks`; `DELETE /clocks/:clock` | `{name, fine_modulus, fine_bytes}`, and optionally `min_drift_span` and `max_step_us`, each from 0 to 4,294,967,295. A `max_step_us` of null, the default, is no tolerance. Declare a new clock after each reset |
+| `PATCH /clocks/:clock` | Any of `name`, `min_drift_span` and `max_step_us`. The rest stay as they are |
 | `GET`, `POST /leap-seconds`; `DELETE /leap-seconds/:date` | `{date}`, the day that ends with 23:59:60. The table starts with the 27 up to 2016-12-31 |
-| `GET`, `POST` (*key*) `/clocks/:clock/points` | `{coarse, fine, utc}` |
+| `GET`, `POST` (*key*) `/clocks/:clock/points` | `{coarse, fine, utc}`. A listed point also has `set_aside` |
+| `POST /clocks/:clock/points/set-aside`, `/restore` | `{from, to}`, each a `{coarse, fine}`, with both ends included. Returns the number `changed`. A restore gets 409, and changes nothing, if the points in use would no longer advance in UTC |
+| `GET /clocks/:clock/points.csv` | The report of every point's status, step and drift |
 | `DELETE /clocks/:clock/points/:coarse/:fine` | To correct a point, delete it and add it again |
 | `GET`, `POST` (*key*) `/clocks/:clock/uploads` | A multipart form with one file, of up to 4 GiB and 1,000,000 packets |
 | `DELETE /clocks/:clock/uploads/:id` | |
@@ -110,7 +178,7 @@ they don't promise that there's time or memory enough.
 
 ### Proved
 
-**Converting a reading,** given a clock's points and leap second table, and with any span:
+**Converting a reading,** given a clock's points in use and leap second table, and with any span:
 - The point that's used is the latest at or before the reading, and later points have no effect.
 - The time is exactly the one described above, counting leap seconds, and a point's own reading
   gets that point's time. The arithmetic never overflows.
@@ -118,6 +186,16 @@ they don't promise that there's time or memory enough.
 - A time inside an inserted leap second is written as 23:59:60 and its fraction, after the date of
   the day that the second ends.
 - Within one segment, a larger reading never gives an earlier time.
+
+**Judging points and packets,** given the same, and with any tolerance:
+- A point's step and drift, and which points and readings are suspect, are exactly as described
+  above. A step is measured from the time that the earlier points alone would give.
+- Later points have no effect on whether a reading is suspect, and a reading whose own point is
+  suspect always is.
+
+**Setting aside and restoring:** the edit marks every point of that clock in the range, and changes
+no other point, and no time. That each route asks for the right edit, and the number `changed`, are
+only tested.
 
 **Reading and saving a file:**
 - However a file is cut into chunks, the reader accepts it exactly when it's 1 to 1,000,000 whole
@@ -130,15 +208,16 @@ they don't promise that there's time or memory enough.
 **The stored points,** for every route, including any that's added later:
 - Each point is a valid reading of a stored clock, and is at 23:59:60 only if its analyst's table
   has that leap second.
-- A clock's points advance in UTC. This takes for granted that the store finds a point's two
-  nearest neighbours, which is only tested.
+- A clock's points in use advance in UTC. This takes for granted that the store finds a new point's
+  two nearest neighbours in use, which is only tested.
 - While those hold, a download never rejects the stored points or the leap second table.
 
 These start from an empty store, so they don't cover data that another program has edited.
 
-**A download:**
-- Its rows are converted by all of that clock's stored points and no others, its modulus and span,
-  and the analyst's own table.
+**A download of packets:**
+- Its rows are converted by all of that clock's points in use and no others, its modulus and span,
+  and the analyst's own table. Those are the points that deleting the ones set aside would leave.
+- The clock's tolerance decides between `ok` and `suspect`, and affects no other cell.
 - If the rows are sent to the end, each of the upload's stored packets has one, in order. The row
   holds the packet's number and counters, and the status, time and point that the conversion gave.
   The proof ends at the cells that are given to the CSV writer, and at handing its text to the
@@ -147,10 +226,16 @@ These start from an empty store, so they don't cover data that another program h
 - If a batch can't be read or sent, the code that writes the rows fails. That this breaks off the
   response, so that a short sheet doesn't look whole, is only tested.
 
+**A report:** a row is made for each of the clock's stored points, in order, from the status, step
+and drift described above. Before each batch is sent, a new check has found that the session hasn't
+ended, and if a batch can't be sent, the code that writes the rows fails. Writing those rows as text
+is only tested.
+
 **Privacy:** the contents of a stored row are opened only for the analyst who owns it, and no route
 changes another analyst's clocks, points, uploads or table. The proof doesn't hide what rows are
-found by: their ids, a point's two counters, a file's hash, and the day of a point that's inside a
-leap second. Nor does it cover the list of API keys. Keeping those private is only tested.
+found by: their ids, a point's two counters and whether it's in use, a file's hash, and the day of a
+point that's inside a leap second. Nor does it cover the list of API keys. Keeping those private is
+only tested.
 
 **Joining:** if the server has a code, no route signs anyone up with a password unless it has been
 given exactly that code. The code has at least 16 characters, and the server goes without one only
@@ -164,10 +249,10 @@ writes, which no route uses. How many slots an analyst gets is only tested.
 
 A change that breaks one of these saves nothing:
 - The rules above on points, on a batch's position and size, and on changing only your own rows.
-  The check of the points' order uses the same lookup of neighbours that the proof takes for granted.
+  The check of a new point's order uses the same lookup of neighbours that the proof takes for granted.
 - An upload is saved and removed with all of its batches of packets, is never edited, and belongs
   to a clock. A clock has each file once.
-- A clock is never edited, a leap second table is in order, and the quotas hold.
+- A clock's format is never edited, a leap second table is in order, and the quotas hold.
 
 ### Only tested
 
@@ -179,8 +264,14 @@ A change that breaks one of these saves nothing:
 - The spreadsheet's headings, and the CSV that reaches the client. test/largest.py checks a million
   rows against a reference in Python, with a span of 0, of four hours and of the most allowed.
   slow/limits.sh does so with a file of nearly 4 GiB and 100,000 points.
-- That a clock which was stored before there were spans shows 0, and keeps its times
-  (test/upgrade.py).
+- The report that reaches the client. test/most_points.py checks every row for 100,000 points against
+  a reference in Python, with five pairs of span and tolerance, and sets them all aside and restores
+  them.
+- That setting aside or restoring happens whole or not at all, even across a crash or in a race, and
+  that an edit to a clock changes just the fields that were sent. Neither affects a download of
+  packets that's under way.
+- That a clock which was stored before there were spans shows 0 and no tolerance, and keeps its
+  points in use and its times (test/upgrade.py).
 - The 27 past leap seconds, each of which is compared with the IERS's list.
 - That no reply tells anyone else of an analyst's clock, point, upload, key or edit to their table,
   even if they save the same things themselves. How long a reply takes isn't compared.

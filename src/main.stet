@@ -1,5 +1,6 @@
 // Converts the onboard clock readings in a spacecraft's telemetry to UTC. correlation.stet and
-// leaps.stet do the arithmetic, state.stet has the data, and access.stet says who may see it.
+// leaps.stet do the arithmetic, tolerance.stet says what's suspect, state.stet has the data, and
+// access.stet says who may see it.
 //
 // What must never happen, and what stops it:
 // - A packet is converted through the wrong point, or gets a time though its fine counter is out of
@@ -8,7 +9,13 @@
 // - Time runs backward within a segment. See `correlation.time_never_runs_back`.
 // - A row shows something other than its packet's conversion, or a download misses a point. The
 //   claims in spreadsheet.stet and on `access.judged` refuse that.
-// - Stored points contradict each other or the leap second table, so that downloads fail.
+// - A point that's set aside affects a packet. `access.judged` claims to give just the points in
+//   use, and see `sound_points.set_aside_is_as_deleted`.
+// - A tolerance changes a time, or a later point changes a status. A `Correlation` has no
+//   tolerance, and see `tolerance.later_points_change_no_status`.
+// - A range is set aside or restored in part. Each is one change, and `setting_aside.mark` claims
+//   to cover the whole range.
+// - Points in use contradict each other, or a point the leap second table, so that downloads fail.
 //   `State.rules` refuses that, and proves that every route keeps sound_points.stet's facts true.
 // - A packet is lost, repeated or moved. The claims in packets.stet and uploads.stet refuse that.
 // - A file is kept in part, or twice. `State.rules` and the index of uploads refuse that.
@@ -20,7 +27,7 @@
 //   `joining.Policy.admits` refuse that.
 // - A thief keeps their access after the password is changed. `members.new_password` ends every
 //   session and key, and the store checks the caller again inside each change. A download checks
-//   before each batch, as a claim on `spreadsheet.send_rows` says.
+//   before each batch, as the claims on each `send_rows` say.
 
 import cores
 import settings
