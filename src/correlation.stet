@@ -276,10 +276,6 @@ pub proof fn later_points_have_no_effect(
     prove a.is_latest_point(index, reading) and index < shared
     prove b.is_latest_point(index, reading)
     segments_agree(a, b, shared, index, reading)
-    if a.convert(reading) is :timed(_, in_a) and b.convert(reading) is :timed(_, in_b) {
-      leaps.order_is_kept(a.leaps, in_a, in_b)
-      leaps.order_is_kept(a.leaps, in_b, in_a)
-    }
   }
 }
 
@@ -311,7 +307,6 @@ pub proof fn step_is_from_earlier_points(clock: Correlation, earlier: Correlatio
   }
 
   segments_agree(clock, earlier, count, count - 1, point.reading)
-  prove clock.points[count - 1] == earlier.points[count - 1]
   prove earlier.is_latest_point(count - 1, point.reading)
 }
 

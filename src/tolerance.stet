@@ -26,11 +26,6 @@ pub fn Judged.new(take correlation: Correlation, max_step_us: u32?) -> Judged {
 
   var suspect_segments = List<Bool>(), latest_suspect: Int? = none
   for index in 0..correlation.points.size {
-    invariant suspect_segments.size == index
-    invariant every done in 0..index {
-      suspect_segments[done] == has_suspect_rate(correlation, max_step_us, done)
-    }
-
     invariant if latest_suspect is some(suspect) {
       0 <= suspect < index and is_out_of_tolerance(correlation, max_step_us, suspect)
     }
