@@ -58,8 +58,8 @@ None.
   field but `name`, `min_drift_span` and `max_step_us`, or a value that declaring would refuse, gets
   400 and changes nothing.
 - Deleting a clock deletes its points, and is refused while it has uploads.
-- A file that's empty, ends inside a packet, or has a packet whose version isn't 0, is refused whole.
-  The message gives the byte offset of a bad packet.
+- A file that's empty, ends inside a packet, or has a packet whose version isn't 0, is refused
+  whole. The message gives the byte offset of a bad packet.
 - An upload's text fields are ignored.
 - Only each packet's APID, sequence count and counters are kept, and not its payload. A packet that
   a file repeats gets a row each time.

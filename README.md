@@ -52,13 +52,13 @@ packet,apid,sequence,coarse,fine,status,utc,point_coarse,point_fine,point_utc
 A packet file holds CCSDS space packets, back to back. Each one's secondary header begins with four
 bytes of coarse counter and then `fine_bytes` (1 to 4) of fine counter, both big-endian.
 
-Only the points *in use* count, which are those that haven't been set aside.
-A packet's time starts from the latest point at or before its reading, and advances at the rate
-that the clock kept between that point and the latest earlier one that's at least the clock's
-`min_drift_span` coarse counts before it. Fine ticks count in that distance. If no point is that far
-back, the time advances one second for each coarse count. Times are rounded down to the nanosecond.
-They're worked out at each download, so a change to the points, the leap seconds or the clock applies
-to the files that are already stored, though not to a download that's under way.
+Only the points *in use* count, which are those that haven't been set aside. A packet's time starts
+from the latest point at or before its reading, and advances at the rate that the clock kept between
+that point and the latest earlier one that's at least the clock's `min_drift_span` coarse counts
+before it. Fine ticks count in that distance. If no point is that far back, the time advances one
+second for each coarse count. Times are rounded down to the nanosecond. They're worked out at each
+download, so a change to the points, the leap seconds or the clock applies to the files that are
+already stored, though not to a download that's under way.
 
 **Choose a `min_drift_span` that's longer than a pass, and shorter than the gap between passes,**
 such as 3600. The rate then comes from one pass to the next. Noise in the points is multiplied by
@@ -139,9 +139,9 @@ curl -s $api/clocks/$clock/points/set-aside -H "$analyst" \
   --json '{"from":{"coarse":259200,"fine":0},"to":{"coarse":259200,"fine":0}}'
 ```
 
-Packets are then converted just as if the point had been deleted. But it's still listed, and it stays
-aside if the station sends it again. A point that's years ahead gets the station's later ones refused
-with 409, so once it's aside, have the station send those again.
+Packets are then converted just as if the point had been deleted. But it's still listed, and it
+stays aside if the station sends it again. A point that's years ahead gets the station's later ones
+refused with 409, so once it's aside, have the station send those again.
 
 ## Routes
 
@@ -248,8 +248,8 @@ writes, which no route uses. How many slots an analyst gets is only tested.
 ### Checked on every change
 
 A change that breaks one of these saves nothing:
-- The rules above on points, on a batch's position and size, and on changing only your own rows.
-  The check of a new point's order uses the same lookup of neighbours that the proof takes for granted.
+- The rules above on points, on a batch's position and size, and on changing only your own rows. The
+  check of a new point's order uses the same lookup of neighbours that the proof takes for granted.
 - An upload is saved and removed with all of its batches of packets, is never edited, and belongs
   to a clock. A clock has each file once.
 - A clock's format is never edited, a leap second table is in order, and the quotas hold.
@@ -264,9 +264,9 @@ A change that breaks one of these saves nothing:
 - The spreadsheet's headings, and the CSV that reaches the client. test/largest.py checks a million
   rows against a reference in Python, with a span of 0, of four hours and of the most allowed.
   slow/limits.sh does so with a file of nearly 4 GiB and 100,000 points.
-- The report that reaches the client. test/most_points.py checks every row for 100,000 points against
-  a reference in Python, with five pairs of span and tolerance, and sets them all aside and restores
-  them.
+- The report that reaches the client. test/most_points.py checks every row for 100,000 points
+  against a reference in Python, with five pairs of span and tolerance, and sets them all aside and
+  restores them.
 - That setting aside or restoring happens whole or not at all, even across a crash or in a race, and
   that an edit to a clock changes just the fields that were sent. Neither affects a download of
   packets that's under way.
