@@ -2,7 +2,10 @@
 
 ## Open questions about the spec
 
-None.
+- May `digits` round a packet out of a leap second? Rounding to the nearest would make
+  23:59:60.9996 read 00:00:00.000 of the next day, which SPEC.md and rule 3 forbid. The rule is
+  kept, so that time is rounded down, to 23:59:60.999, and is early by less than one in its last
+  decimal.
 
 ## Rules that must always hold
 
@@ -10,10 +13,10 @@ None.
    With any span and tolerance, a later point has no effect on its time or its status.
 2. A packet whose fine counter is at or above the declared modulus is marked invalid, and gets no
    time.
-3. A packet inside an inserted leap second reads 23:59:60 with its fraction, never 00:00:00 of the
-   next day.
-4. With any `min_drift_span`, within one correlation segment, a larger clock reading never gives an
-   earlier UTC time.
+3. With any `digits`, a packet inside an inserted leap second reads 23:59:60 with its fraction,
+   never 00:00:00 of the next day.
+4. With any `min_drift_span` and `digits`, within one correlation segment, a larger clock reading
+   never gives an earlier UTC time.
 5. An accepted file is kept whole and once: its spreadsheet has one row for each of its packets.
 6. Nobody sees or changes another analyst's data.
 7. A clock's stored points are valid readings, and agree with the leap second table. Those in use
@@ -26,6 +29,9 @@ None.
     it had been deleted.
 12. A tolerance never changes a time.
 13. Setting aside or restoring happens whole or not at all.
+14. `digits` changes only the `utc` column of that one download: the rows, their order, their
+    statuses and their points are the same as without it.
+15. Without `digits`, or with 9, a spreadsheet has each time to the nanosecond, with no rounding.
 
 ## Other rules
 
@@ -41,6 +47,12 @@ None.
 - Each analyst keeps their own leap second table up to date, and nothing warns of a stale one.
 - UTC times run from 1972 to 2199. They're written with `Z` and no other offset, and with at most
   nine decimal places.
+- A packet spreadsheet's `digits` is a whole number from 1 to 9, and 9 if it's left out. Any other
+  value gets 400, even an empty one. Every other route ignores it.
+- A packet's time has exactly `digits` decimals. It's the nine-decimal time rounded to the nearest,
+  with a tie going to the later one, but rounded down if it would leave a leap second or pass the
+  end of 2199.
+- Rounding counts the analyst's leap seconds, so a time just before one can round up to 23:59:60.
 - A reading has one point, whether it's in use or set aside. Another at a different time gets 409.
 - A new point gets 409 unless its UTC time is after that of the previous point in use, and before
   the next one's. No point is refused for its drift or its step, so until it's set aside, a mistyped
