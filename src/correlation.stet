@@ -330,7 +330,7 @@ pub proof fn leap_second_is_kept(
   require clock.elapsed_in_segment(index, reading)
     == clock.leaps.elapsed_at(Utc { day, nanos: 0 }) + 86_400 * second + fraction
   claim clock.convert(reading) is :timed(_, time)
-    and time.written() == utc.written_date(day) + "T23:59:60." + zero_padded(fraction, 9) + "Z"
+    and time.written(9) == utc.written_date(day) + "T23:59:60." + zero_padded(fraction, 9) + "Z"
 
   if clock.convert(reading) is :timed(_, time) {
     leaps.leap_second_reads_60(clock.leaps, day, fraction, time)

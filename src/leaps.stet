@@ -2,7 +2,7 @@
 // every inserted second counted. An onboard clock ticks through a leap second like any other, so
 // all arithmetic is done on elapsed time.
 import time
-import ./utc { Day, first_day, last_day, ordinary_day, second, Utc }
+import ./utc { Day, Digits, first_day, last_day, ordinary_day, second, Utc }
 
 // At most one for each month from 1972 to 2199.
 const max_leap_seconds = 12 * 228
@@ -111,6 +111,21 @@ pub fn LeapTable.to_utc(self, elapsed: Int) -> Utc {
 
   calendar = elapsed - begun * second
   Utc { day: calendar / ordinary_day, nanos: calendar % ordinary_day }
+}
+
+// The nearest time that has only this many decimals, or the later of two that are as near. But a
+// time is never rounded up out of its leap second, or past the end of 2199.
+pub fn LeapTable.round(self, instant: Utc, digits: Digits) -> Utc {
+  step = utc.last_place(digits)
+  excess = instant.nanos % step
+  earlier = Utc { day: instant.day, nanos: instant.nanos - excess }
+  if 2 * excess < step { return earlier }
+
+  elapsed = @to_elapsed(earlier) + step
+  if elapsed >= @end() { return earlier }
+
+  later = @to_utc(elapsed)
+  if instant.is_leap_second() and not later.is_leap_second() { earlier } else { later }
 }
 
 // The elapsed time at which the table's leap second number `index` begins.

@@ -35,6 +35,44 @@ test "the first and last days may have one" {
   expect "{leaps.to_utc(leaps.end() - 1)}" == "2199-12-31T23:59:60.999999999Z"
 }
 
+fn rounded(leaps: LeapTable, time: Str, digits: Digits) -> Text {
+  leaps.round(at(time), digits).text_with(digits)
+}
+
+test "a time is rounded to the nearest, and a tie goes to the later one" {
+  leaps = two_leaps()
+  expect rounded(leaps, "2026-03-01T00:00:10.123499999Z", 3) == "2026-03-01T00:00:10.123Z"
+  expect rounded(leaps, "2026-03-01T00:00:10.1235Z", 3) == "2026-03-01T00:00:10.124Z"
+  expect rounded(leaps, "2026-03-01T00:00:10.1245Z", 3) == "2026-03-01T00:00:10.125Z"
+  expect rounded(leaps, "2026-03-01T00:00:10.000000005Z", 8) == "2026-03-01T00:00:10.00000001Z"
+  expect rounded(leaps, "2026-03-01T00:00:10.999999999Z", 9) == "2026-03-01T00:00:10.999999999Z"
+  expect rounded(leaps, "1972-01-01T00:00:00.04Z", 1) == "1972-01-01T00:00:00.0Z"
+}
+
+test "rounding up carries into the date, or into a leap second if the day has one" {
+  leaps = two_leaps()
+  expect rounded(leaps, "2028-02-28T23:59:59.95Z", 1) == "2028-02-29T00:00:00.0Z"
+  expect rounded(leaps, "2015-12-31T23:59:59.9995Z", 3) == "2016-01-01T00:00:00.000Z"
+  expect rounded(leaps, "2016-12-31T23:59:59.9994Z", 3) == "2016-12-31T23:59:59.999Z"
+  expect rounded(leaps, "2016-12-31T23:59:59.9995Z", 3) == "2016-12-31T23:59:60.000Z"
+}
+
+test "a time is rounded within its leap second, and never out of it" {
+  digits = Digits(each(1..=9))
+  expect rounded(two_leaps(), "2016-12-31T23:59:60.999999999Z", digits)
+    == "2016-12-31T23:59:60.{"9".repeat(digits)}Z"
+  expect rounded(two_leaps(), "2016-12-31T23:59:60.2495Z", 3) == "2016-12-31T23:59:60.250Z"
+}
+
+test "a time is never rounded past the end of 2199, with or without a leap second there" {
+  expect rounded(two_leaps(), "2199-12-31T23:59:59.9996Z", 3) == "2199-12-31T23:59:59.999Z"
+  expect rounded(two_leaps(), "2199-12-31T23:59:58.9996Z", 3) == "2199-12-31T23:59:59.000Z"
+
+  leaps = table_of([last_day])
+  expect rounded(leaps, "2199-12-31T23:59:59.9996Z", 3) == "2199-12-31T23:59:60.000Z"
+  expect rounded(leaps, "2199-12-31T23:59:60.9996Z", 3) == "2199-12-31T23:59:60.999Z"
+}
+
 test "a table's days have to be in order, with no repeats" {
   expect LeapTable.of([1_000, 1_000]) is none
   expect LeapTable.of([1_000, 3_000, 2_000]) is none

@@ -168,11 +168,11 @@ spec fn is_row(cells: [Text], number: Int, packet: Packet, judged: Judged) -> Bo
 spec fn shows(cells: [Text], status: Str, time: Utc?, used: Point?) -> Bool {
   cells.size == 10
     and cells[5] == status
-    and (if time is some(instant) { cells[6] == instant.written() } else { cells[6] == "" })
+    and (if time is some(instant) { cells[6] == instant.written(9) } else { cells[6] == "" })
     and if used is some(point) {
       cells[7] == decimal(point.reading.coarse)
         and cells[8] == decimal(point.reading.fine)
-        and cells[9] == point.utc.written()
+        and cells[9] == point.utc.written(9)
     } else {
       cells[7] == "" and cells[8] == "" and cells[9] == ""
     }

@@ -41,26 +41,47 @@ pub fn Utc.time_of_day(self) -> TimeOfDay {
 
 pub fn date_of(day: Day) -> time.Date { time.Date.from_day_number(day) }
 
+// How many decimals a time is written with.
+pub type Digits = Int where 1 <= it <= 9
+
+// How many nanoseconds the last of those decimals is worth.
+pub fn last_place(digits: Digits) -> Int { 10.pow(9 - digits) }
+
 // The fraction always has nine digits, so that times sort as text.
 pub Utc is Shown {
   fn text(self) -> Text {
-    claim result == @written()
+    claim result == @written(9)
 
-    face = @time_of_day()
-    prove @written() == written_as(@day, face.hour, face.minute, face.second, face.nanos)
-    minute = "{date_of(@day)}T{face.hour.zero_pad(2)}:{face.minute.zero_pad(2)}"
-    "{minute}:{face.second.zero_pad(2)}.{face.nanos.zero_pad(9)}Z"
+    @text_with(9)
   }
 }
 
-// What a time's text has to be.
-pub spec fn Utc.written(self) -> [u8] {
-  (seconds, fraction) = (@nanos / second, @nanos % second)
-  if seconds == 86_400 { return written_as(@day, 23, 59, 60, fraction) }
-  written_as(@day, seconds / 3_600, seconds % 3_600 / 60, seconds % 60, fraction)
+// This drops any later decimals, so round the time first, by `LeapTable.round`.
+pub fn Utc.text_with(self, digits: Digits) -> Text {
+  claim result == @written(digits)
+
+  face = @time_of_day()
+  fraction = face.nanos / last_place(digits)
+  prove @written(digits) == written_as(@day, face.hour, face.minute, face.second, fraction, digits)
+  minute = "{date_of(@day)}T{face.hour.zero_pad(2)}:{face.minute.zero_pad(2)}"
+  "{minute}:{face.second.zero_pad(2)}.{fraction.zero_pad(digits)}Z"
 }
 
-spec fn written_as(day: Int, hour: Int, minute: Int, seconds: Int, fraction: Int) -> [u8] {
+// What a time's text has to be.
+pub spec fn Utc.written(self, digits: Digits) -> [u8] {
+  (seconds, fraction) = (@nanos / second, @nanos % second / 10.power(9 - digits))
+  if seconds == 86_400 { return written_as(@day, 23, 59, 60, fraction, digits) }
+  written_as(@day, seconds / 3_600, seconds % 3_600 / 60, seconds % 60, fraction, digits)
+}
+
+spec fn written_as(
+  day: Int,
+  hour: Int,
+  minute: Int,
+  seconds: Int,
+  fraction: Int,
+  digits: Int,
+) -> [u8] {
   written_date(day)
     + "T"
     + zero_padded(hour, 2)
@@ -69,7 +90,7 @@ spec fn written_as(day: Int, hour: Int, minute: Int, seconds: Int, fraction: Int
     + ":"
     + zero_padded(seconds, 2)
     + "."
-    + zero_padded(fraction, 9)
+    + zero_padded(fraction, digits)
     + "Z"
 }
 
@@ -78,7 +99,7 @@ pub spec fn written_date(day: Int) -> [u8] { time.date_text(time.date_of_epoch_d
 // A leap second is written as 23:59:60 and its fraction, after the date of the day that it ends.
 pub proof fn leap_second_is_written_60(instant: Utc) {
   require instant.nanos >= ordinary_day
-  claim instant.written()
+  claim instant.written(9)
     == written_date(instant.day) + "T23:59:60." + zero_padded(instant.nanos - ordinary_day, 9) + "Z"
 }
 

@@ -40,4 +40,13 @@ test "an ordinary time is written as the standard library writes it" (utc: Utc) 
   expect "{utc}" == time.Timestamp.from_nanos(utc.day * ordinary_day + utc.nanos).format_fixed(9)
 }
 
+test "a time with fewer decimals is written as the standard library writes it" (
+  utc: Utc,
+  digits: Digits,
+) {
+  if utc.is_leap_second() { return }
+  expect utc.text_with(digits)
+    == time.Timestamp.from_nanos(utc.day * ordinary_day + utc.nanos).format_fixed(digits)
+}
+
 test "times sort as their text does" (a: Utc, b: Utc) { expect a.is_before(b) == ("{a}" < "{b}") }
