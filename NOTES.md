@@ -48,7 +48,7 @@
 - UTC times run from 1972 to 2199. They're written with `Z` and no other offset, and with at most
   nine decimal places.
 - A packet spreadsheet's `digits` is a whole number from 1 to 9, and 9 if it's left out. Any other
-  value gets 400, even an empty one. Every other route ignores it.
+  value gets 400, even an empty one, and so does sending it twice. Every other route ignores it.
 - A packet's time has exactly `digits` decimals. It's the nine-decimal time rounded to the nearest,
   with a tie going to the later one, but rounded down if it would leave a leap second or pass the
   end of 2199.

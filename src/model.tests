@@ -219,12 +219,29 @@ pub fn Model.compare(self) {
     }
 
     for (file, id) in clock.files {
-      row = @analyst.get("{clock.path}/uploads/{id}/packets.csv").body.lines()[1]
+      sheet = "{clock.path}/uploads/{id}/packets.csv"
+      row = @analyst.get(sheet).body.lines()[1]
       used = clock.in_use().last_where(point => point.0 <= file)
       expect row.ends_with(
         if used is some(point) { ",{point_cells(point)}" } else { ",no_point,,,," }
       )
+
+      // A packet at a point's own reading has that point's time. Only that cell is rounded.
+      if used is some((reading, time)) and reading == file {
+        expect @analyst.get("{sheet}?digits=3").body.lines()[1]
+          == row.replace("{times[time]},", "{@to_millisecond(time)},")
+      }
     }
+  }
+}
+
+// One of `times`, rounded to three decimals.
+fn Model.to_millisecond(self, time: Int) -> Text {
+  if time > 0 { return times[time].replace("000000Z", "Z") }
+  if @leap_dates.has("2016-12-31") {
+    "2016-12-31T23:59:60.000Z"
+  } else {
+    "2017-01-01T00:00:00.000Z"
   }
 }
 

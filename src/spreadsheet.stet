@@ -9,7 +9,7 @@ import ./packets { Packet }
 import ./state { batch_size, database, Upload, UploadKey }
 import ./tolerance { Judged }
 import ./transfers
-import ./utc { Utc }
+import ./utc { Digits }
 
 pub fn add_routes(edit router: http.Router<Text>) {
   // Reading the most points that a clock can have takes longer than the usual limit on CPU time.
@@ -23,22 +23,38 @@ const headings: List<Text> = [
   "point_utc",
 ]
 
+// The query string. `digits` is how many decimals the `utc` column has.
+data Wanted is http.Query { digits: Digits = 9 }
+
 fn download_in_turn(
   caller: SignedIn<Text>,
   edit out: http.Stream,
   request: Request,
   clock: Str,
   id: Str,
+  wanted: Wanted,
 ) {
-  transfers.in_turn(caller, :download, () => download(caller, edit out, request, clock, id))
+  claim before download(_, _, _, _, _, digits) { digits == wanted.digits }
+
+  transfers.in_turn(caller, :download, () => {
+    download(caller, edit out, request, clock, id, wanted.digits)
+  })
 }
 
 // The clock, its points and the leap seconds are read once, so every row agrees.
-fn download(caller: SignedIn<Text>, edit out: http.Stream, request: Request, clock: Str, id: Str) {
+fn download(
+  caller: SignedIn<Text>,
+  edit out: http.Stream,
+  request: Request,
+  clock: Str,
+  id: Str,
+  digits: Digits,
+) {
   // It sends the upload that was asked for, converted by that clock's own points.
-  claim before send_rows(_, _, _, _, sent_key, sent, used) {
+  claim before send_rows(_, _, _, _, sent_key, sent, used, used_digits) {
     access.upload(_, _, clock, id) returned (sent_key, sent)
       and access.judged(_, _, clock) returned used
+      and used_digits == digits
   }
 
   viewer = access.viewer_for(caller)
@@ -54,7 +70,7 @@ fn download(caller: SignedIn<Text>, edit out: http.Stream, request: Request, clo
     claim if succeeds { send_rows returned _ }
 
     sheet.write_row(headings)
-    send_rows(edit to, edit sheet, request, viewer, key, upload, judged)
+    send_rows(edit to, edit sheet, request, viewer, key, upload, judged, digits)
   })
 }
 
@@ -68,12 +84,14 @@ fn send_rows(
   key: UploadKey,
   upload: Upload,
   judged: Judged,
+  digits: Digits,
 ) {
   // Each of the upload's batches is written once, in order, and sent as it was written.
-  claim before write_rows(_, first, written, used) {
+  claim before write_rows(_, first, written, used, used_digits) {
     first == write_rows.calls.size * batch_size
       and access.batch(_, _, (key.0, key.1, key.2, first)) returned written
       and identical(used, judged)
+      and used_digits == digits
   }
 
   claim before http.BodyWriter.add(_, sent) {
@@ -83,7 +101,7 @@ fn send_rows(
   }
 
   // Each batch gets its own check that the session hasn't ended.
-  claim before write_rows(_, _, _, _) {
+  claim before write_rows(_, _, _, _, _) {
     last http.BodyWriter.still_signed_in returned :yes
       and http.BodyWriter.still_signed_in.calls.size == write_rows.calls.size + 1
   }
@@ -104,32 +122,36 @@ fn send_rows(
       database.read(request, state => access.batch(state, viewer, (key.0, key.1, key.2, first)))
 
     transfers.check_session(edit to)
-    write_rows(edit sheet, first, batch, judged)
+    write_rows(edit sheet, first, batch, judged, digits)
     to.add(sheet.take_text())
   }
 }
 
 // `first` is how many of the file's packets come before these.
-fn write_rows(edit sheet: csv.Writer, first: Int, batch: [Packet], judged: Judged) {
+fn write_rows(edit sheet: csv.Writer, first: Int, batch: [Packet], judged: Judged, digits: Digits) {
   // Each packet gets one row, in order.
   claim csv.Writer.write_row.calls.size == batch.size
   claim before csv.Writer.write_row(_, cells) {
     done = csv.Writer.write_row.calls.size
-    done < batch.size and is_row(cells, first + done + 1, batch[done], judged)
+    done < batch.size and is_row(cells, first + done + 1, batch[done], judged, digits)
   }
 
-  for i, packet in batch { sheet.write_row(row_for(first + i + 1, packet, judged)) }
+  for i, packet in batch {
+    sheet.write_row(row_for(first + i + 1, packet, judged, digits))
+  }
 }
 
 // `number` is the packet's place in its file, from 1.
-fn row_for(number: Int, packet: Packet, judged: Judged) -> List<Text> {
-  claim is_row(result, number, packet, judged)
+fn row_for(number: Int, packet: Packet, judged: Judged, digits: Digits) -> List<Text> {
+  claim is_row(result, number, packet, judged, digits)
 
   identity: List<Text> = ["{number}", "{packet.apid}", "{packet.sequence}"]
   reading = packet.reading else return identity + ["", "", "no_clock", ""] + point_cells(none)
   (status, time, point): (Text, Text, Point?) = match judged.correlation.convert(reading) {
-    :timed(point, time) =>
-      (if judged.is_suspect(reading) { "suspect" } else { "ok" }, "{time}", point)
+    :timed(point, time) => {
+      rounded = judged.correlation.leaps.round(time, digits)
+      (if judged.is_suspect(reading) { "suspect" } else { "ok" }, rounded.text_with(digits), point)
+    }
     :invalid => ("invalid", "", none)
     :no_point => ("no_point", "", none)
     :out_of_range(point) => ("out_of_range", "", point)
@@ -145,30 +167,32 @@ fn point_cells(used: Point?) -> List<Text> {
 
 // The rest of this file says what a row has to be. None of it runs.
 
-spec fn is_row(cells: [Text], number: Int, packet: Packet, judged: Judged) -> Bool {
+spec fn is_row(cells: [Text], number: Int, packet: Packet, judged: Judged, digits: Digits) -> Bool {
   if cells.size != 10 { return false }
   if cells[0] != signed_decimal(number) { return false }
   if cells[1] != decimal(packet.apid) or cells[2] != decimal(packet.sequence) { return false }
 
   reading = packet.reading
-    else return cells[3] == "" and cells[4] == "" and shows(cells, "no_clock", none, none)
+    else return cells[3] == "" and cells[4] == "" and shows(cells, "no_clock", "", none)
 
   cells[3] == decimal(reading.coarse)
     and cells[4] == decimal(reading.fine)
     and match judged.correlation.convert(reading) {
-      :timed(point, time) if judged.is_suspect(reading) => shows(cells, "suspect", time, point)
-      :timed(point, time) => shows(cells, "ok", time, point)
-      :invalid => shows(cells, "invalid", none, none)
-      :no_point => shows(cells, "no_point", none, none)
-      :out_of_range(point) => shows(cells, "out_of_range", none, point)
+      :timed(point, time) => {
+        written = judged.correlation.leaps.round(time, digits).written(digits)
+        shows(cells, if judged.is_suspect(reading) { "suspect" } else { "ok" }, written, point)
+      }
+      :invalid => shows(cells, "invalid", "", none)
+      :no_point => shows(cells, "no_point", "", none)
+      :out_of_range(point) => shows(cells, "out_of_range", "", point)
     }
 }
 
 // Whether a row's last five cells have this status, time and point.
-spec fn shows(cells: [Text], status: Str, time: Utc?, used: Point?) -> Bool {
+spec fn shows(cells: [Text], status: Str, time: [u8], used: Point?) -> Bool {
   cells.size == 10
     and cells[5] == status
-    and (if time is some(instant) { cells[6] == instant.written(9) } else { cells[6] == "" })
+    and cells[6] == time
     and if used is some(point) {
       cells[7] == decimal(point.reading.coarse)
         and cells[8] == decimal(point.reading.fine)

@@ -35,7 +35,13 @@ pub fn post_clock_with_span(client: TestClient, span: Str) -> Reply {
   )
 }
 
-// Registers such a clock with a span and a tolerance, and returns its path.
+// Registers a clock whose fine counter is in tenths of a millisecond, and returns its path.
+pub fn add_finer_clock(client: TestClient) -> Text {
+  body = `{"name":"finer","fine_modulus":10000,"fine_bytes":2}`
+  "/clocks/{client.post("/clocks", body).text_at("id")}"
+}
+
+// Registers a clock like that of `add_clock`, with a span and a tolerance, and returns its path.
 pub fn add_clock_with_tolerance(client: TestClient, span: Int, max_step_us: Int) -> Text {
   body = json.object()
     .put("name", "{client.name} probe")
@@ -115,6 +121,11 @@ pub fn upload(client: TestClient, clock: Str, file: [u8]) -> Reply {
 // Returns the path of the spreadsheet for an upload's reply.
 pub fn sheet_path(clock: Str, uploaded: Reply) -> Text {
   "{clock}/uploads/{uploaded.text_at("id")}/packets.csv"
+}
+
+// The `status` and `utc` cells of each of a spreadsheet's rows.
+pub fn statuses_and_times(sheet: Reply) -> List<Text> {
+  sheet.body.lines()[1..].map(row => row.split(',').list()[5..7].join(","))
 }
 
 // Makes an API key, and returns a client that sends it, and the key's path.

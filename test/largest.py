@@ -1,7 +1,7 @@
 #!/usr/bin/env python3
 """Sends the built server a file of a million packets, kills it, and checks every row of the
 spreadsheet against a reference that's written with Python's own calendar. It does that for
-each of SPANS.
+each of SPANS, with nine decimals and with fewer.
 
 POINTS and PAYLOAD_BYTES raise the other sizes, as slow/limits.sh does.
 """
@@ -20,6 +20,9 @@ MODULUS, SECOND = 4_000_000_000, 10**9
 # With these, the rate comes from the point before, from one that's far back, and from none.
 SPANS = [0, 4 * 3600, 2**32 - 1]
 
+# The `digits` that's tried with each span.
+DIGITS = [1, 3, 6]
+
 # The night runs from 18:00 on the last day of 2016, through its leap second, to 06:00.
 DUSK, LEAP, NIGHT = datetime(2016, 12, 31, 18), 6 * 3600, 12 * 3600
 FIRST_COARSE = 2**32 - NIGHT - 1
@@ -36,6 +39,14 @@ def utc(nanos):
     return f"{whole_second(nanos // SECOND)}.{nanos % SECOND:09}Z"
 
 
+def rounded_utc(nanos, digits):
+    step = 10 ** (9 - digits)
+    nearest = (nanos + step // 2) // step * step
+    if nanos // SECOND == LEAP and nearest // SECOND != LEAP:
+        nearest -= step
+    return f"{whole_second(nearest // SECOND)}.{nearest % SECOND // step:0{digits}}Z"
+
+
 def measure_rates(points, span):
     """Yields each point's rate, as nanoseconds and the ticks that they took."""
     far_enough = 0
@@ -49,17 +60,18 @@ def measure_rates(points, span):
             yield SECOND, MODULUS
 
 
-def expected_cells(points, rates, coarse, fine):
+def convert(points, rates, coarse, fine):
+    """Returns a packet's status, its time in nanoseconds or None, and its point's cells."""
     if fine >= MODULUS:
-        return "invalid,,,,"
+        return "invalid", None, ",,"
     now = coarse * MODULUS + fine
     index = bisect.bisect_left(points, (now + 1,)) - 1
     if index < 0:
-        return "no_point,,,,"
+        return "no_point", None, ",,"
     ticks, nanos = points[index]
     measured_nanos, measured_ticks = rates[index]
     since = (now - ticks) * measured_nanos // measured_ticks
-    return f"ok,{utc(nanos + since)},{ticks // MODULUS},{ticks % MODULUS},{utc(nanos)}"
+    return "ok", nanos + since, f"{ticks // MODULUS},{ticks % MODULUS},{utc(nanos)}"
 
 
 def add_points(clock, points):
@@ -111,7 +123,7 @@ points = [(FIRST_COARSE * MODULUS + step * 4, step + rng.randrange(10**6)) for s
 readings = [(FIRST_COARSE + i * NIGHT // PACKETS, rng.getrandbits(32)) for i in range(PACKETS)]
 
 
-def check(span):
+def check(span, digits):
     global server
     print(f"with a span of {span}")
     clock = ann.add_clock(MODULUS, fine_bytes=4, min_drift_span=span)
@@ -128,10 +140,17 @@ def check(span):
     assert ",ok,2016-12-31T23:59:60." in sheet
     rows = sheet.splitlines()[1:]
     assert len(rows) == PACKETS, len(rows)
+    rounded = timed(f"{digits} digits", lambda: ann.call(200, "GET", f"{path}/packets.csv?digits={digits}"))
+    rounded_rows = rounded.splitlines()[1:]
+    assert len(rounded_rows) == PACKETS, len(rounded_rows)
+
     rates = list(measure_rates(points, span))
-    for number, (row, (coarse, fine)) in enumerate(zip(rows, readings), 1):
-        expected = f"{number},2046,16383,{coarse},{fine},{expected_cells(points, rates, coarse, fine)}"
-        assert row == expected, (row, expected)
+    for number, (row, rounded_row, (coarse, fine)) in enumerate(zip(rows, rounded_rows, readings), 1):
+        status, nanos, point = convert(points, rates, coarse, fine)
+        exact, nearest = ("", "") if nanos is None else (utc(nanos), rounded_utc(nanos, digits))
+        first_cells = f"{number},2046,16383,{coarse},{fine},{status}"
+        assert row == f"{first_cells},{exact},{point}", (row, first_cells, exact, point)
+        assert rounded_row == f"{first_cells},{nearest},{point}", (rounded_row, row, nearest)
 
     # A download that's under way keeps the points and the settings that it began with.
     unread = begin_download(path)
@@ -156,8 +175,8 @@ def check(span):
 server = start()
 try:
     ann = Analyst("ann")
-    for span in SPANS:
-        check(span)
+    for span, digits in zip(SPANS, DIGITS):
+        check(span, digits)
 finally:
     server.kill()
     server.wait()
