@@ -334,6 +334,6 @@ pub proof fn leap_second_is_kept(
 
   if clock.convert(reading) is :timed(_, time) {
     leaps.leap_second_reads_60(clock.leaps, day, fraction, time)
-    utc.leap_second_is_written_60(time)
+    utc.leap_second_is_written_60(time, 9)
   }
 }

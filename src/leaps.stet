@@ -116,6 +116,11 @@ pub fn LeapTable.to_utc(self, elapsed: Int) -> Utc {
 // The nearest time that has only this many decimals, or the later of two that are as near. But a
 // time is never rounded up out of its leap second, or past the end of 2199.
 pub fn LeapTable.round(self, instant: Utc, digits: Digits) -> Utc {
+  require @has(instant)
+  claim never panics
+  claim @has(result) and @is_rounding(result, instant, 10.power(9 - digits))
+  claim if digits == 9 { result == instant }
+
   step = utc.last_place(digits)
   excess = instant.nanos % step
   earlier = Utc { day: instant.day, nanos: instant.nanos - excess }
@@ -126,6 +131,16 @@ pub fn LeapTable.round(self, instant: Utc, digits: Digits) -> Utc {
 
   later = @to_utc(elapsed)
   if instant.is_leap_second() and not later.is_leap_second() { earlier } else { later }
+}
+
+// What it means to round a time to a multiple of `step` nanoseconds.
+spec fn LeapTable.is_rounding(self, rounded: Utc, instant: Utc, step: Int) -> Bool {
+  moved = @elapsed_at(rounded) - @elapsed_at(instant)
+  ends_leap_second = instant.nanos >= 86_401 * second - step
+  ends_2199 = @elapsed_at(instant) >= @end() - step
+  step > 0
+    and rounded.nanos % step == 0
+    and if ends_leap_second or ends_2199 { -step < moved <= 0 } else { -step < 2 * moved <= step }
 }
 
 // The elapsed time at which the table's leap second number `index` begins.
@@ -155,4 +170,22 @@ pub proof fn leap_second_reads_60(leaps: LeapTable, day: Day, fraction: Int, ins
     == leaps.elapsed_at(Utc { day, nanos: 0 }) + ordinary_day + fraction
   claim instant.day == day
   claim instant.time_of_day() == utc.TimeOfDay { hour: 23, minute: 59, second: 60, nanos: fraction }
+}
+
+// With any number of decimals, a time inside a leap second still reads 23:59:60 on its own day.
+pub proof fn rounding_keeps_leap_second(leaps: LeapTable, instant: Utc, digits: Digits) {
+  require leaps.days.has(instant.day), instant.nanos >= 86_400 * second
+  claim leaps.round(instant, digits)
+    .written(digits)
+    .starts_with(utc.written_date(instant.day) + "T23:59:60.")
+
+  rounded = leaps.round(instant, digits)
+  prove rounded.day == instant.day and rounded.nanos >= ordinary_day by { cases digits }
+  utc.leap_second_is_written_60(rounded, digits)
+}
+
+// Rounding may make two times equal, but never puts them in the other order.
+pub proof fn rounding_keeps_order(leaps: LeapTable, a: Utc, b: Utc, digits: Digits) {
+  require leaps.has(a), leaps.has(b), not b.is_before(a)
+  claim not leaps.round(b, digits).is_before(leaps.round(a, digits))
 }

@@ -5,8 +5,12 @@
 // What must never happen, and what stops it:
 // - A packet is converted through the wrong point, or gets a time though its fine counter is out of
 //   range. The claims on `Correlation.convert` refuse that, as does `later_points_have_no_effect`.
-// - A leap second reads as the next day. See `correlation.leap_second_is_kept`.
-// - Time runs backward within a segment. See `correlation.time_never_runs_back`.
+// - A leap second reads as the next day. See `correlation.leap_second_is_kept` and
+//   `leaps.rounding_keeps_leap_second`.
+// - Time runs backward within a segment. See `correlation.time_never_runs_back` and
+//   `leaps.rounding_keeps_order`.
+// - `digits` changes any cell but a packet's time, or nine digits change a time. The claims on
+//   `spreadsheet.row_for` and `LeapTable.round` refuse that.
 // - A row shows something other than its packet's conversion, or a download misses a point. The
 //   claims in spreadsheet.stet and on `access.judged` refuse that.
 // - A point that's set aside affects a packet. `access.judged` claims to give just the points in

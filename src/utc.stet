@@ -97,10 +97,13 @@ spec fn written_as(
 pub spec fn written_date(day: Int) -> [u8] { time.date_text(time.date_of_epoch_day(day)) }
 
 // A leap second is written as 23:59:60 and its fraction, after the date of the day that it ends.
-pub proof fn leap_second_is_written_60(instant: Utc) {
+pub proof fn leap_second_is_written_60(instant: Utc, digits: Digits) {
   require instant.nanos >= ordinary_day
-  claim instant.written(9)
-    == written_date(instant.day) + "T23:59:60." + zero_padded(instant.nanos - ordinary_day, 9) + "Z"
+  claim instant.written(digits)
+    == written_date(instant.day)
+      + "T23:59:60."
+      + zero_padded((instant.nanos - ordinary_day) / 10.power(9 - digits), digits)
+      + "Z"
 }
 
 pub Utc is FromText {
