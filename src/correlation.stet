@@ -307,7 +307,6 @@ pub proof fn step_is_from_earlier_points(clock: Correlation, earlier: Correlatio
   }
 
   segments_agree(clock, earlier, count, count - 1, point.reading)
-  prove earlier.is_latest_point(count - 1, point.reading)
 }
 
 // A packet that was sent at a point's own reading gets the time that was measured for it.

@@ -180,7 +180,7 @@ pub proof fn rounding_keeps_leap_second(leaps: LeapTable, instant: Utc, digits: 
     .starts_with(utc.written_date(instant.day) + "T23:59:60.")
 
   rounded = leaps.round(instant, digits)
-  prove rounded.day == instant.day and rounded.nanos >= ordinary_day by { cases digits }
+  prove rounded.day == instant.day and rounded.nanos >= ordinary_day
   utc.leap_second_is_written_60(rounded, digits)
 }
 
