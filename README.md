@@ -80,6 +80,30 @@ edited yours, a new version of the server won't add to it.
 | `no_clock` | The packet has no secondary header, is too short for the counters, or is a command |
 | `out_of_range` | The time would be after 2199, which usually means a mistyped point |
 
+## Fewer decimals
+
+A packet's time has nine decimals, unless the download asks for `digits`, from 1 to 9:
+
+```sh
+curl -s "$api/clocks/$clock/uploads/$upload/packets.csv?digits=3" -H "$analyst"
+```
+```csv
+packet,apid,sequence,coarse,fine,status,utc,point_coarse,point_fine,point_utc
+1,100,0,102,250,ok,2016-12-31T23:59:60.250Z,100,0,2016-12-31T23:59:58.000000000Z
+2,100,1,102,1000,invalid,,,,
+3,100,2,103,0,ok,2017-01-01T00:00:00.000Z,100,0,2016-12-31T23:59:58.000000000Z
+```
+
+Only the `utc` column changes. It's the nine-decimal time rounded to the nearest, and a time that's
+exactly halfway goes to the later one. **A time is rounded down if it would otherwise leave a leap
+second,** or pass the end of 2199. With `digits=3`:
+
+| Time | Rounded |
+|-|-|
+| 23:59:59.9996, on an ordinary day | 00:00:00.000 of the next day |
+| 23:59:59.9996, just before a leap second | 23:59:60.000 |
+| 23:59:60.9996 | 23:59:60.999 |
+
 ## Finding a bad point
 
 A point's *step* is its time, minus the time that the earlier points in use would give a packet at
@@ -161,7 +185,7 @@ Bodies are JSON, apart from an upload's. An API key works only on the two routes
 | `DELETE /clocks/:clock/points/:coarse/:fine` | To correct a point, delete it and add it again |
 | `GET`, `POST` (*key*) `/clocks/:clock/uploads` | A multipart form with one file, of up to 4 GiB and 1,000,000 packets |
 | `DELETE /clocks/:clock/uploads/:id` | |
-| `GET /clocks/:clock/uploads/:id/packets.csv` | The spreadsheet, in the file's order |
+| `GET /clocks/:clock/uploads/:id/packets.csv` | The spreadsheet, in the file's order. Optionally `?digits=`, a whole number from 1 to 9. Any other value gets 400 |
 | `GET /healthz` | |
 
 Points and uploads are listed in pages: pass `limit` (up to 1,000), and a reply's `next` as `from`.
@@ -186,6 +210,12 @@ they don't promise that there's time or memory enough.
 - A time inside an inserted leap second is written as 23:59:60 and its fraction, after the date of
   the day that the second ends.
 - Within one segment, a larger reading never gives an earlier time.
+
+**Rounding a time,** with any `digits`:
+- The result is exactly the one described above, counting leap seconds, and nine digits change
+  nothing.
+- A time inside a leap second is still written as 23:59:60, after the same date.
+- Two times may become equal, but never change places.
 
 **Judging points and packets,** given the same, and with any tolerance:
 - A point's step and drift, and which points and readings are suspect, are exactly as described
@@ -218,6 +248,8 @@ These start from an empty store, so they don't cover data that another program h
 - Its rows are converted by all of that clock's points in use and no others, its modulus and span,
   and the analyst's own table. Those are the points that deleting the ones set aside would leave.
 - The clock's tolerance decides between `ok` and `suspect`, and affects no other cell.
+- `digits` rounds the `utc` cell, by the analyst's own table, and affects no other cell. Reading it
+  from the query string, with its default and its 400, is only tested.
 - If the rows are sent to the end, each of the upload's stored packets has one, in order. The row
   holds the packet's number and counters, and the status, time and point that the conversion gave.
   The proof ends at the cells that are given to the CSV writer, and at handing its text to the
@@ -262,8 +294,9 @@ A change that breaks one of these saves nothing:
   order. Generated runs of requests are compared with a plain model (src/model.tests).
 - Taking a file out of its multipart form, and the offset that a refusal gives.
 - The spreadsheet's headings, and the CSV that reaches the client. test/largest.py checks a million
-  rows against a reference in Python, with a span of 0, of four hours and of the most allowed.
-  slow/limits.sh does so with a file of nearly 4 GiB and 100,000 points.
+  rows against a reference in Python, with a span of 0, of four hours and of the most allowed, each
+  with nine decimals and with fewer. slow/limits.sh does so with a file of nearly 4 GiB and 100,000
+  points.
 - The report that reaches the client. test/most_points.py checks every row for 100,000 points
   against a reference in Python, with five pairs of span and tolerance, and sets them all aside and
   restores them.
