@@ -200,6 +200,9 @@ deleted.
 The proofs trust sign-in, the store and the other libraries. They're about requests that finish, so
 they don't promise that there's time or memory enough.
 
+Below, a point's *segment* is the readings from its own up to the next point in use. A *batch* is
+up to 1,000 packets or rows, which are stored or sent together.
+
 ### Proved
 
 **Converting a reading,** given a clock's points in use and leap second table, and with any span:
@@ -217,23 +220,23 @@ they don't promise that there's time or memory enough.
 - A time inside a leap second is still written as 23:59:60, after the same date.
 - Two times may become equal, but never change places.
 
-**Judging points and packets,** given the same, and with any tolerance:
+**Judging points and packets,** given the points in use and the table, with any span and tolerance:
 - A point's step and drift, and which points and readings are suspect, are exactly as described
   above. A step is measured from the time that the earlier points alone would give.
 - Later points have no effect on whether a reading is suspect, and a reading whose own point is
   suspect always is.
 
-**Setting aside and restoring:** the edit marks every point of that clock in the range, and changes
-no other point, and no time. That each route asks for the right edit, and the number `changed`, are
-only tested.
+**Setting aside and restoring:** every point of that clock in the range is marked, and keeps its
+time. No other point changes. That each route passes on the right clock, range and mark is only
+tested, and so is the number `changed`.
 
 **Reading and saving a file:**
 - However a file is cut into chunks, the reader accepts it exactly when it's 1 to 1,000,000 whole
   packets of version 0. Each packet comes out once, in order, with the APID, sequence count and
   counters that its bytes hold.
 - When an upload is saved, it has just those packets, each at its position in the file.
-- A file's hash is the SHA-256 of all of its bytes. The file is accepted only after a change has
-  succeeded that left an upload with that hash on the sender's clock.
+- A file's hash is the SHA-256 of all of its bytes. The sender is told that it's accepted only once
+  their clock has a saved upload with that hash.
 
 **The stored points,** for every route, including any that's added later:
 - Each point is a valid reading of a stored clock, and is at 23:59:60 only if its analyst's table
@@ -242,48 +245,51 @@ only tested.
   two nearest neighbours in use, which is only tested.
 - While those hold, a download never rejects the stored points or the leap second table.
 
-These start from an empty store, so they don't cover data that another program has edited.
+These start from an empty store, so they don't cover data that another program has edited, or the
+upgrade of an older release's data.
 
 **A download of packets:**
-- Its rows are converted by all of that clock's points in use and no others, its modulus and span,
-  and the analyst's own table. Those are the points that deleting the ones set aside would leave.
+- Its rows are converted by that clock's modulus and span, the analyst's own table, and all of the
+  clock's points in use. A point that's set aside is left out, just as if it had been deleted.
 - The clock's tolerance decides between `ok` and `suspect`, and affects no other cell.
 - `digits` rounds the `utc` cell, by the analyst's own table, and affects no other cell. Reading it
   from the query string, with its default and its 400, is only tested.
 - If the rows are sent to the end, each of the upload's stored packets has one, in order. The row
   holds the packet's number and counters, and the status, time and point that the conversion gave.
-  The proof ends at the cells that are given to the CSV writer, and at handing its text to the
-  response.
-- Before each batch of rows is written, a new check has found that the session hasn't ended.
-- If a batch can't be read or sent, the code that writes the rows fails. That this breaks off the
-  response, so that a short sheet doesn't look whole, is only tested.
+  Turning those cells into CSV, and delivering it, are only tested.
 
-**A report:** a row is made for each of the clock's stored points, in order, from the status, step
-and drift described above. Before each batch is sent, a new check has found that the session hasn't
-ended, and if a batch can't be sent, the code that writes the rows fails. Writing those rows as text
-is only tested.
+**A report of points:** it goes through each of the clock's stored points once, in order, and a
+point's status, step and drift are worked out as described above. That each row shows those values,
+and that every row is put in the file, are only tested.
 
-**Privacy:** the contents of a stored row are opened only for the analyst who owns it, and no route
-changes another analyst's clocks, points, uploads or table. The proof doesn't hide what rows are
-found by: their ids, a point's two counters and whether it's in use, a file's hash, and the day of a
-point that's inside a leap second. Nor does it cover the list of API keys. Keeping those private is
-only tested.
+**Both kinds of download:**
+- Before each batch is sent, a new check has found that the session hasn't ended.
+- If a batch can't be read or sent, writing stops with a failure. That the client can tell, so that
+  a short sheet doesn't look whole, is only tested.
+
+**Privacy:** an analyst's clocks, points, uploads and leap second table are read only for that
+analyst, and nobody else can change them. The proof doesn't follow the data once it's been read, as
+into a log. It also leaves out the following, whose privacy is only tested:
+- Ids, and how many clocks, points or uploads there are.
+- A point's two counters, whether it's in use, and its day if it's inside a leap second.
+- A file's hash.
+- The list of API keys.
 
 **Joining:** if the server has a code, no route signs anyone up with a password unless it has been
 given exactly that code. The code has at least 16 characters, and the server goes without one only
 if `JOIN_CODE` isn't set at all.
 
-**Sharing the server:** a route reads an upload's chunks, or sends a download's, only while it holds
-a slot. That covers `next_chunk`, `each_chunk` and `send_with`, and not a stream's raw reads and
-writes, which no route uses. How many slots an analyst gets is only tested.
+**Sharing the server:** an upload is read, or a download sent, only once its turn has come. That
+each analyst has their own 8 turns for uploads and 8 for downloads is only tested. The proof
+wouldn't cover a new route that used a stream's raw reads and writes.
 
 ### Checked on every change
 
 A change that breaks one of these saves nothing:
-- The rules above on points, on a batch's position and size, and on changing only your own rows. The
-  check of a new point's order uses the same lookup of neighbours that the proof takes for granted.
-- An upload is saved and removed with all of its batches of packets, is never edited, and belongs
-  to a clock. A clock has each file once.
+- The rules above on stored points, and on changing only your own data. The check of a new point's
+  order uses the same lookup of neighbours that the proof takes for granted.
+- An upload is saved and removed with all of its packets, is never edited, and belongs to a clock.
+  A clock has each file once.
 - A clock's format is never edited, a leap second table is in order, and the quotas hold.
 
 ### Only tested
