@@ -11,8 +11,9 @@ import server/two_worlds
 import ./model { Model, Step }
 import ./steps {
   add_clock, add_clock_with_tolerance, add_finer_clock, add_point, add_station, change_password,
-  try_to_log_in, log_in, packet_file, post_clock_with_span, post_range, report_lines, restore,
-  send_form, set_aside, set_aside_flags, sheet_path, sign_up, statuses_and_times, upload,
+  try_to_log_in, log_in, packet_file, point_statuses, post_clock_with_span, post_range,
+  report_lines, restore, send_form, set_aside, set_aside_flags, sheet_path, sign_up,
+  statuses_and_times, upload,
 }
 
 fn with_server(scenario: fn()) { scenarios.run(main, scenario) }
@@ -252,6 +253,65 @@ test "a pass that's a second late makes its night suspect, though its last point
 
     expect set_aside(ann, clock, 172_000, 173_000).int_at("changed") == 2
     expect ann.get(sheet).contains(",216000,0,ok,2026-03-03T12:00:04.320000000Z,")
+  })
+}
+
+// Adds a clock with a tolerance of 50 ms, whose true time is a second for each count from the start
+// of March 2026. Each point is its count, and how many seconds late it is.
+fn add_clock_with_late_points(analyst: TestClient, span: Int, points: [(Int, Int)]) -> Text {
+  clock = add_finer_clock(analyst)
+  expect analyst.patch(clock, "\{\"min_drift_span\":{span},\"max_step_us\":50000}").status() == 200
+  for (count, late) in points {
+    time = Moment.from_seconds(1_772_323_200 + count + late)
+    expect add_point(analyst, clock, count, 0, "{time}") == 201
+  }
+
+  clock
+}
+
+test "a late second pass is unjudged, and so is the next one once it's set aside" with scenarios {
+  with_server(() => {
+    ann = sign_up("ann")
+    clock = add_clock_with_late_points(ann, 3_600, [
+      (0, 0),
+      (60, 0),
+      (120, 0),
+      (86_400, 1),
+      (86_460, 1),
+      (86_520, 1),
+      (172_800, 0),
+      (172_860, 0),
+      (172_920, 0),
+    ])
+
+    sheet = sheet_path(clock, upload(ann, clock, packet_file([(216_000, 0)])))
+    expect point_statuses(ann, clock) == "unjudged unjudged unjudged unjudged ok ok suspect ok ok"
+    expect report_lines(ann, clock)[4]
+      == "86400,0,2026-03-02T00:00:01.000000000Z,unjudged,1.000000000,11.590"
+    expect statuses_and_times(ann.get(sheet)) == ["suspect,2026-03-03T11:59:59.501388888Z"]
+
+    expect set_aside(ann, clock, 86_400, 86_520).int_at("changed") == 3
+    expect point_statuses(ann, clock)
+      == "unjudged unjudged unjudged set_aside set_aside set_aside unjudged ok ok"
+    expect statuses_and_times(ann.get(sheet)) == ["ok,2026-03-03T12:00:00.000000000Z"]
+  })
+}
+
+test "a longer span makes a suspect point unjudged, and only dropping the tolerance makes it ok"
+    with scenarios {
+  with_server(() => {
+    ann = sign_up("ann")
+    clock =
+      add_clock_with_late_points(ann, 0, [(0, 0), (86_400, 0), (172_800, 0), (259_200, 3_600)])
+    sheet = sheet_path(clock, upload(ann, clock, packet_file([(302_400, 0)])))
+    expect point_statuses(ann, clock) == "unjudged unjudged ok suspect"
+
+    expect ann.patch(clock, `{"min_drift_span":259200}`).status() == 200
+    expect point_statuses(ann, clock) == "unjudged unjudged unjudged unjudged"
+    expect statuses_and_times(ann.get(sheet)) == ["ok,2026-03-04T13:10:00.000000000Z"]
+
+    expect ann.patch(clock, `{"max_step_us":null}`).status() == 200
+    expect point_statuses(ann, clock) == "ok ok ok ok"
   })
 }
 

@@ -94,6 +94,11 @@ pub fn report_lines(client: TestClient, clock: Str) -> List<Text> {
   client.get("{clock}/points.csv").body.lines().map(line => "{line}")
 }
 
+// The report's `status` cells, with a space between them.
+pub fn point_statuses(client: TestClient, clock: Str) -> Text {
+  report_lines(client, clock)[1..].map(row => "{row.split(',').list()[3]}").join(" ")
+}
+
 // A file with a packet for each (coarse, fine), for the clock of `add_clock`.
 pub fn packet_file(readings: [(Int, Int)]) -> List<u8> {
   var file = List<u8>()
