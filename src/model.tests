@@ -207,15 +207,7 @@ pub fn Model.compare(self) {
     report = report_lines(@analyst, clock.path)
     expect report.size == clock.points.size + 1
     for i, point in clock.points {
-      status = if clock.aside.has(point.0) {
-        "set_aside"
-      } else if @is_suspect(clock, point) {
-        "suspect"
-      } else {
-        "ok"
-      }
-
-      expect report[i + 1].starts_with("{point_cells(point)},{status},")
+      expect report[i + 1].starts_with("{point_cells(point)},{@status(clock, point)},")
     }
 
     for (file, id) in clock.files {
@@ -245,17 +237,21 @@ fn Model.to_millisecond(self, time: Int) -> Text {
   }
 }
 
-// Whether a point in use is judged, and isn't just where the earlier ones would put it.
-fn Model.is_suspect(self, clock: ModelClock, point: (Int, Int)) -> Bool {
+// On a strict clock, a point is `ok` only if it's judged, and is just where the earlier ones would
+// put it.
+fn Model.status(self, clock: ModelClock, point: (Int, Int)) -> Text {
+  if clock.aside.has(point.0) { return "set_aside" }
+  if not clock.is_strict { return "ok" }
+
   in_use = clock.in_use()
-  previous = in_use.last_where(other => other.0 < point.0) else return false
+  previous = in_use.last_where(other => other.0 < point.0) else return "unjudged"
   baseline = in_use.last_where(other => {
     other.0 < previous.0 and ticks(previous) - ticks(other) >= clock.span * 1_000
-  }) else return false
+  }) else return "unjudged"
 
   expected = (ticks(point) - ticks(previous)) * (@nanos(previous) - @nanos(baseline))
     / (ticks(previous) - ticks(baseline))
-  clock.is_strict and @nanos(point) - @nanos(previous) != expected
+  if @nanos(point) - @nanos(previous) == expected { "ok" } else { "suspect" }
 }
 
 fn ticks(point: (Int, Int)) -> i128 { readings[point.0].0 * 1_000 + readings[point.0].1 }

@@ -89,6 +89,16 @@ type Status = ok | suspect | set_aside
 fn findings(point: Point, judged: Judged) -> (Status, Int?, i128?) {
   claim are_right(result.0, result.1, result.2, point, judged)
 
+  // With a tolerance, an `ok` point has a step within it, and the point before has a measured rate.
+  claim if result.0 is :ok and judged.max_step_us is some(limit) {
+    result.1 is some(nanos)
+      and limit * -1_000 <= nanos <= limit * 1_000
+      and any own in 1..judged.correlation.points.size {
+        judged.correlation.points[own] == point
+          and judged.correlation.drift_in_segment(own - 1) is not none
+      }
+  }
+
   clock = judged.correlation
 
   // A point that's in use begins its own segment, so any other is set aside.

@@ -37,14 +37,15 @@ class Reference:
             min(bisect.bisect_right(self.ticks, ticks - span * MODULUS), index) - 1
             for index, ticks in enumerate(self.ticks)
         ]
-        self.is_suspect = [
-            tolerance is not None
-            and index > 0
-            and self.baselines[index - 1] >= 0
-            and abs(self.step(*point)) > tolerance * 1000
-            for index, point in enumerate(in_use)
-        ]
-        self.suspects_so_far = list(itertools.accumulate(self.is_suspect))
+        self.statuses = [self.status(index, tolerance) for index in range(len(in_use))]
+        self.suspects_so_far = list(itertools.accumulate(int(status == "suspect") for status in self.statuses))
+
+    def status(self, index, tolerance):
+        if tolerance is None:
+            return "ok"
+        if index == 0 or self.baselines[index - 1] < 0:
+            return "unjudged"
+        return "suspect" if abs(self.step(*self.points[index])) > tolerance * 1000 else "ok"
 
     def rate(self, index):
         if self.baselines[index] < 0:
@@ -64,7 +65,7 @@ class Reference:
         step, status, drift = self.step(ticks, nanos), "set_aside", ""
         if not is_aside:
             index = bisect.bisect_left(self.ticks, ticks)
-            status = "suspect" if self.is_suspect[index] else "ok"
+            status = self.statuses[index]
             if self.baselines[index] >= 0:
                 drift = decimals(int(Fraction(*self.rate(index)) * MODULUS - SECOND), 3)
         step_s = "" if step is None else decimals(step, 9)
