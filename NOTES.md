@@ -32,6 +32,7 @@
 14. `digits` changes only the `utc` column of that one download: the rows, their order, their
     statuses and their points are the same as without it.
 15. Without `digits`, or with 9, a spreadsheet has each time to the nanosecond, with no rounding.
+16. On a clock with a tolerance, the report calls a point `ok` only if it was judged and passed.
 
 ## Other rules
 

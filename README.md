@@ -115,15 +115,17 @@ own. A tolerance never changes a time.
 **A clock's first points aren't judged.** A new clock's drift is unknown, so a point is judged only
 if the previous one in use has a measured rate. With a span of 0, that starts at the third point.
 With a longer one, it starts just after the first point that's a whole span from the clock's first.
-A bad point before then is `ok`, and so are its packets, so check those by hand.
+On a clock with a tolerance, a point in use before then is `unjudged`. Its packets are `ok` even if
+it's wrong, so check those points by hand. Lengthening the span, or setting early points aside, can
+make more points `unjudged`, including one that was `suspect`.
 
 `GET /clocks/:clock/points.csv` has a row for every stored point, in order of reading. This is a
 clock with a span of 0 and a tolerance of 50000, whose fourth point is an hour late:
 
 ```csv
 coarse,fine,utc,status,step_s,drift_ppm
-0,0,2026-03-01T00:00:00.000000000Z,ok,,
-86400,0,2026-03-02T00:00:01.728000000Z,ok,1.728000000,20.000
+0,0,2026-03-01T00:00:00.000000000Z,unjudged,,
+86400,0,2026-03-02T00:00:01.728000000Z,unjudged,1.728000000,20.000
 172800,0,2026-03-03T00:00:03.454000000Z,ok,-0.002000000,19.976
 259200,0,2026-03-04T01:00:05.184000000Z,suspect,3600.004000000,41686.689
 345600,0,2026-03-05T00:00:06.912000000Z,suspect,-7200.002000000,-41646.666
@@ -131,12 +133,12 @@ coarse,fine,utc,status,step_s,drift_ppm
 
 | Column | |
 |-|-|
-| `status` | `ok`, `suspect` or `set_aside` |
+| `status` | `ok` if it was judged and passed, or else `suspect`, `unjudged` or `set_aside`. With no tolerance, every point in use is `ok` |
 | `step_s` | The step, in seconds. It's empty if that packet would get no time |
 | `drift_ppm` | How much longer than a second a count lasts in the point's segment, in parts per million, rounded toward zero. It's empty if the rate isn't measured, or the point is set aside |
 
 **To choose a tolerance,** set the span first, and then read `step_s` over some days that you trust,
-leaving out the points that aren't judged. Take several times the largest step, but less than the
+leaving out the first points, which aren't judged. Take several times the largest step, but less than the
 smallest mistake that you need to catch: under 1 s finds a missing leap second. Above, an ordinary
 step is 2 ms, so 50 ms is plenty. A long gap between passes makes for a larger step.
 
@@ -150,13 +152,21 @@ so good ones can be suspect too, as the last is above.
 
 1. If its step is about a second, and a month has ended since the point before, check the leap
    second table first.
-2. Set it aside. If its whole pass is wrong, set all of the pass aside, since the later points of
-   that pass agree with the first, and can be `ok`.
-3. Download the report again. If the points after it are now `ok`, that was the one. Go on to the
-   next suspect, if there is one.
-4. If the next point is now suspect in its place, the fault may be earlier, in a point that wasn't
-   judged or that was just within the tolerance. Restore this one, and look at the `step_s` and
+2. Find the two points whose rate it was judged by: the previous point in use, and the latest one in
+   use that's at least the span before that. **If either is `unjudged`, the report can't tell
+   whether the suspect is wrong or that point is.** Before you set any aside, check them by hand, or
+   wait for another pass and see which of them it agrees with. Setting a good pass aside can leave
+   no suspect, and packets that are `ok` and further out than before.
+3. Otherwise, set the suspect aside. If its whole pass is wrong, set all of the pass aside, since
+   the later points of that pass agree with the first, and can be `ok`.
+4. Download the report again. If there are points after it, and they're now `ok`, that was the one.
+   Go on to the next suspect, if there is one.
+5. If the next point is now suspect in its place, the fault may be earlier, in a point that's
+   `unjudged` or that was just within the tolerance. Restore this one, and look at the `step_s` and
    `drift_ppm` of those before it.
+
+Above, the first suspect was judged by the points at 172800 and 86400, and the one at 86400 is
+`unjudged`. So check the times by hand, and once you know that 259200 is the wrong one:
 
 ```sh
 curl -s $api/clocks/$clock/points/set-aside -H "$analyst" \
@@ -259,8 +269,9 @@ upgrade of an older release's data.
   Turning those cells into CSV, and delivering it, are only tested.
 
 **A report of points:** it goes through each of the clock's stored points once, in order, and a
-point's status, step and drift are worked out as described above. That each row shows those values,
-and that every row is put in the file, are only tested.
+point's status, step and drift are worked out as described above. On a clock with a tolerance, a
+point is `ok` only if it was judged and passed. That each row shows those values, and that every row
+is put in the file, are only tested.
 
 **Both kinds of download:**
 - Before each batch is sent, a new check has found that the session hasn't ended.

@@ -17,6 +17,8 @@
 //   use, and see `sound_points.set_aside_is_as_deleted`.
 // - A tolerance changes a time, or a later point changes a status. A `Correlation` has no
 //   tolerance, and see `tolerance.later_points_change_no_status`.
+// - The report calls a point `ok` though the tolerance never judged it. The claims on
+//   `report.findings` refuse that.
 // - A range is set aside or restored in part. Each is one change, and `setting_aside.mark` claims
 //   to cover the whole range.
 // - Points in use contradict each other, or a point the leap second table, so that downloads fail.

@@ -225,8 +225,8 @@ test "packets after a point that's an hour wrong are suspect, and keep their tim
 
     expect report_lines(ann, clock) == [
       "coarse,fine,utc,status,step_s,drift_ppm",
-      "0,0,2026-03-01T00:00:00.000000000Z,ok,,",
-      "86400,0,2026-03-02T00:00:01.728000000Z,ok,1.728000000,20.000",
+      "0,0,2026-03-01T00:00:00.000000000Z,unjudged,,",
+      "86400,0,2026-03-02T00:00:01.728000000Z,unjudged,1.728000000,20.000",
       "172800,0,2026-03-03T00:00:03.454000000Z,ok,-0.002000000,19.976",
       "259200,0,2026-03-04T01:00:05.184000000Z,suspect,3600.004000000,41686.689",
       "345600,0,2026-03-05T00:00:06.912000000Z,suspect,-7200.002000000,-41646.666",

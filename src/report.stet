@@ -83,7 +83,7 @@ fn row_for(point: Point, judged: Judged) -> List<Text> {
   ["{point.reading.coarse}", "{point.reading.fine}", "{point.utc}", "{status}", step_s, drift_ppm]
 }
 
-type Status = ok | suspect | set_aside
+type Status = ok | suspect | unjudged | set_aside
 
 // A stored point's status, its step in nanoseconds, and its drift in parts per billion.
 fn findings(point: Point, judged: Judged) -> (Status, Int?, i128?) {
@@ -105,9 +105,16 @@ fn findings(point: Point, judged: Judged) -> (Status, Int?, i128?) {
   index = clock.find_segment(point.reading) else return (:set_aside, none, none)
   if clock.points[index] != point { return (:set_aside, clock.step_from(index, point), none) }
 
-  is_suspect = tolerance.is_suspect_point(clock, judged.max_step_us, index)
+  status: Status = if tolerance.is_suspect_point(clock, judged.max_step_us, index) {
+    :suspect
+  } else if judged.max_step_us is none or tolerance.can_judge(clock, index) {
+    :ok
+  } else {
+    :unjudged
+  }
+
   step = if index == 0 { none } else { clock.step_from(index - 1, point) }
-  (if is_suspect { :suspect } else { :ok }, step, clock.drift_ppb(index))
+  (status, step, clock.drift_ppb(index))
 }
 
 // What a point's findings have to be. This doesn't run.
@@ -116,7 +123,9 @@ spec fn are_right(status: Status, step: Int?, drift: i128?, point: Point, judged
   own = clock.points.find_last_where(other => not point.reading.is_before(other.reading))
   if own is some(index) and clock.points[index] == point {
     is_suspect = tolerance.is_out_of_tolerance(clock, judged.max_step_us, index)
-    status == (if is_suspect { :suspect } else { :ok })
+    is_unjudged =
+      judged.max_step_us is not none and (index == 0 or clock.baseline_of(index - 1) is none)
+    status == (if is_unjudged { :unjudged } else if is_suspect { :suspect } else { :ok })
       and (if index == 0 { step is none } else { step == clock.step_in_segment(index - 1, point) })
       and drift == clock.drift_in_segment(index)
   } else {

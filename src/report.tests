@@ -16,10 +16,10 @@ fn cells(shown: Point, in_use: [Point], modulus: Modulus = 1_000) -> Text {
 
 test "a drift is rounded toward zero, and has a sign only if it's still below zero" {
   (time, expected) = each(
-    ("00:00:09.999999991", "ok,-0.000000009,0.000"),
-    ("00:00:09.99999999", "ok,-0.000000010,-0.001"),
-    ("00:00:09.999999981", "ok,-0.000000019,-0.001"),
-    ("00:00:10.000000019", "ok,0.000000019,0.001"),
+    ("00:00:09.999999991", "unjudged,-0.000000009,0.000"),
+    ("00:00:09.99999999", "unjudged,-0.000000010,-0.001"),
+    ("00:00:09.999999981", "unjudged,-0.000000019,-0.001"),
+    ("00:00:10.000000019", "unjudged,0.000000019,0.001"),
   )
 
   points = [point(0, 0, "2026-03-01T00:00:00Z"), point(10, 0, "2026-03-01T{time}Z")]
@@ -30,7 +30,7 @@ test "a point has no step if no point in use is before it" {
   first = point(5, 0, "2026-03-01T00:00:00Z")
   expect cells(first, []) == "set_aside,,"
   expect cells(first, [point(5, 1, "2020-01-01T00:00:00Z")]) == "set_aside,,"
-  expect cells(first, [first]) == "ok,,"
+  expect cells(first, [first]) == "unjudged,,"
 }
 
 test "the wildest drift is written whole, and the points after it have no step" {
@@ -41,7 +41,7 @@ test "the wildest drift is written whole, and the points after it have no step" 
   ]
 
   expect cells(points[1], points, 1 << 32)
-    == "ok,7195046398.000000000,30902488972612599807000000.000"
+    == "unjudged,7195046398.000000000,30902488972612599807000000.000"
   expect cells(points[2], points, 1 << 32) == "suspect,,4294967295000000.000"
   expect cells(points[2], points[..2], 1 << 32) == "set_aside,,"
 }

@@ -47,14 +47,19 @@ pub fn Judged.new(take correlation: Correlation, max_step_us: u32?) -> Judged {
   Judged { correlation, max_step_us, suspect_segments }
 }
 
+// Until a rate has been measured, a step is mostly the clock's own drift, so it isn't judged.
+pub fn can_judge(clock: Correlation, index: Int) -> Bool {
+  require 0 <= index < clock.points.size
+
+  index > 0 and clock.find_baseline(index - 1) is not none
+}
+
 pub fn is_suspect_point(clock: Correlation, max_step_us: u32?, index: Int) -> Bool {
   require 0 <= index < clock.points.size
   claim result == is_out_of_tolerance(clock, max_step_us, index)
 
   limit = max_step_us else return false
-
-  // Until a rate has been measured, a step is mostly the clock's own drift.
-  if index == 0 or clock.find_baseline(index - 1) is none { return false }
+  if not can_judge(clock, index) { return false }
 
   step = clock.step_from(index - 1, clock.points[index]) else return true
   step.abs() > Int(limit) * microsecond
