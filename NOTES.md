@@ -2,10 +2,7 @@
 
 ## Open questions about the spec
 
-- May `digits` round a packet out of a leap second? Rounding to the nearest would make
-  23:59:60.9996 read 00:00:00.000 of the next day, which SPEC.md and rule 3 forbid. The rule is
-  kept, so that time is rounded down, to 23:59:60.999, and is early by less than one in its last
-  decimal.
+None.
 
 ## Rules that must always hold
 
