@@ -2,7 +2,8 @@
 """Backs up a server by README.md's steps while a station is sending files, and restores that into
 an empty folder. The commands are read from README.md, so they're tried just as they're shown.
 """
-import contextlib, copy, hashlib, http.client, itertools, json, re, struct, subprocess, textwrap, time
+import contextlib, copy, hashlib, http.client, itertools, json, os, random, re, signal, struct
+import subprocess, textwrap, time
 from concurrent.futures import ThreadPoolExecutor
 from pathlib import Path
 
@@ -55,12 +56,15 @@ def sheet_hash(upload):
     return hashlib.sha256(sheet.encode()).digest()
 
 
-def check():
+def check(stop, delay):
     accepted = []
-    with ThreadPoolExecutor(2) as pool, serving("live"):
+    with ThreadPoolExecutor(2) as pool, serving("live") as server:
         senders = [pool.submit(keep_sending, accepted) for _ in range(2)]
         while len(accepted) < 6 and not any(sender.done() for sender in senders):
             time.sleep(0.01)
+        time.sleep(delay)
+        server.send_signal(stop)
+        server.wait()
 
     assert len(accepted) >= 6, [sender.exception() for sender in senders]
     backup = Path("live", run(BACK_UP, "live").strip()).resolve()
@@ -70,6 +74,7 @@ def check():
     folder = Path(f"restored-{len(sheets)}")
     folder.mkdir()
     run(f"backup={backup}\n{RESTORE}", folder)
+    assert not any(path.is_symlink() for path in folder.rglob("*")), "it still needs the old disk"
     with serving(folder, DATA_THERE="1"):
         assert {upload: sheet_hash(upload) for upload in sheets} == sheets
         sheet_hash(send_file())
@@ -85,5 +90,16 @@ with serving("live"):
     station = copy.copy(ann)
     station.headers = {"authorization": "Bearer " + json.loads(made)["key"]}
 
-sheets = {}
-check()
+# However and whenever the server stopped, the backup has every file that it had accepted.
+sheets, rng = {}, random.Random(1)
+for stop in [signal.SIGTERM, signal.SIGINT, signal.SIGKILL]:
+    check(stop, rng.random() / 10)
+
+# package.stet lets an operator move the packets to another disk, and leave a link.
+os.environ["MORE_DATA"] = str(Path("live/data/store").rename("other-disk").resolve())
+Path("live/data/store").symlink_to(os.environ["MORE_DATA"])
+check(signal.SIGTERM, 0)
+
+# A restore never mixes its files with those of other data.
+assert subprocess.run(["sh", "-c", f"backup=../other-disk\n{RESTORE}"], cwd="live").returncode != 0
+assert not Path("live/data/begun").exists()
