@@ -9,8 +9,9 @@ stored correlation points and a leap second table, and exports the packets as CS
     tmp/main
 
 It listens on 127.0.0.1:8080 and keeps its data in data/. `HOST`, `PORT` and `DATA` change those,
-and `HOSTS` lists the public names that it answers to. **Back up data/ before an upgrade,** since a
-release from before points could be set aside won't open data that this one has written.
+and `HOSTS` lists the public names that it answers to. **Back up before an upgrade,** by the steps
+below, since a release from before points could be set aside won't open data that this one has
+written.
 
 **Set `JOIN_CODE` before others can reach the server.** Without it anyone may make an account, and a
 few accounts can fill the disk. With it, `POST /join` gets 403 unless its `code` is exactly the
@@ -46,6 +47,39 @@ packet,apid,sequence,coarse,fine,status,utc,point_coarse,point_fine,point_utc
 2,100,1,102,1000,invalid,,,,
 3,100,2,103,0,ok,2017-01-01T00:00:00.000000000Z,100,0,2016-12-31T23:59:58.000000000Z
 ```
+
+## Backing up and restoring
+
+**A copy from a running server is unsafe.** It may be refused as damaged, even if `cp` reported
+nothing. Run these commands in the folder that holds data/. If you set `DATA`, use that in its place.
+
+**To back up:**
+
+1. Stop the server, with Ctrl-C or `kill`, and wait until its process has exited. An upload that's
+   still running after about 8 s is cut off, and the station has to send it again.
+2. Copy the data. This prints the backup's name once it's whole, and a folder that ends in `.part`
+   isn't a backup.
+
+   ```sh
+   backup=backup-$(date -u +%Y%m%dT%H%M%SZ)
+   cp -aL data "$backup.part" && sync && mv "$backup.part" "$backup" && echo "$backup"
+   ```
+3. Start the server again, and copy the backup to another machine. Keep it as private as data/.
+
+**To restore:**
+
+1. Stop the server as above, and move any data/ out of the way, as by `mv data data-before-restore`.
+2. Set `backup` to the backup's path, and copy it in. This refuses unless data/ is empty or missing.
+
+   ```sh
+   mkdir -p data && rmdir data && cp -a "${backup:?}" data
+   ```
+3. Start the server, as by `DATA_THERE=1 tmp/main`, which won't start if it finds no data.
+
+All that was saved after the backup is lost, so have the stations send it again. **Passwords,
+sessions and keys go back too,** so change again any password that was changed since, and revoke
+again any key. To try a backup, restore it in another folder, start a server there on another
+`PORT`, and download a spreadsheet.
 
 ## How a packet gets its time
 
@@ -322,6 +356,8 @@ A change that breaks one of these saves nothing:
   packets that's under way.
 - That a clock which was stored before there were spans shows 0 and no tolerance, and keeps its
   points in use and its times (test/upgrade.py).
+- That the commands above back up and restore every accepted upload, and a key, if the server was
+  stopped or killed as files arrived (test/backup.py).
 - The 27 past leap seconds, each of which is compared with the IERS's list.
 - That no reply tells anyone else of an analyst's clock, point, upload, key or edit to their table,
   even if they save the same things themselves. How long a reply takes isn't compared.

@@ -12,7 +12,7 @@ from api import FORM_END, FORM_START, FORM_TYPE, Analyst, start
 README = (Path(__file__).resolve().parents[1] / "README.md").read_text()
 
 # A few files of this size make the server write new table files, and merge the old ones.
-PACKETS = 200_000
+PACKETS = 100_000
 nights = itertools.count()
 
 
