@@ -1198,6 +1198,32 @@ test "a request that began before the password changed gets nothing once its bod
   })
 }
 
+// Opens a connection, and sends all of a request but its two-byte body.
+fn hold_request(connection: Str, token: Str, method: Str, path: Str) {
+  head = "{method} {path} HTTP/1.1\r\nhost: localhost\r\nauthorization: Bearer {token}\r\n"
+  _ = write(connection, "{head}content-type: application/json\r\ncontent-length: 2\r\n\r\n", 0s)
+}
+
+fn finish_request(connection: Str) -> Reply { write(connection, "\{}", 100ms)[0] }
+
+test "a list whose last byte comes a second after the password changed is refused" with scenarios {
+  with_server(() => {
+    ann = sign_up("ann")
+    (clock, token) = (add_clock(ann), try_to_log_in("ann", "ann password").text_at("token"))
+    lists: List<Text> = ["/clocks", "{clock}/points", "{clock}/uploads", "/leap-seconds", "/keys"]
+    for path in lists { hold_request(path, token, "GET", path) }
+
+    renewed = as_user("ann").with_login(change_password(ann, "ann password", "a fresh password"))
+    expect renewed.patch(clock, `{"name":"lander"}`).status() == 200
+    wait(1s)
+    for path in lists {
+      refused = finish_request(path)
+      expect refused.status() == 401 and not refused.contains("lander")
+      expect renewed.get(path).status() == 200
+    }
+  })
+}
+
 test "a download that's waiting for its turn gets nothing once the password has changed"
     with scenarios {
   with_server(() => {
