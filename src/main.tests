@@ -1224,6 +1224,74 @@ test "a list whose last byte comes a second after the password changed is refuse
   })
 }
 
+// This finds each route by itself. Even a 404 would tell the thief of a deletion.
+test "no route tells an earlier session of anything that's saved after the password changed"
+    with scenarios {
+  with_server(() => {
+    ann = sign_up("ann")
+    (clock, token) = (add_clock(ann), try_to_log_in("ann", "ann password").text_at("token"))
+    id = upload(ann, clock, packet_file([(1, 0)])).text_at("id")
+    routes = scenarios.served_routes().filter(route => route.1 != "/healthz")
+    for (method, pattern) in routes {
+      path = pattern.replace("/clocks/:clock", clock).replace(":id", id)
+      for when in ["before", "after"] {
+        hold_request("{method} {pattern} {when}", token, method, path)
+      }
+    }
+
+    renewed = as_user("ann").with_login(change_password(ann, "ann password", "a fresh password"))
+    earlier = routes.map(((method, pattern)) => finish_request("{method} {pattern} before"))
+    expect renewed.delete("{clock}/uploads/{id}").status() == 204
+    expect renewed.delete(clock).status() == 204
+
+    for i, (method, pattern) in routes {
+      reply = finish_request("{method} {pattern} after")
+      expect (pattern, reply.body) == (pattern, earlier[i].body)
+
+      // A write may be refused for its body first.
+      expect if method == "GET" { reply.status() == 401 } else { 400 <= reply.status() < 500 }
+    }
+  })
+}
+
+test "a list that races a change of password has nothing that was saved after it" with scenarios {
+  with_server(() => {
+    (ann, thief) = (sign_up("ann"), log_in("ann"))
+    clock = add_clock(ann)
+    replies = simulate(only: [], () => tasks.map_index(2, i => {
+      if i == 0 { return thief.get("/clocks") }
+      changed = change_password(ann, "ann password", "a fresh password")
+      as_user("ann").with_login(changed).patch(clock, `{"name":"lander"}`)
+    }))
+
+    expect replies[0].status() == 401 or replies[0].text_at("clocks.0.name") == "ann probe"
+    expect replies[1].status() == 200
+  })
+}
+
+test "an upload that's waiting for its turn isn't told of a deletion after the password changed"
+    with scenarios {
+  with_server(() => {
+    ann = sign_up("ann")
+    clock = add_clock(ann)
+    thief = if each(false, true) { log_in("ann") } else { add_station(ann).0 }
+    statuses = tasks.map_index(10, i => {
+      file = packet_file([(i, 0)])
+      if i < 8 {
+        return upload(thief.with_slow_body(10s), clock, file).status()
+      }
+
+      wait(1s)
+      if i == 8 { return upload(thief, clock, file).status() }
+      wait(1s)
+      changed = change_password(ann, "ann password", "a fresh password")
+      as_user("ann").with_login(changed).delete(clock).status()
+    })
+
+    expect statuses == List.filled(9, 401) + [204]
+  })
+}
+
 test "a download that's waiting for its turn gets nothing once the password has changed"
     with scenarios {
   with_server(() => {
