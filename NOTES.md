@@ -30,6 +30,7 @@ None.
     statuses and their points are the same as without it.
 15. Without `digits`, or with 9, a spreadsheet has each time to the nanosecond, with no rounding.
 16. On a clock with a tolerance, the report calls a point `ok` only if it was judged and passed.
+17. Once a password is changed, no earlier session is told anything that was saved afterward.
 
 ## Other rules
 
@@ -88,4 +89,6 @@ None.
 - A change of password gets 403 if `password` is wrong or missing, and 400 if joining would refuse
   `new_password`, as it does the analyst's own name. Neither changes anything. Repeated wrong
   passwords are slowed down, as at login.
+- A read whose session ends before it's answered gets 401, even if what it asks for is gone. Any
+  request but an upload gets 503 instead if its body was over about three seconds late.
 - A new password may be the same as the old one, and still ends every session and key.

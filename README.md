@@ -366,8 +366,8 @@ A change that breaks one of these saves nothing:
 - Reading the code from `JOIN_CODE` and from a request, that a wrong one gets the same 403 whether
   or not the name is taken, and that the code is in no reply, log or file.
 - That a change of password ends the old password and all of that analyst's sessions and keys, and
-  nobody else's, even across a crash or in a race with a login, a new key or a transfer. A read that
-  had already begun can still be answered, unless it's a download or its body is over about three
-  seconds late.
+  nobody else's, even across a crash or in a race with a login, a new key or a transfer.
+- That an earlier session is told nothing that was saved after the change, even if its request had
+  already begun. Every route is tried with a body that's held back.
 - That a new password is refused where joining would refuse it.
 - What an API key may do, and surviving crashes and races.

@@ -45,7 +45,7 @@ fn view(id: Str, clock: OnboardClock) -> ClockView {
 data ClockList is Json { clocks: List<ClockView> }
 
 fn list(caller: SignedIn<Text>, request: Request) -> ClockList {
-  database.read(request, state => {
+  access.read(caller, request, state => {
     viewer = access.viewer_for(caller)
     rows = state.clocks.all().under(viewer.analyst())
     ClockList { clocks: rows.map(row => view(row.key().1, viewer.open(row.value()))) }

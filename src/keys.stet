@@ -5,6 +5,7 @@ import server/api_keys
 import server/http { Request, Response, SignedIn }
 import server/members
 import server/verbs { Verbs }
+import ./access
 import ./state { database }
 
 // Routes in such a group accept a key as well as a session. Every other route refuses keys.
@@ -18,9 +19,7 @@ pub fn add_routes(edit router: http.Router<Text>) {
 
 data KeyList is Json { keys: List<api_keys.Key> }
 
-fn list(caller: SignedIn<Text>) -> KeyList {
-  KeyList { keys: api_keys.list(database.members(), :member(caller.id)) }
-}
+fn list(caller: SignedIn<Text>) -> KeyList { KeyList { keys: access.keys(caller) } }
 
 // This needs the password, so that a stolen session can't make a key. The key is added to the
 // response as "key", and that's the only time it's shown.

@@ -20,7 +20,7 @@ pub fn add_routes(edit router: http.Router<Text>) {
 data DateList is Json { dates: List<time.Date> }
 
 fn list(caller: SignedIn<Text>, request: Request) -> DateList {
-  database.read(request, state => {
+  access.read(caller, request, state => {
     days = access.leap_table(state, access.viewer_for(caller)).days
     DateList { dates: days.map(day => utc.date_of(day)) }
   })

@@ -32,8 +32,9 @@
 // - A stranger makes an account while JOIN_CODE is set. The claims below, on `accounts.join` and on
 //   `joining.Policy.admits` refuse that.
 // - A thief keeps their access after the password is changed. `members.new_password` ends every
-//   session and key, and the store checks the caller again inside each change. A download checks
-//   before each batch, as the claims on each `send_rows` say.
+//   session and key, and the store checks the caller again inside each change. `access.read`
+//   checks after each read, and package.stet leaves a route no other way to read the tables. A
+//   download also checks before each batch, as the claims on each `send_rows` say.
 
 import cores
 import settings

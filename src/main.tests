@@ -1206,6 +1206,11 @@ fn hold_request(connection: Str, token: Str, method: Str, path: Str) {
 
 fn finish_request(connection: Str) -> Reply { write(connection, "\{}", 100ms)[0] }
 
+// These go together, since the library itself refuses a body that's some three seconds late.
+fn finish_all(routes: [(Text, Text)], when: Str) -> List<Reply> {
+  tasks.map_index(routes.size, i => finish_request("{routes[i].0} {routes[i].1} {when}"))
+}
+
 test "a list whose last byte comes a second after the password changed is refused" with scenarios {
   with_server(() => {
     ann = sign_up("ann")
@@ -1240,12 +1245,12 @@ test "no route tells an earlier session of anything that's saved after the passw
     }
 
     renewed = as_user("ann").with_login(change_password(ann, "ann password", "a fresh password"))
-    earlier = routes.map(((method, pattern)) => finish_request("{method} {pattern} before"))
+    earlier = finish_all(routes, "before")
     expect renewed.delete("{clock}/uploads/{id}").status() == 204
     expect renewed.delete(clock).status() == 204
 
-    for i, (method, pattern) in routes {
-      reply = finish_request("{method} {pattern} after")
+    for i, reply in finish_all(routes, "after") {
+      (method, pattern) = routes[i]
       expect (pattern, reply.body) == (pattern, earlier[i].body)
 
       // A write may be refused for its body first.

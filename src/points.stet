@@ -25,7 +25,7 @@ data PointList { points: List<PointView>, next: Text? }
 PointList is Json { writes_null = true }
 
 fn list(caller: SignedIn<Text>, request: Request, clock: Str, wanted: Wanted) -> PointList {
-  database.read(request, state => {
+  access.read(caller, request, state => {
     viewer = access.viewer_for(caller)
     (clock_key, _) = access.clock(state, viewer, clock)
     page = state.points.all().under(clock_key).page(wanted.from, wanted.limit, (key, stored) => {

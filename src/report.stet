@@ -32,7 +32,7 @@ fn download(caller: SignedIn<Text>, edit out: http.Stream, request: Request, clo
   }
 
   viewer = access.viewer_for(caller)
-  (points, judged) = database.read(request, state => {
+  (points, judged) = access.read(caller, request, state => {
     (access.all_points(state, viewer, clock), access.judged(state, viewer, clock))
   })
 

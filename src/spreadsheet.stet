@@ -3,7 +3,7 @@ import csv
 import server/http { Request, SignedIn }
 import server/sheets
 import server/verbs { Verbs }
-import ./access { Viewer }
+import ./access
 import ./correlation { Point }
 import ./packets { Packet }
 import ./state { batch_size, database, Upload, UploadKey }
@@ -58,7 +58,7 @@ fn download(
   }
 
   viewer = access.viewer_for(caller)
-  ((key, upload), judged) = database.read(request, state => {
+  ((key, upload), judged) = access.read(caller, request, state => {
     (access.upload(state, viewer, clock, id), access.judged(state, viewer, clock))
   })
 
@@ -70,7 +70,7 @@ fn download(
     claim if succeeds { send_rows returned _ }
 
     sheet.write_row(headings)
-    send_rows(edit to, edit sheet, request, viewer, key, upload, judged, digits)
+    send_rows(edit to, edit sheet, caller, request, key, upload, judged, digits)
   })
 }
 
@@ -79,8 +79,8 @@ fn download(
 fn send_rows(
   edit to: http.BodyWriter,
   edit sheet: csv.Writer,
+  caller: SignedIn<Text>,
   request: Request,
-  viewer: Viewer,
   key: UploadKey,
   upload: Upload,
   judged: Judged,
@@ -112,14 +112,16 @@ fn send_rows(
       and http.BodyWriter.add never failed
   }
 
+  viewer = access.viewer_for(caller)
   for first in 0..upload.packet_count by batch_size {
     invariant first == write_rows.calls.size * batch_size
       and first < upload.packet_count + batch_size
     invariant http.BodyWriter.still_signed_in.calls.size == write_rows.calls.size
+    invariant csv.Writer.take_text.calls.size == http.BodyWriter.add.calls.size
 
     // If the upload is deleted meanwhile, this breaks off the response, and the client can tell.
-    batch =
-      database.read(request, state => access.batch(state, viewer, (key.0, key.1, key.2, first)))
+    batch_key = (key.0, key.1, key.2, first)
+    batch = access.read(caller, request, state => access.batch(state, viewer, batch_key))
 
     transfers.check_session(edit to)
     write_rows(edit sheet, first, batch, judged, digits)

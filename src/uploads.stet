@@ -55,7 +55,7 @@ UploadList is Json { writes_null = true }
 
 // The newest come first.
 fn list(caller: SignedIn<Text>, request: Request, clock: Str, wanted: Wanted) -> UploadList {
-  database.read(request, state => {
+  access.read(caller, request, state => {
     viewer = access.viewer_for(caller)
     (clock_key, _) = access.clock(state, viewer, clock)
     rows = state.uploads.all().under(clock_key).reversed()
@@ -87,11 +87,15 @@ fn receive(caller: SignedIn<Text>, edit out: http.Stream, request: Request, cloc
   claim before save(_, _, id, saved) { id == clock and read_file returned saved }
 
   // The station is told that its file was accepted only once that's on disk.
-  claim before http.Stream.send(_, _) { saved_state.Database.change returned _ and save returned _ }
+  claim before http.Stream.send(_, _) { save returned _ }
+  claim before http.Stream.send(_, _) { last saved_state.Database.change returned _ }
 
-  // A clock's format is never edited, so it still holds when the file is saved.
-  (_, onboard) =
-    database.read(request, state => access.clock(state, access.viewer_for(caller), clock))
+  // A clock's format is never edited, so it still holds when the file is saved. It's read in a
+  // change, which edits nothing, since only a change can check that a station's key hasn't ended.
+  (_, onboard) = database.change(rules.caller(caller), (state, tx) => {
+    access.clock(state, access.writer_for(tx), clock)
+  })
+
   file = read_file(request, edit out, onboard.format.fine_bytes) catch BadFile(why) {
     fail refusal(why)
   }
