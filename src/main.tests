@@ -12,8 +12,8 @@ import ./model { Model, Step }
 import ./steps {
   add_clock, add_clock_with_tolerance, add_finer_clock, add_point, add_station, change_password,
   try_to_log_in, log_in, packet_file, point_statuses, post_clock_with_span, post_range,
-  report_lines, restore, send_form, set_aside, set_aside_flags, sheet_path, sign_up,
-  statuses_and_times, upload,
+  report_lines, restore, form_part, send_form, send_parts, set_aside, set_aside_flags, sheet_path,
+  sign_up, statuses_and_times, upload,
 }
 
 fn with_server(scenario: fn()) { scenarios.run(main, scenario) }
@@ -621,6 +621,42 @@ test "a form's text fields are ignored, whatever bytes they hold" with scenarios
 
     sender = ann.with_header("content-type", "multipart/form-data; boundary=cut")
     expect sender.call_with_bytes("POST", "{add_clock(ann)}/uploads", body).status() == 201
+  })
+}
+
+fn one_packet_part() -> List<u8> {
+  form_part("file", `; filename="a.bin"`, packet_file([(1, 0)]))
+}
+
+test "a second part named file gets the form refused, unless it's empty" with scenarios {
+  with_server(() => {
+    ann = sign_up("ann")
+    (clock, file) = (add_clock(ann), one_packet_part())
+    unnamed = form_part("file", `; filename=""`, packet_file([(2, 0), (3, 0)]))
+    expect send_parts(ann, clock, file + unnamed).status() == 413
+    expect send_parts(ann, clock, unnamed + file).status() == 413
+    expect ann.get("{clock}/uploads").int_at("uploads.size") == 0
+
+    saved = send_parts(ann, clock, file + form_part("file", `; filename=""`, []))
+    expect saved.status() == 201 and saved.int_at("packets") == 1
+  })
+}
+
+test "a form is accepted beside a modest text field, and refused in plain words beside a huge one"
+    with scenarios {
+  with_server(() => {
+    ann = sign_up("ann")
+    latin_1 = "\r\nContent-Type: text/plain; charset=iso-8859-1"
+    for field in [
+      form_part("station", "", "a".repeat(65_536)),
+      form_part("station", latin_1, concat(["Troms", [0xf8]])),
+    ] {
+      expect send_parts(ann, add_clock(ann), one_packet_part() + field).status() == 201
+    }
+
+    huge = form_part("station", "", "a".repeat(2 << 20))
+    refused = send_parts(ann, add_clock(ann), one_packet_part() + huge)
+    expect refused.status() == 413 and not refused.contains("Reader.max_total_field_bytes")
   })
 }
 
