@@ -660,6 +660,79 @@ test "a form is accepted beside a modest text field, and refused in plain words 
   })
 }
 
+test "beside any other part, a file is refused just if that's a file or has content under its name"
+    with scenarios {
+  own_name = each("file", "night")
+  with_server(() => {
+    ann = sign_up("ann")
+    file = form_part(own_name, `; filename="a.bin"`, packet_file([(1, 0)]))
+    for name in ["file", "night"] {
+      for more in ["", `; filename=""`, `; filename="b.bin"`] {
+        for content in [[], packet_file([(2, 0), (3, 0)])] {
+          other = form_part(name, more, content)
+          is_refused = more.contains("b.bin") or (name == own_name and not content.is_empty())
+          for parts in [file + other, other + file, form_part(name, "", []) + file + other] {
+            clock = add_clock(ann)
+            expect send_parts(ann, clock, parts).status() == if is_refused { 413 } else { 201 }
+            expect ann.get("{clock}/uploads").contains(`"packets":1}`) == not is_refused
+          }
+        }
+      }
+    }
+  })
+}
+
+type FormLimit =
+  | field_bytes
+  | parts
+  | header_bytes
+  | preamble
+  | charset
+  | ascii_charset
+  | form_charset
+
+// What to send before a file, so that the form just meets a limit, or is just over it.
+fn parts_at(limit: FormLimit, is_over: Bool) -> List<u8> {
+  excess = if is_over { 1 } else { 0 }
+  label = "\r\nContent-Type: text/plain; charset="
+  match limit {
+    :field_bytes => form_part("a", "", "x") + form_part("b", "", "x".repeat((1 << 20) - 3 + excess))
+    :parts => List.filled(999 + excess, form_part("a", "", "x")).flat_map(part => part)
+    :header_bytes => form_part(
+      "a".repeat(8_192 - `Content-Disposition: form-data; name=""`.size + excess),
+      "",
+      "x",
+    )
+    :preamble => concat(["x".repeat(8_192 + excess), "\r\n"])
+    :charset => form_part("station", label + if is_over { "utf-16" } else { "utf-8" }, "Tromsø")
+    :ascii_charset =>
+      form_part("station", label + "windows-1252", if is_over { "Tromsø" } else { "Tromso" })
+    :form_charset => form_part("_charset_", "", if is_over { "windows-1252" } else { "utf-8" })
+  }
+}
+
+test "a form is accepted at each limit in README.md, and past it the message says what to mend"
+    with scenarios {
+  (limit, status, words): (FormLimit, Int, Str) = each(
+    (:field_bytes, 413, "over 1 MiB"),
+    (:parts, 413, "over 1000 parts"),
+    (:header_bytes, 413, "over 8 KiB"),
+    (:preamble, 413, "first 8 KiB"),
+    (:charset, 400, "Use UTF-8"),
+    (:ascii_charset, 400, "Use UTF-8"),
+    (:form_charset, 400, "Use UTF-8"),
+  )
+
+  with_server(() => {
+    ann = sign_up("ann")
+    clock = add_clock(ann)
+    refused = send_parts(ann, clock, parts_at(limit, true) + one_packet_part())
+    expect refused.status() == status
+    expect refused.text_at("message").contains(words) and not refused.contains("Reader")
+    expect send_parts(ann, clock, parts_at(limit, false) + one_packet_part()).status() == 201
+  })
+}
+
 test "a night across a leap second is converted, in the file's order, after a crash"
     with scenarios {
   with_server(() => {

@@ -124,6 +124,15 @@ fn read_file(request: Request, edit out: http.Stream, fine_bytes: FineBytes) -> 
     last packets.Reader.finish returned found and result.packets == found
   }
 
+  // Nothing that was sent under the file's own field name is dropped.
+  claim if succeeds {
+    last multipart.Reader.next_file returned some(own)
+      and last multipart.Reader.finish_as_bytes returned others
+      and every (field_name, content) in others {
+        field_name != own.field_name or content.size == 0
+      }
+  }
+
   // The hash is of the whole file, so that one night is never taken for a repeat of another.
   claim if succeeds {
     last packets.Reader.finish(finished) returned _
