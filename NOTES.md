@@ -71,7 +71,11 @@ None.
 - Deleting a clock deletes its points, and is refused while it has uploads.
 - A file that's empty, ends inside a packet, or has a packet whose version isn't 0, is refused
   whole. The message gives the byte offset of a bad packet.
-- An upload's text fields are ignored.
+- An upload's text fields aren't saved, but they can get the form refused, as README.md says. A part
+  with `filename=""` counts as a text field, so its content is dropped if it's under another field
+  name than the file's.
+- A form that's malformed, or has a text field in an encoding that's refused, gets 400, even if that
+  field is under the file's own name.
 - Only each packet's APID, sequence count and counters are kept, and not its payload. A packet that
   a file repeats gets a row each time.
 - Two files are the same if their SHA-256 is, within one clock. The first one's name is kept, and a

@@ -227,13 +227,26 @@ Bodies are JSON, apart from an upload's. An API key works only on the two routes
 | `POST /clocks/:clock/points/set-aside`, `/restore` | `{from, to}`, each a `{coarse, fine}`, with both ends included. Returns the number `changed`. A restore gets 409, and changes nothing, if the points in use would no longer advance in UTC |
 | `GET /clocks/:clock/points.csv` | The report of every point's status, step and drift |
 | `DELETE /clocks/:clock/points/:coarse/:fine` | To correct a point, delete it and add it again |
-| `GET`, `POST` (*key*) `/clocks/:clock/uploads` | A multipart form with one file, of up to 4 GiB and 1,000,000 packets |
+| `GET`, `POST` (*key*) `/clocks/:clock/uploads` | A multipart form with one file, of up to 4 GiB and 1,000,000 packets. The form's own limits are below |
 | `DELETE /clocks/:clock/uploads/:id` | |
 | `GET /clocks/:clock/uploads/:id/packets.csv` | The spreadsheet, in the file's order. Optionally `?digits=`, a whole number from 1 to 9. Any other value gets 400 |
 | `GET /healthz` | |
 
 Points and uploads are listed in pages: pass `limit` (up to 1,000), and a reply's `next` as `from`.
 Sending the same point, leap second or file again gets 200 in place of 201, and saves nothing.
+
+An upload's form may have text fields beside its file. They aren't saved, but the whole form is
+refused, and nothing is saved, if it has any of these:
+
+| In the form | Status |
+|-|-|
+| A second file, or any further part that has content and the file's own field name | 413 |
+| Over 1 MiB (1,048,576 bytes) of text fields, counting all of their names and values | 413 |
+| Over 1,000 parts, counting the file | 413 |
+| Over 8 KiB of headers in one part, or of text before the first part | 413 |
+| A text field that's labelled with a charset other than utf-8, iso-8859-1 or us-ascii. One that extends ASCII, such as windows-1252, is accepted if the text is all ASCII | 400 |
+| A charset other than those three in the form's own content type | 400 |
+| A `_charset_` field that isn't the form's charset, which is utf-8 by default, with the same exception for ASCII text | 400 |
 
 If a password is stolen, change it, and then make new keys for the stations. **There's no reset for
 a lost password,** or for one that a thief changed first, and an account can't be disabled or
@@ -278,6 +291,7 @@ tested, and so is the number `changed`.
 - However a file is cut into chunks, the reader accepts it exactly when it's 1 to 1,000,000 whole
   packets of version 0. Each packet comes out once, in order, with the APID, sequence count and
   counters that its bytes hold.
+- A form is accepted only if none of its text fields has both content and the file's field name.
 - When an upload is saved, it has just those packets, each at its position in the file.
 - A file's hash is the SHA-256 of all of its bytes. The sender is told that it's accepted only once
   their clock has a saved upload with that hash.
@@ -343,7 +357,7 @@ A change that breaks one of these saves nothing:
   was sent. That includes reading times from text.
 - That a deletion removes nothing else of the analyst's own, and that lists are complete and in
   order. Generated runs of requests are compared with a plain model (src/model.tests).
-- Taking a file out of its multipart form, and the offset that a refusal gives.
+- Taking a file out of its multipart form, the limits on the form, and what a refusal says.
 - The spreadsheet's headings, and the CSV that reaches the client. test/largest.py checks a million
   rows against a reference in Python, with a span of 0, of four hours and of the most allowed, each
   with nine decimals and with fewer. slow/limits.sh does so with a file of nearly 4 GiB and 100,000

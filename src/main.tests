@@ -695,6 +695,7 @@ type FormLimit =
 fn parts_at(limit: FormLimit, is_over: Bool) -> List<u8> {
   excess = if is_over { 1 } else { 0 }
   label = "\r\nContent-Type: text/plain; charset="
+  place = if is_over { "Tromsø" } else { "Tromso" }
   match limit {
     :field_bytes => form_part("a", "", "x") + form_part("b", "", "x".repeat((1 << 20) - 3 + excess))
     :parts => List.filled(999 + excess, form_part("a", "", "x")).flat_map(part => part)
@@ -705,9 +706,8 @@ fn parts_at(limit: FormLimit, is_over: Bool) -> List<u8> {
     )
     :preamble => concat(["x".repeat(8_192 + excess), "\r\n"])
     :charset => form_part("station", label + if is_over { "utf-16" } else { "utf-8" }, "Tromsø")
-    :ascii_charset =>
-      form_part("station", label + "windows-1252", if is_over { "Tromsø" } else { "Tromso" })
-    :form_charset => form_part("_charset_", "", if is_over { "windows-1252" } else { "utf-8" })
+    :ascii_charset => form_part("station", label + "windows-1252", place)
+    :form_charset => form_part("_charset_", "", "windows-1252") + form_part("station", "", place)
   }
 }
 

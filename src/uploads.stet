@@ -11,6 +11,7 @@ import server/saved_state { Tx }
 import server/verbs { Verbs }
 import ./access
 import ./counters { FineBytes }
+import ./forms
 import ./keys
 import ./packets { BadFile, max_packets, Packet }
 import ./paging { Wanted }
@@ -96,8 +97,11 @@ fn receive(caller: SignedIn<Text>, edit out: http.Stream, request: Request, cloc
     access.clock(state, access.writer_for(tx), clock)
   })
 
-  file = read_file(request, edit out, onboard.format.fine_bytes) catch BadFile(why) {
-    fail refusal(why)
+  file = read_file(request, edit out, onboard.format.fine_bytes) catch e {
+    fail match e {
+      BadFile(why) => refusal(why)
+      error.Error(failure) => forms.in_plain_words(failure)
+    }
   }
 
   response =
@@ -141,7 +145,7 @@ fn read_file(request: Request, edit out: http.Stream, fine_bytes: FineBytes) -> 
       }
   }
 
-  var form = multipart.form(request.header("content-type"), max_files: 1)
+  var form = forms.reader(request.header("content-type"))
   header = form.next_file(() => out.next_chunk(request))
     else fail error.bad_request("the form has no file", code: "no_file")
   name = FileName.of(header.client_file_name)
@@ -155,7 +159,13 @@ fn read_file(request: Request, edit out: http.Stream, fine_bytes: FineBytes) -> 
     reader.add(chunk)
   }
 
-  _ = form.finish_as_bytes()
+  // The library takes a part with no file name for a text field, even if it holds packets.
+  for (field_name, content) in form.finish_as_bytes() {
+    if field_name == header.field_name and not content.is_empty() {
+      fail forms.second_file(field_name)
+    }
+  }
+
   ReceivedFile { name, sha256: codec.hex(hash.digest()), packets: reader.finish() }
 }
 
