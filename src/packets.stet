@@ -152,13 +152,17 @@ spec fn leftover(bytes: [u8]) -> [u8] {
 }
 
 pub spec fn is_packet_file(file: [u8], fine_bytes: FineBytes) -> Bool {
-  leftover(file) == [] and 1 <= packets_in(file, fine_bytes).size <= 1_000_000
+  leftover(file) == []
+    and 1 <= packets_in(file, fine_bytes).size <= 1_000_000
+    and file.size <= 4_294_967_296
 }
 
-// Whether these bytes have neither a header of another version nor too many packets.
+// Whether these bytes have no header of another version, and aren't already too much.
 spec fn may_begin_file(bytes: [u8], fine_bytes: FineBytes) -> Bool {
   rest = leftover(bytes)
-  (rest.size < 6 or rest[0] < 32) and packets_in(bytes, fine_bytes).size <= 1_000_000
+  (rest.size < 6 or rest[0] < 32)
+    and packets_in(bytes, fine_bytes).size <= 1_000_000
+    and bytes.size <= 4_294_967_296
 }
 
 pub spec fn Reader.is_caught_up(self, fine_bytes: FineBytes) -> Bool {
