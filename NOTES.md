@@ -76,6 +76,8 @@ None.
   name than the file's.
 - A form that's malformed, or has a text field in an encoding that's refused, gets 400, even if that
   field is under the file's own name.
+- An upload's whole request gets 413 if it's over 4 GiB and 16 MiB. Only an oversized file, or
+  padding around the form's boundaries, can make it so.
 - Only each packet's APID, sequence count and counters are kept, and not its payload. A packet that
   a file repeats gets a row each time.
 - Two files are the same if their SHA-256 is, within one clock. The first one's name is kept, and a

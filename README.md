@@ -227,7 +227,7 @@ Bodies are JSON, apart from an upload's. An API key works only on the two routes
 | `POST /clocks/:clock/points/set-aside`, `/restore` | `{from, to}`, each a `{coarse, fine}`, with both ends included. Returns the number `changed`. A restore gets 409, and changes nothing, if the points in use would no longer advance in UTC |
 | `GET /clocks/:clock/points.csv` | The report of every point's status, step and drift |
 | `DELETE /clocks/:clock/points/:coarse/:fine` | To correct a point, delete it and add it again |
-| `GET`, `POST` (*key*) `/clocks/:clock/uploads` | A multipart form with one file, of up to 4 GiB and 1,000,000 packets. The form's own limits are below |
+| `GET`, `POST` (*key*) `/clocks/:clock/uploads` | A multipart form with one file, of up to 4 GiB and 1,000,000 packets. The form around it doesn't count, and has its own limits, below |
 | `DELETE /clocks/:clock/uploads/:id` | |
 | `GET /clocks/:clock/uploads/:id/packets.csv` | The spreadsheet, in the file's order. Optionally `?digits=`, a whole number from 1 to 9. Any other value gets 400 |
 | `GET /healthz` | |
@@ -289,8 +289,8 @@ tested, and so is the number `changed`.
 
 **Reading and saving a file:**
 - However a file is cut into chunks, the reader accepts it exactly when it's 1 to 1,000,000 whole
-  packets of version 0. Each packet comes out once, in order, with the APID, sequence count and
-  counters that its bytes hold.
+  packets of version 0, and at most 4 GiB. Each packet comes out once, in order, with the APID,
+  sequence count and counters that its bytes hold.
 - A form is accepted only if none of its text fields has both content and the file's field name.
 - When an upload is saved, it has just those packets, each at its position in the file.
 - A file's hash is the SHA-256 of all of its bytes. The sender is told that it's accepted only once
@@ -358,6 +358,7 @@ A change that breaks one of these saves nothing:
 - That a deletion removes nothing else of the analyst's own, and that lists are complete and in
   order. Generated runs of requests are compared with a plain model (src/model.tests).
 - Taking a file out of its multipart form, the limits on the form, and what a refusal says.
+  test/four_gib.py sends a file of exactly 4 GiB, even in the fullest form.
 - The spreadsheet's headings, and the CSV that reaches the client. test/largest.py checks a million
   rows against a reference in Python, with a span of 0, of four hours and of the most allowed, each
   with nine decimals and with fewer. slow/limits.sh does so with a file of nearly 4 GiB and 100,000

@@ -8,11 +8,19 @@ const coarse_bytes = 4
 // With its heading, a file's spreadsheet then fits in Excel's 1,048,576 rows.
 pub const max_packets = 1_000_000
 
+pub const max_file_gib = 4
+pub const max_file_bytes = max_file_gib << 30
+
 // All that's kept of a packet. One with no clock reading, such as an idle packet, still has a row.
 pub data Packet { apid: u16, sequence: u16, reading: Reading? }
 
 // An offset is that of the packet's first byte in the file.
-pub type BadFile = empty | not_a_packet(offset: Int) | cut_short(offset: Int) | too_many_packets
+pub type BadFile =
+  | empty
+  | not_a_packet(offset: Int)
+  | cut_short(offset: Int)
+  | too_many_packets
+  | too_large
 
 // Takes a file in chunks of any size, and holds only the bytes of the packet that it's in.
 pub type Reader {
@@ -39,6 +47,8 @@ pub fn Reader.add(edit self, chunk: [u8]) {
   proof chunks_join(@file, chunk, @fine_bytes)
   @file = proof_only(@file + chunk)
   @unread.extend(chunk)
+  if @offset + @unread.size > max_file_bytes { fail BadFile.too_large }
+
   var at = 0
   while @unread.be16(at + 4) is some(length_field) {
     invariant 0 <= at <= @unread.size and @packets.size <= max_packets
@@ -170,6 +180,8 @@ pub spec fn Reader.is_caught_up(self, fine_bytes: FineBytes) -> Bool {
     and @packets == packets_in(@file, fine_bytes)
     and @packets.size <= max_packets
     and @unread == leftover(@file)
+    and @offset + @unread.size == @file.size
+    and @file.size <= max_file_bytes
 }
 
 // It makes no difference where a file is cut into chunks.

@@ -18,7 +18,9 @@ import ./paging { Wanted }
 import ./state { Batch, batch_size, BatchKey, database, FileName, State, Upload, UploadKey }
 import ./transfers
 
-const max_body = 4 << 30
+// The reader limits the file. This leaves room around it for a form at all of forms.stet's limits,
+// which comes to about 9 MiB.
+const max_body = packets.max_file_bytes + (16 << 20)
 
 pub fn add_routes(edit router: http.Router<Text>) {
   router.read("GET /clocks/:clock/uploads", list)
@@ -140,9 +142,7 @@ fn read_file(request: Request, edit out: http.Stream, fine_bytes: FineBytes) -> 
   // The hash is of the whole file, so that one night is never taken for a repeat of another.
   claim if succeeds {
     last packets.Reader.finish(finished) returned _
-      and if finished.file.size <= max_body {
-        result.sha256 == codec.hex(sha256.sha256(finished.file))
-      }
+      and result.sha256 == codec.hex(sha256.sha256(finished.file))
   }
 
   var form = forms.reader(request.header("content-type"))
@@ -153,10 +153,10 @@ fn read_file(request: Request, edit out: http.Stream, fine_bytes: FineBytes) -> 
 
   var reader = packets.Reader(fine_bytes), hash = sha256.Sha256.new()
   while form.next_chunk(() => out.next_chunk(request)) is some(chunk) {
-    invariant if reader.file.size <= max_body { hash.has_input(reader.file) }
+    invariant hash.has_input(reader.file)
 
-    hash.add(chunk)
     reader.add(chunk)
+    hash.add(chunk)
   }
 
   // The library takes a part with no file name for a text field, even if it holds packets.
@@ -176,6 +176,7 @@ fn refusal(why: BadFile) -> error.Error {
     :cut_short(offset) => bad_file("the file ends inside the packet at byte {offset}")
     :too_many_packets =>
       error.new(413, "the file has over {max_packets} packets", code: "too_many_packets")
+    :too_large => error.new(413, "the file is over {packets.max_file_gib} GiB", code: "too_large")
   }
 }
 
