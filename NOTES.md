@@ -95,6 +95,6 @@ None.
 - A change of password gets 403 if `password` is wrong or missing, and 400 if joining would refuse
   `new_password`, as it does the analyst's own name. Neither changes anything. Repeated wrong
   passwords are slowed down, as at login.
-- A read whose session ends before it's answered gets 401, even if what it asks for is gone. Any
-  request but an upload gets 503 instead if its body was over about three seconds late.
+- A read whose session has ended since it began gets 401, even if what it asks for is gone. It gets
+  503 instead if its body was over about three seconds late.
 - A new password may be the same as the old one, and still ends every session and key.

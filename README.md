@@ -51,7 +51,8 @@ packet,apid,sequence,coarse,fine,status,utc,point_coarse,point_fine,point_utc
 ## Backing up and restoring
 
 **A copy from a running server is unsafe.** It may be refused as damaged, even if `cp` reported
-nothing. Run these commands in the folder that holds data/. If you set `DATA`, use that in its place.
+nothing. Run these commands in the folder that holds data/, and if you set `DATA`, write that in
+place of `data`.
 
 **To back up:**
 
