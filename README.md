@@ -173,9 +173,9 @@ coarse,fine,utc,status,step_s,drift_ppm
 | `drift_ppm` | How much longer than a second a count lasts in the point's segment, in parts per million, rounded toward zero. It's empty if the rate isn't measured, or the point is set aside |
 
 **To choose a tolerance,** set the span first, and then read `step_s` over some days that you trust,
-leaving out the first points, which aren't judged. Take several times the largest step, but less than the
-smallest mistake that you need to catch: under 1 s finds a missing leap second. Above, an ordinary
-step is 2 ms, so 50 ms is plenty. A long gap between passes makes for a larger step.
+leaving out the first points, which aren't judged. Take several times the largest step, but less
+than the smallest mistake that you need to catch: under 1 s finds a missing leap second. Above, an
+ordinary step is 2 ms, so 50 ms is plenty. A long gap between passes makes for a larger step.
 
 ```sh
 curl -s -X PATCH $api/clocks/$clock -H "$analyst" --json '{"max_step_us":50000}'
