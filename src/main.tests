@@ -10,13 +10,18 @@ import server/scenarios {
 import server/two_worlds
 import ./model { Model, Step }
 import ./steps {
-  add_clock, add_clock_with_tolerance, add_finer_clock, add_point, add_station, change_password,
-  try_to_log_in, log_in, packet_file, point_statuses, post_clock_with_span, post_range,
-  report_lines, restore, form_part, send_form, send_parts, set_aside, set_aside_flags, sheet_path,
-  sign_up, statuses_and_times, upload,
+  add_clock, add_five_daily_points, add_march_point, add_point, add_station, change_password,
+  form_part, log_in, packet_file, point_statuses, post_range, report_lines, restore, send_form,
+  send_parts, set_aside, set_aside_flags, sheet_path, sign_up, statuses_and_times, try_to_log_in,
+  upload,
 }
 
 fn with_server(scenario: fn()) { scenarios.run(main, scenario) }
+
+// `more` is any other fields of the JSON body, each after a comma. They needn't be valid.
+fn post_clock(client: TestClient, more: Str) -> Reply {
+  client.post("/clocks", "\{\"name\":\"a\",\"fine_modulus\":1000,\"fine_bytes\":2{more}}")
+}
 
 test "a clock's modulus has to fit its fine counter" with scenarios {
   with_server(() => {
@@ -33,14 +38,13 @@ test "a clock's span is a whole number that fits the coarse counter, and 0 if it
   with_server(() => {
     ann = sign_up("ann")
     for span in ["-1", "1.5", "4294967296", "null", "true", `"3600"`] {
-      expect post_clock_with_span(ann, span).status() == 400
+      expect post_clock(ann, ",\"min_drift_span\":{span}").status() == 400
     }
 
     expect ann.get("/clocks").int_at("clocks.size") == 0
 
-    expect post_clock_with_span(ann, "4294967295").int_at("min_drift_span") == 4_294_967_295
-    plain = ann.post("/clocks", `{"name":"a","fine_modulus":1000,"fine_bytes":2}`)
-    expect plain.int_at("min_drift_span") == 0
+    expect post_clock(ann, `,"min_drift_span":4294967295`).int_at("min_drift_span") == 4_294_967_295
+    expect post_clock(ann, "").int_at("min_drift_span") == 0
 
     listed = ann.get("/clocks")
     expect listed.int_at("clocks.0.min_drift_span") == 4_294_967_295
@@ -54,25 +58,23 @@ test "a clock's tolerance is a whole number of microseconds, and null if it's le
     with scenarios {
   with_server(() => {
     ann = sign_up("ann")
-    fields = `"name":"a","fine_modulus":1000,"fine_bytes":2`
     for bad in bad_tolerances {
-      expect ann.post("/clocks", "\{{fields},\"max_step_us\":{bad}}").status() == 400
+      expect post_clock(ann, ",\"max_step_us\":{bad}").status() == 400
     }
 
     for i, good in ["0", "4294967295", "null"] {
-      expect ann.post("/clocks", "\{{fields},\"max_step_us\":{good}}").json_at("max_step_us")
-        == good
+      expect post_clock(ann, ",\"max_step_us\":{good}").json_at("max_step_us") == good
       expect ann.get("/clocks").json_at("clocks.{i}.max_step_us") == good
     }
 
-    expect ann.post("/clocks", "\{{fields}}").json_at("max_step_us") == "null"
+    expect post_clock(ann, "").json_at("max_step_us") == "null"
   })
 }
 
 test "a span keeps the noise between close points out of the night's times" with scenarios {
   with_server(() => {
     ann = sign_up("ann")
-    spanned = "/clocks/{post_clock_with_span(ann, "3600").text_at("id")}"
+    spanned = add_clock(ann, span: 3_600)
     plain = add_clock(ann)
     for clock in [spanned, plain] {
       expect add_point(ann, clock, 1_000, 0, "2026-03-01T00:00:00Z") == 201
@@ -198,20 +200,10 @@ test "of two requests at once that contradict each other, only one succeeds" wit
   })
 }
 
-// The fourth of these is an hour late.
-fn add_five_daily_points(analyst: TestClient, clock: Str) {
-  times = [
-    "01T00:00:00", "02T00:00:01.728", "03T00:00:03.454", "04T01:00:05.184", "05T00:00:06.912",
-  ]
-  for day, time in times {
-    expect add_point(analyst, clock, day * 86_400, 0, "2026-03-{time}Z") == 201
-  }
-}
-
 test "packets after a point that's an hour wrong are suspect, and keep their times" with scenarios {
   with_server(() => {
     ann = sign_up("ann")
-    (clock, plain) = (add_clock_with_tolerance(ann, 0, 50_000), add_clock(ann))
+    (clock, plain) = (add_clock(ann, span: 0, tolerance: 50_000), add_clock(ann))
     for path in [clock, plain] { add_five_daily_points(ann, path) }
     file = packet_file([(216_000, 0), (302_400, 0), (388_800, 0), (302_400, 1_000)])
     sheet = ann.get(sheet_path(clock, upload(ann, clock, file)))
@@ -238,7 +230,7 @@ test "a pass that's a second late makes its night suspect, though its last point
     with scenarios {
   with_server(() => {
     ann = sign_up("ann")
-    clock = add_clock_with_tolerance(ann, 3_600, 50_000)
+    clock = add_clock(ann, span: 3_600, tolerance: 50_000)
     expect add_point(ann, clock, 0, 0, "2026-03-01T00:00:00Z") == 201
     expect add_point(ann, clock, 86_400, 0, "2026-03-02T00:00:01.728Z") == 201
     expect add_point(ann, clock, 172_800, 0, "2026-03-03T00:00:04.456Z") == 201
@@ -256,33 +248,15 @@ test "a pass that's a second late makes its night suspect, though its last point
   })
 }
 
-// Adds a clock with a tolerance of 50 ms, whose true time is a second for each count from the start
-// of March 2026. Each point is its count, and how many seconds late it is.
-fn add_clock_with_late_points(analyst: TestClient, span: Int, points: [(Int, Int)]) -> Text {
-  clock = add_finer_clock(analyst)
-  expect analyst.patch(clock, "\{\"min_drift_span\":{span},\"max_step_us\":50000}").status() == 200
-  for (count, late) in points {
-    time = Moment.from_seconds(1_772_323_200 + count + late)
-    expect add_point(analyst, clock, count, 0, "{time}") == 201
-  }
-
-  clock
-}
-
 test "a late second pass is unjudged, and so is the next one once it's set aside" with scenarios {
   with_server(() => {
     ann = sign_up("ann")
-    clock = add_clock_with_late_points(ann, 3_600, [
-      (0, 0),
-      (60, 0),
-      (120, 0),
-      (86_400, 1),
-      (86_460, 1),
-      (86_520, 1),
-      (172_800, 0),
-      (172_860, 0),
-      (172_920, 0),
-    ])
+    clock = add_clock(ann, modulus: 10_000, span: 3_600, tolerance: 50_000)
+    for day, late in [0, 1, 0] {
+      for minute in 0..3 {
+        expect add_march_point(ann, clock, day * 86_400 + minute * 60, late) == 201
+      }
+    }
 
     sheet = sheet_path(clock, upload(ann, clock, packet_file([(216_000, 0)])))
     expect point_statuses(ann, clock) == "unjudged unjudged unjudged unjudged ok ok suspect ok ok"
@@ -301,8 +275,11 @@ test "a longer span makes a suspect point unjudged, and only dropping the tolera
     with scenarios {
   with_server(() => {
     ann = sign_up("ann")
-    clock =
-      add_clock_with_late_points(ann, 0, [(0, 0), (86_400, 0), (172_800, 0), (259_200, 3_600)])
+    clock = add_clock(ann, modulus: 10_000, span: 0, tolerance: 50_000)
+    for day, late in [0, 0, 0, 3_600] {
+      expect add_march_point(ann, clock, day * 86_400, late) == 201
+    }
+
     sheet = sheet_path(clock, upload(ann, clock, packet_file([(302_400, 0)])))
     expect point_statuses(ann, clock) == "unjudged unjudged ok suspect"
 
@@ -319,7 +296,7 @@ test "a point that's set aside is kept, and packets are converted as if it had b
     with scenarios {
   with_server(() => {
     ann = sign_up("ann")
-    clock = add_clock_with_tolerance(ann, 0, 50_000)
+    clock = add_clock(ann, span: 0, tolerance: 50_000)
     add_five_daily_points(ann, clock)
     file = packet_file([(216_000, 0), (259_200, 0), (302_400, 0), (388_800, 0)])
     path = sheet_path(clock, upload(ann, clock, file))
@@ -357,7 +334,7 @@ test "a point that's set aside is kept, and packets are converted as if it had b
 test "editing a clock changes the files that it already has" with scenarios {
   with_server(() => {
     ann = sign_up("ann")
-    clock = add_clock_with_tolerance(ann, 0, 50_000)
+    clock = add_clock(ann, span: 0, tolerance: 50_000)
     add_five_daily_points(ann, clock)
     expect set_aside(ann, clock, 259_200, 259_200).status() == 200
     sheet = sheet_path(clock, upload(ann, clock, packet_file([(216_000, 0)])))
@@ -388,7 +365,7 @@ test "editing a clock changes the files that it already has" with scenarios {
 test "an edit takes just the values that declaring does, and no other field" with scenarios {
   with_server(() => {
     ann = sign_up("ann")
-    clock = add_clock_with_tolerance(ann, 3_600, 50_000)
+    clock = add_clock(ann, span: 3_600, tolerance: 50_000)
     before = ann.get("/clocks").body
     bad_fields = bad_tolerances.map(bad => "\"max_step_us\":{bad}") + [
       `"max_step_us":{}`,
@@ -410,7 +387,7 @@ test "an edit takes just the values that declaring does, and no other field" wit
 
     // JSON has other ways to write a whole number.
     for span in ["1e3", "1000.0", "-0", "4294967295", `1,"min_drift_span":2`] {
-      is_declared = post_clock_with_span(ann, span).status() == 201
+      is_declared = post_clock(ann, ",\"min_drift_span\":{span}").status() == 201
       expect ann.patch(clock, "\{\"min_drift_span\":{span}}").status()
         == if is_declared { 200 } else { 400 }
     }
@@ -454,7 +431,7 @@ test "a point that's years ahead stops blocking the rest, and then can't be rest
 test "a leap second that's missing from the table shows as a step of a second" with scenarios {
   with_server(() => {
     ann = sign_up("ann")
-    clock = add_clock_with_tolerance(ann, 0, 1_000)
+    clock = add_clock(ann, span: 0, tolerance: 1_000)
     expect add_point(ann, clock, 0, 0, "2016-12-31T21:00:00Z") == 201
     expect add_point(ann, clock, 3_600, 0, "2016-12-31T21:59:59.964Z") == 201
     expect add_point(ann, clock, 14_400, 0, "2017-01-01T00:59:58.856Z") == 201
@@ -607,20 +584,11 @@ test "nothing is kept of a bad upload" with scenarios {
   })
 }
 
-test "a form's text fields are ignored, whatever bytes they hold" with scenarios {
+test "a text field with no charset is accepted, even if it isn't UTF-8" with scenarios {
   with_server(() => {
     ann = sign_up("ann")
-    tromso_in_latin_1 = concat(["Troms", [0xf8]])
-    body = concat([
-      "--cut\r\nContent-Disposition: form-data; name=\"station\"\r\n\r\n",
-      tromso_in_latin_1,
-      "\r\n--cut\r\nContent-Disposition: form-data; name=\"file\"; filename=\"a\"\r\n\r\n",
-      packet_file([(1, 0)]),
-      "\r\n--cut--\r\n",
-    ])
-
-    sender = ann.with_header("content-type", "multipart/form-data; boundary=cut")
-    expect sender.call_with_bytes("POST", "{add_clock(ann)}/uploads", body).status() == 201
+    tromso_in_latin_1 = form_part("station", "", concat(["Troms", [0xf8]]))
+    expect send_parts(ann, add_clock(ann), tromso_in_latin_1 + one_packet_part()).status() == 201
   })
 }
 
@@ -788,7 +756,7 @@ test "a download uses its own clock's points, and the leap seconds, as they are 
 test "a download rounds its packets' times to the digits that it asks for" with scenarios {
   with_server(() => {
     ann = sign_up("ann")
-    clock = add_finer_clock(ann)
+    clock = add_clock(ann, modulus: 10_000)
     expect add_point(ann, clock, 0, 0, "2026-03-01T00:00:00Z") == 201
     file = packet_file([
       (10, 1_234),
@@ -833,7 +801,7 @@ test "suspect times are rounded alike, and only the packets' spreadsheet heeds d
     with scenarios {
   with_server(() => {
     ann = sign_up("ann")
-    clock = add_clock_with_tolerance(ann, 0, 50_000)
+    clock = add_clock(ann, span: 0, tolerance: 50_000)
     add_five_daily_points(ann, clock)
     expect ann.delete("{clock}/points/345600/0").status() == 204
     path = sheet_path(clock, upload(ann, clock, packet_file([(216_000, 0), (302_400, 0)])))
@@ -856,7 +824,7 @@ test "suspect times are rounded alike, and only the packets' spreadsheet heeds d
 test "a time that would round past the end of 2199 is rounded down, and stays ok" with scenarios {
   with_server(() => {
     ann = sign_up("ann")
-    clock = add_finer_clock(ann)
+    clock = add_clock(ann, modulus: 10_000)
     expect add_point(ann, clock, 100, 0, "2199-12-31T23:59:59Z") == 201
     path = sheet_path(clock, upload(ann, clock, packet_file([(100, 9_996), (101, 0), (99, 0)])))
     expect statuses_and_times(ann.get("{path}?digits=3"))
@@ -867,7 +835,7 @@ test "a time that would round past the end of 2199 is rounded down, and stays ok
 test "a time can round into one of the analyst's leap seconds, and never out of it" with scenarios {
   with_server(() => {
     ann = sign_up("ann")
-    clock = add_finer_clock(ann)
+    clock = add_clock(ann, modulus: 10_000)
     expect add_point(ann, clock, 0, 0, "2027-06-30T23:59:59Z") == 201
     path = sheet_path(clock, upload(ann, clock, packet_file([(0, 9_996), (1, 9_996), (2, 0)])))
     expect statuses_and_times(ann.get("{path}?digits=3")) == [

@@ -21,40 +21,41 @@ pub fn change_password(client: TestClient, password: Str, new_password: Str) -> 
   client.post("/password", body)
 }
 
-// Registers a clock whose fine counter is in milliseconds, and returns its path.
-pub fn add_clock(client: TestClient) -> Text {
-  body = "\{\"name\":\"{client.name} probe\",\"fine_modulus\":1000,\"fine_bytes\":2}"
-  "/clocks/{client.post("/clocks", body).text_at("id")}"
-}
-
-// The same, with this JSON as its `min_drift_span`. Returns the reply.
-pub fn post_clock_with_span(client: TestClient, span: Str) -> Reply {
-  client.post(
-    "/clocks",
-    "\{\"name\":\"a\",\"fine_modulus\":1000,\"fine_bytes\":2,\"min_drift_span\":{span}}",
-  )
-}
-
-// Registers a clock whose fine counter is in tenths of a millisecond, and returns its path.
-pub fn add_finer_clock(client: TestClient) -> Text {
-  body = `{"name":"finer","fine_modulus":10000,"fine_bytes":2}`
-  "/clocks/{client.post("/clocks", body).text_at("id")}"
-}
-
-// Registers a clock like that of `add_clock`, with a span and a tolerance, and returns its path.
-pub fn add_clock_with_tolerance(client: TestClient, span: Int, max_step_us: Int) -> Text {
-  body = json.object()
+// Declares a clock with two fine bytes, and returns its path. `tolerance` is its `max_step_us`.
+pub fn add_clock(
+  client: TestClient,
+  modulus: Int = 1_000,
+  span: Int? = none,
+  tolerance: Int? = none,
+) -> Text {
+  var body = json.object()
     .put("name", "{client.name} probe")
-    .put("fine_modulus", 1_000)
+    .put("fine_modulus", modulus)
     .put("fine_bytes", 2)
-    .put("min_drift_span", span)
-    .put("max_step_us", max_step_us)
+  if span is some(counts) { body = body.put("min_drift_span", counts) }
+  if tolerance is some(micros) { body = body.put("max_step_us", micros) }
   "/clocks/{client.post("/clocks", body.finish()).text_at("id")}"
 }
 
 pub fn add_point(client: TestClient, clock: Str, coarse: Int, fine: Int, utc: Str) -> Int {
   body = json.object().put("coarse", coarse).put("fine", fine).put("utc", utc).finish()
   client.post("{clock}/points", body).status()
+}
+
+// Adds a point at a whole count, on a clock whose true time is a second for each count from the
+// start of March 2026. Returns the reply's status.
+pub fn add_march_point(client: TestClient, clock: Str, count: Int, seconds_late: Int = 0) -> Int {
+  add_point(client, clock, count, 0, "{Moment.from_seconds(1_772_323_200 + count + seconds_late)}")
+}
+
+// Adds a point for each of the first five days of March 2026. The fourth is an hour late.
+pub fn add_five_daily_points(analyst: TestClient, clock: Str) {
+  times = [
+    "01T00:00:00", "02T00:00:01.728", "03T00:00:03.454", "04T01:00:05.184", "05T00:00:06.912",
+  ]
+  for day, time in times {
+    expect add_point(analyst, clock, day * 86_400, 0, "2026-03-{time}Z") == 201
+  }
 }
 
 // Sets aside or restores the points between two readings, each of which is a (coarse, fine).
@@ -99,7 +100,7 @@ pub fn point_statuses(client: TestClient, clock: Str) -> Text {
   report_lines(client, clock)[1..].map(row => "{row.split(',').list()[3]}").join(" ")
 }
 
-// A file with a packet for each (coarse, fine), for the clock of `add_clock`.
+// A file with a packet for each (coarse, fine), for a clock from `add_clock`.
 pub fn packet_file(readings: [(Int, Int)]) -> List<u8> {
   var file = List<u8>()
   for sequence, (coarse, fine) in readings {
