@@ -1,6 +1,6 @@
-fn at(text: Str) -> Utc { Utc.read(text) else panic("that's a time") }
+import ./utc { at }
 
-fn point(coarse: u32, fine: u32, time: Str) -> Point {
+pub fn point(coarse: u32, fine: u32, time: Str) -> Point {
   Point { reading: Reading { coarse, fine }, utc: at(time) }
 }
 

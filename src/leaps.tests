@@ -1,4 +1,4 @@
-fn at(text: Str) -> Utc { Utc.read(text) else panic("that's a time") }
+import ./utc { at }
 
 fn table_of(days: [Day]) -> LeapTable { LeapTable.of(copy days) else panic("those are in order") }
 

@@ -1,11 +1,6 @@
-import ./correlation { Correlation }
-import ./counters { Modulus, Reading }
+import ./correlation { Correlation, point }
+import ./counters { Modulus }
 import ./leaps { LeapTable }
-import ./utc { Utc }
-
-fn point(coarse: u32, fine: u32, time: Str) -> Point {
-  Point { reading: Reading { coarse, fine }, utc: Utc.read(time) else panic("that's a time") }
-}
 
 // The last three cells of a point's row, on a clock with no span and a tolerance of 0.
 fn cells(shown: Point, in_use: [Point], modulus: Modulus = 1_000) -> Text {

@@ -7,22 +7,22 @@ fn judged(points: [(Int, Int)], span: u32, max_step_us: u32?) -> Judged {
   leaps = LeapTable.of([]) else panic("that's a table")
   new_year = leaps.to_elapsed(Utc { day: 20_454, nanos: 0 })
   made = points.map(((count, nanos)) => Point {
-    reading: at(count),
+    reading: whole_count(count),
     utc: leaps.to_utc(new_year + nanos),
   })
 
   Judged(Correlation.of(1, span, leaps, made) else panic("those are in order"), max_step_us)
 }
 
-fn at(count: Int) -> Reading { Reading { coarse: u32(count), fine: 0 } }
+fn whole_count(count: Int) -> Reading { Reading { coarse: u32(count), fine: 0 } }
 
 test "a step of exactly the tolerance isn't suspect, and a nanosecond more is, either way" {
   (limit, sign, excess) = (each(0, 2_000, 0xffff_ffff), each(1, -1), each(0, 1))
   step = sign * (limit * 1_000 + excess)
   points = [(0, 0), (10_000, 10_000 * utc.second), (20_000, 20_000 * utc.second + step)]
-  expect judged(points, 0, u32(limit)).is_suspect(at(20_000)) == (excess == 1)
-  expect not judged(points, 0, u32(limit)).is_suspect(at(19_999))
-  expect not judged(points, 0, none).is_suspect(at(20_000))
+  expect judged(points, 0, u32(limit)).is_suspect(whole_count(20_000)) == (excess == 1)
+  expect not judged(points, 0, u32(limit)).is_suspect(whole_count(19_999))
+  expect not judged(points, 0, none).is_suspect(whole_count(20_000))
 }
 
 test "a point isn't judged until the one before it has a measured rate" {
@@ -30,7 +30,7 @@ test "a point isn't judged until the one before it has a measured rate" {
   (span, first_judged) = each((0, 20), (10, 20), (11, 30), (20, 30), (21, 99))
   clock = judged(points, u32(span), 0)
   for (count, _) in points {
-    expect clock.is_suspect(at(count)) == (count >= first_judged)
+    expect clock.is_suspect(whole_count(count)) == (count >= first_judged)
   }
 }
 
@@ -38,7 +38,7 @@ test "a point is suspect under any tolerance if a packet there would be out of r
   century = 36_524 * utc.ordinary_day
   clock = judged([(0, 0), (1, century), (2, century + utc.second)], 0, 0xffff_ffff)
   expect clock.correlation.step_from(1, clock.correlation.points[2]) is none
-  expect clock.is_suspect(at(2))
+  expect clock.is_suspect(whole_count(2))
 }
 
 type Counts = Int where 1 <= it <= 6
@@ -67,7 +67,7 @@ test "every reading's status matches a plain model" (
         baseline.0 < point.0 <= own.0 and model_is_suspect(points, span, limit, point)
       })
 
-    expect clock.is_suspect(at(now)) == expected
+    expect clock.is_suspect(whole_count(now)) == expected
   }
 }
 
