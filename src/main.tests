@@ -8,68 +8,16 @@ import server/scenarios {
   program_is_running, Reply, send_sigterm, start, TestClient, wait, write,
 }
 import server/two_worlds
-import ./model { Model, Step }
-import ./steps {
+import ./scenes/model { Model, Step }
+import ./scenes/steps {
   add_clock, add_five_daily_points, add_march_point, add_point, add_station, change_password,
   form_part, log_in, packet_file, point_statuses, post_range, report_lines, restore, send_form,
   send_parts, set_aside, set_aside_flags, sheet_path, sign_up, statuses_and_times, try_to_log_in,
   upload,
 }
 
-fn with_server(scenario: fn()) { scenarios.run(main, scenario) }
-
-// `more` is any other fields of the JSON body, each after a comma. They needn't be valid.
-fn post_clock(client: TestClient, more: Str) -> Reply {
-  client.post("/clocks", "\{\"name\":\"a\",\"fine_modulus\":1000,\"fine_bytes\":2{more}}")
-}
-
-test "a clock's modulus has to fit its fine counter" with scenarios {
-  with_server(() => {
-    ann = sign_up("ann")
-    expect ann.post("/clocks", `{"name":"a","fine_modulus":256,"fine_bytes":1}`).status() == 201
-    expect ann.post("/clocks", `{"name":"a","fine_modulus":257,"fine_bytes":1}`).status() == 400
-    expect ann.post("/clocks", `{"name":"a","fine_modulus":0,"fine_bytes":1}`).status() == 400
-    expect ann.get("/clocks").int_at("clocks.size") == 1
-  })
-}
-
-test "a clock's span is a whole number that fits the coarse counter, and 0 if it's left out"
-    with scenarios {
-  with_server(() => {
-    ann = sign_up("ann")
-    for span in ["-1", "1.5", "4294967296", "null", "true", `"3600"`] {
-      expect post_clock(ann, ",\"min_drift_span\":{span}").status() == 400
-    }
-
-    expect ann.get("/clocks").int_at("clocks.size") == 0
-
-    expect post_clock(ann, `,"min_drift_span":4294967295`).int_at("min_drift_span") == 4_294_967_295
-    expect post_clock(ann, "").int_at("min_drift_span") == 0
-
-    listed = ann.get("/clocks")
-    expect listed.int_at("clocks.0.min_drift_span") == 4_294_967_295
-    expect listed.int_at("clocks.1.min_drift_span") == 0
-  })
-}
-
-const bad_tolerances: List<Text> = ["-1", "1.5", "4294967296", "true", `"50000"`, "[]"]
-
-test "a clock's tolerance is a whole number of microseconds, and null if it's left out"
-    with scenarios {
-  with_server(() => {
-    ann = sign_up("ann")
-    for bad in bad_tolerances {
-      expect post_clock(ann, ",\"max_step_us\":{bad}").status() == 400
-    }
-
-    for i, good in ["0", "4294967295", "null"] {
-      expect post_clock(ann, ",\"max_step_us\":{good}").json_at("max_step_us") == good
-      expect ann.get("/clocks").json_at("clocks.{i}.max_step_us") == good
-    }
-
-    expect post_clock(ann, "").json_at("max_step_us") == "null"
-  })
-}
+// Runs a scene against a new server. The tests in scenes/ use this too.
+pub fn with_server(scenario: fn()) { scenarios.run(main, scenario) }
 
 test "a span keeps the noise between close points out of the night's times" with scenarios {
   with_server(() => {
@@ -101,102 +49,6 @@ test "a span keeps the noise between close points out of the night's times" with
     kill()
     start([])
     expect ann.get(sheet).body == corrected.body
-  })
-}
-
-test "an analyst's leap second table starts as the announced one, and is theirs to edit"
-    with scenarios {
-  with_server(() => {
-    (ann, bo) = (sign_up("ann"), sign_up("bo"))
-    expect ann.get("/leap-seconds").text_at("dates.26") == "2016-12-31"
-
-    expect ann.post("/leap-seconds", `{"date":"2028-12-31"}`).status() == 201
-    expect ann.post("/leap-seconds", `{"date":"2027-06-30"}`).status() == 201
-    expect ann.post("/leap-seconds", `{"date":"2027-06-30"}`).status() == 200
-    expect ann.delete("/leap-seconds/2016-12-31").status() == 204
-    expect ann.delete("/leap-seconds/2016-12-31").status() == 404
-    for date in ["2027-07-01", "1971-12-31", "2200-06-30"] {
-      expect ann.post("/leap-seconds", "\{\"date\":\"{date}\"}").status() == 400
-    }
-
-    expect ann.get("/leap-seconds").contains(`"2015-06-30","2027-06-30","2028-12-31"]`)
-    expect bo.get("/leap-seconds").contains(`"2015-06-30","2016-12-31"]`)
-  })
-}
-
-test "points are listed in clock order, and a repeat is harmless" with scenarios {
-  with_server(() => {
-    ann = sign_up("ann")
-    clock = add_clock(ann)
-    expect add_point(ann, clock, 300, 0, "2020-01-01T00:05:00Z") == 201
-    expect add_point(ann, clock, 100, 999, "2020-01-01T00:01:40.5Z") == 201
-    expect add_point(ann, clock, 100, 999, "2020-01-01T00:01:40.500Z") == 200
-
-    first = ann.get("{clock}/points?limit=1")
-    expect first.json_at("points")
-      == `[{"coarse":100,"fine":999,"utc":"2020-01-01T00:01:40.500000000Z","set_aside":false}]`
-    expect ann.get("{clock}/points?from={first.text_at("next")}").int_at("points.0.coarse") == 300
-
-    expect ann.delete("{clock}/points/100/999").status() == 204
-    expect ann.delete("{clock}/points/100/999").status() == 404
-    expect ann.get("{clock}/points").int_at("points.size") == 1
-  })
-}
-
-test "a point that's impossible, or contradicts its neighbours, is refused" with scenarios {
-  with_server(() => {
-    ann = sign_up("ann")
-    clock = add_clock(ann)
-    expect add_point(ann, clock, 100, 0, "2020-01-01T00:00:00Z") == 201
-    expect add_point(ann, clock, 300, 0, "2020-01-02T01:00:00Z") == 201
-
-    expect add_point(ann, clock, 200, 1_000, "2020-01-01T12:00:00Z") == 400
-    expect add_point(ann, clock, 1 << 32, 0, "2021-01-01T12:00:00Z") == 400
-    expect add_point(ann, clock, 200, 0, "noon") == 400
-    expect add_point(ann, clock, 100, 0, "2020-01-01T00:00:01Z") == 409
-    expect add_point(ann, clock, 200, 0, "2020-01-01T00:00:00Z") == 409
-    expect add_point(ann, clock, 200, 0, "2020-01-02T01:00:00Z") == 409
-    expect add_point(ann, clock, 200, 0, "2020-01-01T23:59:60Z") == 409
-    expect add_point(ann, "/clocks/missing", 200, 0, "2020-01-01T12:00:00Z") == 404
-    expect ann.get("{clock}/points").int_at("points.size") == 2
-
-    // Another run of the clock has points of its own.
-    expect add_point(ann, add_clock(ann), 200, 0, "2019-01-01T00:00:00Z") == 201
-  })
-}
-
-test "a leap second can be deleted, unless one of that analyst's points is inside it"
-    with scenarios {
-  with_server(() => {
-    (ann, bo) = (sign_up("ann"), sign_up("bo"))
-    clock = add_clock(ann)
-    expect add_point(ann, clock, 100, 0, "2015-06-30T23:59:59.999999999Z") == 201
-    expect add_point(ann, clock, 200, 0, "2016-12-31T23:59:60Z") == 201
-
-    refused = ann.delete("/leap-seconds/2016-12-31")
-    expect refused.status() == 409
-    expect refused.text_at("message") == "A correlation point is inside that leap second."
-    expect bo.delete("/leap-seconds/2016-12-31").status() == 204
-
-    expect ann.delete("/leap-seconds/2015-06-30").status() == 204
-    expect add_point(ann, clock, 101, 0, "2015-06-30T23:59:60Z") == 409
-  })
-}
-
-// `simulate(only: [])` runs this many times, with the server's tasks in different orders.
-test "of two requests at once that contradict each other, only one succeeds" with scenarios {
-  with_server(() => {
-    ann = sign_up("ann")
-    clock = add_clock(ann)
-    statuses = simulate(only: [], () => tasks.map_index(4, i => match i {
-      0 => add_point(ann, clock, 100, 0, "2020-01-02T00:00:00Z")
-      1 => add_point(ann, clock, 200, 0, "2020-01-01T00:00:00Z")
-      2 => add_point(ann, clock, 50, 0, "2016-12-31T23:59:60Z")
-      else => ann.delete("/leap-seconds/2016-12-31").status()
-    }))
-
-    expect statuses[..2].sorted() == [201, 409]
-    expect statuses[2..] == [201, 409] or statuses[2..] == [409, 204]
   })
 }
 
@@ -328,79 +180,6 @@ test "a point that's set aside is kept, and packets are converted as if it had b
     expect ann.delete("{clock}/points/259200/0").status() == 204
     expect set_aside_flags(ann, clock) == [false; 4]
     expect ann.get(path).body == sheet.body
-  })
-}
-
-test "editing a clock changes the files that it already has" with scenarios {
-  with_server(() => {
-    ann = sign_up("ann")
-    clock = add_clock(ann, span: 0, tolerance: 50_000)
-    add_five_daily_points(ann, clock)
-    expect set_aside(ann, clock, 259_200, 259_200).status() == 200
-    sheet = sheet_path(clock, upload(ann, clock, packet_file([(216_000, 0)])))
-
-    for (body, status, cells) in [
-      (`{"max_step_us":2000}`, 200, ",ok,2026-03-03T12:00:04.317000000Z,"),
-      (`{"max_step_us":1999}`, 200, ",suspect,2026-03-03T12:00:04.317000000Z,"),
-      (`{"name":"Probe"}`, 200, ",suspect,2026-03-03T12:00:04.317000000Z,"),
-      (`{"max_step_us":null}`, 200, ",ok,2026-03-03T12:00:04.317000000Z,"),
-      (`{"min_drift_span":172800,"fine_modulus":500}`, 400, ",ok,2026-03-03T12:00:04.317000000Z,"),
-      (`{"max_step_us":-1}`, 400, ",ok,2026-03-03T12:00:04.317000000Z,"),
-      (`{"min_drift_span":172800}`, 200, ",ok,2026-03-03T12:00:04.317500000Z,"),
-    ] {
-      expect ann.patch(clock, body).status() == status
-      expect ann.get(sheet).contains(cells)
-    }
-
-    power_loss()
-    start([])
-    shown = ann.get("/clocks").json_at("clocks.0")
-    expect shown.ends_with(
-      `"name":"Probe","fine_modulus":1000,"fine_bytes":2,"min_drift_span":172800,"max_step_us":null}`
-    )
-    expect ann.patch(clock, "\{}").body == shown
-  })
-}
-
-test "an edit takes just the values that declaring does, and no other field" with scenarios {
-  with_server(() => {
-    ann = sign_up("ann")
-    clock = add_clock(ann, span: 3_600, tolerance: 50_000)
-    before = ann.get("/clocks").body
-    bad_fields = bad_tolerances.map(bad => "\"max_step_us\":{bad}") + [
-      `"max_step_us":{}`,
-      `"name":""`,
-      `"name":null`,
-      `"name":{}`,
-      "\"name\":\"{"a".repeat(201)}\"",
-      `"min_drift_span":null`,
-      `"min_drift_span":4294967296`,
-      `"fine_modulus":1000`,
-      `"fine_bytes":null`,
-      `"id":"a"`,
-      `"name":"Probe","max_step":5`,
-    ]
-
-    for fields in bad_fields { expect ann.patch(clock, "\{{fields}}").status() == 400 }
-    for body in ["", "null", "[]", "5"] { expect ann.patch(clock, body).status() == 400 }
-    expect ann.get("/clocks").body == before
-
-    // JSON has other ways to write a whole number.
-    for span in ["1e3", "1000.0", "-0", "4294967295", `1,"min_drift_span":2`] {
-      is_declared = post_clock(ann, ",\"min_drift_span\":{span}").status() == 201
-      expect ann.patch(clock, "\{\"min_drift_span\":{span}}").status()
-        == if is_declared { 200 } else { 400 }
-    }
-  })
-}
-
-test "two edits at once of different fields both take effect" with scenarios {
-  with_server(() => {
-    ann = sign_up("ann")
-    clock = add_clock(ann)
-    bodies = [`{"min_drift_span":60}`, `{"max_step_us":7}`]
-    _ = simulate(only: [], () => tasks.map_index(2, i => ann.patch(clock, bodies[i])))
-    expect ann.get("/clocks").contains(`"min_drift_span":60,"max_step_us":7}`)
   })
 }
 
@@ -895,41 +674,6 @@ test "whatever fails, an accepted file is kept whole, and a retry doesn't save i
     sheet = ann.get(sheet_path(clock, again))
     rows = List.filled_by(1_001, i => "{i + 1},100,{i},{i},0,no_point,,,,")
     expect sheet.body.lines()[1..].join("\n") == rows.join("\n")
-  })
-}
-
-test "a clock can be deleted once its uploads have been" with scenarios {
-  with_server(() => {
-    ann = sign_up("ann")
-    (clock, file) = (add_clock(ann), packet_file([(1, 0)]))
-    expect add_point(ann, clock, 1, 0, "2016-12-31T23:59:60Z") == 201
-    uploaded = upload(ann, clock, file)
-    expect ann.delete(clock).text_at("message") == "Delete the clock's uploads first."
-    expect sign_up("bo").delete(clock).status() == 404
-
-    expect ann.delete("{clock}/uploads/{uploaded.text_at("id")}").status() == 204
-    expect ann.get(sheet_path(clock, uploaded)).status() == 404
-    expect ann.delete(clock).status() == 204
-    expect ann.get("/clocks").int_at("clocks.size") == 0
-
-    // No point is left inside this leap second.
-    expect ann.delete("/leap-seconds/2016-12-31").status() == 204
-  })
-}
-
-test "a clock isn't deleted from under an upload that arrives at the same time" with scenarios {
-  with_server(() => {
-    ann = sign_up("ann")
-    clock = add_clock(ann)
-    statuses = simulate(only: [], () => tasks.map_index(2, i => {
-      if i == 0 {
-        upload(ann, clock, packet_file([(1, 0)])).status()
-      } else {
-        ann.delete(clock).status()
-      }
-    }))
-
-    expect statuses == [201, 409] or statuses == [404, 204]
   })
 }
 
