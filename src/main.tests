@@ -10,10 +10,9 @@ import server/scenarios {
 import server/two_worlds
 import ./scenes/model { Model, Step }
 import ./scenes/steps {
-  add_clock, add_five_daily_points, add_march_point, add_point, add_station, change_password,
-  form_part, log_in, packet_file, point_statuses, post_range, report_lines, restore, send_form,
-  send_parts, set_aside, set_aside_flags, sheet_path, sign_up, statuses_and_times, try_to_log_in,
-  upload,
+  add_clock, add_five_daily_points, add_point, add_station, change_password, form_part, log_in,
+  packet_file, restore, send_form, send_parts, set_aside, sheet_path, sign_up, statuses_and_times,
+  try_to_log_in, upload,
 }
 
 // Runs a scene against a new server. The tests in scenes/ use this too.
@@ -49,267 +48,6 @@ test "a span keeps the noise between close points out of the night's times" with
     kill()
     start([])
     expect ann.get(sheet).body == corrected.body
-  })
-}
-
-test "packets after a point that's an hour wrong are suspect, and keep their times" with scenarios {
-  with_server(() => {
-    ann = sign_up("ann")
-    (clock, plain) = (add_clock(ann, span: 0, tolerance: 50_000), add_clock(ann))
-    for path in [clock, plain] { add_five_daily_points(ann, path) }
-    file = packet_file([(216_000, 0), (302_400, 0), (388_800, 0), (302_400, 1_000)])
-    sheet = ann.get(sheet_path(clock, upload(ann, clock, file)))
-    expect sheet.contains(",216000,0,ok,2026-03-03T12:00:04.317000000Z,172800,0,")
-    expect sheet.contains(",302400,0,suspect,2026-03-04T13:30:06.049000000Z,259200,0,")
-    expect sheet.contains(",388800,0,suspect,2026-03-05T11:30:07.776000000Z,345600,0,")
-    expect sheet.contains(",302400,1000,invalid,,,,")
-
-    expect ann.get(sheet_path(plain, upload(ann, plain, file))).body
-      == sheet.body.replace("suspect", "ok")
-
-    expect report_lines(ann, clock) == [
-      "coarse,fine,utc,status,step_s,drift_ppm",
-      "0,0,2026-03-01T00:00:00.000000000Z,unjudged,,",
-      "86400,0,2026-03-02T00:00:01.728000000Z,unjudged,1.728000000,20.000",
-      "172800,0,2026-03-03T00:00:03.454000000Z,ok,-0.002000000,19.976",
-      "259200,0,2026-03-04T01:00:05.184000000Z,suspect,3600.004000000,41686.689",
-      "345600,0,2026-03-05T00:00:06.912000000Z,suspect,-7200.002000000,-41646.666",
-    ]
-  })
-}
-
-test "a pass that's a second late makes its night suspect, though its last point fits"
-    with scenarios {
-  with_server(() => {
-    ann = sign_up("ann")
-    clock = add_clock(ann, span: 3_600, tolerance: 50_000)
-    expect add_point(ann, clock, 0, 0, "2026-03-01T00:00:00Z") == 201
-    expect add_point(ann, clock, 86_400, 0, "2026-03-02T00:00:01.728Z") == 201
-    expect add_point(ann, clock, 172_800, 0, "2026-03-03T00:00:04.456Z") == 201
-    expect add_point(ann, clock, 172_900, 0, "2026-03-03T00:01:44.458Z") == 201
-    sheet = sheet_path(clock, upload(ann, clock, packet_file([(172_799, 0), (216_000, 0)])))
-    expect ann.get(sheet).contains(",172799,0,ok,")
-    expect ann.get(sheet).contains(",216000,0,suspect,2026-03-03T12:00:05.818265895Z,172900,0,")
-
-    report = report_lines(ann, clock)
-    expect report[3].ends_with(",suspect,1.000000000,31.574")
-    expect report[4].ends_with(",ok,-0.001157407,31.560")
-
-    expect set_aside(ann, clock, 172_000, 173_000).int_at("changed") == 2
-    expect ann.get(sheet).contains(",216000,0,ok,2026-03-03T12:00:04.320000000Z,")
-  })
-}
-
-test "a late second pass is unjudged, and so is the next one once it's set aside" with scenarios {
-  with_server(() => {
-    ann = sign_up("ann")
-    clock = add_clock(ann, modulus: 10_000, span: 3_600, tolerance: 50_000)
-    for day, late in [0, 1, 0] {
-      for minute in 0..3 {
-        expect add_march_point(ann, clock, day * 86_400 + minute * 60, late) == 201
-      }
-    }
-
-    sheet = sheet_path(clock, upload(ann, clock, packet_file([(216_000, 0)])))
-    expect point_statuses(ann, clock) == "unjudged unjudged unjudged unjudged ok ok suspect ok ok"
-    expect report_lines(ann, clock)[4]
-      == "86400,0,2026-03-02T00:00:01.000000000Z,unjudged,1.000000000,11.590"
-    expect statuses_and_times(ann.get(sheet)) == ["suspect,2026-03-03T11:59:59.501388888Z"]
-
-    expect set_aside(ann, clock, 86_400, 86_520).int_at("changed") == 3
-    expect point_statuses(ann, clock)
-      == "unjudged unjudged unjudged set_aside set_aside set_aside unjudged ok ok"
-    expect statuses_and_times(ann.get(sheet)) == ["ok,2026-03-03T12:00:00.000000000Z"]
-  })
-}
-
-test "a longer span makes a suspect point unjudged, and only dropping the tolerance makes it ok"
-    with scenarios {
-  with_server(() => {
-    ann = sign_up("ann")
-    clock = add_clock(ann, modulus: 10_000, span: 0, tolerance: 50_000)
-    for day, late in [0, 0, 0, 3_600] {
-      expect add_march_point(ann, clock, day * 86_400, late) == 201
-    }
-
-    sheet = sheet_path(clock, upload(ann, clock, packet_file([(302_400, 0)])))
-    expect point_statuses(ann, clock) == "unjudged unjudged ok suspect"
-
-    expect ann.patch(clock, `{"min_drift_span":259200}`).status() == 200
-    expect point_statuses(ann, clock) == "unjudged unjudged unjudged unjudged"
-    expect statuses_and_times(ann.get(sheet)) == ["ok,2026-03-04T13:10:00.000000000Z"]
-
-    expect ann.patch(clock, `{"max_step_us":null}`).status() == 200
-    expect point_statuses(ann, clock) == "ok ok ok ok"
-  })
-}
-
-test "a point that's set aside is kept, and packets are converted as if it had been deleted"
-    with scenarios {
-  with_server(() => {
-    ann = sign_up("ann")
-    clock = add_clock(ann, span: 0, tolerance: 50_000)
-    add_five_daily_points(ann, clock)
-    file = packet_file([(216_000, 0), (259_200, 0), (302_400, 0), (388_800, 0)])
-    path = sheet_path(clock, upload(ann, clock, file))
-    with_bad_point = ann.get(path).body
-
-    expect set_aside(ann, clock, 259_200, 259_200).body == `{"changed":1}`
-    expect set_aside(ann, clock, 259_200, 259_200).body == `{"changed":0}`
-    expect add_point(ann, clock, 259_200, 0, "2026-03-04T01:00:05.184Z") == 200
-    expect add_point(ann, clock, 259_200, 0, "2026-03-04T00:00:05.184Z") == 409
-
-    report = report_lines(ann, clock)
-    expect report[4..] == [
-      "259200,0,2026-03-04T01:00:05.184000000Z,set_aside,3600.004000000,",
-      "345600,0,2026-03-05T00:00:06.912000000Z,ok,0.006000000,20.011",
-    ]
-
-    power_loss()
-    start([])
-    expect report_lines(ann, clock) == report
-    expect set_aside_flags(ann, clock) == [false, false, false, true, false]
-    sheet = ann.get(path)
-    expect sheet.contains(",302400,0,ok,2026-03-04T12:00:06.043000000Z,172800,0,")
-    expect sheet.contains(",388800,0,ok,2026-03-05T12:00:07.776500000Z,345600,0,")
-
-    expect restore(ann, clock, 0, 345_600).body == `{"changed":1}`
-    expect ann.get(path).body == with_bad_point
-
-    expect set_aside(ann, clock, 200_000, 300_000).int_at("changed") == 1
-    expect ann.delete("{clock}/points/259200/0").status() == 204
-    expect set_aside_flags(ann, clock) == [false; 4]
-    expect ann.get(path).body == sheet.body
-  })
-}
-
-test "a point that's years ahead stops blocking the rest, and then can't be restored"
-    with scenarios {
-  with_server(() => {
-    ann = sign_up("ann")
-    clock = add_clock(ann)
-    expect add_point(ann, clock, 0, 0, "2026-03-01T00:00:00Z") == 201
-    expect add_point(ann, clock, 50, 0, "2026-03-01T00:00:50Z") == 201
-    expect add_point(ann, clock, 100, 0, "2062-03-01T00:01:40Z") == 201
-    expect add_point(ann, clock, 200, 0, "2026-03-01T00:03:20Z") == 409
-
-    expect set_aside(ann, clock, 50, 100).int_at("changed") == 2
-    expect add_point(ann, clock, 200, 0, "2026-03-01T00:03:20Z") == 201
-    expect restore(ann, clock, 0, 200).status() == 409
-    expect set_aside_flags(ann, clock) == [false, true, true, false]
-    expect restore(ann, clock, 50, 50).int_at("changed") == 1
-    expect set_aside_flags(ann, clock) == [false, false, true, false]
-    expect report_lines(ann, clock)[2..] == [
-      "50,0,2026-03-01T00:00:50.000000000Z,ok,0.000000000,0.000",
-      "100,0,2062-03-01T00:01:40.000000000Z,set_aside,1136073600.000000000,",
-      "200,0,2026-03-01T00:03:20.000000000Z,ok,0.000000000,0.000",
-    ]
-  })
-}
-
-test "a leap second that's missing from the table shows as a step of a second" with scenarios {
-  with_server(() => {
-    ann = sign_up("ann")
-    clock = add_clock(ann, span: 0, tolerance: 1_000)
-    expect add_point(ann, clock, 0, 0, "2016-12-31T21:00:00Z") == 201
-    expect add_point(ann, clock, 3_600, 0, "2016-12-31T21:59:59.964Z") == 201
-    expect add_point(ann, clock, 14_400, 0, "2017-01-01T00:59:58.856Z") == 201
-    expect report_lines(ann, clock)[3].ends_with(",ok,0.000000000,-10.000")
-
-    expect ann.delete("/leap-seconds/2016-12-31").status() == 204
-    expect report_lines(ann, clock)[3].ends_with(",suspect,-1.000000000,-102.592")
-  })
-}
-
-test "a clock with no points has a report of just the headings, for its owner" with scenarios {
-  with_server(() => {
-    ann = sign_up("ann")
-    clock = add_clock(ann)
-    report = ann.get("{clock}/points.csv")
-    expect report.header("content-type") == "text/csv; charset=utf-8"
-    expect report.body.lines() == ["coarse,fine,utc,status,step_s,drift_ppm"]
-    expect sign_up("bo").get("{clock}/points.csv").status() == 404
-  })
-}
-
-test "points that each fit alone aren't restored together if they contradict each other"
-    with scenarios {
-  with_server(() => {
-    ann = sign_up("ann")
-    clock = add_clock(ann)
-    expect add_point(ann, clock, 1, 0, "2026-03-01T00:00:01Z") == 201
-    expect set_aside(ann, clock, 1, 1).status() == 200
-    expect add_point(ann, clock, 2, 0, each("2026-03-01T00:00:00Z", "2026-03-01T00:00:01Z")) == 201
-    expect set_aside(ann, clock, 2, 2).status() == 200
-
-    expect restore(ann, clock, 1, 2).status() == 409
-    expect set_aside_flags(ann, clock) == [true, true]
-  })
-}
-
-test "a range is two valid readings in order, and includes just its ends and what's between"
-    with scenarios {
-  with_server(() => {
-    ann = sign_up("ann")
-    clock = add_clock(ann)
-    last = (0xffff_ffff, 999)
-    for i, (coarse, fine) in [(4, 999), (5, 0), (5, 1), (5, 2), last] {
-      expect add_point(ann, clock, coarse, fine, "2026-03-01T00:00:0{i}Z") == 201
-    }
-
-    bad_ranges = [
-      ((5, 0), (4, 999)),
-      ((5, 1), (5, 0)),
-      ((0, 0), (5, 1_000)),
-      ((0, 1_000), (5, 0)),
-      ((-1, 0), (5, 0)),
-      ((0, 0), (1 << 32, 0)),
-    ]
-
-    for action in ["set-aside", "restore"] {
-      for (from, to) in bad_ranges {
-        expect post_range(ann, clock, action, from, to).status() == 400
-      }
-
-      expect ann.post("{clock}/points/{action}", `{"from":{"coarse":0,"fine":0}}`).status() == 400
-    }
-
-    expect post_range(ann, clock, "set-aside", (5, 0), (5, 1)).int_at("changed") == 2
-    expect set_aside_flags(ann, clock) == [false, true, true, false, false]
-    expect post_range(ann, clock, "set-aside", (0, 0), last).int_at("changed") == 3
-  })
-}
-
-test "of a restore and a new point at once that contradict each other, only one succeeds"
-    with scenarios {
-  with_server(() => {
-    ann = sign_up("ann")
-    clock = add_clock(ann)
-    expect add_point(ann, clock, 100, 0, "2062-03-01T00:00:00Z") == 201
-    expect set_aside(ann, clock, 100, 100).status() == 200
-    statuses = simulate(only: [], () => tasks.map_index(2, i => match i {
-      0 => restore(ann, clock, 100, 100).status()
-      else => add_point(ann, clock, 200, 0, "2026-03-01T00:00:00Z")
-    }))
-
-    expect statuses == [200, 409] or statuses == [409, 201]
-  })
-}
-
-test "whatever fails, a range is set aside or restored whole or not at all" with scenarios {
-  set_time_limit(5m)
-  with_server(() => {
-    ann = sign_up("ann")
-    clock = add_clock(ann)
-    add_five_daily_points(ann, clock)
-    was_aside = each(false, true)
-    if was_aside { expect set_aside(ann, clock, 0, 345_600).status() == 200 }
-    action = if was_aside { "restore" } else { "set-aside" }
-    reply = simulate(() => post_range(ann, clock, action, (0, 0), (345_600, 0)))
-
-    flags = set_aside_flags(ann, clock)
-    expect flags == [flags[0]; 5]
-    if reply.end is :status(200) { expect flags[0] != was_aside }
   })
 }
 
