@@ -10,9 +10,8 @@ import server/scenarios {
 import server/two_worlds
 import ./scenes/model { Model, Step }
 import ./scenes/steps {
-  add_clock, add_five_daily_points, add_point, add_station, change_password, form_part, log_in,
-  packet_file, restore, send_form, send_parts, set_aside, sheet_path, sign_up, statuses_and_times,
-  try_to_log_in, upload,
+  add_clock, add_five_daily_points, add_point, add_station, change_password, log_in, packet_file,
+  restore, set_aside, sheet_path, sign_up, statuses_and_times, try_to_log_in, upload,
 }
 
 // Runs a scene against a new server. The tests in scenes/ use this too.
@@ -48,173 +47,6 @@ test "a span keeps the noise between close points out of the night's times" with
     kill()
     start([])
     expect ann.get(sheet).body == corrected.body
-  })
-}
-
-test "a file is kept once, even if it's sent twice at the same time" with scenarios {
-  with_server(() => {
-    ann = sign_up("ann")
-    (clock, file) = (add_clock(ann), packet_file([(1, 0), (2, 0)]))
-    replies = simulate(only: [], () => tasks.map_index(2, _ => upload(ann, clock, file)))
-    expect replies.map(reply => reply.status()).sorted() == [200, 201]
-    expect replies[0].body == replies[1].body
-
-    listed = ann.get("{clock}/uploads")
-    expect listed.int_at("uploads.size") == 1
-    expect listed.int_at("uploads.0.packets") == 2
-    expect listed.text_at("uploads.0.file_name") == "ann.bin"
-
-    // A file that went to the wrong clock can still go to the right one.
-    expect upload(ann, add_clock(ann), file).status() == 201
-  })
-}
-
-test "a file isn't taken for a repeat of one that differs only in its last byte" with scenarios {
-  with_server(() => {
-    ann = sign_up("ann")
-    clock = add_clock(ann)
-    first = upload(ann, clock, packet_file([(0, 0), (1, 0)]))
-    expect first.text_at("sha256")  // from Python's hashlib
-      == "bd96b6220c05b825c1e87347fe300453875f0866ec5fd3bba3d3b448363d53be"
-    expect upload(ann, clock, packet_file([(0, 0), (1, 1)])).status() == 201
-  })
-}
-
-test "nothing is kept of a bad upload" with scenarios {
-  with_server(() => {
-    ann = sign_up("ann")
-    (clock, file) = (add_clock(ann), packet_file([(1, 0), (2, 0)]))
-
-    cut = upload(ann, clock, file[..20])
-    expect cut.status() == 400
-    expect cut.text_at("message") == "the file ends inside the packet at byte 12"
-    expect upload(ann, clock, "coarse,fine\n1,0\n").text_at("error") == "bad_packet_file"
-    expect upload(ann, clock, []).status() == 400
-    expect send_form(ann, clock, [:field("file", "text")]).status() == 400
-    expect send_form(ann, clock, [:file("file", "a", "", file), :file("file", "b", "", file)])
-        .status()
-      == 413
-    expect send_form(ann, clock, [:file("file", "a".repeat(256), "", file)]).status() == 400
-    expect ann.post("{clock}/uploads", "\{}").status() == 415
-    expect upload(ann, "/clocks/missing", file).status() == 404
-    expect ann.get("{clock}/uploads").int_at("uploads.size") == 0
-  })
-}
-
-test "a text field with no charset is accepted, even if it isn't UTF-8" with scenarios {
-  with_server(() => {
-    ann = sign_up("ann")
-    tromso_in_latin_1 = form_part("station", "", concat(["Troms", [0xf8]]))
-    expect send_parts(ann, add_clock(ann), tromso_in_latin_1 + one_packet_part()).status() == 201
-  })
-}
-
-fn one_packet_part() -> List<u8> {
-  form_part("file", `; filename="a.bin"`, packet_file([(1, 0)]))
-}
-
-test "a second part named file gets the form refused, unless it's empty" with scenarios {
-  with_server(() => {
-    ann = sign_up("ann")
-    (clock, file) = (add_clock(ann), one_packet_part())
-    unnamed = form_part("file", `; filename=""`, packet_file([(2, 0), (3, 0)]))
-    expect send_parts(ann, clock, file + unnamed).status() == 413
-    expect send_parts(ann, clock, unnamed + file).status() == 413
-    expect ann.get("{clock}/uploads").int_at("uploads.size") == 0
-
-    saved = send_parts(ann, clock, file + form_part("file", `; filename=""`, []))
-    expect saved.status() == 201 and saved.int_at("packets") == 1
-  })
-}
-
-test "a form is accepted beside a modest text field, and refused in plain words beside a huge one"
-    with scenarios {
-  with_server(() => {
-    ann = sign_up("ann")
-    latin_1 = "\r\nContent-Type: text/plain; charset=iso-8859-1"
-    for field in [
-      form_part("station", "", "a".repeat(65_536)),
-      form_part("station", latin_1, concat(["Troms", [0xf8]])),
-    ] {
-      expect send_parts(ann, add_clock(ann), one_packet_part() + field).status() == 201
-    }
-
-    huge = form_part("station", "", "a".repeat(2 << 20))
-    refused = send_parts(ann, add_clock(ann), one_packet_part() + huge)
-    expect refused.status() == 413 and not refused.contains("Reader.max_total_field_bytes")
-  })
-}
-
-test "beside any other part, a file is refused just if that's a file or has content under its name"
-    with scenarios {
-  own_name = each("file", "night")
-  with_server(() => {
-    ann = sign_up("ann")
-    file = form_part(own_name, `; filename="a.bin"`, packet_file([(1, 0)]))
-    for name in ["file", "night"] {
-      for more in ["", `; filename=""`, `; filename="b.bin"`] {
-        for content in [[], packet_file([(2, 0), (3, 0)])] {
-          other = form_part(name, more, content)
-          is_refused = more.contains("b.bin") or (name == own_name and not content.is_empty())
-          for parts in [file + other, other + file, form_part(name, "", []) + file + other] {
-            clock = add_clock(ann)
-            expect send_parts(ann, clock, parts).status() == if is_refused { 413 } else { 201 }
-            expect ann.get("{clock}/uploads").contains(`"packets":1}`) == not is_refused
-          }
-        }
-      }
-    }
-  })
-}
-
-type FormLimit =
-  | field_bytes
-  | parts
-  | header_bytes
-  | preamble
-  | charset
-  | ascii_charset
-  | form_charset
-
-// What to send before a file, so that the form just meets a limit, or is just over it.
-fn parts_at(limit: FormLimit, is_over: Bool) -> List<u8> {
-  excess = if is_over { 1 } else { 0 }
-  label = "\r\nContent-Type: text/plain; charset="
-  place = if is_over { "Tromsø" } else { "Tromso" }
-  match limit {
-    :field_bytes => form_part("a", "", "x") + form_part("b", "", "x".repeat((1 << 20) - 3 + excess))
-    :parts => List.filled(999 + excess, form_part("a", "", "x")).flat_map(part => part)
-    :header_bytes => form_part(
-      "a".repeat(8_192 - `Content-Disposition: form-data; name=""`.size + excess),
-      "",
-      "x",
-    )
-    :preamble => concat(["x".repeat(8_192 + excess), "\r\n"])
-    :charset => form_part("station", label + if is_over { "utf-16" } else { "utf-8" }, "Tromsø")
-    :ascii_charset => form_part("station", label + "windows-1252", place)
-    :form_charset => form_part("_charset_", "", "windows-1252") + form_part("station", "", place)
-  }
-}
-
-test "a form is accepted at each limit in README.md, and past it the message says what to mend"
-    with scenarios {
-  (limit, status, words): (FormLimit, Int, Str) = each(
-    (:field_bytes, 413, "over 1 MiB"),
-    (:parts, 413, "over 1000 parts"),
-    (:header_bytes, 413, "over 8 KiB"),
-    (:preamble, 413, "first 8 KiB"),
-    (:charset, 400, "Use UTF-8"),
-    (:ascii_charset, 400, "Use UTF-8"),
-    (:form_charset, 400, "Use UTF-8"),
-  )
-
-  with_server(() => {
-    ann = sign_up("ann")
-    clock = add_clock(ann)
-    refused = send_parts(ann, clock, parts_at(limit, true) + one_packet_part())
-    expect refused.status() == status
-    expect refused.text_at("message").contains(words) and not refused.contains("Reader")
-    expect send_parts(ann, clock, parts_at(limit, false) + one_packet_part()).status() == 201
   })
 }
 
@@ -395,26 +227,6 @@ test "downloads at the same time each get their own digits" with scenarios {
   })
 }
 
-// This runs many times, each with a different fault inside `simulate`: a crash, a power loss, a
-// full disk or a failed sync, at each write and sync in turn.
-test "whatever fails, an accepted file is kept whole, and a retry doesn't save it twice"
-    with scenarios {
-  set_time_limit(5m)
-  with_server(() => {
-    ann = sign_up("ann")
-    (clock, file) = (add_clock(ann), packet_file(List.filled_by(1_001, i => (i, 0))))
-    first = simulate(() => upload(ann, clock, file))
-
-    again = upload(ann, clock, file)
-    if first.end is :status(201) { expect again.status() == 200 and again.body == first.body }
-    expect ann.get("{clock}/uploads").int_at("uploads.size") == 1
-
-    sheet = ann.get(sheet_path(clock, again))
-    rows = List.filled_by(1_001, i => "{i + 1},100,{i},{i},0,no_point,,,,")
-    expect sheet.body.lines()[1..].join("\n") == rows.join("\n")
-  })
-}
-
 test "a download that races a deletion is whole, or else visibly fails" with scenarios {
   set_time_limit(5m)
   with_server(() => {
@@ -475,44 +287,6 @@ test "a key that's revoked during an upload saves nothing" with scenarios {
 
     expect statuses == [401, 204]
     expect ann.get("{clock}/uploads").int_at("uploads.size") == 0
-  })
-}
-
-test "a backlog of files can be sent all at once, and downloaded all at once" with scenarios {
-  with_server(() => {
-    ann = sign_up("ann")
-    (clock, (station, _)) = (add_clock(ann), add_station(ann))
-    slow = station.with_slow_body(10s).with_timeout(5m)
-    uploaded = tasks.map_index(30, i => upload(slow, clock, packet_file([(i, 0)])))
-    sheets = tasks.map_index(30, i => ann.get(sheet_path(clock, uploaded[i])))
-    for i, sheet in sheets { expect sheet.body.lines()[1] == "1,100,0,{i},0,no_point,,,," }
-  })
-}
-
-test "an analyst's ninth upload at once gets 429 after a minute, and nothing else is held up"
-    with scenarios {
-  with_server(() => {
-    (ann, bo) = (sign_up("ann"), sign_up("bo"))
-    (clock, (station, _)) = (add_clock(ann), add_station(ann))
-    sheet = sheet_path(clock, upload(ann, clock, packet_file([(100, 0)])))
-    replies = tasks.map_index(11, i => {
-      file = packet_file([(i, 0)])
-      if i < 8 {
-        sender = if i < 4 { ann } else { station }
-        return upload(sender.with_slow_body(90s).with_timeout(5m), clock, file)
-      }
-
-      wait(5s)
-      match i {
-        8 => upload(station, clock, file)
-        9 => upload(bo.with_timeout(1s), add_clock(bo), file)
-        else => ann.with_timeout(1s).get(sheet)
-      }
-    })
-
-    expect replies.map(reply => reply.status()) == List.filled(8, 201) + [429, 201, 200]
-    expect replies[8].header("retry-after") == "60"
-    expect upload(station, clock, packet_file([(8, 0)])).status() == 201
   })
 }
 

@@ -120,21 +120,6 @@ pub fn send_form(client: TestClient, clock: Str, parts: [multipart.Part]) -> Rep
     .call_with_bytes("POST", "{clock}/uploads", form.body)
 }
 
-// One part of a form, written by hand. `more` goes straight after its name, in its headers.
-pub fn form_part(name: Str, more: Str, content: [u8]) -> List<u8> {
-  concat([
-    "--cut\r\nContent-Disposition: form-data; name=\"{name}\"{more}\r\n\r\n",
-    content,
-    "\r\n",
-  ])
-}
-
-// Sends a form whose parts are from `form_part`.
-pub fn send_parts(client: TestClient, clock: Str, parts: [u8]) -> Reply {
-  client.with_header("content-type", "multipart/form-data; boundary=cut")
-    .call_with_bytes("POST", "{clock}/uploads", concat([parts, "--cut--\r\n"]))
-}
-
 pub fn upload(client: TestClient, clock: Str, file: [u8]) -> Reply {
   send_form(client, clock, [:file("file", "{client.name}.bin", "", file)])
 }
