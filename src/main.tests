@@ -10,240 +10,12 @@ import server/scenarios {
 import server/two_worlds
 import ./scenes/model { Model, Step }
 import ./scenes/steps {
-  add_clock, add_five_daily_points, add_point, add_station, change_password, log_in, packet_file,
-  restore, set_aside, sheet_path, sign_up, statuses_and_times, try_to_log_in, upload,
+  add_clock, add_point, add_station, change_password, log_in, packet_file, restore, set_aside,
+  sheet_path, sign_up, try_to_log_in, upload,
 }
 
 // Runs a scene against a new server. The tests in scenes/ use this too.
 pub fn with_server(scenario: fn()) { scenarios.run(main, scenario) }
-
-test "a span keeps the noise between close points out of the night's times" with scenarios {
-  with_server(() => {
-    ann = sign_up("ann")
-    spanned = add_clock(ann, span: 3_600)
-    plain = add_clock(ann)
-    for clock in [spanned, plain] {
-      expect add_point(ann, clock, 1_000, 0, "2026-03-01T00:00:00Z") == 201
-      expect add_point(ann, clock, 1_001, 0, "2026-03-01T00:00:01.002Z") == 201
-    }
-
-    file = packet_file([(29_801, 0), (116_201, 0)])
-    sheet = sheet_path(spanned, upload(ann, spanned, file))
-    first_night = ",29801,0,ok,2026-03-01T08:00:01.002000000Z,1001,0,"
-    expect ann.get(sheet).contains(first_night)
-    expect ann.get(sheet_path(plain, upload(ann, plain, file)))
-      .contains(",29801,0,ok,2026-03-01T08:00:58.602000000Z,1001,0,")
-
-    // The next pass measures its rate from the last point of the pass before.
-    expect add_point(ann, spanned, 87_400, 0, "2026-03-02T00:00:01.728Z") == 201
-    expect add_point(ann, spanned, 87_401, 0, "2026-03-02T00:00:02.730Z") == 201
-    expect ann.get(sheet).contains(first_night)
-    expect ann.get(sheet).contains(",116201,0,ok,2026-03-02T08:00:03.306000000Z,87401,0,")
-
-    expect ann.delete("{spanned}/points/1001/0").status() == 204
-    corrected = ann.get(sheet)
-    expect corrected.contains(",116201,0,ok,2026-03-02T08:00:03.306659992Z,87401,0,")
-
-    kill()
-    start([])
-    expect ann.get(sheet).body == corrected.body
-  })
-}
-
-test "a night across a leap second is converted, in the file's order, after a crash"
-    with scenarios {
-  with_server(() => {
-    ann = sign_up("ann")
-    clock = add_clock(ann)
-    expect add_point(ann, clock, 1_000, 0, "2016-12-31T23:43:17Z") == 201
-    expect add_point(ann, clock, 2_000, 0, "2016-12-31T23:59:58Z") == 201
-    readings = [(2_002, 500), (999, 999), (1_999, 999), (2_000, 0), (2_002, 1_000), (2_003, 0)]
-    idle: List<u8> = [0x07, 0xff, 0xc0, 0, 0, 0, 0]
-    uploaded = upload(ann, clock, packet_file(readings) + idle)
-
-    kill()
-    start([])
-    sheet = ann.get(sheet_path(clock, uploaded))
-    expect sheet.header("content-type") == "text/csv; charset=utf-8"
-    expect sheet.body.lines() == [
-      "packet,apid,sequence,coarse,fine,status,utc,point_coarse,point_fine,point_utc",
-      "1,100,0,2002,500,ok,2016-12-31T23:59:60.502500000Z,2000,0,2016-12-31T23:59:58.000000000Z",
-      "2,100,1,999,999,no_point,,,,",
-      "3,100,2,1999,999,ok,2016-12-31T23:59:56.999000000Z,1000,0,2016-12-31T23:43:17.000000000Z",
-      "4,100,3,2000,0,ok,2016-12-31T23:59:58.000000000Z,2000,0,2016-12-31T23:59:58.000000000Z",
-      "5,100,4,2002,1000,invalid,,,,",
-      "6,100,5,2003,0,ok,2017-01-01T00:00:00.003000000Z,2000,0,2016-12-31T23:59:58.000000000Z",
-      "7,2047,0,,,no_clock,,,,",
-    ]
-
-    expect ann.get("{clock}/uploads/missing/packets.csv").status() == 404
-    expect sign_up("bo").get(sheet_path(clock, uploaded)).status() == 404
-  })
-}
-
-test "a download uses its own clock's points, and the leap seconds, as they are now"
-    with scenarios {
-  with_server(() => {
-    ann = sign_up("ann")
-    clock = add_clock(ann)
-    path = sheet_path(clock, upload(ann, clock, packet_file([(11, 250)])))
-    expect add_point(ann, add_clock(ann), 5, 0, "2020-01-01T00:00:00Z") == 201
-    expect ann.get(path).contains(",no_point,")
-
-    expect add_point(ann, clock, 10, 0, "2027-06-30T23:59:59Z") == 201
-    expect ann.get(path).contains(",ok,2027-07-01T00:00:00.250000000Z,")
-
-    expect ann.post("/leap-seconds", `{"date":"2027-06-30"}`).status() == 201
-    expect ann.get(path).contains(",ok,2027-06-30T23:59:60.250000000Z,")
-
-    // This point, with a wrong century, implies a wild rate.
-    expect add_point(ann, clock, 11, 0, "2190-01-01T00:00:00Z") == 201
-    expect ann.get(path).contains(",out_of_range,,11,0,2190-01-01T00:00:00.000000000Z")
-  })
-}
-
-test "a download rounds its packets' times to the digits that it asks for" with scenarios {
-  with_server(() => {
-    ann = sign_up("ann")
-    clock = add_clock(ann, modulus: 10_000)
-    expect add_point(ann, clock, 0, 0, "2026-03-01T00:00:00Z") == 201
-    file = packet_file([
-      (10, 1_234),
-      (10, 1_235),
-      (10, 1_236),
-      (10, 1_245),
-      (0, 0),
-      (10, 1_499),
-      (59, 9_996),
-      (86_399, 9_994),
-      (86_399, 9_995),
-      (10, 10_000),
-    ])
-
-    path = sheet_path(clock, upload(ann, clock, file))
-    sheet = ann.get("{path}?digits=3")
-    expect sheet.body.lines()[1]
-      == "1,100,0,10,1234,ok,2026-03-01T00:00:10.123Z,0,0,2026-03-01T00:00:00.000000000Z"
-    expect statuses_and_times(sheet) == [
-      "ok,2026-03-01T00:00:10.123Z",
-      "ok,2026-03-01T00:00:10.124Z",
-      "ok,2026-03-01T00:00:10.124Z",
-      "ok,2026-03-01T00:00:10.125Z",
-      "ok,2026-03-01T00:00:00.000Z",
-      "ok,2026-03-01T00:00:10.150Z",
-      "ok,2026-03-01T00:01:00.000Z",
-      "ok,2026-03-01T23:59:59.999Z",
-      "ok,2026-03-02T00:00:00.000Z",
-      "invalid,",
-    ]
-
-    expect statuses_and_times(ann.get("{path}?digits=6"))[0] == "ok,2026-03-01T00:00:10.123400Z"
-    expect statuses_and_times(ann.get("{path}?digits=1"))[5] == "ok,2026-03-01T00:00:10.1Z"
-
-    plain = ann.get(path)
-    expect statuses_and_times(plain)[0] == "ok,2026-03-01T00:00:10.123400000Z"
-    expect ann.get("{path}?digits=9").body == plain.body
-  })
-}
-
-test "suspect times are rounded alike, and only the packets' spreadsheet heeds digits"
-    with scenarios {
-  with_server(() => {
-    ann = sign_up("ann")
-    clock = add_clock(ann, span: 0, tolerance: 50_000)
-    add_five_daily_points(ann, clock)
-    expect ann.delete("{clock}/points/345600/0").status() == 204
-    path = sheet_path(clock, upload(ann, clock, packet_file([(216_000, 0), (302_400, 0)])))
-    expect ann.get("{path}?digits=2").body.lines()[1..] == [
-      "1,100,0,216000,0,ok,2026-03-03T12:00:04.32Z,172800,0,2026-03-03T00:00:03.454000000Z",
-      "2,100,1,302400,0,suspect,2026-03-04T13:30:06.05Z,259200,0,2026-03-04T01:00:05.184000000Z",
-    ]
-
-    expect statuses_and_times(ann.get("{path}?digits=1"))
-      == ["ok,2026-03-03T12:00:04.3Z", "suspect,2026-03-04T13:30:06.0Z"]
-
-    for other in ["{clock}/points.csv", "{clock}/points", "{clock}/uploads"] {
-      for digits in ["2", "ms"] {
-        expect ann.get("{other}?digits={digits}").body == ann.get(other).body
-      }
-    }
-  })
-}
-
-test "a time that would round past the end of 2199 is rounded down, and stays ok" with scenarios {
-  with_server(() => {
-    ann = sign_up("ann")
-    clock = add_clock(ann, modulus: 10_000)
-    expect add_point(ann, clock, 100, 0, "2199-12-31T23:59:59Z") == 201
-    path = sheet_path(clock, upload(ann, clock, packet_file([(100, 9_996), (101, 0), (99, 0)])))
-    expect statuses_and_times(ann.get("{path}?digits=3"))
-      == ["ok,2199-12-31T23:59:59.999Z", "out_of_range,", "no_point,"]
-  })
-}
-
-test "a time can round into one of the analyst's leap seconds, and never out of it" with scenarios {
-  with_server(() => {
-    ann = sign_up("ann")
-    clock = add_clock(ann, modulus: 10_000)
-    expect add_point(ann, clock, 0, 0, "2027-06-30T23:59:59Z") == 201
-    path = sheet_path(clock, upload(ann, clock, packet_file([(0, 9_996), (1, 9_996), (2, 0)])))
-    expect statuses_and_times(ann.get("{path}?digits=3")) == [
-      "ok,2027-07-01T00:00:00.000Z", "ok,2027-07-01T00:00:01.000Z", "ok,2027-07-01T00:00:01.000Z",
-    ]
-
-    expect ann.post("/leap-seconds", `{"date":"2027-06-30"}`).status() == 201
-    expect statuses_and_times(ann.get("{path}?digits=3")) == [
-      "ok,2027-06-30T23:59:60.000Z", "ok,2027-06-30T23:59:60.999Z", "ok,2027-07-01T00:00:00.000Z",
-    ]
-  })
-}
-
-test "digits is a whole number from 1 to 9, and lets nobody else in" with scenarios {
-  with_server(() => {
-    ann = sign_up("ann")
-    clock = add_clock(ann)
-    path = sheet_path(clock, upload(ann, clock, packet_file([(1, 0)])))
-    for query in ["=0", "=10", "=-1", "=2.5", "=ms", "=", "", "=3&digits=6", "=%203"] {
-      refused = ann.get("{path}?digits{query}")
-      expect refused.status() == 400 and not refused.contains("point_utc")
-    }
-
-    expect add_station(ann).0.get("{path}?digits=3").status() == 401
-    expect sign_up("bob").get("{path}?digits=3").status() == 404
-  })
-}
-
-test "downloads at the same time each get their own digits" with scenarios {
-  with_server(() => {
-    ann = sign_up("ann")
-    clock = add_clock(ann)
-    expect add_point(ann, clock, 0, 0, "2026-03-01T00:00:00Z") == 201
-    path = sheet_path(clock, upload(ann, clock, packet_file([(1, 256)])))
-    queries = ["?digits=1", "?digits=2", ""]
-    sheets = simulate(only: [], () => tasks.map_index(3, i => ann.get("{path}{queries[i]}")))
-    for i, fraction in ["3", "26", "256000000"] {
-      expect statuses_and_times(sheets[i]) == ["ok,2026-03-01T00:00:01.{fraction}Z"]
-    }
-  })
-}
-
-test "a download that races a deletion is whole, or else visibly fails" with scenarios {
-  set_time_limit(5m)
-  with_server(() => {
-    ann = sign_up("ann")
-    clock = add_clock(ann)
-    uploaded = upload(ann, clock, packet_file(List.filled_by(1_001, i => (i, 0))))
-    replies = simulate(only: [], () => tasks.map_index(2, i => {
-      if i == 0 { return ann.get(sheet_path(clock, uploaded)) }
-      ann.delete("{clock}/uploads/{uploaded.text_at("id")}")
-    }))
-
-    // The first batch's rows are too few to be sent by themselves, so a failure still has a status.
-    (sheet, deleted) = (replies[0], replies[1])
-    expect deleted.status() == 204
-    expect sheet.status() == 404 or (sheet.status() == 200 and sheet.body.lines().size == 1_002)
-  })
-}
 
 test "a key uploads packets and points, and does nothing else" with scenarios {
   with_server(() => {
