@@ -4,8 +4,7 @@ import tasks
 import server/access_test { Customer }
 import server/request_search
 import server/scenarios {
-  anonymous, as_user, checkpoint, close, count_writes_containing, kill, power_loss,
-  program_is_running, Reply, send_sigterm, start, TestClient, wait, write,
+  anonymous, as_user, close, power_loss, Reply, start, TestClient, wait, write,
 }
 import server/two_worlds
 import ./scenes/model { Model, Step }
@@ -14,131 +13,9 @@ import ./scenes/steps {
   sheet_path, sign_up, try_to_log_in, upload,
 }
 
-// Runs a scene against a new server. The tests in scenes/ use this too.
+// The tests in scenes/ use these two as well. Each runs a scene against a new server.
 pub fn with_server(scenario: fn()) { scenarios.run(main, scenario) }
-
-test "a key uploads packets and points, and does nothing else" with scenarios {
-  with_server(() => {
-    ann = sign_up("ann")
-    clock = add_clock(ann)
-    expect ann.post("/keys", `{"label":"no password"}`).status() == 403
-    (station, key_path) = add_station(ann)
-
-    expect add_point(station, clock, 1, 0, "2020-01-01T00:00:00Z") == 201
-    uploaded = upload(station, clock, packet_file([(2, 0)]))
-    expect ann.get(sheet_path(clock, uploaded)).contains(",ok,2020-01-01T00:00:01.000000000Z,")
-
-    expect station.get(sheet_path(clock, uploaded)).status() == 401
-    expect station.delete("{clock}/points/1/0").status() == 401
-    expect station.get("{clock}/points.csv").status() == 401
-    expect station.patch(clock, `{"name":"mine"}`).status() == 401
-    expect set_aside(station, clock, 1, 1).status() == 401
-    expect restore(station, clock, 1, 1).status() == 401
-    expect station.post("/leap-seconds", `{"date":"2027-06-30"}`).status() == 401
-    expect station.post("/keys", "label=more&password=ann+password", :form).status() == 401
-
-    expect ann.get("/keys").text_at("keys.0.label") == "ann station"
-    expect ann.delete(key_path).status() == 204
-    expect add_point(station, clock, 5, 0, "2020-01-01T00:00:04Z") == 401
-  })
-}
-
-test "a key that's revoked during an upload saves nothing" with scenarios {
-  with_server(() => {
-    ann = sign_up("ann")
-    clock = add_clock(ann)
-    (station, key_path) = add_station(ann)
-    statuses = tasks.map_index(2, i => {
-      if i == 0 {
-        return upload(station.with_slow_body(10s), clock, packet_file([(2, 0)])).status()
-      }
-
-      wait(5s)
-      ann.delete(key_path).status()
-    })
-
-    expect statuses == [401, 204]
-    expect ann.get("{clock}/uploads").int_at("uploads.size") == 0
-  })
-}
-
-const join_code = "dish-on-the-hill-42"
-
-// `more` is any other fields of the JSON body, each after a comma.
-fn try_to_join(name: Str, more: Str) -> Reply {
-  anonymous().post("/join", "\{\"name\":\"{name}\",\"password\":\"{name} password\"{more}}")
-}
-
-// Each of these is a `more` that doesn't have the code.
-const wrong_codes: List<Text> = [
-  "",
-  `,"code":""`,
-  `,"code":"dish-on-the-hill-4"`,
-  `,"code":"dish-on-the-hill-422"`,
-  `,"code":"dish-on-the-hill-42 "`,
-  `,"code":"dish-on-the-hill-42\u0000"`,
-  `,"code":"Dish-on-the-hill-42"`,
-  `,"code":null`,
-  `,"code":42`,
-  `,"code":["dish-on-the-hill-42"]`,
-]
-
-test "while there's a code, joining needs it, and logging in doesn't" with scenarios {
-  with_server(() => {
-    _ = sign_up("ann")
-    kill()
-    since = checkpoint()
-    start(["JOIN_CODE={join_code}"])
-    expect log_in("ann").get("/clocks").status() == 200
-
-    refused = try_to_join("bob", "")
-    expect not refused.contains(join_code)
-    for more in wrong_codes {
-      for name in ["bob", "ann", ""] {
-        reply = try_to_join(name, more)
-        expect reply.status() == 403 and reply.body == refused.body
-      }
-    }
-
-    for body in ["", "[]", "\{"] { expect anonymous().post("/join", body).body == refused.body }
-    expect anonymous()
-        .post("/join?code={join_code}", "name=bob&password=bob+password", :form)
-        .status()
-      == 403
-    expect anonymous().post("/login", "name=bob&password=bob+password", :form).status() == 401
-
-    joined = try_to_join("bob", ",\"code\":\"{join_code}\"")
-    expect as_user("bob").with_login(joined).get("/clocks").status() == 200
-    taken = anonymous().post("/join", "name=ann&password=ann+password&code={join_code}", :form)
-    expect taken.status() == 409
-
-    send_sigterm()
-    expect not joined.contains(join_code) and not taken.contains(join_code)
-    expect since.was_logged("POST /join")
-    expect since.places_reached("on-the-hill") == [] and count_writes_containing("on-the-hill") == 0
-  })
-}
-
-test "without a code, anyone may join, whatever code they send" with scenarios {
-  with_server(() => {
-    for i, more in wrong_codes { expect try_to_join("analyst{i}", more).status() == 200 }
-  })
-}
-
-// A scene can't set a variable to nothing, so test/join_code.py tries that.
-test "the server refuses to start with a code of under 16 characters" with scenarios {
-  code = each("short", "fifteen-letters", "ééééééééééééééé")
-  scenarios.run(main, autostart: false, () => {
-    since = checkpoint()
-    start(["JOIN_CODE={code}"])
-    expect not program_is_running() and since.exit_codes() == [2]
-    expect since.was_logged("JOIN_CODE: must have at least 16 characters")
-    expect not since.was_logged(code)
-
-    start(["JOIN_CODE=sixteen-letters!"])
-    expect try_to_join("bob", `,"code":"sixteen-letters!"`).status() == 200
-  })
-}
+pub fn with_stopped_server(scenario: fn()) { scenarios.run(main, autostart: false, scenario) }
 
 // A key can't read, so this tries a write that's harmless to repeat.
 fn send_point(client: TestClient, clock: Str) -> Int {
