@@ -58,6 +58,11 @@ pub fn add_five_daily_points(analyst: TestClient, clock: Str) {
   }
 }
 
+// A key can't read, so this tries a write that's harmless to repeat.
+pub fn send_point(client: TestClient, clock: Str) -> Int {
+  add_point(client, clock, 1, 0, "2020-01-01T00:00:00Z")
+}
+
 // Sets aside or restores the points between two readings, each of which is a (coarse, fine).
 pub fn post_range(
   client: TestClient,
