@@ -12,9 +12,9 @@ fn form_part(name: Str, more: Str, content: [u8]) -> List<u8> {
   ])
 }
 
-// Sends a form whose parts are from `form_part`.
-fn send_parts(client: TestClient, clock: Str, parts: [u8]) -> Reply {
-  client.with_header("content-type", "multipart/form-data; boundary=cut")
+// Sends a form whose parts are from `form_part`. `more` goes at the end of its content type.
+fn send_parts(client: TestClient, clock: Str, parts: [u8], more: Str = "") -> Reply {
+  client.with_header("content-type", "multipart/form-data; boundary=cut{more}")
     .call_with_bytes("POST", "{clock}/uploads", concat([parts, "--cut--\r\n"]))
 }
 
@@ -132,5 +132,14 @@ test "a form is accepted at each limit in README.md, and past it the message say
     expect refused.status() == status
     expect refused.text_at("message").contains(words) and not refused.contains("Reader")
     expect send_parts(ann, clock, parts_at(limit, false) + one_packet_part()).status() == 201
+  })
+}
+
+test "a form's own content type may name Latin-1, but not UTF-16" with scenarios {
+  with_server(() => {
+    ann = sign_up("ann")
+    clock = add_clock(ann, modulus: 10_000)
+    expect send_parts(ann, clock, one_packet_part(), "; charset=utf-16").status() == 400
+    expect send_parts(ann, clock, one_packet_part(), "; charset=iso-8859-1").status() == 201
   })
 }

@@ -50,3 +50,11 @@ test "a key that's revoked during an upload saves nothing" with scenarios {
     expect ann.get("{clock}/uploads").int_at("uploads.size") == 0
   })
 }
+
+test "an analyst has at most 100 keys" with scenarios {
+  with_server(() => {
+    ann = sign_up("ann")
+    for _ in 0..100 { _ = add_station(ann) }
+    expect ann.post("/keys", "label=more&password=ann+password", :form).status() == 409
+  })
+}

@@ -2,7 +2,7 @@
 import tasks
 import server/scenarios
 import ../main { with_server }
-import ./steps { add_clock, add_point, sign_up }
+import ./steps { add_clock, add_march_point, add_point, post_range, set_aside, sign_up }
 
 test "points are listed in clock order, and a repeat is harmless" with scenarios {
   with_server(() => {
@@ -59,5 +59,50 @@ test "of two requests at once that contradict each other, only one succeeds" wit
 
     expect statuses[..2].sorted() == [201, 409]
     expect statuses[2..] == [201, 409] or statuses[2..] == [409, 204]
+  })
+}
+
+test "a bad reading, a backward range and a second point at one reading each have their own error"
+    with scenarios {
+  with_server(() => {
+    ann = sign_up("ann")
+    clock = add_clock(ann, modulus: 10_000)
+    for refused in [
+      ann.post("{clock}/points", `{"coarse":5,"fine":10000,"utc":"2026-03-01T00:00:05Z"}`),
+      post_range(ann, clock, "set-aside", (0, 0), (5, 10_000)),
+      post_range(ann, clock, "restore", (0, 0), (5, 10_000)),
+    ] {
+      expect refused.status() == 400 and refused.text_at("error") == "bad_fine"
+      expect refused.text_at("message") == "fine must be below the modulus, 10000"
+    }
+
+    backward = set_aside(ann, clock, 5, 4)
+    expect backward.status() == 400 and backward.text_at("error") == "bad_range"
+
+    expect add_march_point(ann, clock, 10) == 201
+    second = ann.post("{clock}/points", `{"coarse":10,"fine":0,"utc":"2026-03-01T00:00:11Z"}`)
+    expect second.status() == 409 and second.text_at("error") == "point_exists"
+  })
+}
+
+test "a page has 100 items, or a limit of 1 to 1,000" with scenarios {
+  with_server(() => {
+    ann = sign_up("ann")
+    clock = add_clock(ann, modulus: 10_000)
+    for count in 0..=100 { expect add_march_point(ann, clock, count) == 201 }
+
+    first = ann.get("{clock}/points")
+    expect first.int_at("points.size") == 100
+    last = ann.get("{clock}/points?from={first.text_at("next")}")
+    expect last.json_at("points")
+      == `[{"coarse":100,"fine":0,"utc":"2026-03-01T00:01:40.000000000Z","set_aside":false}]`
+    expect last.json_at("next") == "null"
+
+    expect ann.get("{clock}/points?limit=1000").int_at("points.size") == 101
+    for list in ["points", "uploads"] {
+      for limit in [0, 1_001] {
+        expect ann.get("{clock}/{list}?limit={limit}").status() == 400
+      }
+    }
   })
 }

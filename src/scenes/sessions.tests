@@ -154,3 +154,12 @@ test "a download that's waiting for its turn gets nothing once the password has 
     expect statuses == [401, 200]
   })
 }
+
+test "an analyst's 21st session ends the one that was least recently used" with scenarios {
+  with_server(() => {
+    joined = sign_up("ann")
+    logged_in = List.filled_by(20, _ => log_in("ann"))
+    expect joined.get("/clocks").status() == 401
+    for session in logged_in { expect session.get("/clocks").status() == 200 }
+  })
+}

@@ -106,14 +106,15 @@ pub fn point_statuses(client: TestClient, clock: Str) -> Text {
 }
 
 // A file with a packet for each (coarse, fine), for a clock from `add_clock`.
-pub fn packet_file(readings: [(Int, Int)]) -> List<u8> {
+pub fn packet_file(readings: [(Int, Int)], payload_bytes: Size = 0) -> List<u8> {
   var file = List<u8>()
   for sequence, (coarse, fine) in readings {
     file.put_be16(0x0800 + 100)
     file.put_be16(u16(0xc000 + sequence % 16_384))
-    file.put_be16(5)
+    file.put_be16(u16(5 + payload_bytes))
     file.put_be32(u32(coarse))
     file.put_be16(u16(fine))
+    file.grow_by(payload_bytes, 0)
   }
 
   file

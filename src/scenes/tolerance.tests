@@ -122,3 +122,19 @@ test "a clock with no points has a report of just the headings, for its owner" w
     expect sign_up("bo").get("{clock}/points.csv").status() == 404
   })
 }
+
+test "a packet is ok however far it is from its point" with scenarios {
+  with_server(() => {
+    ann = sign_up("ann")
+    clock = add_clock(ann, modulus: 10_000, span: 0, tolerance: 50_000)
+    for count in [0, 86_400] { expect add_march_point(ann, clock, count) == 201 }
+
+    // The second is as after a reset, and the third is the first with a flipped bit.
+    file = packet_file([(90_000, 0), (5, 0), (1_073_831_824, 0)])
+    expect statuses_and_times(ann.get(sheet_path(clock, upload(ann, clock, file)))) == [
+      "ok,2026-03-02T01:00:00.000000000Z",
+      "ok,2026-03-01T00:00:05.000000000Z",
+      "ok,2060-03-10T14:37:04.000000000Z",
+    ]
+  })
+}

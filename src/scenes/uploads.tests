@@ -73,3 +73,36 @@ test "whatever fails, an accepted file is kept whole, and a retry doesn't save i
     expect sheet.body.lines()[1..].join("\n") == rows.join("\n")
   })
 }
+
+test "a damaged length that swallows whole packets shows only in their count and sequence"
+    with scenarios {
+  with_server(() => {
+    ann = sign_up("ann")
+    clock = add_clock(ann, modulus: 10_000)
+    var file = packet_file(List.filled_by(1_000, i => (i, 0)), payload_bytes: 52)
+    file[644] ^= 0x80  // the top bit of the eleventh packet's length
+
+    saved = upload(ann, clock, file)
+    expect saved.status() == 201 and saved.int_at("packets") == 488
+    sheet = ann.get(sheet_path(clock, saved))
+    expect sheet.body.lines()[11].starts_with("11,100,10,")
+    expect sheet.body.lines()[12].starts_with("12,100,523,")
+  })
+}
+
+test "a file's name has at most 255 bytes, and a repeat keeps the first one's" with scenarios {
+  with_server(() => {
+    ann = sign_up("ann")
+    (clock, file) = (add_clock(ann, modulus: 10_000), packet_file([(1, 0)]))
+    longest = "a".repeat(255)
+    first = send_form(ann, clock, [:file("file", longest, "", file)])
+    expect first.status() == 201
+
+    again = send_form(ann, clock, [:file("file", "b.bin", "", file)])
+    expect again.status() == 200
+    expect again.text_at("id") == first.text_at("id") and again.text_at("file_name") == longest
+
+    refused = send_form(ann, clock, [:file("file", "é".repeat(128), "", packet_file([(2, 0)]))])
+    expect refused.status() == 400 and refused.text_at("error") == "bad_file_name"
+  })
+}
