@@ -6,15 +6,14 @@ import server/private_rows { Private }
 import server/verbs { Verbs }
 import ./access
 import ./counters { FineBytes, Format, Modulus }
+import ./route_options
 import ./state { ClockName, database, OnboardClock }
 
 pub fn add_routes(edit router: http.Router<Text>) {
   router.read("GET /clocks", list)
   router.write("POST /clocks", create)
   router.write("PATCH /clocks/:clock", update)
-
-  // Removing the most points that a clock can have takes longer than the usual limit.
-  router.with(http.Options { cpu: 5s }, group => group.write("DELETE /clocks/:clock", remove))
+  router.with(route_options.heavy, group => group.write("DELETE /clocks/:clock", remove))
 }
 
 data NewClock is Json {

@@ -8,9 +8,6 @@ import server/verbs { Verbs }
 import ./access
 import ./state { database }
 
-// Routes in such a group accept a key as well as a session. Every other route refuses keys.
-pub const accepted = http.Options { caller_kinds: ["_", "key"] }
-
 pub fn add_routes(edit router: http.Router<Text>) {
   router.read("GET /keys", list)
   router.with(members.slow, group => group.write("POST /keys", create))

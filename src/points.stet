@@ -6,15 +6,15 @@ import server/private_rows { Private }
 import server/verbs { Verbs }
 import ./access
 import ./counters { Reading }
-import ./keys
 import ./paging { Wanted }
+import ./route_options
 import ./sound_points
 import ./state { database, point_key, PointKey, State, StoredPoint }
 import ./utc { Utc }
 
 pub fn add_routes(edit router: http.Router<Text>) {
   router.read("GET /clocks/:clock/points", list)
-  router.with(keys.accepted, group => group.write("POST /clocks/:clock/points", add))
+  router.with(route_options.takes_keys, group => group.write("POST /clocks/:clock/points", add))
   router.write("DELETE /clocks/:clock/points/:coarse/:fine", remove)
 }
 

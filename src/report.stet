@@ -6,18 +6,20 @@ import server/sheets
 import server/verbs { Verbs }
 import ./access
 import ./correlation { Point }
-import ./state { batch_size, database }
+import ./route_options
+import ./state { database }
 import ./tolerance { Judged }
 import ./transfers
 
 pub fn add_routes(edit router: http.Router<Text>) {
-  // Reading the most points that a clock can have takes longer than the usual limit on CPU time.
-  router.with(http.Options { cpu: 5s }, group => {
+  router.with(route_options.heavy, group => {
     group.stream("GET /clocks/:clock/points.csv", download_in_turn)
   })
 }
 
 const headings: List<Text> = ["coarse", "fine", "utc", "status", "step_s", "drift_ppm"]
+
+const rows_per_batch = 1_000
 
 fn download_in_turn(caller: SignedIn<Text>, edit out: http.Stream, request: Request, clock: Str) {
   transfers.in_turn(caller, :download, () => download(caller, edit out, request, clock))
@@ -66,12 +68,15 @@ fn send_rows(edit to: http.BodyWriter, edit sheet: csv.Writer, points: [Point], 
   }
 
   // With no points there's still one batch, which sends the headings.
-  for first in 0..max(points.size, 1) by batch_size {
+  for first in 0..max(points.size, 1) by rows_per_batch {
     invariant row_for.calls.size == min(first, points.size)
     invariant http.BodyWriter.still_signed_in.calls.size == http.BodyWriter.add.calls.size
 
     transfers.check_session(edit to)
-    for point in points[first..].first_items(batch_size) { sheet.write_row(row_for(point, judged)) }
+    for point in points[first..].first_items(rows_per_batch) {
+      sheet.write_row(row_for(point, judged))
+    }
+
     to.add(sheet.take_text())
   }
 }

@@ -6,11 +6,11 @@ import server/private_rows { Private }
 import server/verbs { Verbs }
 import ./access { Viewer }
 import ./counters { Modulus, Reading }
+import ./route_options
 import ./state { ClockKey, database, PointKey, reading_of, State, StoredPoint }
 
 pub fn add_routes(edit router: http.Router<Text>) {
-  // Changing the most points that a clock can have takes longer than the usual limit on CPU time.
-  router.with(http.Options { cpu: 5s }, group => {
+  router.with(route_options.heavy, group => {
     group.write("POST /clocks/:clock/points/set-aside", set_aside)
     group.write("POST /clocks/:clock/points/restore", restore)
   })

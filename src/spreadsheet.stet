@@ -6,14 +6,14 @@ import server/verbs { Verbs }
 import ./access
 import ./correlation { Point }
 import ./packets { Packet }
+import ./route_options
 import ./state { batch_size, database, Upload, UploadKey }
 import ./tolerance { Judged }
 import ./transfers
 import ./utc { Digits }
 
 pub fn add_routes(edit router: http.Router<Text>) {
-  // Reading the most points that a clock can have takes longer than the usual limit on CPU time.
-  router.with(http.Options { cpu: 5s }, group => {
+  router.with(route_options.heavy, group => {
     group.stream("GET /clocks/:clock/uploads/:id/packets.csv", download_in_turn)
   })
 }

@@ -88,6 +88,7 @@ pub UploadIndexes is store.Indexes<UploadKey, Private<Upload>> {
   }
 }
 
+// How many packets are stored in each row. Stored uploads couldn't be read if this changed.
 pub const batch_size = 1_000
 
 // An upload's key, and then the position in the file of the batch's first packet, from 0.

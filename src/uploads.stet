@@ -12,9 +12,9 @@ import server/verbs { Verbs }
 import ./access
 import ./counters { FineBytes }
 import ./forms
-import ./keys
 import ./packets { BadFile, max_packets, Packet }
 import ./paging { Wanted }
+import ./route_options
 import ./state { Batch, batch_size, BatchKey, database, FileName, State, Upload, UploadKey }
 import ./transfers
 
@@ -24,15 +24,13 @@ const max_body = packets.max_file_bytes + (16 << 20)
 
 pub fn add_routes(edit router: http.Router<Text>) {
   router.read("GET /clocks/:clock/uploads", list)
-
-  // Saving or removing the largest file takes longer than the usual limit on CPU time.
   router.with(
-    http.Options { cpu: 5s },
+    route_options.heavy,
     group => group.write("DELETE /clocks/:clock/uploads/:id", remove),
   )
 
-  large = http.Options { max_body, stream_body: true, time_limit: 4h, cpu: 5s }
-  router.with(keys.accepted, stations => {
+  large = http.Options { ..route_options.heavy, max_body, stream_body: true, time_limit: 4h }
+  router.with(route_options.takes_keys, stations => {
     stations.with(
       large,
       group => group.write_stream("POST /clocks/:clock/uploads", receive_in_turn),
