@@ -7,6 +7,6 @@ limits src/main.stet
   // `including` lets an operator link a subfolder to another disk, which they name in MORE_DATA.
   may edit ($DATA or data) including $MORE_DATA
   only src/joining may use settings.Secret.expose
-  // These don't check that the caller's session hasn't ended, and `access.read` does.
-  only src/access may use saved_state.Database.read, saved_state.Database.state
+  // These don't check that the caller's session hasn't ended, and src/sessions.stet does.
+  only src/sessions may use saved_state.Database.read, saved_state.Database.state
   nobody may use saved_state.Tx.skip_proof

@@ -5,18 +5,17 @@
 import error
 import server/api_keys
 import server/http
-import server/members
 import server/private_rows { Private, Reader }
-import server/rules
 import server/saved_state { Tx }
 import ./correlation { Correlation, Point }
 import ./counters { Reading }
 import ./leaps { LeapTable }
 import ./packets { Packet }
+import ./sessions
 import ./sound_points
 import ./state {
-  BatchKey, ClockKey, database, neighbours, OnboardClock, PointKey, reading_of, Selection, State,
-  Upload, UploadKey,
+  BatchKey, ClockKey, neighbours, OnboardClock, PointKey, reading_of, Selection, State, Upload,
+  UploadKey,
 }
 import ./tolerance { Judged }
 import ./utc { Utc }
@@ -38,34 +37,8 @@ pub fn writer_for(tx: Tx) -> Viewer {
   Viewer { reader: private_rows.read_as(tx.user_id) }
 }
 
-// Every read of the tables outside a change goes through this. A request may have signed in long
-// before, so its session is checked *after* the read. If it hasn't ended by then, the password
-// hadn't changed when the read began. A failure is held back too, since a 404 tells of a deletion.
-pub inline fn read<T: Copy + Owned>(
-  caller: http.SignedIn<Text>,
-  request: http.Request,
-  look: fn(State) -> T fails error.Error,
-) -> T {
-  found = database.read(request, look) catch e {
-    require_session(database.members(), caller)
-    fail e
-  }
-
-  require_session(database.members(), caller)
-  found
-}
-
 pub fn keys(caller: http.SignedIn<Text>) -> List<api_keys.Key> {
-  everyone = database.members()
-  require_session(everyone, caller)
-  api_keys.list(everyone, :member(caller.id))
-}
-
-fn require_session(everyone: members.Members, caller: http.SignedIn<Text>) {
-  sessions = everyone.list_sessions(rules.caller(caller))
-  if not sessions.any(session => session.is_current) {
-    fail error.new(401, "the session has ended")
-  }
+  api_keys.list(sessions.read_members(caller), :member(caller.id))
 }
 
 // The first part of the key of each of the viewer's rows.

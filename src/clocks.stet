@@ -7,6 +7,7 @@ import server/verbs { Verbs }
 import ./access
 import ./counters { FineBytes, Format, Modulus }
 import ./route_options
+import ./sessions
 import ./state { ClockName, database, OnboardClock }
 
 pub fn add_routes(edit router: http.Router<Text>) {
@@ -44,7 +45,7 @@ fn view(id: Str, clock: OnboardClock) -> ClockView {
 data ClockList is Json { clocks: List<ClockView> }
 
 fn list(caller: SignedIn<Text>, request: Request) -> ClockList {
-  access.read(caller, request, state => {
+  sessions.read(caller, request, state => {
     viewer = access.viewer_for(caller)
     rows = state.clocks.all().under(viewer.analyst())
     ClockList { clocks: rows.map(row => view(row.key().1, viewer.open(row.value()))) }

@@ -7,6 +7,7 @@ import server/private_rows { Private }
 import server/verbs { Verbs }
 import ./access { Viewer }
 import ./leaps
+import ./sessions
 import ./sound_points
 import ./state { database, LeapDays, State }
 import ./utc { Day }
@@ -20,7 +21,7 @@ pub fn add_routes(edit router: http.Router<Text>) {
 data DateList is Json { dates: List<time.Date> }
 
 fn list(caller: SignedIn<Text>, request: Request) -> DateList {
-  access.read(caller, request, state => {
+  sessions.read(caller, request, state => {
     days = access.leap_table(state, access.viewer_for(caller)).days
     DateList { dates: days.map(day => utc.date_of(day)) }
   })

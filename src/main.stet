@@ -34,7 +34,7 @@
 // - A stranger makes an account while JOIN_CODE is set. The claims below, on `accounts.join` and on
 //   `joining.Policy.admits` refuse that.
 // - A thief keeps their access after the password is changed. `members.new_password` ends every
-//   session and key, and the store checks the caller again inside each change. `access.read`
+//   session and key, and the store checks the caller again inside each change. sessions.stet
 //   checks after each read, and package.stet leaves a route no other way to read the tables. A
 //   download also checks before each batch, as the claims on each `send_rows` say.
 

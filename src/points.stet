@@ -8,6 +8,7 @@ import ./access
 import ./counters { Reading }
 import ./paging { Wanted }
 import ./route_options
+import ./sessions
 import ./sound_points
 import ./state { database, point_key, PointKey, State, StoredPoint }
 import ./utc { Utc }
@@ -25,7 +26,7 @@ data PointList { points: List<PointView>, next: Text? }
 PointList is Json { writes_null = true }
 
 fn list(caller: SignedIn<Text>, request: Request, clock: Str, wanted: Wanted) -> PointList {
-  access.read(caller, request, state => {
+  sessions.read(caller, request, state => {
     viewer = access.viewer_for(caller)
     (clock_key, _) = access.clock(state, viewer, clock)
     page = state.points.all().under(clock_key).page(wanted.from, wanted.limit, (key, stored) => {

@@ -7,7 +7,7 @@ import server/verbs { Verbs }
 import ./access
 import ./correlation { Point }
 import ./route_options
-import ./state { database }
+import ./sessions
 import ./tolerance { Judged }
 import ./transfers
 
@@ -34,7 +34,7 @@ fn download(caller: SignedIn<Text>, edit out: http.Stream, request: Request, clo
   }
 
   viewer = access.viewer_for(caller)
-  (points, judged) = access.read(caller, request, state => {
+  (points, judged) = sessions.read(caller, request, state => {
     (access.all_points(state, viewer, clock), access.judged(state, viewer, clock))
   })
 
@@ -72,7 +72,7 @@ fn send_rows(edit to: http.BodyWriter, edit sheet: csv.Writer, points: [Point], 
     invariant row_for.calls.size == min(first, points.size)
     invariant http.BodyWriter.still_signed_in.calls.size == http.BodyWriter.add.calls.size
 
-    transfers.check_session(edit to)
+    sessions.check_download(edit to)
     for point in points[first..].first_items(rows_per_batch) {
       sheet.write_row(row_for(point, judged))
     }

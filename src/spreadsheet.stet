@@ -7,7 +7,8 @@ import ./access
 import ./correlation { Point }
 import ./packets { Packet }
 import ./route_options
-import ./state { batch_size, database, Upload, UploadKey }
+import ./sessions
+import ./state { batch_size, Upload, UploadKey }
 import ./tolerance { Judged }
 import ./transfers
 import ./utc { Digits }
@@ -58,7 +59,7 @@ fn download(
   }
 
   viewer = access.viewer_for(caller)
-  ((key, upload), judged) = access.read(caller, request, state => {
+  ((key, upload), judged) = sessions.read(caller, request, state => {
     (access.upload(state, viewer, clock, id), access.judged(state, viewer, clock))
   })
 
@@ -121,9 +122,9 @@ fn send_rows(
 
     // If the upload is deleted meanwhile, this breaks off the response, and the client can tell.
     batch_key = (key.0, key.1, key.2, first)
-    batch = access.read(caller, request, state => access.batch(state, viewer, batch_key))
+    batch = sessions.read(caller, request, state => access.batch(state, viewer, batch_key))
 
-    transfers.check_session(edit to)
+    sessions.check_download(edit to)
     write_rows(edit sheet, first, batch, judged, digits)
     to.add(sheet.take_text())
   }

@@ -23,9 +23,3 @@ pub fn in_turn<E>(
     fail error.with_retry_after(busy, max_wait)
   }
 }
-
-// A download calls this before each batch of rows. The library only checks every 30 s, which is
-// long enough for a thief to get the whole sheet.
-pub fn check_session(edit to: http.BodyWriter) {
-  if to.still_signed_in() is not :yes { fail error.new(401, "the session has ended") }
-}

@@ -15,6 +15,7 @@ import ./forms
 import ./packets { BadFile, max_packets, Packet }
 import ./paging { Wanted }
 import ./route_options
+import ./sessions
 import ./state { Batch, batch_size, BatchKey, database, FileName, State, Upload, UploadKey }
 import ./transfers
 
@@ -56,7 +57,7 @@ UploadList is Json { writes_null = true }
 
 // The newest come first.
 fn list(caller: SignedIn<Text>, request: Request, clock: Str, wanted: Wanted) -> UploadList {
-  access.read(caller, request, state => {
+  sessions.read(caller, request, state => {
     viewer = access.viewer_for(caller)
     (clock_key, _) = access.clock(state, viewer, clock)
     rows = state.uploads.all().under(clock_key).reversed()
@@ -91,11 +92,9 @@ fn receive(caller: SignedIn<Text>, edit out: http.Stream, request: Request, cloc
   claim before http.Stream.send(_, _) { save returned _ }
   claim before http.Stream.send(_, _) { last saved_state.Database.change returned _ }
 
-  // A clock's format is never edited, so it still holds when the file is saved. It's read in a
-  // change, which edits nothing, since only a change can check that a station's key hasn't ended.
-  (_, onboard) = database.change(rules.caller(caller), (state, tx) => {
-    access.clock(state, access.writer_for(tx), clock)
-  })
+  // A clock's format is never edited, so it still holds when the file is saved.
+  viewer = access.viewer_for(caller)
+  (_, onboard) = sessions.read_with_key(caller, state => access.clock(state, viewer, clock))
 
   file = read_file(request, edit out, onboard.format.fine_bytes) catch e {
     fail match e {
