@@ -36,7 +36,7 @@
 // - A thief keeps their access after the password is changed. `members.new_password` ends every
 //   session and key, and the store checks the caller again inside each change. sessions.stet
 //   checks after each read, and package.stet leaves a route no other way to read the tables. A
-//   download also checks before each batch, as the claims on each `send_rows` say.
+//   download also checks before each batch, as the claims on `downloads.send_batch` say.
 
 import cores
 import settings
@@ -53,6 +53,7 @@ import server/slots
 import ./access
 import ./accounts
 import ./clocks
+import ./downloads
 import ./joining
 import ./keys
 import ./leap_seconds
@@ -75,6 +76,9 @@ claim never uses private_rows.read_as except [access.viewer_for, access.writer_f
 claim before http.Stream.next_chunk(_, _) inside slots.run_when_free { true }
 claim before http.Stream.each_chunk(_, _, _) inside slots.run_when_free { true }
 claim before http.Stream.send_with(_, _, _) inside slots.run_when_free { true }
+
+// No download gets round the check of its session that comes before each batch.
+claim never uses http.BodyWriter.add except [downloads.send_batch]
 
 // Only `accounts.join`, which checks the code, makes an account. Each of the library's sign-ups
 // with a password goes through the first of these.

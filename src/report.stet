@@ -2,18 +2,16 @@
 import csv
 import decimal
 import server/http { Request, SignedIn }
-import server/sheets
 import server/verbs { Verbs }
 import ./access
 import ./correlation { Point }
+import ./downloads
 import ./route_options
-import ./sessions
 import ./tolerance { Judged }
-import ./transfers
 
 pub fn add_routes(edit router: http.Router<Text>) {
   router.with(route_options.heavy, group => {
-    group.stream("GET /clocks/:clock/points.csv", download_in_turn)
+    group.stream("GET /clocks/:clock/points.csv", download)
   })
 }
 
@@ -21,11 +19,6 @@ const headings: List<Text> = ["coarse", "fine", "utc", "status", "step_s", "drif
 
 const rows_per_batch = 1_000
 
-fn download_in_turn(caller: SignedIn<Text>, edit out: http.Stream, request: Request, clock: Str) {
-  transfers.in_turn(caller, :download, () => download(caller, edit out, request, clock))
-}
-
-// The clock, its points and the leap seconds are read once, so every row agrees.
 fn download(caller: SignedIn<Text>, edit out: http.Stream, request: Request, clock: Str) {
   // It sends all of the points of the clock that was asked for, judged by that clock's own
   // settings.
@@ -33,26 +26,25 @@ fn download(caller: SignedIn<Text>, edit out: http.Stream, request: Request, clo
     access.all_points(_, _, clock) returned sent and access.judged(_, _, clock) returned used
   }
 
+  // The sheet is only taken as written if its rows were sent to the end.
+  claim downloads.write_sheet never returned _ or send_rows returned _
+
   viewer = access.viewer_for(caller)
-  (points, judged) = sessions.read(caller, request, state => {
-    (access.all_points(state, viewer, clock), access.judged(state, viewer, clock))
-  })
-
-  // No cell has text that a user wrote, so none can run as a formula.
-  var sheet = csv.Writer.for_programs(',')
-  out.send_with(sheets.download("points.csv", copy sheet), to => {
-    // Hiding a failure would leave a short report that looked whole.
-    claim if succeeds { send_rows returned _ }
-
-    sheet.write_row(headings)
-    send_rows(edit to, edit sheet, points, judged)
-  })
+  downloads.send(
+    caller,
+    edit out,
+    request,
+    "points.csv",
+    headings,
+    state => (access.all_points(state, viewer, clock), access.judged(state, viewer, clock)),
+    ((points, judged), to, sheet) => send_rows(edit to, edit sheet, points, judged),
+  )
 }
 
 fn send_rows(edit to: http.BodyWriter, edit sheet: csv.Writer, points: [Point], judged: Judged) {
   // Each point gets one row, in order.
   claim if succeeds {
-    row_for.calls.size == points.size and http.BodyWriter.add never failed
+    row_for.calls.size == points.size and downloads.send_batch never failed
   }
 
   claim before row_for(point, used) {
@@ -61,23 +53,15 @@ fn send_rows(edit to: http.BodyWriter, edit sheet: csv.Writer, points: [Point], 
       and identical(used, judged)
   }
 
-  // Each batch gets its own check that the session hasn't ended.
-  claim before http.BodyWriter.add(_, _) {
-    last http.BodyWriter.still_signed_in returned :yes
-      and http.BodyWriter.still_signed_in.calls.size == http.BodyWriter.add.calls.size + 1
-  }
-
   // With no points there's still one batch, which sends the headings.
   for first in 0..max(points.size, 1) by rows_per_batch {
     invariant row_for.calls.size == min(first, points.size)
-    invariant http.BodyWriter.still_signed_in.calls.size == http.BodyWriter.add.calls.size
 
-    sessions.check_download(edit to)
     for point in points[first..].first_items(rows_per_batch) {
       sheet.write_row(row_for(point, judged))
     }
 
-    to.add(sheet.take_text())
+    downloads.send_batch(edit to, edit sheet)
   }
 }
 

@@ -5,7 +5,7 @@
 // - To change the tables, none. The store checks the caller inside every change.
 // - To read the tables, `read`, or `read_with_key` if the route takes API keys.
 // - To read accounts, sessions or keys, `read_members`.
-// - To go on sending what it read earlier, `check_download` before each batch.
+// - To go on sending what it read earlier, `check_download`, which `downloads.send_batch` calls.
 import error
 import server/http { Request, SignedIn }
 import server/members { Members }

@@ -1,21 +1,20 @@
 // The download of an upload's packets, with their UTC times.
 import csv
 import server/http { Request, SignedIn }
-import server/sheets
 import server/verbs { Verbs }
 import ./access
 import ./correlation { Point }
+import ./downloads
 import ./packets { Packet }
 import ./route_options
 import ./sessions
 import ./state { batch_size, Upload, UploadKey }
 import ./tolerance { Judged }
-import ./transfers
 import ./utc { Digits }
 
 pub fn add_routes(edit router: http.Router<Text>) {
   router.with(route_options.heavy, group => {
-    group.stream("GET /clocks/:clock/uploads/:id/packets.csv", download_in_turn)
+    group.stream("GET /clocks/:clock/uploads/:id/packets.csv", download)
   })
 }
 
@@ -27,7 +26,7 @@ const headings: List<Text> = [
 // The query string. `digits` is how many decimals the `utc` column has.
 data Wanted is http.Query { digits: Digits = 9 }
 
-fn download_in_turn(
+fn download(
   caller: SignedIn<Text>,
   edit out: http.Stream,
   request: Request,
@@ -35,44 +34,28 @@ fn download_in_turn(
   id: Str,
   wanted: Wanted,
 ) {
-  claim before download(_, _, _, _, _, digits) { digits == wanted.digits }
-
-  transfers.in_turn(caller, :download, () => {
-    download(caller, edit out, request, clock, id, wanted.digits)
-  })
-}
-
-// The clock, its points and the leap seconds are read once, so every row agrees.
-fn download(
-  caller: SignedIn<Text>,
-  edit out: http.Stream,
-  request: Request,
-  clock: Str,
-  id: Str,
-  digits: Digits,
-) {
   // It sends the upload that was asked for, converted by that clock's own points.
   claim before send_rows(_, _, _, _, sent_key, sent, used, used_digits) {
     access.upload(_, _, clock, id) returned (sent_key, sent)
       and access.judged(_, _, clock) returned used
-      and used_digits == digits
+      and used_digits == wanted.digits
   }
 
+  // The sheet is only taken as written if its rows were sent to the end.
+  claim downloads.write_sheet never returned _ or send_rows returned _
+
   viewer = access.viewer_for(caller)
-  ((key, upload), judged) = sessions.read(caller, request, state => {
-    (access.upload(state, viewer, clock, id), access.judged(state, viewer, clock))
-  })
-
-  // No cell has text that a user wrote, so none can run as a formula.
-  var sheet = csv.Writer.for_programs(',')
-  out.send_with(sheets.download("packets.csv", copy sheet), to => {
-    // Only a failure breaks off the response, so hiding one would leave a short sheet that looked
-    // whole.
-    claim if succeeds { send_rows returned _ }
-
-    sheet.write_row(headings)
-    send_rows(edit to, edit sheet, caller, request, key, upload, judged, digits)
-  })
+  downloads.send(
+    caller,
+    edit out,
+    request,
+    "packets.csv",
+    headings,
+    state => (access.upload(state, viewer, clock, id), access.judged(state, viewer, clock)),
+    (((key, upload), judged), to, sheet) => {
+      send_rows(edit to, edit sheet, caller, request, key, upload, judged, wanted.digits)
+    },
+  )
 }
 
 // The packets never change, and are read a batch at a time, so that a slow client doesn't hold a
@@ -87,7 +70,7 @@ fn send_rows(
   judged: Judged,
   digits: Digits,
 ) {
-  // Each of the upload's batches is written once, in order, and sent as it was written.
+  // Each of the upload's batches is written once, in order, and then sent.
   claim before write_rows(_, first, written, used, used_digits) {
     first == write_rows.calls.size * batch_size
       and access.batch(_, _, (key.0, key.1, key.2, first)) returned written
@@ -95,38 +78,26 @@ fn send_rows(
       and used_digits == digits
   }
 
-  claim before http.BodyWriter.add(_, sent) {
-    last csv.Writer.take_text returned text
-      and text == sent
-      and csv.Writer.take_text.calls.size == http.BodyWriter.add.calls.size + 1
-  }
-
-  // Each batch gets its own check that the session hasn't ended.
-  claim before write_rows(_, _, _, _, _) {
-    last http.BodyWriter.still_signed_in returned :yes
-      and http.BodyWriter.still_signed_in.calls.size == write_rows.calls.size + 1
-  }
-
-  claim after write_rows returned _ { http.BodyWriter.add called }
+  claim after write_rows returned _ { downloads.send_batch called }
+  claim never uses csv.Writer.take_text except [downloads.send_batch]
   claim if succeeds {
     write_rows.calls.size == upload.packet_count.ceil_div(batch_size)
-      and http.BodyWriter.add never failed
+      and downloads.send_batch never failed
   }
 
   viewer = access.viewer_for(caller)
   for first in 0..upload.packet_count by batch_size {
     invariant first == write_rows.calls.size * batch_size
       and first < upload.packet_count + batch_size
-    invariant http.BodyWriter.still_signed_in.calls.size == write_rows.calls.size
-    invariant csv.Writer.take_text.calls.size == http.BodyWriter.add.calls.size
 
     // If the upload is deleted meanwhile, this breaks off the response, and the client can tell.
     batch_key = (key.0, key.1, key.2, first)
     batch = sessions.read(caller, request, state => access.batch(state, viewer, batch_key))
-
-    sessions.check_download(edit to)
     write_rows(edit sheet, first, batch, judged, digits)
-    to.add(sheet.take_text())
+
+    // This checks the session too, as it does for every download. But a read that fails never gets
+    // here, so only the read's own check keeps its 404 from a session that has ended.
+    downloads.send_batch(edit to, edit sheet)
   }
 }
 
