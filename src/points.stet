@@ -7,6 +7,7 @@ import server/verbs { Verbs }
 import ./access
 import ./counters { Reading }
 import ./paging { Wanted }
+import ./point_order
 import ./route_options
 import ./sessions
 import ./sound_points
@@ -57,7 +58,7 @@ fn add(caller: SignedIn<Text>, request: Request, clock: Str, new: NewPoint) -> R
       fail error.conflict("that reading already has a point, at another time", code: "point_exists")
     }
 
-    if not access.is_between_neighbours(state, viewer, key, new.utc) {
+    if not point_order.is_between_neighbours(state, viewer, key, new.utc) {
       fail error.conflict(
         "A point's UTC time must be after the previous point's, and before the next one's."
       )

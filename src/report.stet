@@ -7,6 +7,7 @@ import ./access
 import ./correlation { Point }
 import ./downloads
 import ./route_options
+import ./stored_points
 import ./tolerance { Judged }
 
 pub fn add_routes(edit router: http.Router<Text>) {
@@ -23,7 +24,8 @@ fn download(caller: SignedIn<Text>, edit out: http.Stream, request: Request, clo
   // It sends all of the points of the clock that was asked for, judged by that clock's own
   // settings.
   claim before send_rows(_, _, sent, used) {
-    access.all_points(_, _, clock) returned sent and access.judged(_, _, clock) returned used
+    stored_points.all_points(_, _, clock) returned sent
+      and stored_points.judged(_, _, clock) returned used
   }
 
   // The sheet is only taken as written if its rows were sent to the end.
@@ -36,7 +38,10 @@ fn download(caller: SignedIn<Text>, edit out: http.Stream, request: Request, clo
     request,
     "points.csv",
     headings,
-    state => (access.all_points(state, viewer, clock), access.judged(state, viewer, clock)),
+    state => (
+      stored_points.all_points(state, viewer, clock),
+      stored_points.judged(state, viewer, clock),
+    ),
     ((points, judged), to, sheet) => send_rows(edit to, edit sheet, points, judged),
   )
 }

@@ -6,6 +6,7 @@ import server/private_rows { Private }
 import server/verbs { Verbs }
 import ./access { Viewer }
 import ./counters { Modulus, Reading }
+import ./point_order
 import ./route_options
 import ./state { ClockKey, database, PointKey, reading_of, State, StoredPoint }
 
@@ -49,7 +50,7 @@ fn restore(caller: SignedIn<Text>, request: Request, clock: Str, range: Range) -
     changed = mark(edit state, viewer, clock_key, range, is_set_aside: false)
 
     // Failing discards the edits.
-    if not access.points_advance(state, viewer, clock_key) {
+    if not point_order.points_advance(state, viewer, clock_key) {
       fail error.conflict("The points in use would no longer advance in UTC.")
     }
 

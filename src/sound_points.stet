@@ -5,7 +5,9 @@ import ./access { inside }
 import ./correlation { Point }
 import ./counters { Reading }
 import ./leaps
-import ./state { ClockKey, neighbours, PointKey, Points, Selection, State, StoredPoint }
+import ./point_order { neighbours }
+import ./state { ClockKey, PointKey, Points, State, StoredPoint }
+import ./stored_points { Selection }
 import ./utc { Day, Utc }
 
 pub spec fn point_at(key: PointKey, stored: Private<StoredPoint>) -> Point {

@@ -9,6 +9,7 @@ import ./packets { Packet }
 import ./route_options
 import ./sessions
 import ./state { batch_size, Upload, UploadKey }
+import ./stored_points
 import ./tolerance { Judged }
 import ./utc { Digits }
 
@@ -37,7 +38,7 @@ fn download(
   // It sends the upload that was asked for, converted by that clock's own points.
   claim before send_rows(_, _, _, _, sent_key, sent, used, used_digits) {
     access.upload(_, _, clock, id) returned (sent_key, sent)
-      and access.judged(_, _, clock) returned used
+      and stored_points.judged(_, _, clock) returned used
       and used_digits == wanted.digits
   }
 
@@ -51,7 +52,7 @@ fn download(
     request,
     "packets.csv",
     headings,
-    state => (access.upload(state, viewer, clock, id), access.judged(state, viewer, clock)),
+    state => (access.upload(state, viewer, clock, id), stored_points.judged(state, viewer, clock)),
     (((key, upload), judged), to, sheet) => {
       send_rows(edit to, edit sheet, caller, request, key, upload, judged, wanted.digits)
     },

@@ -7,6 +7,7 @@ import ./access { Viewer }
 import ./counters { Format, Reading }
 import ./leaps { LeapTable }
 import ./packets { Packet }
+import ./point_order
 import ./sound_points
 import ./utc { Day, Utc }
 
@@ -50,9 +51,6 @@ pub StoredPoint is store.Row {
   version = 2
   fn upgrade(take time: Utc) -> StoredPoint { StoredPoint { utc: time } }
 }
-
-// Which of a clock's points are wanted.
-pub type Selection = all_points | points_in_use
 
 pub data PointIndexes {
   // Finds an analyst's points that are inside a day's leap second.
@@ -106,14 +104,6 @@ pub type State {
 }
 
 pub State is store.Tables
-
-// The keys of the same clock's nearest points in use, on either side of this key.
-pub fn neighbours(points: Points, key: PointKey) -> (PointKey?, PointKey?) {
-  clock = (key.0, key.1)
-  earlier = points.all_by(it => it.in_use).under(clock).before(key).reversed().limit(1).keys()
-  later = points.all_by(it => it.in_use).under(clock).after(key).limit(1).keys()
-  (earlier.first(), later.first())
-}
 
 pub type Points = store.Table<PointKey, Private<StoredPoint>, store.InMemory, PointIndexes>
 
@@ -211,7 +201,7 @@ fn point_rules(before: State, after: State, edit tx: Tx) {
 
   tx.guard_rule(
     "UTC advances from each point in use to the next",
-    points_are_in_order(before, after, viewer),
+    point_order.is_kept(before, after, viewer),
   )
 
   leap_table = access.leap_table(after, viewer)
@@ -225,24 +215,6 @@ fn point_rules(before: State, after: State, edit tx: Tx) {
   })
 
   tx.guard_rule("a leap second stays while a point is inside it", none_stranded)
-}
-
-// A new point is compared with its neighbours. A restore may edit all of a clock's points, and
-// finding each one's neighbours would take seconds, so it gets one pass over the clock.
-fn points_are_in_order(before: State, after: State, viewer: Viewer) -> Bool {
-  var edited = Set<ClockKey>()
-  new_ones_fit = after.points.all_changes(before.points, (key, was, now) => {
-    point = viewer.open(now else return true)
-    if point.is_set_aside { return true }
-    if was is none {
-      return access.is_between_neighbours(after, viewer, key, point.utc)
-    }
-
-    edited.add((key.0, key.1))
-    true
-  })
-
-  new_ones_fit and edited.all(clock => access.points_advance(after, viewer, clock))
 }
 
 // Whether `rule` holds for each point that the change added or edited.
