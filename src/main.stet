@@ -25,7 +25,7 @@
 //   `State.rules` refuses that, and proves that every route keeps sound_points.stet's facts true.
 // - A packet is lost, repeated or moved. The claims in packets.stet and uploads.stet refuse that.
 // - A form is accepted though a second part under its file's name was dropped. A claim on
-//   `uploads.read_file` refuses that.
+//   `forms.read_file` refuses that.
 // - A file is kept in part, or twice. `State.rules` and the index of uploads refuse that.
 // - Someone reads another analyst's data. access.stet's claims refuse that, whichever route tries.
 // - Someone changes another analyst's data. `State.rules` refuses that, whichever route tries.
