@@ -5,7 +5,7 @@ import server/http { Request, Response, SignedIn }
 import server/private_rows { Private }
 import server/verbs { Verbs }
 import ./access
-import ./counters { Reading }
+import ./counters { Modulus, Reading }
 import ./paging { Wanted }
 import ./point_order
 import ./route_options
@@ -44,13 +44,8 @@ fn add(caller: SignedIn<Text>, request: Request, clock: Str, new: NewPoint) -> R
   database.write(request, caller, (state, tx) => {
     viewer = access.writer_for(tx)
     (clock_key, onboard) = access.clock(state, viewer, clock)
-    (reading, modulus) =
-      (Reading { coarse: new.coarse, fine: new.fine }, onboard.format.fine_modulus)
-    error.check(
-      reading.is_valid(modulus),
-      "fine must be below the modulus, {modulus}",
-      code: "bad_fine",
-    )
+    reading = Reading { coarse: new.coarse, fine: new.fine }
+    check_reading(reading, onboard.format.fine_modulus)
 
     key = point_key(clock_key, reading)
     if state.points.get(key) is some(stored) {
@@ -71,6 +66,15 @@ fn add(caller: SignedIn<Text>, request: Request, clock: Str, new: NewPoint) -> R
     save(edit state, key, new.utc)
     http.json_of(201, new)
   })
+}
+
+// Refuses a reading that a request gives, unless the clock could show it.
+pub fn check_reading(reading: Reading, modulus: Modulus) {
+  error.check(
+    reading.is_valid(modulus),
+    "fine must be below the modulus, {modulus}",
+    code: "bad_fine",
+  )
 }
 
 // The claims are what the proofs of `State.rules` need to know of this edit.

@@ -7,6 +7,7 @@ import server/verbs { Verbs }
 import ./access { Viewer }
 import ./counters { Modulus, Reading }
 import ./point_order
+import ./points
 import ./route_options
 import ./state { ClockKey, database, PointKey, reading_of, State, StoredPoint }
 
@@ -21,12 +22,8 @@ pub fn add_routes(edit router: http.Router<Text>) {
 data Range is Json { from: Reading, to: Reading }
 
 fn Range.check(self, modulus: Modulus) {
-  error.check(
-    @from.is_valid(modulus) and @to.is_valid(modulus),
-    "fine must be below the modulus, {modulus}",
-    code: "bad_fine",
-  )
-
+  points.check_reading(@from, modulus)
+  points.check_reading(@to, modulus)
   error.check(not @to.is_before(@from), "`from` can't be after `to`", code: "bad_range")
 }
 
