@@ -12,8 +12,8 @@
 // - `digits` changes any cell but a packet's time, or nine digits change a time. The claims on
 //   `spreadsheet.row_for` and `LeapTable.round` refuse that.
 // - A row shows something other than its packet's conversion, or a download misses a point. The
-//   claims in spreadsheet.stet and on `stored_points.judged` refuse that.
-// - A point that's set aside affects a packet. `stored_points.judged` claims to give just the
+//   claims in spreadsheet.stet and on `stored_points.calibration` refuse that.
+// - A point that's set aside affects a packet. `stored_points.calibration` claims to give just the
 //   points in use, and see `sound_points.set_aside_is_as_deleted`.
 // - A tolerance changes a time, or a later point changes a status. A `Correlation` has no
 //   tolerance, and see `tolerance.later_points_change_no_status`.

@@ -4,5 +4,5 @@ import server/http
 pub type PageSize = Int where 1 <= it <= 1_000
 
 // `from` is the `next` of the page before.
-pub data Wanted { from: Text = "", limit: PageSize = 100 }
-pub Wanted is http.Query
+pub data PageQuery { from: Text = "", limit: PageSize = 100 }
+pub PageQuery is http.Query

@@ -6,7 +6,7 @@ import server/private_rows { Private }
 import server/verbs { Verbs }
 import ./access
 import ./counters { Modulus, Reading }
-import ./paging { Wanted }
+import ./paging { PageQuery }
 import ./point_order
 import ./route_options
 import ./sessions
@@ -26,11 +26,11 @@ data PointView is Json { coarse: u32, fine: u32, utc: Utc, set_aside: Bool }
 data PointList { points: List<PointView>, next: Text? }
 PointList is Json { writes_null = true }
 
-fn list(caller: SignedIn<Text>, request: Request, clock: Str, wanted: Wanted) -> PointList {
+fn list(caller: SignedIn<Text>, request: Request, clock: Str, query: PageQuery) -> PointList {
   sessions.read(caller, request, state => {
     viewer = access.viewer_for(caller)
     (clock_key, _) = access.clock(state, viewer, clock)
-    page = state.points.all().under(clock_key).page(wanted.from, wanted.limit, (key, stored) => {
+    page = state.points.all().under(clock_key).page(query.from, query.limit, (key, stored) => {
       point = viewer.open(stored)
       PointView { coarse: key.2, fine: key.3, utc: point.utc, set_aside: point.is_set_aside }
     })

@@ -8,7 +8,7 @@ import ./correlation { Point }
 import ./downloads
 import ./route_options
 import ./stored_points
-import ./tolerance { Judged }
+import ./tolerance { Calibration }
 
 pub fn add_routes(edit router: http.Router<Text>) {
   router.with(route_options.heavy, group => {
@@ -25,7 +25,7 @@ fn download(caller: SignedIn<Text>, edit out: http.Stream, request: Request, clo
   // settings.
   claim before send_rows(_, _, sent, used) {
     stored_points.all_points(_, _, clock) returned sent
-      and stored_points.judged(_, _, clock) returned used
+      and stored_points.calibration(_, _, clock) returned used
   }
 
   // The sheet is only taken as written if its rows were sent to the end.
@@ -40,13 +40,18 @@ fn download(caller: SignedIn<Text>, edit out: http.Stream, request: Request, clo
     headings,
     state => (
       stored_points.all_points(state, viewer, clock),
-      stored_points.judged(state, viewer, clock),
+      stored_points.calibration(state, viewer, clock),
     ),
-    ((points, judged), to, sheet) => send_rows(edit to, edit sheet, points, judged),
+    ((points, calibration), to, sheet) => send_rows(edit to, edit sheet, points, calibration),
   )
 }
 
-fn send_rows(edit to: http.BodyWriter, edit sheet: csv.Writer, points: [Point], judged: Judged) {
+fn send_rows(
+  edit to: http.BodyWriter,
+  edit sheet: csv.Writer,
+  points: [Point],
+  calibration: Calibration,
+) {
   // Each point gets one row, in order.
   claim if succeeds {
     row_for.calls.size == points.size and downloads.send_batch never failed
@@ -55,7 +60,7 @@ fn send_rows(edit to: http.BodyWriter, edit sheet: csv.Writer, points: [Point], 
   claim before row_for(point, used) {
     row_for.calls.size < points.size
       and point == points[row_for.calls.size]
-      and identical(used, judged)
+      and identical(used, calibration)
   }
 
   // With no points there's still one batch, which sends the headings.
@@ -63,15 +68,15 @@ fn send_rows(edit to: http.BodyWriter, edit sheet: csv.Writer, points: [Point], 
     invariant row_for.calls.size == min(first, points.size)
 
     for point in points[first..].first_items(rows_per_batch) {
-      sheet.write_row(row_for(point, judged))
+      sheet.write_row(row_for(point, calibration))
     }
 
     downloads.send_batch(edit to, edit sheet)
   }
 }
 
-fn row_for(point: Point, judged: Judged) -> List<Text> {
-  (status, step, drift) = findings(point, judged)
+fn row_for(point: Point, calibration: Calibration) -> List<Text> {
+  (status, step, drift) = findings(point, calibration)
   step_s: Text = if step is some(nanos) { decimal.text(nanos, 9) } else { "" }
   drift_ppm: Text = if drift is some(per_billion) { decimal.text(per_billion, 3) } else { "" }
   ["{point.reading.coarse}", "{point.reading.fine}", "{point.utc}", "{status}", step_s, drift_ppm]
@@ -80,28 +85,28 @@ fn row_for(point: Point, judged: Judged) -> List<Text> {
 type Status = ok | suspect | unjudged | set_aside
 
 // A stored point's status, its step in nanoseconds, and its drift in parts per billion.
-fn findings(point: Point, judged: Judged) -> (Status, Int?, i128?) {
-  claim are_right(result.0, result.1, result.2, point, judged)
+fn findings(point: Point, calibration: Calibration) -> (Status, Int?, i128?) {
+  claim are_right(result.0, result.1, result.2, point, calibration)
 
   // With a tolerance, an `ok` point has a step within it, and the point before has a measured rate.
-  claim if result.0 is :ok and judged.max_step_us is some(limit) {
+  claim if result.0 is :ok and calibration.max_step_us is some(limit) {
     result.1 is some(nanos)
       and limit * -1_000 <= nanos <= limit * 1_000
-      and any own in 1..judged.correlation.points.size {
-        judged.correlation.points[own] == point
-          and judged.correlation.drift_in_segment(own - 1) is not none
+      and any own in 1..calibration.correlation.points.size {
+        calibration.correlation.points[own] == point
+          and calibration.correlation.drift_in_segment(own - 1) is not none
       }
   }
 
-  clock = judged.correlation
+  clock = calibration.correlation
 
   // A point that's in use begins its own segment, so any other is set aside.
   index = clock.find_segment(point.reading) else return (:set_aside, none, none)
   if clock.points[index] != point { return (:set_aside, clock.step_from(index, point), none) }
 
-  status: Status = if tolerance.is_suspect_point(clock, judged.max_step_us, index) {
+  status: Status = if tolerance.is_suspect_point(clock, calibration.max_step_us, index) {
     :suspect
-  } else if judged.max_step_us is none or tolerance.can_judge(clock, index) {
+  } else if calibration.max_step_us is none or tolerance.can_judge(clock, index) {
     :ok
   } else {
     :unjudged
@@ -112,13 +117,19 @@ fn findings(point: Point, judged: Judged) -> (Status, Int?, i128?) {
 }
 
 // What a point's findings have to be. This doesn't run.
-spec fn are_right(status: Status, step: Int?, drift: i128?, point: Point, judged: Judged) -> Bool {
-  clock = judged.correlation
+spec fn are_right(
+  status: Status,
+  step: Int?,
+  drift: i128?,
+  point: Point,
+  calibration: Calibration,
+) -> Bool {
+  clock = calibration.correlation
   own = clock.points.find_last_where(other => not point.reading.is_before(other.reading))
   if own is some(index) and clock.points[index] == point {
-    is_suspect = tolerance.is_out_of_tolerance(clock, judged.max_step_us, index)
+    is_suspect = tolerance.is_out_of_tolerance(clock, calibration.max_step_us, index)
     is_unjudged =
-      judged.max_step_us is not none and (index == 0 or clock.baseline_of(index - 1) is none)
+      calibration.max_step_us is not none and (index == 0 or clock.baseline_of(index - 1) is none)
     status == (if is_unjudged { :unjudged } else if is_suspect { :suspect } else { :ok })
       and (if index == 0 { step is none } else { step == clock.step_in_segment(index - 1, point) })
       and drift == clock.drift_in_segment(index)

@@ -6,7 +6,7 @@ import ./leaps { LeapTable }
 fn cells(shown: Point, in_use: [Point], modulus: Modulus = 1_000) -> Text {
   leaps = LeapTable.of([]) else panic("that's a table")
   clock = Correlation.of(modulus, 0, leaps, copy in_use) else panic("those are in order")
-  row_for(shown, Judged(clock, 0))[3..].join(",")
+  row_for(shown, Calibration(clock, 0))[3..].join(",")
 }
 
 test "a drift is rounded toward zero, and has a sign only if it's still below zero" {

@@ -28,17 +28,17 @@ pub spec fn leap_days(state: State, analyst: Text) -> [Day] {
   }
 }
 
-// Whether these are all of the clock's wanted points and no others, in the order of their readings.
+// Whether these are all of the clock's selected points and no others, in order of reading.
 pub spec fn are_points_of(
   points: [Point],
   state: State,
   clock: ClockKey,
-  wanted: Selection,
+  selection: Selection,
 ) -> Bool {
-  (every point in points { is_stored(state, clock, point, wanted) })
+  (every point in points { is_stored(state, clock, point, selection) })
     and (every key: PointKey {
       if key.0 == clock.0 and key.1 == clock.1 and state.points.row(key) is some(stored) {
-        if is_wanted(stored, wanted) { points.has(point_at(key, stored)) }
+        if is_selected(stored, selection) { points.has(point_at(key, stored)) }
       }
     })
     and every j in 0..points.size {
@@ -46,14 +46,14 @@ pub spec fn are_points_of(
     }
 }
 
-pub spec fn is_stored(state: State, clock: ClockKey, point: Point, wanted: Selection) -> Bool {
+pub spec fn is_stored(state: State, clock: ClockKey, point: Point, selection: Selection) -> Bool {
   state.points.row((clock.0, clock.1, point.reading.coarse, point.reading.fine)) is some(stored)
     and inside(stored).utc == point.utc
-    and is_wanted(stored, wanted)
+    and is_selected(stored, selection)
 }
 
-pub spec fn is_wanted(stored: Private<StoredPoint>, wanted: Selection) -> Bool {
-  match wanted {
+pub spec fn is_selected(stored: Private<StoredPoint>, selection: Selection) -> Bool {
+  match selection {
     :all_points => true
     :points_in_use => not inside(stored).is_set_aside
   }

@@ -10,7 +10,7 @@ import ./route_options
 import ./sessions
 import ./state { batch_size, Upload, UploadKey }
 import ./stored_points
-import ./tolerance { Judged }
+import ./tolerance { Calibration }
 import ./utc { Digits }
 
 pub fn add_routes(edit router: http.Router<Text>) {
@@ -25,7 +25,7 @@ const headings: List<Text> = [
 ]
 
 // The query string. `digits` is how many decimals the `utc` column has.
-data Wanted is http.Query { digits: Digits = 9 }
+data SheetQuery is http.Query { digits: Digits = 9 }
 
 fn download(
   caller: SignedIn<Text>,
@@ -33,13 +33,13 @@ fn download(
   request: Request,
   clock: Str,
   id: Str,
-  wanted: Wanted,
+  query: SheetQuery,
 ) {
   // It sends the upload that was asked for, converted by that clock's own points.
   claim before send_rows(_, _, _, _, sent_key, sent, used, used_digits) {
     access.upload(_, _, clock, id) returned (sent_key, sent)
-      and stored_points.judged(_, _, clock) returned used
-      and used_digits == wanted.digits
+      and stored_points.calibration(_, _, clock) returned used
+      and used_digits == query.digits
   }
 
   // The sheet is only taken as written if its rows were sent to the end.
@@ -52,9 +52,12 @@ fn download(
     request,
     "packets.csv",
     headings,
-    state => (access.upload(state, viewer, clock, id), stored_points.judged(state, viewer, clock)),
-    (((key, upload), judged), to, sheet) => {
-      send_rows(edit to, edit sheet, caller, request, key, upload, judged, wanted.digits)
+    state => (
+      access.upload(state, viewer, clock, id),
+      stored_points.calibration(state, viewer, clock),
+    ),
+    (((key, upload), calibration), to, sheet) => {
+      send_rows(edit to, edit sheet, caller, request, key, upload, calibration, query.digits)
     },
   )
 }
@@ -68,14 +71,14 @@ fn send_rows(
   request: Request,
   key: UploadKey,
   upload: Upload,
-  judged: Judged,
+  calibration: Calibration,
   digits: Digits,
 ) {
   // Each of the upload's batches is written once, in order, and then sent.
   claim before write_rows(_, first, written, used, used_digits) {
     first == write_rows.calls.size * batch_size
       and access.batch(_, _, (key.0, key.1, key.2, first)) returned written
-      and identical(used, judged)
+      and identical(used, calibration)
       and used_digits == digits
   }
 
@@ -94,7 +97,7 @@ fn send_rows(
     // If the upload is deleted meanwhile, this breaks off the response, and the client can tell.
     batch_key = (key.0, key.1, key.2, first)
     batch = sessions.read(caller, request, state => access.batch(state, viewer, batch_key))
-    write_rows(edit sheet, first, batch, judged, digits)
+    write_rows(edit sheet, first, batch, calibration, digits)
 
     // This checks the session too, as it does for every download. But a read that fails never gets
     // here, so only the read's own check keeps its 404 from a session that has ended.
@@ -103,29 +106,39 @@ fn send_rows(
 }
 
 // `first` is how many of the file's packets come before these.
-fn write_rows(edit sheet: csv.Writer, first: Int, batch: [Packet], judged: Judged, digits: Digits) {
+fn write_rows(
+  edit sheet: csv.Writer,
+  first: Int,
+  batch: [Packet],
+  calibration: Calibration,
+  digits: Digits,
+) {
   // Each packet gets one row, in order.
   claim csv.Writer.write_row.calls.size == batch.size
   claim before csv.Writer.write_row(_, cells) {
     done = csv.Writer.write_row.calls.size
-    done < batch.size and is_row(cells, first + done + 1, batch[done], judged, digits)
+    done < batch.size and is_row(cells, first + done + 1, batch[done], calibration, digits)
   }
 
   for i, packet in batch {
-    sheet.write_row(row_for(first + i + 1, packet, judged, digits))
+    sheet.write_row(row_for(first + i + 1, packet, calibration, digits))
   }
 }
 
 // `number` is the packet's place in its file, from 1.
-fn row_for(number: Int, packet: Packet, judged: Judged, digits: Digits) -> List<Text> {
-  claim is_row(result, number, packet, judged, digits)
+fn row_for(number: Int, packet: Packet, calibration: Calibration, digits: Digits) -> List<Text> {
+  claim is_row(result, number, packet, calibration, digits)
 
   identity: List<Text> = ["{number}", "{packet.apid}", "{packet.sequence}"]
   reading = packet.reading else return identity + ["", "", "no_clock", ""] + point_cells(none)
-  (status, time, point): (Text, Text, Point?) = match judged.correlation.convert(reading) {
+  (status, time, point): (Text, Text, Point?) = match calibration.correlation.convert(reading) {
     :timed(point, time) => {
-      rounded = judged.correlation.leaps.round(time, digits)
-      (if judged.is_suspect(reading) { "suspect" } else { "ok" }, rounded.text_with(digits), point)
+      rounded = calibration.correlation.leaps.round(time, digits)
+      (
+        if calibration.is_suspect(reading) { "suspect" } else { "ok" },
+        rounded.text_with(digits),
+        point,
+      )
     }
     :invalid => ("invalid", "", none)
     :no_point => ("no_point", "", none)
@@ -142,7 +155,13 @@ fn point_cells(used: Point?) -> List<Text> {
 
 // The rest of this file says what a row has to be. None of it runs.
 
-spec fn is_row(cells: [Text], number: Int, packet: Packet, judged: Judged, digits: Digits) -> Bool {
+spec fn is_row(
+  cells: [Text],
+  number: Int,
+  packet: Packet,
+  calibration: Calibration,
+  digits: Digits,
+) -> Bool {
   if cells.size != 10 { return false }
   if cells[0] != signed_decimal(number) { return false }
   if cells[1] != decimal(packet.apid) or cells[2] != decimal(packet.sequence) { return false }
@@ -152,10 +171,10 @@ spec fn is_row(cells: [Text], number: Int, packet: Packet, judged: Judged, digit
 
   cells[3] == decimal(reading.coarse)
     and cells[4] == decimal(reading.fine)
-    and match judged.correlation.convert(reading) {
+    and match calibration.correlation.convert(reading) {
       :timed(point, time) => {
-        written = judged.correlation.leaps.round(time, digits).written(digits)
-        shows(cells, if judged.is_suspect(reading) { "suspect" } else { "ok" }, written, point)
+        written = calibration.correlation.leaps.round(time, digits).written(digits)
+        shows(cells, if calibration.is_suspect(reading) { "suspect" } else { "ok" }, written, point)
       }
       :invalid => shows(cells, "invalid", "", none)
       :no_point => shows(cells, "no_point", "", none)

@@ -4,29 +4,29 @@ import ./correlation { Correlation, Point }
 import ./counters { Reading }
 import ./sound_points
 import ./state { ClockKey, PointKey, reading_of, State }
-import ./tolerance { Judged }
+import ./tolerance { Calibration }
 
-// Which of a clock's points are wanted.
+// Which of a clock's points to read.
 pub type Selection = all_points | points_in_use
 
 pub fn points_of(
   state: State,
   viewer: Viewer,
   clock_key: ClockKey,
-  wanted: Selection,
+  selection: Selection,
 ) -> List<Point> {
-  claim sound_points.are_points_of(result, state, clock_key, wanted)
+  claim sound_points.are_points_of(result, state, clock_key, selection)
 
   var points = List<Point>()
   for row in state.points.all().under(clock_key) {
-    invariant every point in points { sound_points.is_stored(state, clock_key, point, wanted) }
+    invariant every point in points { sound_points.is_stored(state, clock_key, point, selection) }
     invariant every key: PointKey {
       if key.0 == clock_key.0 and key.1 == clock_key.1 and state.points.row(key) is some(stored) {
         if _rest.rows_left().has(key) {
           every point in points {
             point.reading.is_before(Reading { coarse: key.2, fine: key.3 })
           }
-        } else if sound_points.is_wanted(stored, wanted) {
+        } else if sound_points.is_selected(stored, selection) {
           points.has(sound_points.point_at(key, stored))
         }
       }
@@ -37,7 +37,7 @@ pub fn points_of(
     }
 
     point = viewer.open(row.value())
-    if wanted is :all_points or not point.is_set_aside {
+    if selection is :all_points or not point.is_set_aside {
       points.push(Point { reading: reading_of(row.key()), utc: point.utc })
     }
   }
@@ -55,8 +55,8 @@ pub fn all_points(state: State, viewer: Viewer, clock_id: Str) -> List<Point> {
   points_of(state, viewer, key, :all_points)
 }
 
-// All that's needed to give a time and a status to the readings of one of the viewer's clocks.
-pub fn judged(state: State, viewer: Viewer, clock_id: Str) -> Judged {
+// The calibration of one of the viewer's clocks, from its points in use.
+pub fn calibration(state: State, viewer: Viewer, clock_id: Str) -> Calibration {
   spec asked = (viewer.analyst(), clock_id)
   claim succeeds == (state.clocks.row(asked) is not none)
   claim if succeeds {
@@ -82,5 +82,5 @@ pub fn judged(state: State, viewer: Viewer, clock_id: Str) -> Judged {
     points,
   ) else panic("`State.rules` keeps a clock's points possible and in order")
 
-  Judged(correlation, onboard.max_step_us)
+  Calibration(correlation, onboard.max_step_us)
 }

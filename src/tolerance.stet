@@ -8,7 +8,8 @@ import ./counters { Reading }
 
 const microsecond = 1_000
 
-pub type Judged {
+// What gives a clock's readings their times and statuses, with or without a tolerance.
+pub type Calibration {
   pub readonly correlation: Correlation,
   pub readonly max_step_us: u32?,
 
@@ -20,7 +21,7 @@ pub type Judged {
     @suspect_segments[index] == has_suspect_rate(@correlation, @max_step_us, index)
   }
 
-pub fn Judged.new(take correlation: Correlation, max_step_us: u32?) -> Judged {
+pub fn Calibration.new(take correlation: Correlation, max_step_us: u32?) -> Calibration {
   claim never panics
   claim identical(result.correlation, old correlation) and result.max_step_us == max_step_us
 
@@ -44,7 +45,7 @@ pub fn Judged.new(take correlation: Correlation, max_step_us: u32?) -> Judged {
     )
   }
 
-  Judged { correlation, max_step_us, suspect_segments }
+  Calibration { correlation, max_step_us, suspect_segments }
 }
 
 // Until a rate has been measured, a step is mostly the clock's own drift, so it isn't judged.
@@ -66,7 +67,7 @@ pub fn is_suspect_point(clock: Correlation, max_step_us: u32?, index: Int) -> Bo
 }
 
 // Whether a packet with this reading is suspect, if it gets a time.
-pub fn Judged.is_suspect(self, reading: Reading) -> Bool {
+pub fn Calibration.is_suspect(self, reading: Reading) -> Bool {
   claim never panics
   claim result == any index in 0..@correlation.points.size {
     @correlation.is_latest_point(index, reading)
@@ -98,7 +99,12 @@ spec fn has_suspect_rate(clock: Correlation, max_step_us: u32?, index: Int) -> B
 
 // Adding, correcting or removing points that are later than a reading never makes it suspect, or
 // clears it.
-pub proof fn later_points_change_no_status(a: Judged, b: Judged, shared: Int, reading: Reading) {
+pub proof fn later_points_change_no_status(
+  a: Calibration,
+  b: Calibration,
+  shared: Int,
+  reading: Reading,
+) {
   require a.max_step_us == b.max_step_us, a.correlation.starts_like(b.correlation, shared)
   require every i in shared..a.correlation.points.size {
     reading.is_before(a.correlation.points[i].reading)
@@ -129,8 +135,12 @@ pub proof fn later_points_change_no_status(a: Judged, b: Judged, shared: Int, re
 }
 
 // A packet that goes through a suspect point is never passed as `ok`.
-pub proof fn suspect_point_taints_its_packets(judged: Judged, index: Int, reading: Reading) {
-  require judged.correlation.is_latest_point(index, reading)
-  require is_out_of_tolerance(judged.correlation, judged.max_step_us, index)
-  claim judged.is_suspect(reading)
+pub proof fn suspect_point_taints_its_packets(
+  calibration: Calibration,
+  index: Int,
+  reading: Reading,
+) {
+  require calibration.correlation.is_latest_point(index, reading)
+  require is_out_of_tolerance(calibration.correlation, calibration.max_step_us, index)
+  claim calibration.is_suspect(reading)
 }

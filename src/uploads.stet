@@ -6,7 +6,7 @@ import server/saved_state
 import server/verbs { Verbs }
 import ./access
 import ./forms { max_body }
-import ./paging { Wanted }
+import ./paging { PageQuery }
 import ./route_options
 import ./sessions
 import ./state { database, Upload }
@@ -46,12 +46,12 @@ data UploadList { uploads: List<UploadView>, next: Text? }
 UploadList is Json { writes_null = true }
 
 // The newest come first.
-fn list(caller: SignedIn<Text>, request: Request, clock: Str, wanted: Wanted) -> UploadList {
+fn list(caller: SignedIn<Text>, request: Request, clock: Str, query: PageQuery) -> UploadList {
   sessions.read(caller, request, state => {
     viewer = access.viewer_for(caller)
     (clock_key, _) = access.clock(state, viewer, clock)
     rows = state.uploads.all().under(clock_key).reversed()
-    page = rows.page(wanted.from, wanted.limit, (key, stored) => view(key.2, viewer.open(stored)))
+    page = rows.page(query.from, query.limit, (key, stored) => view(key.2, viewer.open(stored)))
     UploadList { uploads: page.items, next: page.next }
   })
 }
