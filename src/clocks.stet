@@ -36,8 +36,8 @@ data ClockView {
 
 ClockView is Json { writes_null = true }
 
-fn view(id: Str, clock: OnboardClock) -> ClockView {
-  OnboardClock { name, format, min_drift_span, max_step_us } = clock
+fn view(id: Str, onboard: OnboardClock) -> ClockView {
+  OnboardClock { name, format, min_drift_span, max_step_us } = onboard
   Format { fine_modulus, fine_bytes } = format
   ClockView { id, name, fine_modulus, fine_bytes, min_drift_span, max_step_us }
 }
@@ -58,15 +58,15 @@ fn create(caller: SignedIn<Text>, request: Request, new: NewClock) -> Response {
 
   database.write(request, caller, (state, tx) => {
     id = tx.new_id()
-    clock = OnboardClock {
+    onboard = OnboardClock {
       name: new.name,
       format,
       min_drift_span: new.min_drift_span,
       max_step_us: new.max_step_us,
     }
 
-    state.clocks.insert((access.writer_for(tx).analyst(), id), Private(tx.user_id, clock))
-    Created(view(id, clock)).respond()
+    state.clocks.insert((access.writer_for(tx).analyst(), id), Private(tx.user_id, onboard))
+    Created(view(id, onboard)).respond()
   })
 }
 

@@ -231,31 +231,41 @@ spec fn Correlation.is_right(self, conversion: Conversion, index: Int, reading: 
 // The harms that must never happen, each stated without the formula above.
 
 // Within one segment, a larger clock reading never gives an earlier time.
-pub proof fn time_never_runs_back(clock: Correlation, smaller: Reading, larger: Reading) {
-  require clock.ticks_between(smaller, larger) >= 0
-  claim if clock.convert(smaller) is :timed(point, first)
-      and clock.convert(larger) is :timed(same, next) {
+pub proof fn time_never_runs_back(correlation: Correlation, smaller: Reading, larger: Reading) {
+  require correlation.ticks_between(smaller, larger) >= 0
+  claim if correlation.convert(smaller) is :timed(point, first)
+      and correlation.convert(larger) is :timed(same, next) {
     point != same or not next.is_before(first)
   }
 
-  if clock.convert(smaller) is :timed(point, first)
-      and clock.convert(larger) is :timed(same, next)
+  if correlation.convert(smaller) is :timed(point, first)
+      and correlation.convert(larger) is :timed(same, next)
       and point == same {
-    index = clock.points.partition_point(each => not smaller.is_before(each.reading)) - 1
-    elapsed_never_falls(clock, index, smaller, larger)
-    leaps.order_is_kept(clock.leaps, next, first)
+    index = correlation.points.partition_point(each => not smaller.is_before(each.reading)) - 1
+    elapsed_never_falls(correlation, index, smaller, larger)
+    leaps.order_is_kept(correlation.leaps, next, first)
   }
 }
 
-proof fn elapsed_never_falls(clock: Correlation, index: Int, smaller: Reading, larger: Reading) {
-  require 0 <= index < clock.points.size
-  require clock.ticks_between(clock.points[index].reading, smaller) >= 0
-  require clock.ticks_between(smaller, larger) >= 0
-  claim clock.elapsed_in_segment(index, smaller) <= clock.elapsed_in_segment(index, larger)
+proof fn elapsed_never_falls(
+  correlation: Correlation,
+  index: Int,
+  smaller: Reading,
+  larger: Reading,
+) {
+  require 0 <= index < correlation.points.size
+  require correlation.ticks_between(correlation.points[index].reading, smaller) >= 0
+  require correlation.ticks_between(smaller, larger) >= 0
+  claim correlation.elapsed_in_segment(index, smaller)
+    <= correlation.elapsed_in_segment(index, larger)
 
   // The rate is positive, since UTC advances from each point to the next.
-  if clock.baseline_of(index) is some(baseline) {
-    leaps.order_is_kept(clock.leaps, clock.points[baseline].utc, clock.points[index].utc)
+  if correlation.baseline_of(index) is some(baseline) {
+    leaps.order_is_kept(
+      correlation.leaps,
+      correlation.points[baseline].utc,
+      correlation.points[index].utc,
+    )
   }
 }
 
@@ -294,45 +304,50 @@ pub proof fn segments_agree(
 
 // A point's step is how far it is from the time that a packet at its reading would get, if there
 // were only the earlier points.
-pub proof fn step_is_from_earlier_points(clock: Correlation, earlier: Correlation, point: Point) {
+pub proof fn step_is_from_earlier_points(
+  correlation: Correlation,
+  earlier: Correlation,
+  point: Point,
+) {
   spec count = earlier.points.size
 
-  require clock.starts_like(earlier, count), count > 0
-  require point.reading.fine < clock.modulus,
-    clock.points[count - 1].reading.is_before(point.reading)
+  require correlation.starts_like(earlier, count), count > 0
+  require point.reading.fine < correlation.modulus,
+    correlation.points[count - 1].reading.is_before(point.reading)
 
-  claim clock.step_in_segment(count - 1, point) == match earlier.convert(point.reading) {
-    :timed(_, time) => some(clock.leaps.elapsed_at(point.utc) - clock.leaps.elapsed_at(time))
+  claim correlation.step_in_segment(count - 1, point) == match earlier.convert(point.reading) {
+    :timed(_, time) =>
+      some(correlation.leaps.elapsed_at(point.utc) - correlation.leaps.elapsed_at(time))
     else => none
   }
 
-  segments_agree(clock, earlier, count, count - 1, point.reading)
+  segments_agree(correlation, earlier, count, count - 1, point.reading)
 }
 
 // A packet that was sent at a point's own reading gets the time that was measured for it.
-pub proof fn points_are_exact(clock: Correlation, index: Int) {
-  require 0 <= index < clock.points.size
-  claim clock.convert(clock.points[index].reading)
-    == :timed(clock.points[index], clock.points[index].utc)
+pub proof fn points_are_exact(correlation: Correlation, index: Int) {
+  require 0 <= index < correlation.points.size
+  claim correlation.convert(correlation.points[index].reading)
+    == :timed(correlation.points[index], correlation.points[index].utc)
 }
 
 // A packet that was sent during an inserted second gets 23:59:60 on that day, with its fraction.
 pub proof fn leap_second_is_kept(
-  clock: Correlation,
+  correlation: Correlation,
   index: Int,
   reading: Reading,
   day: Day,
   fraction: Int,
 ) {
-  require reading.fine < clock.modulus, clock.is_latest_point(index, reading)
-  require clock.leaps.days.has(day), 0 <= fraction < second
-  require clock.elapsed_in_segment(index, reading)
-    == clock.leaps.elapsed_at(Utc { day, nanos: 0 }) + 86_400 * second + fraction
-  claim clock.convert(reading) is :timed(_, time)
+  require reading.fine < correlation.modulus, correlation.is_latest_point(index, reading)
+  require correlation.leaps.days.has(day), 0 <= fraction < second
+  require correlation.elapsed_in_segment(index, reading)
+    == correlation.leaps.elapsed_at(Utc { day, nanos: 0 }) + 86_400 * second + fraction
+  claim correlation.convert(reading) is :timed(_, time)
     and time.written(9) == utc.written_date(day) + "T23:59:60." + zero_padded(fraction, 9) + "Z"
 
-  if clock.convert(reading) is :timed(_, time) {
-    leaps.leap_second_reads_60(clock.leaps, day, fraction, time)
+  if correlation.convert(reading) is :timed(_, time) {
+    leaps.leap_second_reads_60(correlation.leaps, day, fraction, time)
     utc.leap_second_is_written_60(time, 9)
   }
 }

@@ -8,7 +8,7 @@ fn leap_in_2016() -> LeapTable {
   LeapTable.of([at("2016-12-31T00:00:00Z").day]) else panic("that's a table")
 }
 
-fn clock(modulus: Modulus, points: [Point], span: u32 = 0) -> Correlation {
+fn correlation_of(modulus: Modulus, points: [Point], span: u32 = 0) -> Correlation {
   Correlation.of(modulus, span, leap_in_2016(), copy points) else panic("those are in order")
 }
 
@@ -23,7 +23,7 @@ fn Correlation.show(self, coarse: u32, fine: u32) -> Text {
 
 // It takes this clock 1,001 seconds to count its first 1,000, and 999 to count the next.
 fn drifting() -> Correlation {
-  clock(1_000, [
+  correlation_of(1_000, [
     point(1_000, 0, "2020-01-01T00:00:00Z"),
     point(2_000, 0, "2020-01-01T00:16:41Z"),
     point(3_000, 0, "2020-01-01T00:33:20Z"),
@@ -48,10 +48,10 @@ test "time steps back at a point that the segment before it overshot" {
 
 test "a point that's exactly the span back gives the rate, and one tick less doesn't" {
   first = point(0, 500, "2026-03-01T00:00:00Z")
-  expect clock(1_000, [first, point(3_600, 500, "2026-03-01T01:00:00.036Z")], span: 3_600)
+  expect correlation_of(1_000, [first, point(3_600, 500, "2026-03-01T01:00:00.036Z")], span: 3_600)
       .show(7_200, 500)
     == "2026-03-01T02:00:00.072000000Z by 3600"
-  expect clock(1_000, [first, point(3_600, 499, "2026-03-01T01:00:00.036Z")], span: 3_600)
+  expect correlation_of(1_000, [first, point(3_600, 499, "2026-03-01T01:00:00.036Z")], span: 3_600)
       .show(7_200, 499)
     == "2026-03-01T02:00:00.036000000Z by 3600"
 }
@@ -60,16 +60,16 @@ test "the largest span is met only from one end of the coarse counter to the oth
   // Over its whole range, this clock runs at half a second for each count.
   last = point(0xffff_ffff, 0, "2068-01-19T03:14:06.5Z")
   points = [point(0, 0, "2000-01-01T00:00:00Z"), point(1, 0, "2000-01-01T00:00:01Z"), last]
-  expect clock(10, points, span: 0xffff_ffff).show(0xffff_ffff, 8)
+  expect correlation_of(10, points, span: 0xffff_ffff).show(0xffff_ffff, 8)
     == "2068-01-19T03:14:06.900000000Z by 4294967295"
-  expect clock(10, points[1..], span: 0xffff_ffff).show(0xffff_ffff, 8)
+  expect correlation_of(10, points[1..], span: 0xffff_ffff).show(0xffff_ffff, 8)
     == "2068-01-19T03:14:07.300000000Z by 4294967295"
 }
 
 test "a reading before every point gets no time" {
   expect drifting().show(999, 999) == "no point"
-  expect clock(1_000, []).show(5, 0) == "no point"
-  expect clock(1_000, [point(5, 2, "2020-01-01T00:00:00Z")]).show(5, 1) == "no point"
+  expect correlation_of(1_000, []).show(5, 0) == "no point"
+  expect correlation_of(1_000, [point(5, 2, "2020-01-01T00:00:00Z")]).show(5, 1) == "no point"
 }
 
 test "a fine counter at or above the modulus is invalid, with or without a point" {
@@ -77,7 +77,7 @@ test "a fine counter at or above the modulus is invalid, with or without a point
 }
 
 test "a packet inside a leap second reads 23:59:60" {
-  correlation = clock(4, [point(10, 0, "2016-12-31T23:59:59Z")])
+  correlation = correlation_of(4, [point(10, 0, "2016-12-31T23:59:59Z")])
   expect correlation.show(10, 3) == "2016-12-31T23:59:59.750000000Z by 10"
   expect correlation.show(11, 0) == "2016-12-31T23:59:60.000000000Z by 10"
   expect correlation.show(11, 3) == "2016-12-31T23:59:60.750000000Z by 10"
@@ -86,7 +86,7 @@ test "a packet inside a leap second reads 23:59:60" {
 
 test "a leap second between two points isn't taken for drift" {
   correlation =
-    clock(4, [point(0, 0, "2016-12-31T23:59:50Z"), point(21, 0, "2017-01-01T00:00:10Z")])
+    correlation_of(4, [point(0, 0, "2016-12-31T23:59:50Z"), point(21, 0, "2017-01-01T00:00:10Z")])
   expect correlation.show(31, 0) == "2017-01-01T00:00:20.000000000Z by 21"
 }
 
@@ -97,24 +97,24 @@ test "a rate that's measured over the span carries a packet into a leap second" 
     point(7_200, 0, "2016-12-31T23:59:58.072Z"),
   ]
 
-  expect clock(1_000, points, span: 3_600).show(7_202, 0)
+  expect correlation_of(1_000, points, span: 3_600).show(7_202, 0)
     == "2016-12-31T23:59:60.072020000Z by 7200"
 }
 
 test "a point may be inside a leap second" {
-  correlation = clock(4, [point(10, 0, "2016-12-31T23:59:60.5Z")])
+  correlation = correlation_of(4, [point(10, 0, "2016-12-31T23:59:60.5Z")])
   expect correlation.show(10, 1) == "2016-12-31T23:59:60.750000000Z by 10"
   expect correlation.show(10, 2) == "2017-01-01T00:00:00.000000000Z by 10"
 }
 
 test "a leap second's last tick isn't rounded into the next day" {
-  correlation = clock(1 << 32, [point(0, 0, "2016-12-31T23:59:60Z")])
+  correlation = correlation_of(1 << 32, [point(0, 0, "2016-12-31T23:59:60Z")])
   expect correlation.show(0, 0xffff_ffff) == "2016-12-31T23:59:60.999999999Z by 0"
 }
 
 test "the wildest rate is out of range, and doesn't overflow" {
   points = [point(0, 0, "1972-01-01T00:00:00Z"), point(0, 1, "2199-12-31T23:59:59Z")]
-  expect clock(1 << 32, points).show(0xffff_ffff, 0xffff_ffff) == "out of range by 0"
+  expect correlation_of(1 << 32, points).show(0xffff_ffff, 0xffff_ffff) == "out of range by 0"
 }
 
 test "points that are impossible, tied or out of order are refused" {
@@ -168,7 +168,7 @@ test "every reading around a leap second matches a plain model" (
   }
 
   points = measured.map(((t, n)) => point(u32(t / modulus), u32(t % modulus), wall_clock(n)))
-  correlation = clock(modulus, points, span)
+  correlation = correlation_of(modulus, points, span)
   for now in 0..ticks + 40 {
     shown = correlation.show(u32(now / modulus), u32(now % modulus))
     expected = match measured.filter(((t, _)) => t <= now).reversed() {

@@ -7,9 +7,9 @@ import ./utc { Utc }
 
 // The keys of the same clock's nearest points in use, on either side of this key.
 pub fn neighbours(points: Points, key: PointKey) -> (PointKey?, PointKey?) {
-  clock = (key.0, key.1)
-  earlier = points.all_by(it => it.in_use).under(clock).before(key).reversed().limit(1).keys()
-  later = points.all_by(it => it.in_use).under(clock).after(key).limit(1).keys()
+  clock_key = (key.0, key.1)
+  earlier = points.all_by(it => it.in_use).under(clock_key).before(key).reversed().limit(1).keys()
+  later = points.all_by(it => it.in_use).under(clock_key).after(key).limit(1).keys()
   (earlier.first(), later.first())
 }
 
@@ -63,5 +63,5 @@ pub fn is_kept(before: State, after: State, viewer: Viewer) -> Bool {
     true
   })
 
-  new_ones_fit and edited.all(clock => points_advance(after, viewer, clock))
+  new_ones_fit and edited.all(clock_key => points_advance(after, viewer, clock_key))
 }

@@ -98,22 +98,24 @@ fn findings(point: Point, calibration: Calibration) -> (Status, Int?, i128?) {
       }
   }
 
-  clock = calibration.correlation
+  correlation = calibration.correlation
 
   // A point that's in use begins its own segment, so any other is set aside.
-  index = clock.find_segment(point.reading) else return (:set_aside, none, none)
-  if clock.points[index] != point { return (:set_aside, clock.step_from(index, point), none) }
+  index = correlation.find_segment(point.reading) else return (:set_aside, none, none)
+  if correlation.points[index] != point {
+    return (:set_aside, correlation.step_from(index, point), none)
+  }
 
-  status: Status = if tolerance.is_suspect_point(clock, calibration.max_step_us, index) {
+  status: Status = if tolerance.is_suspect_point(correlation, calibration.max_step_us, index) {
     :suspect
-  } else if calibration.max_step_us is none or tolerance.can_judge(clock, index) {
+  } else if calibration.max_step_us is none or tolerance.can_judge(correlation, index) {
     :ok
   } else {
     :unjudged
   }
 
-  step = if index == 0 { none } else { clock.step_from(index - 1, point) }
-  (status, step, clock.drift_ppb(index))
+  step = if index == 0 { none } else { correlation.step_from(index - 1, point) }
+  (status, step, correlation.drift_ppb(index))
 }
 
 // What a point's findings have to be. This doesn't run.
@@ -124,19 +126,23 @@ spec fn are_right(
   point: Point,
   calibration: Calibration,
 ) -> Bool {
-  clock = calibration.correlation
-  own = clock.points.find_last_where(other => not point.reading.is_before(other.reading))
-  if own is some(index) and clock.points[index] == point {
-    is_suspect = tolerance.is_out_of_tolerance(clock, calibration.max_step_us, index)
-    is_unjudged =
-      calibration.max_step_us is not none and (index == 0 or clock.baseline_of(index - 1) is none)
+  correlation = calibration.correlation
+  own = correlation.points.find_last_where(other => not point.reading.is_before(other.reading))
+  if own is some(index) and correlation.points[index] == point {
+    is_suspect = tolerance.is_out_of_tolerance(correlation, calibration.max_step_us, index)
+    is_unjudged = calibration.max_step_us is not none
+      and (index == 0 or correlation.baseline_of(index - 1) is none)
     status == (if is_unjudged { :unjudged } else if is_suspect { :suspect } else { :ok })
-      and (if index == 0 { step is none } else { step == clock.step_in_segment(index - 1, point) })
-      and drift == clock.drift_in_segment(index)
+      and (if index == 0 {
+        step is none
+      } else {
+        step == correlation.step_in_segment(index - 1, point)
+      })
+      and drift == correlation.drift_in_segment(index)
   } else {
     status == :set_aside
       and (if own is some(index) {
-        step == clock.step_in_segment(index, point)
+        step == correlation.step_in_segment(index, point)
       } else {
         step is none
       })

@@ -5,8 +5,8 @@ import ./leaps { LeapTable }
 // The last three cells of a point's row, on a clock with no span and a tolerance of 0.
 fn cells(shown: Point, in_use: [Point], modulus: Modulus = 1_000) -> Text {
   leaps = LeapTable.of([]) else panic("that's a table")
-  clock = Correlation.of(modulus, 0, leaps, copy in_use) else panic("those are in order")
-  row_for(shown, Calibration(clock, 0))[3..].join(",")
+  correlation = Correlation.of(modulus, 0, leaps, copy in_use) else panic("those are in order")
+  row_for(shown, Calibration(correlation, 0))[3..].join(",")
 }
 
 test "a drift is rounded toward zero, and has a sign only if it's still below zero" {

@@ -59,17 +59,17 @@ fn restore(caller: SignedIn<Text>, request: Request, clock: Str, range: Range) -
 fn mark(
   edit state: State,
   viewer: Viewer,
-  clock: ClockKey,
+  clock_key: ClockKey,
   range: Range,
   is_set_aside: Bool,
 ) -> Int {
   claim every key: PointKey {
-    is_marked(state, old state, key, range.has(clock, key), is_set_aside)
+    is_marked(state, old state, key, range.has(clock_key, key), is_set_aside)
   }
 
   // This passes over the whole clock, since the prover doesn't know what a walk's `from` and
   // `through` do with a key of more than two parts.
-  rows = state.points.all().under(clock).to_list()
+  rows = state.points.all().under(clock_key).to_list()
   var changed = 0
   for done, (key, stored) in rows {
     invariant every other: PointKey {
@@ -77,7 +77,7 @@ fn mark(
         state,
         old state,
         other,
-        range.has(clock, other) and any i in 0..done { rows[i].0 == other },
+        range.has(clock_key, other) and any i in 0..done { rows[i].0 == other },
         is_set_aside,
       )
     }
@@ -95,9 +95,9 @@ fn mark(
 
 // The rest of this file says what marking has to do. None of it runs.
 
-spec fn Range.has(self, clock: ClockKey, key: PointKey) -> Bool {
-  key.0 == clock.0
-    and key.1 == clock.1
+spec fn Range.has(self, clock_key: ClockKey, key: PointKey) -> Bool {
+  key.0 == clock_key.0
+    and key.1 == clock_key.1
     and (@from.coarse, @from.fine) <= (key.2, key.3)
     and (key.2, key.3) <= (@to.coarse, @to.fine)
 }

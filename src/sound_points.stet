@@ -32,12 +32,12 @@ pub spec fn leap_days(state: State, analyst: Text) -> [Day] {
 pub spec fn are_points_of(
   points: [Point],
   state: State,
-  clock: ClockKey,
+  clock_key: ClockKey,
   selection: Selection,
 ) -> Bool {
-  (every point in points { is_stored(state, clock, point, selection) })
+  (every point in points { is_stored(state, clock_key, point, selection) })
     and (every key: PointKey {
-      if key.0 == clock.0 and key.1 == clock.1 and state.points.row(key) is some(stored) {
+      if key.0 == clock_key.0 and key.1 == clock_key.1 and state.points.row(key) is some(stored) {
         if is_selected(stored, selection) { points.has(point_at(key, stored)) }
       }
     })
@@ -46,8 +46,14 @@ pub spec fn are_points_of(
     }
 }
 
-pub spec fn is_stored(state: State, clock: ClockKey, point: Point, selection: Selection) -> Bool {
-  state.points.row((clock.0, clock.1, point.reading.coarse, point.reading.fine)) is some(stored)
+pub spec fn is_stored(
+  state: State,
+  clock_key: ClockKey,
+  point: Point,
+  selection: Selection,
+) -> Bool {
+  state.points.row((clock_key.0, clock_key.1, point.reading.coarse, point.reading.fine))
+      is some(stored)
     and inside(stored).utc == point.utc
     and is_selected(stored, selection)
 }
@@ -68,9 +74,9 @@ pub spec fn comes_before(a: PointKey, b: PointKey) -> Bool {
 pub spec fn are_possible(state: State) -> Bool {
   every key: PointKey {
     if state.points.row(key) is some(stored) {
-      state.clocks.row((key.0, key.1)) is some(clock)
+      state.clocks.row((key.0, key.1)) is some(onboard)
         and point_at(key, stored)
-          .is_possible(inside(clock).format.fine_modulus, leap_days(state, key.0))
+          .is_possible(inside(onboard).format.fine_modulus, leap_days(state, key.0))
     }
   }
 }
@@ -89,11 +95,11 @@ pub spec fn are_in_order(state: State) -> Bool {
 }
 
 // The same, for one clock.
-pub spec fn advance_on(state: State, clock: ClockKey) -> Bool {
+pub spec fn advance_on(state: State, clock_key: ClockKey) -> Bool {
   every a: PointKey {
     every b: PointKey {
-      if a.0 == clock.0
-          and a.1 == clock.1
+      if a.0 == clock_key.0
+          and a.1 == clock_key.1
           and comes_before(a, b)
           and time_in_use(state.points, a) is some(first)
           and time_in_use(state.points, b) is some(next) {
@@ -148,7 +154,7 @@ pub proof fn new_state_is_sound() { claim are_possible(State {}) and are_in_orde
 pub proof fn set_aside_is_as_deleted(
   aside: State,
   deleted: State,
-  clock: ClockKey,
+  clock_key: ClockKey,
   points: [Point],
 ) {
   require every key: PointKey {
@@ -159,6 +165,6 @@ pub proof fn set_aside_is_as_deleted(
     }
   }
 
-  claim are_points_of(points, aside, clock, :points_in_use)
-    == are_points_of(points, deleted, clock, :all_points)
+  claim are_points_of(points, aside, clock_key, :points_in_use)
+    == are_points_of(points, deleted, clock_key, :all_points)
 }

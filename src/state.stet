@@ -38,8 +38,8 @@ pub data LeapDays { days: List<Day> } where LeapTable.of(days) is not none
 // and a reading has at most one.
 pub type PointKey = (Text, Text, u32, u32)
 
-pub fn point_key(clock: ClockKey, reading: Reading) -> PointKey {
-  (clock.0, clock.1, reading.coarse, reading.fine)
+pub fn point_key(clock_key: ClockKey, reading: Reading) -> PointKey {
+  (clock_key.0, clock_key.1, reading.coarse, reading.fine)
 }
 
 pub fn reading_of(key: PointKey) -> Reading { Reading { coarse: key.2, fine: key.3 } }
@@ -193,8 +193,8 @@ fn point_rules(before: State, after: State, edit tx: Tx) {
   tx.guard_rule("a clock keeps its format, and leaves no points behind", format_is_fixed)
 
   valid_reading = all_saved_points(before, after, viewer, (key, _) => {
-    after.clocks.get((key.0, key.1)) is some(clock)
-      and reading_of(key).is_valid(viewer.open(clock).format.fine_modulus)
+    after.clocks.get((key.0, key.1)) is some(onboard)
+      and reading_of(key).is_valid(viewer.open(onboard).format.fine_modulus)
   })
 
   tx.guard_rule("a point is a valid reading of a clock", valid_reading)
@@ -239,8 +239,8 @@ fn upload_rules(before: State, after: State, edit tx: Tx) {
       and after.batches.count_under(key) == viewer.open(stored).packet_count.ceil_div(batch_size)
   })
 
-  with_upload = after.batches.all_changes(before.batches, ((analyst, clock, id, _), _, _) => {
-    after.uploads.has((analyst, clock, id)) != before.uploads.has((analyst, clock, id))
+  with_upload = after.batches.all_changes(before.batches, ((analyst, clock_id, id, _), _, _) => {
+    after.uploads.has((analyst, clock_id, id)) != before.uploads.has((analyst, clock_id, id))
   })
 
   tx.guard_rule("an upload is saved and removed whole, and never edited", is_whole and with_upload)
@@ -272,9 +272,9 @@ fn upload_rules(before: State, after: State, edit tx: Tx) {
 
 // With the right number of batches, this leaves no gap or overlap between them.
 fn batches_are_in_place(before: State, after: State, viewer: Viewer) -> Bool {
-  after.batches.all_changes(before.batches, ((analyst, clock, id, first), _, now) => {
+  after.batches.all_changes(before.batches, ((analyst, clock_id, id, first), _, now) => {
     stored = now else return true
-    upload = after.uploads.get((analyst, clock, id)) else return false
+    upload = after.uploads.get((analyst, clock_id, id)) else return false
     left = viewer.open(upload).packet_count - first
     first >= 0
       and first % batch_size == 0

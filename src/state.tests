@@ -1,7 +1,10 @@
 // These tests break each rule in `State.rules` on purpose. The routes never do, so nothing else
 // would notice if a rule were weakened or removed.
 
-const clock = OnboardClock { name: "probe", format: Format { fine_modulus: 1_000, fine_bytes: 2 } }
+const onboard = OnboardClock {
+  name: "probe",
+  format: Format { fine_modulus: 1_000, fine_bytes: 2 },
+}
 
 // Returns whether the rules let `user_id` make this edit, starting from a State in which Ann has
 // the clock "0".
@@ -21,14 +24,14 @@ fn is_allowed_after(set_up: fn(edit State), user_id: Str, make_edit: fn(edit Sta
 }
 
 fn add_clock(edit state: State, owner: Str, number: Int) {
-  state.clocks.put((owner, "{number}"), Private(owner, clock))
+  state.clocks.put((owner, "{number}"), Private(owner, onboard))
 }
 
 test "an analyst can change only their own clocks" {
   expect is_allowed("ann", state => state.clocks.remove(("ann", "0")))
   expect not is_allowed("bo", state => state.clocks.remove(("ann", "0")))
   expect not is_allowed("bo", state => add_clock(edit state, "ann", 1))
-  expect not is_allowed("bo", state => state.clocks.insert(("bo", "1"), Private("ann", clock)))
+  expect not is_allowed("bo", state => state.clocks.insert(("bo", "1"), Private("ann", onboard)))
 }
 
 test "an analyst has at most 1,000 clocks" {
@@ -141,9 +144,9 @@ test "a point that's set aside still holds its leap second" {
 
 test "a clock can be edited, apart from its format, even while it has uploads" {
   other = each(
-    OnboardClock { ..clock, format: Format { fine_modulus: 2, fine_bytes: 2 } },
-    OnboardClock { ..clock, format: Format { fine_modulus: 1_000, fine_bytes: 3 } },
-    OnboardClock { ..clock, name: "lander", min_drift_span: 1, max_step_us: 1 },
+    OnboardClock { ..onboard, format: Format { fine_modulus: 2, fine_bytes: 2 } },
+    OnboardClock { ..onboard, format: Format { fine_modulus: 1_000, fine_bytes: 3 } },
+    OnboardClock { ..onboard, name: "lander", min_drift_span: 1, max_step_us: 1 },
   )
 
   allowed = is_allowed_after(
@@ -152,7 +155,7 @@ test "a clock can be edited, apart from its format, even while it has uploads" {
     state => state.clocks.put(("ann", "0"), Private("ann", other)),
   )
 
-  expect allowed == (other.format == clock.format)
+  expect allowed == (other.format == onboard.format)
 }
 
 test "an analyst has at most 100,000 points, counting those that are set aside" {

@@ -9,12 +9,12 @@ import ./state { Batch, batch_size, BatchKey, State, Upload, UploadKey }
 pub data Saved { id: Text, upload: Upload, is_new: Bool }
 
 // This is inline so that the proofs of `State.rules` can see each of its edits.
-pub inline fn save(edit state: State, edit tx: Tx, clock: Str, file: ReceivedFile) -> Saved {
+pub inline fn save(edit state: State, edit tx: Tx, clock_id: Str, file: ReceivedFile) -> Saved {
   // A new upload is the caller's, on this clock, and its batches hold just the file's packets.
   claim every key: UploadKey {
     if (old state).uploads.row(key) is none and state.uploads.row(key) is some(stored) {
       key.0 == old tx.user_id
-        and key.1 == clock
+        and key.1 == clock_id
         and access.inside(stored).sha256 == file.sha256
         and access.inside(stored).packet_count == file.packets.size
         and has_added(state, old state, key, file.packets, file.packets.size)
@@ -25,15 +25,16 @@ pub inline fn save(edit state: State, edit tx: Tx, clock: Str, file: ReceivedFil
   claim if succeeds {
     any key: UploadKey {
       key.0 == old tx.user_id
-        and key.1 == clock
+        and key.1 == clock_id
         and state.uploads.row(key) is some(stored)
         and access.inside(stored).sha256 == file.sha256
     }
   }
 
   viewer = access.writer_for(tx)
-  ((analyst, _), _) = access.clock(state, viewer, clock)
-  if state.uploads.find(it => it.contents, (analyst, clock, file.sha256)) is some((key, stored)) {
+  ((analyst, _), _) = access.clock(state, viewer, clock_id)
+  if state.uploads.find(it => it.contents, (analyst, clock_id, file.sha256))
+      is some((key, stored)) {
     return Saved { id: key.2, upload: viewer.open(stored), is_new: false }
   }
 
@@ -45,8 +46,8 @@ pub inline fn save(edit state: State, edit tx: Tx, clock: Str, file: ReceivedFil
     packet_count: file.packets.size,
   }
 
-  state.uploads.insert((analyst, clock, id), Private(analyst, upload))
-  add_batches(edit state, (analyst, clock, id), file.packets)
+  state.uploads.insert((analyst, clock_id, id), Private(analyst, upload))
+  add_batches(edit state, (analyst, clock_id, id), file.packets)
   Saved { id, upload, is_new: true }
 }
 

@@ -49,20 +49,20 @@ pub fn Calibration.new(take correlation: Correlation, max_step_us: u32?) -> Cali
 }
 
 // Until a rate has been measured, a step is mostly the clock's own drift, so it isn't judged.
-pub fn can_judge(clock: Correlation, index: Int) -> Bool {
-  require 0 <= index < clock.points.size
+pub fn can_judge(correlation: Correlation, index: Int) -> Bool {
+  require 0 <= index < correlation.points.size
 
-  index > 0 and clock.find_baseline(index - 1) is not none
+  index > 0 and correlation.find_baseline(index - 1) is not none
 }
 
-pub fn is_suspect_point(clock: Correlation, max_step_us: u32?, index: Int) -> Bool {
-  require 0 <= index < clock.points.size
-  claim result == is_out_of_tolerance(clock, max_step_us, index)
+pub fn is_suspect_point(correlation: Correlation, max_step_us: u32?, index: Int) -> Bool {
+  require 0 <= index < correlation.points.size
+  claim result == is_out_of_tolerance(correlation, max_step_us, index)
 
   limit = max_step_us else return false
-  if not can_judge(clock, index) { return false }
+  if not can_judge(correlation, index) { return false }
 
-  step = clock.step_from(index - 1, clock.points[index]) else return true
+  step = correlation.step_from(index - 1, correlation.points[index]) else return true
   step.abs() > Int(limit) * microsecond
 }
 
@@ -80,21 +80,23 @@ pub fn Calibration.is_suspect(self, reading: Reading) -> Bool {
 
 // The rest of this file says what's suspect. None of it runs.
 
-pub spec fn is_out_of_tolerance(clock: Correlation, max_step_us: u32?, index: Int) -> Bool {
+pub spec fn is_out_of_tolerance(correlation: Correlation, max_step_us: u32?, index: Int) -> Bool {
   limit = max_step_us else return false
-  1 <= index < clock.points.size
-    and clock.baseline_of(index - 1) is not none
-    and match clock.step_in_segment(index - 1, clock.points[index]) {
+  1 <= index < correlation.points.size
+    and correlation.baseline_of(index - 1) is not none
+    and match correlation.step_in_segment(index - 1, correlation.points[index]) {
       some(nanos) => nanos > limit * 1_000 or nanos < limit * -1_000
       none => true
     }
 }
 
 // Whether a point after this one's baseline, up to and including itself, is suspect.
-spec fn has_suspect_rate(clock: Correlation, max_step_us: u32?, index: Int) -> Bool {
-  0 <= index < clock.points.size
-    and clock.baseline_of(index) is some(baseline)
-    and any across in baseline + 1..index + 1 { is_out_of_tolerance(clock, max_step_us, across) }
+spec fn has_suspect_rate(correlation: Correlation, max_step_us: u32?, index: Int) -> Bool {
+  0 <= index < correlation.points.size
+    and correlation.baseline_of(index) is some(baseline)
+    and any across in baseline + 1..index + 1 {
+      is_out_of_tolerance(correlation, max_step_us, across)
+    }
 }
 
 // Adding, correcting or removing points that are later than a reading never makes it suspect, or
