@@ -2,29 +2,23 @@
 """Ann stalls enough uploads, and then enough downloads, to fill a small server's memory if they all
 ran at once. Each time, Bo can still upload and download the largest file.
 """
-import json, os, select, socket, struct
-from concurrent.futures import ThreadPoolExecutor
+import os, select, socket
 from datetime import datetime, timedelta
 
-from api import FORM_END, FORM_START, FORM_TYPE, Analyst, connect, start
+from api import FORM_START, FORM_TYPE, Analyst, Server, packet, sheet_path
 
 PACKETS, POINTS = 1_000_000, 20_000
-PACKET = struct.pack(">HHHIH", 0x0864, 0xC000, 5, 4_000_000_000, 999)
+PACKET = packet(4_000_000_000, 999)
 
 
-def add_points(analyst, clock, counts):
-    connection = connect()
-    for coarse in counts:
-        utc = (datetime(2020, 1, 1) + timedelta(seconds=coarse)).isoformat() + "Z"
-        point = {"coarse": coarse, "fine": 0, "utc": utc}
-        analyst.call(201, "POST", f"{clock}/points", point, connection=connection)
+def point_at(coarse):
+    utc = (datetime(2020, 1, 1) + timedelta(seconds=coarse)).isoformat() + "Z"
+    return {"coarse": coarse, "fine": 0, "utc": utc}
 
 
 def upload_largest(analyst, clock):
     """Returns the path of its spreadsheet."""
-    form = FORM_START + PACKET * PACKETS + FORM_END
-    saved = analyst.call(201, "POST", f"{clock}/uploads", form, FORM_TYPE)
-    return f"{clock}/uploads/{json.loads(saved)['id']}/packets.csv"
+    return sheet_path(clock, analyst.upload(clock, PACKET * PACKETS))
 
 
 def stall(analyst, request_line, headers="", body=b""):
@@ -54,8 +48,7 @@ def stall_uploads(analyst):
 
 def stall_downloads(analyst):
     clock = analyst.add_clock(1000, fine_bytes=2)
-    with ThreadPoolExecutor(4) as pool:
-        list(pool.map(lambda i: add_points(analyst, clock, range(i, POINTS, 4)), range(4)))
+    analyst.add_points(clock, [point_at(coarse) for coarse in range(POINTS)], connections=4)
 
     sheet, links = upload_largest(analyst, clock), []
     for _ in range(700):
@@ -65,17 +58,13 @@ def stall_downloads(analyst):
 
 
 def check(stall_many):
-    server = start(STET_MEMORY="512M", DATA=stall_many.__name__)
-    try:
+    with Server(STET_MEMORY="512M", DATA=stall_many.__name__):
         ann, bo = Analyst("ann"), Analyst("bo")
         stalled = stall_many(ann)
         sheet = bo.call(200, "GET", upload_largest(bo, bo.add_clock(1000, fine_bytes=2)))
         assert sheet.count("\n") == PACKETS + 1
         for link in stalled:
             link.close()
-    finally:
-        server.kill()
-        server.wait()
 
 
 check(stall_uploads)

@@ -2,7 +2,7 @@
 """Checks how the built server reads JOIN_CODE from a real environment."""
 import os, subprocess
 
-from api import connect, start
+from api import PASSWORD, Client, Server
 
 # An empty one, as from a shell variable that was never set, mustn't leave joining open.
 environment = {**os.environ, "JOIN_CODE": "", "DATA": "data"}
@@ -11,18 +11,6 @@ assert ended.returncode == 2, ended
 assert b"JOIN_CODE: must have at least 16 characters" in ended.stderr, ended
 assert not os.path.exists("data"), "it opened the data first"
 
-
-def join(code):
-    link = connect()
-    body = f'{{"name":"bob","password":"a long password","code":"{code}"}}'
-    link.request("POST", "/join", body.encode(), {"content-type": "application/json"})
-    return link.getresponse().status
-
-
-server = start(JOIN_CODE=" dish-over-Tromsø ")
-try:
-    assert join("dish-over-Tromsø") == 403
-    assert join(" dish-over-Tromsø ") == 200
-finally:
-    server.kill()
-    server.wait()
+with Server(JOIN_CODE=" dish-over-Tromsø "):
+    for code, status in [("dish-over-Tromsø", 403), (" dish-over-Tromsø ", 200)]:
+        Client().call(status, "POST", "/join", {"name": "bob", "password": PASSWORD, "code": code})

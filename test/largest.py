@@ -5,12 +5,11 @@ each of SPANS, with nine decimals and with fewer.
 
 POINTS and PAYLOAD_BYTES raise the other sizes, as slow/limits.sh does.
 """
-import bisect, http.client, json, os, random, struct, time
-from concurrent.futures import ThreadPoolExecutor
+import bisect, http.client, os, random
 from datetime import datetime, timedelta
 from functools import cache
 
-from api import FORM_END, FORM_START, FORM_TYPE, Analyst, connect, start
+from api import Analyst, Server, connect, packet, timed
 
 PACKETS = 1_000_000
 POINTS = int(os.environ.get("POINTS", 200))
@@ -74,29 +73,21 @@ def convert(points, rates, coarse, fine):
     return "ok", nanos + since, f"{ticks // MODULUS},{ticks % MODULUS},{utc(nanos)}"
 
 
-def add_points(clock, points):
-    connection = connect()
-    for ticks, nanos in points:
-        point = {"coarse": ticks // MODULUS, "fine": ticks % MODULUS, "utc": utc(nanos)}
-        ann.call(201, "POST", f"{clock}/points", point, connection=connection)
+def point_body(ticks, nanos):
+    return {"coarse": ticks // MODULUS, "fine": ticks % MODULUS, "utc": utc(nanos)}
 
 
-def upload(status, clock, readings):
-    def body():
-        yield FORM_START
-        for first in range(0, len(readings), 1000):
-            yield b"".join(
-                struct.pack(">HHHII", 0x0FFE, 0xFFFF, 7 + len(PAYLOAD), *reading) + PAYLOAD
-                for reading in readings[first : first + 1000]
-            )
-        yield FORM_END
-
-    return ann.call(status, "POST", f"{clock}/uploads", body(), FORM_TYPE)
+def chunks_of_file(readings):
+    for first in range(0, len(readings), 1000):
+        yield b"".join(
+            packet(*reading, fine_bytes=4, payload=PAYLOAD, apid=2046, sequence=16383)
+            for reading in readings[first : first + 1000]
+        )
 
 
-def begin_download(path):
+def begin_download(analyst, path):
     link = connect()
-    link.request("GET", f"{path}/packets.csv", headers=ann.headers)
+    link.request("GET", f"{path}/packets.csv", headers=analyst.headers)
     unread = link.getresponse()
     assert unread.status == 200
     return unread
@@ -110,31 +101,14 @@ def breaks_off(response):
     return False
 
 
-def timed(label, work):
-    began = time.monotonic()
-    result = work()
-    print(f"{label}: {time.monotonic() - began:.1f} s", flush=True)
-    return result
-
-
-rng = random.Random(1)
-steps = [(i + 1) * NIGHT * SECOND // (POINTS + 1) for i in range(POINTS)]
-points = [(FIRST_COARSE * MODULUS + step * 4, step + rng.randrange(10**6)) for step in steps]
-readings = [(FIRST_COARSE + i * NIGHT // PACKETS, rng.getrandbits(32)) for i in range(PACKETS)]
-
-
-def check(span, digits):
-    global server
+def check(server, ann, points, readings, span, digits):
     print(f"with a span of {span}")
     clock = ann.add_clock(MODULUS, fine_bytes=4, min_drift_span=span)
-    with ThreadPoolExecutor(8) as pool:
-        timed("points", lambda: list(pool.map(lambda i: add_points(clock, points[i::8]), range(8))))
+    timed("points", lambda: ann.add_points(clock, [point_body(*point) for point in points]))
 
-    upload(413, clock, readings + readings[:1])
-    path = f"{clock}/uploads/" + json.loads(timed("upload", lambda: upload(201, clock, readings)))["id"]
-    server.kill()
-    server.wait()
-    server = timed("restart", start)
+    ann.upload(clock, chunks_of_file(readings + readings[:1]), 413)
+    path = f"{clock}/uploads/" + timed("upload", lambda: ann.upload(clock, chunks_of_file(readings)))["id"]
+    timed("restart", server.kill_and_restart)
 
     sheet = timed("download", lambda: ann.call(200, "GET", f"{path}/packets.csv"))
     assert ",ok,2016-12-31T23:59:60." in sheet
@@ -153,30 +127,35 @@ def check(span, digits):
         assert rounded_row == f"{first_cells},{nearest},{point}", (rounded_row, row, nearest)
 
     # A download that's under way keeps the points and the settings that it began with.
-    unread = begin_download(path)
+    unread = begin_download(ann, path)
     ann.call(200, "PATCH", clock, {"min_drift_span": 1, "max_step_us": 0})
     late = {"from": {"coarse": FIRST_COARSE + LEAP, "fine": 0}, "to": {"coarse": 2**32 - 1, "fine": 0}}
     ann.call(200, "POST", f"{clock}/points/set-aside", late)
     assert unread.read().decode() == sheet
 
     # A download that's under way when a new password ends its session mustn't go on.
-    unread = begin_download(path)
+    unread = begin_download(ann, path)
     ann.change_password()
     assert breaks_off(unread)
 
     # A download that's under way when its upload is deleted mustn't end as if it were whole.
-    unread = begin_download(path)
+    unread = begin_download(ann, path)
     timed("delete the upload", lambda: ann.call(204, "DELETE", path))
     assert breaks_off(unread)
 
     timed("delete the clock", lambda: ann.call(204, "DELETE", clock))
 
 
-server = start()
-try:
-    ann = Analyst("ann")
-    for span, digits in zip(SPANS, DIGITS):
-        check(span, digits)
-finally:
-    server.kill()
-    server.wait()
+def main():
+    rng = random.Random(1)
+    steps = [(i + 1) * NIGHT * SECOND // (POINTS + 1) for i in range(POINTS)]
+    points = [(FIRST_COARSE * MODULUS + step * 4, step + rng.randrange(10**6)) for step in steps]
+    readings = [(FIRST_COARSE + i * NIGHT // PACKETS, rng.getrandbits(32)) for i in range(PACKETS)]
+
+    with Server() as server:
+        ann = Analyst("ann")
+        for span, digits in zip(SPANS, DIGITS):
+            check(server, ann, points, readings, span, digits)
+
+
+main()

@@ -2,12 +2,11 @@
 """Gives a clock 100,000 points, of which some are wrong. With each of SETTINGS, it checks every row
 of the report and of a spreadsheet against a reference, and then sets aside and restores them all.
 """
-import bisect, itertools, json, random, struct, time
-from concurrent.futures import ThreadPoolExecutor
+import bisect, itertools, json, random
 from datetime import datetime, timedelta
 from fractions import Fraction
 
-from api import FORM_END, FORM_START, FORM_TYPE, Analyst, connect, start
+from api import Analyst, Server, packet, sheet_path, timed
 
 POINTS, MODULUS, SECOND = 100_000, 1000, 10**9
 
@@ -81,72 +80,64 @@ class Reference:
         return f"{'suspect' if is_suspect else 'ok'},{utc(self.time(index, now))},{point}"
 
 
-def add_points(some):
-    connection = connect()
-    for ticks, nanos in some:
-        point = {**reading(ticks), "utc": utc(nanos)}
-        ann.call(201, "POST", f"{clock}/points", point, connection=connection)
+class FullClock:
+    """A new clock of this analyst's, with these points, and a file whose packets run through them all."""
+
+    def __init__(self, analyst, points):
+        self.analyst, self.points = analyst, points
+        self.path = analyst.add_clock(MODULUS, fine_bytes=2)
+        analyst.add_points(self.path, [{**reading(ticks), "utc": utc(nanos)} for ticks, nanos in points])
+
+        self.packets = range(0, points[-1][0] + 200 * MODULUS, 333_333)
+        file = b"".join(packet(*divmod(now, MODULUS)) for now in self.packets)
+        self.sheet = sheet_path(self.path, analyst.upload(self.path, file))
+
+    def call(self, method, path, body=None):
+        return timed(f"{method} {path}", lambda: self.analyst.call(200, method, path, body))
+
+    def change(self, action, first, last):
+        ends = {"from": reading(self.points[first][0]), "to": reading(self.points[last][0])}
+        return json.loads(self.call("POST", f"{self.path}/points/{action}", ends))["changed"]
+
+    def check(self, span, tolerance, aside):
+        self.call("PATCH", self.path, {"min_drift_span": span, "max_step_us": tolerance})
+        reference = Reference([point for i, point in enumerate(self.points) if i not in aside], span, tolerance)
+        rows = self.call("GET", f"{self.path}/points.csv").splitlines()[1:]
+        for i, (row, point) in enumerate(zip(rows, self.points, strict=True)):
+            assert row == reference.report_row(*point, i in aside), (row, span, tolerance)
+
+        rows = self.call("GET", self.sheet).splitlines()[1:]
+        for row, now in zip(rows, self.packets, strict=True):
+            assert row.split(",", 5)[5] == reference.packet_cells(now), (row, span, tolerance)
 
 
-def timed(method, path, body=None):
-    began = time.monotonic()
-    reply = ann.call(200, method, f"{clock}{path}", body)
-    print(f"{method} {path}: {time.monotonic() - began:.1f} s", flush=True)
-    return reply
+def noisy_points():
+    """Each point has up to 2 ms of noise, and a few are a second late."""
+    rng = random.Random(1)
+    counts = [i * 100 * MODULUS + rng.randrange(1, MODULUS) for i in range(POINTS)]
+    return [
+        (ticks, ticks * 1_000_020 + rng.randrange(2 * 10**6) + SECOND * (i % 30_000 == 29_999))
+        for i, ticks in enumerate(counts)
+    ]
 
 
-def change(action, first, last):
-    ends = {"from": reading(points[first][0]), "to": reading(points[last][0])}
-    return json.loads(timed("POST", f"/points/{action}", ends))["changed"]
+def main():
+    with Server() as server:
+        ann = Analyst("ann")
+        clock = FullClock(ann, noisy_points())
+        assert clock.change("set-aside", 29_000, 31_000) == 2_001
+        for span, tolerance in SETTINGS:
+            clock.check(span, tolerance, aside=range(29_000, 31_001))
+
+        assert clock.change("set-aside", 0, -1) == POINTS - 2_001
+        server.kill_and_restart()
+        clock.check(*SETTINGS[0], aside=range(POINTS))
+
+        one_more = {"coarse": 0, "fine": 0, "utc": utc(0)}
+        assert "too many" in ann.call(409, "POST", f"{clock.path}/points", one_more)
+
+        assert clock.change("restore", 0, -1) == POINTS
+        clock.check(*SETTINGS[0], aside=range(0))
 
 
-def check(span, tolerance, aside):
-    timed("PATCH", "", {"min_drift_span": span, "max_step_us": tolerance})
-    reference = Reference([point for i, point in enumerate(points) if i not in aside], span, tolerance)
-    rows = timed("GET", "/points.csv").splitlines()[1:]
-    for i, (row, point) in enumerate(zip(rows, points, strict=True)):
-        assert row == reference.report_row(*point, i in aside), (row, span, tolerance)
-
-    rows = timed("GET", sheet).splitlines()[1:]
-    for row, now in zip(rows, packets, strict=True):
-        assert row.split(",", 5)[5] == reference.packet_cells(now), (row, span, tolerance)
-
-
-# Each point has up to 2 ms of noise, and a few are a second late.
-rng = random.Random(1)
-counts = [i * 100 * MODULUS + rng.randrange(1, MODULUS) for i in range(POINTS)]
-points = [
-    (ticks, ticks * 1_000_020 + rng.randrange(2 * 10**6) + SECOND * (i % 30_000 == 29_999))
-    for i, ticks in enumerate(counts)
-]
-packets = range(0, counts[-1] + 200 * MODULUS, 333_333)
-
-server = start()
-try:
-    ann = Analyst("ann")
-    clock = ann.add_clock(MODULUS, fine_bytes=2)
-    with ThreadPoolExecutor(8) as pool:
-        list(pool.map(add_points, [points[i::8] for i in range(8)]))
-
-    file = b"".join(struct.pack(">HHHIH", 0x0864, 0xC000, 5, *divmod(now, MODULUS)) for now in packets)
-    saved = ann.call(201, "POST", f"{clock}/uploads", FORM_START + file + FORM_END, FORM_TYPE)
-    sheet = f"/uploads/{json.loads(saved)['id']}/packets.csv"
-
-    assert change("set-aside", 29_000, 31_000) == 2_001
-    for span, tolerance in SETTINGS:
-        check(span, tolerance, aside=range(29_000, 31_001))
-
-    assert change("set-aside", 0, -1) == POINTS - 2_001
-    server.kill()
-    server.wait()
-    server = start()
-    check(*SETTINGS[0], aside=range(POINTS))
-
-    one_more = {"coarse": 0, "fine": 0, "utc": utc(0)}
-    assert "too many" in ann.call(409, "POST", f"{clock}/points", one_more)
-
-    assert change("restore", 0, -1) == POINTS
-    check(*SETTINGS[0], aside=range(0))
-finally:
-    server.kill()
-    server.wait()
+main()

@@ -9,7 +9,7 @@ downloaded then.
 import json, tarfile
 from pathlib import Path
 
-from api import Analyst, start
+from api import Analyst, Server
 
 SHEET = [
     "packet,apid,sequence,coarse,fine,status,utc,point_coarse,point_fine,point_utc",
@@ -20,8 +20,7 @@ SHEET = [
 with tarfile.open(Path(__file__).with_name("before_spans.tar.gz")) as saved:
     saved.extractall()
 
-server = start(DATA="data")
-try:
+with Server(DATA="data") as server:
     ann = Analyst("ann", route="/login")
     [clock] = json.loads(ann.call(200, "GET", "/clocks"))["clocks"]
     assert clock["min_drift_span"] == 0 and clock["max_step_us"] is None, clock
@@ -41,13 +40,8 @@ try:
     # An old point can be set aside, and then the store has rows of both versions.
     ends = {"from": {"coarse": 1001, "fine": 0}, "to": {"coarse": 1001, "fine": 0}}
     ann.call(200, "POST", f"/clocks/{clock['id']}/points/set-aside", ends)
-    server.kill()
-    server.wait()
-    server = start(DATA="data")
+    server.kill_and_restart()
     assert ann.call(200, "GET", f"/clocks/{clock['id']}/points.csv").splitlines()[1:] == [
         "1000,0,2026-03-01T00:00:00.000000000Z,ok,,",
         "1001,0,2026-03-01T00:00:01.002000000Z,set_aside,0.002000000,",
     ]
-finally:
-    server.kill()
-    server.wait()
