@@ -48,6 +48,11 @@ packet,apid,sequence,coarse,fine,status,utc,point_coarse,point_fine,point_utc
 3,100,2,103,0,ok,2017-01-01T00:00:00.000000000Z,100,0,2016-12-31T23:59:58.000000000Z
 ```
 
+**Allow enough memory for the stations' backlogs.** On 512 MB, one analyst's eight largest files fit
+at once, but two analysts' don't. Three analysts' fit in 1 GB.
+
+**`/healthz` says `ok` even while writes fail,** as they do on a full disk, so watch the log too.
+
 ## Backing up and restoring
 
 **A copy from a running server is unsafe.** It may be refused as damaged, even if `cp` reported
@@ -212,6 +217,19 @@ Packets are then converted just as if the point had been deleted. But it's still
 stays aside if the station sends it again. A point that's years ahead gets the station's later ones
 refused with 409, so once it's aside, have the station send those again.
 
+## Mistakes that give no warning
+
+An `ok` means that a packet was converted by the rules above. It doesn't rule out any of these:
+
+- **A packet is `ok` however far it is from its point,** as it may be after an unnoticed reset or a
+  flipped bit.
+- **A wrong modulus gives no warning.** To mend it, declare a new clock, and send its points and
+  files again.
+- **With a span of 0, the night after a pass whose points are all equally late can read `ok`,**
+  since only the first of those points is suspect.
+- **A damaged length can swallow packets, and the file still gets 201.** So compare the reply's
+  `packets` with the station's own count.
+
 ## Routes
 
 Bodies are JSON, apart from an upload's. An API key works only on the two routes marked *key*.
@@ -248,6 +266,9 @@ refused, and nothing is saved, if it has any of these:
 | A text field that's labelled with a charset other than utf-8, iso-8859-1 or us-ascii. One that extends ASCII, such as windows-1252, is accepted if the text is all ASCII | 400 |
 | A charset other than those three in the form's own content type | 400 |
 | A `_charset_` field that isn't the form's charset, which is utf-8 by default, with the same exception for ASCII text | 400 |
+
+An analyst has at most 20 sessions and 100 keys. Another login ends the session that was least
+recently used, and another key gets 409.
 
 If a password is stolen, change it, and then make new keys for the stations. **There's no reset for
 a lost password,** or for one that a thief changed first, and an account can't be disabled or
