@@ -1,34 +1,44 @@
 # Spacecraft clock correlation service
 
-An HTTP service that converts the onboard clock counters in uploaded telemetry to UTC, through
-stored correlation points and a leap second table, and exports the packets as CSV.
+A spacecraft stamps each telemetry packet with its own clock, which only counts from power-on, and
+which drifts. This HTTP service turns those stamps into UTC for mission operations staff. An analyst
+uploads a night's packet file, and downloads a CSV spreadsheet that has the time of every packet. A
+packet that was sent inside a leap second reads 23:59:60.
 
-## Running it
+These are the terms that it uses:
+
+- A *clock* is one run of the spacecraft's clock, from a power-on to the next reset.
+- The *coarse counter* counts its whole seconds, and the *fine counter* counts the ticks within a
+  second. The *modulus* is how many ticks make a second. Together, the two counters are a *reading*.
+- A *correlation point*, or just a *point*, pairs a reading with the UTC time that was measured for
+  it on the ground. The service works out every other time from these points.
+- A *pass* is a spell of contact with a ground station, during which the station measures points.
+- An *analyst* is someone with an account, and sees only their own clocks. They can make an API key,
+  with which a station's script sends points and files for them.
+
+## Converting your first file
+
+Build the server and start it. It listens on 127.0.0.1:8080, and keeps its data in data/.
 
     stet build
     tmp/main
 
-It listens on 127.0.0.1:8080 and keeps its data in data/. `HOST`, `PORT` and `DATA` change those,
-and `HOSTS` lists the public names that it answers to. **Back up before an upgrade,** by the steps
-below, since a release from before points could be set aside won't open data that this one has
-written.
-
-**Set `JOIN_CODE` before others can reach the server.** Without it anyone may make an account, and a
-few accounts can fill the disk. With it, `POST /join` gets 403 unless its `code` is exactly the
-same. The server won't start if it's empty or under 16 characters. Wrong guesses aren't limited, so
-choose a random one, as from `openssl rand -hex 16`.
+Then run these commands in another shell. They need curl 7.82 or later, and Python 3. If you gave
+the server a `PORT` or a `JOIN_CODE`, set it in this shell too. The later examples carry on in the
+same shell.
 
 ```sh
-api=http://127.0.0.1:8080
+api=http://127.0.0.1:${PORT:-8080}
 field() { sed "s/.*\"$1\":\"\([^\"]*\)\".*/\1/"; }
 
 # An analyst signs up, declares the clock, and makes a key for the ground station.
-token=$(curl -s $api/join --json '{"name":"ann","password":"a long password"}' | field token)
+token=$(curl -s $api/join -d name=ann -d password='a long password' \
+  --data-urlencode "code=$JOIN_CODE" | field token)
 analyst="Authorization: Bearer $token"
 clock=$(curl -s $api/clocks -H "$analyst" \
-  --json '{"name":"Probe, first power-on","fine_modulus":1000,"fine_bytes":2,"min_drift_span":3600}' |
-  field id)
-key=$(curl -s $api/keys -H "$analyst" --json '{"label":"dish","password":"a long password"}' | field key)
+  --json '{"name":"Probe","fine_modulus":1000,"fine_bytes":2,"min_drift_span":3600}' | field id)
+key=$(curl -s $api/keys -H "$analyst" \
+  --json '{"label":"dish","password":"a long password"}' | field key)
 station="Authorization: Bearer $key"
 
 # The station sends a correlation point, and a file of three packets.
@@ -48,44 +58,12 @@ packet,apid,sequence,coarse,fine,status,utc,point_coarse,point_fine,point_utc
 3,100,2,103,0,ok,2017-01-01T00:00:00.000000000Z,100,0,2016-12-31T23:59:58.000000000Z
 ```
 
-**Allow enough memory for the stations' backlogs.** On 512 MB, one analyst's eight largest files fit
-at once, but two analysts' don't. Three analysts' fit in 1 GB.
+The point says that the reading 100/0 was two seconds before the leap second that ended 2016. The
+first packet is 2.25 s later, so it's inside that leap second. The second has a fine counter that
+this clock can't show, so it gets no time. The last three columns give the point that was used.
 
-**`/healthz` says `ok` even while writes fail,** as they do on a full disk, so watch the log too.
-
-## Backing up and restoring
-
-**A copy from a running server is unsafe.** It may be refused as damaged, even if `cp` reported
-nothing. Run these commands in the folder that holds data/, and if you set `DATA`, write that in
-place of `data`.
-
-**To back up:**
-
-1. Stop the server, with Ctrl-C or `kill`, and wait until its process has exited. An upload that's
-   still running after about 8 s is cut off, and the station has to send it again.
-2. Copy the data. This prints the backup's name once it's whole, and a folder that ends in `.part`
-   isn't a backup.
-
-   ```sh
-   backup=backup-$(date -u +%Y%m%dT%H%M%SZ)
-   cp -aL data "$backup.part" && sync && mv "$backup.part" "$backup" && echo "$backup"
-   ```
-3. Start the server again, and copy the backup to another machine. Keep it as private as data/.
-
-**To restore:**
-
-1. Stop the server as above, and move any data/ out of the way, as by `mv data data-before-restore`.
-2. Set `backup` to the backup's path, and copy it in. This refuses unless data/ is empty or missing.
-
-   ```sh
-   mkdir -p data && rmdir data && cp -a "${backup:?}" data
-   ```
-3. Start the server, as by `DATA_THERE=1 tmp/main`, which won't start if it finds no data.
-
-All that was saved after the backup is lost, so have the stations send it again. **Passwords,
-sessions and keys go back too,** so change again any password that was changed since, and revoke
-again any key. To try a backup, restore it in another folder, start a server there on another
-`PORT`, and download a spreadsheet.
+The main rules of this conversion are proved, as [the last section](#whats-proved-and-what-isnt)
+explains. Read [Running it for others](#running-it-for-others) before you let anyone else connect.
 
 ## How a packet gets its time
 
@@ -94,11 +72,13 @@ bytes of coarse counter and then `fine_bytes` (1 to 4) of fine counter, both big
 
 Only the points *in use* count, which are those that haven't been set aside. A packet's time starts
 from the latest point at or before its reading, and advances at the rate that the clock kept between
-that point and the latest earlier one that's at least the clock's `min_drift_span` coarse counts
-before it. Fine ticks count in that distance. If no point is that far back, the time advances one
-second for each coarse count. Times are rounded down to the nanosecond. They're worked out at each
-download, so a change to the points, the leap seconds or the clock applies to the files that are
-already stored, though not to a download that's under way.
+that point and the latest earlier one that's at least the clock's *span* before it. The span,
+`min_drift_span`, is in coarse counts, but fine ticks count in that distance too. If no point is
+that far back, the time advances one second for each coarse count.
+
+Times are rounded down to the nanosecond. They're worked out at each download, so a change to the
+points, the leap seconds or the clock applies to the files that are already stored, though not to a
+download that's under way.
 
 **Choose a `min_drift_span` that's longer than a pass, and shorter than the gap between passes,**
 such as 3600. The rate then comes from one pass to the next. Noise in the points is multiplied by
@@ -159,9 +139,23 @@ On a clock with a tolerance, a point in use before then is `unjudged`. Its packe
 it's wrong, so check those points by hand. Lengthening the span, or setting early points aside, can
 make more points `unjudged`, including one that was `suspect`.
 
-`GET /clocks/:clock/points.csv` has a row for every stored point, in order of reading. This is a
-clock with a span of 0 and a tolerance of 50000, whose fourth point is an hour late:
+The *report*, `GET /clocks/:clock/points.csv`, has a row for every stored point, in order of
+reading. These commands declare a second clock, with a span of 0, and give it five daily points, of
+which the fourth is an hour late. Then they set a tolerance of 50 ms, and download the report.
 
+```sh
+lander=$(curl -s $api/clocks -H "$analyst" \
+  --json '{"name":"Lander","fine_modulus":1000,"fine_bytes":2}' | field id)
+count=0
+for utc in 01T00:00:00 02T00:00:01.728 03T00:00:03.454 04T01:00:05.184 05T00:00:06.912; do
+  curl -s -o /dev/null $api/clocks/$lander/points -H "$station" \
+    --json "{\"coarse\":$count,\"fine\":0,\"utc\":\"2026-03-${utc}Z\"}"
+  count=$((count + 86400))
+done
+
+curl -s -o /dev/null -X PATCH $api/clocks/$lander -H "$analyst" --json '{"max_step_us":50000}'
+curl -s $api/clocks/$lander/points.csv -H "$analyst"
+```
 ```csv
 coarse,fine,utc,status,step_s,drift_ppm
 0,0,2026-03-01T00:00:00.000000000Z,unjudged,,
@@ -182,13 +176,15 @@ leaving out the first points, which aren't judged. Take several times the larges
 than the smallest mistake that you need to catch: under 1 s finds a missing leap second. Above, an
 ordinary step is 2 ms, so 50 ms is plenty. A long gap between passes makes for a larger step.
 
-```sh
-curl -s -X PATCH $api/clocks/$clock -H "$analyst" --json '{"max_step_us":50000}'
-curl -s $api/clocks/$clock/points.csv -H "$analyst" | grep -m 1 ,suspect,
-```
-
 **To find the bad point, start from the earliest suspect.** Later points are judged by the bad one,
 so good ones can be suspect too, as the last is above.
+
+```sh
+curl -s $api/clocks/$lander/points.csv -H "$analyst" | grep -m 1 ,suspect,
+```
+```csv
+259200,0,2026-03-04T01:00:05.184000000Z,suspect,3600.004000000,41686.689
+```
 
 1. If its step is about a second, and a month has ended since the point before, check the leap
    second table first.
@@ -209,8 +205,13 @@ Above, the first suspect was judged by the points at 172800 and 86400, and the o
 `unjudged`. So check the times by hand, and once you know that 259200 is the wrong one:
 
 ```sh
-curl -s $api/clocks/$clock/points/set-aside -H "$analyst" \
+curl -s -o /dev/null $api/clocks/$lander/points/set-aside -H "$analyst" \
   --json '{"from":{"coarse":259200,"fine":0},"to":{"coarse":259200,"fine":0}}'
+curl -s $api/clocks/$lander/points.csv -H "$analyst" | tail -n 2
+```
+```csv
+259200,0,2026-03-04T01:00:05.184000000Z,set_aside,3600.004000000,
+345600,0,2026-03-05T00:00:06.912000000Z,ok,0.006000000,20.011
 ```
 
 Packets are then converted just as if the point had been deleted. But it's still listed, and it
@@ -274,7 +275,75 @@ If a password is stolen, change it, and then make new keys for the stations. **T
 a lost password,** or for one that a thief changed first, and an account can't be disabled or
 deleted.
 
+## Running it for others
+
+The environment variables `HOST`, `PORT` and `DATA` set where the server listens and keeps its data,
+and `HOSTS` lists the public names that it answers to.
+
+**Set `JOIN_CODE` before others can reach the server.** Without it anyone may make an account, and a
+few accounts can fill the disk. With it, `POST /join` gets 403 unless its `code` is exactly the
+same. The server won't start if it's empty or under 16 characters. Wrong guesses aren't limited, so
+choose a random one, as from `openssl rand -hex 16`.
+
+**Allow enough memory for the stations' backlogs.** On 512 MB, one analyst's eight largest files fit
+at once, but two analysts' don't. Three analysts' fit in 1 GB.
+
+**`/healthz` says `ok` even while writes fail,** as they do on a full disk, so watch the log too.
+
+**Back up before an upgrade,** by the steps below, since a release from before points could be set
+aside won't open data that this one has written.
+
+## Backing up and restoring
+
+**A copy from a running server is unsafe.** It may be refused as damaged, even if `cp` reported
+nothing. Run these commands in the folder that holds data/, and if you set `DATA`, write that in
+place of `data`.
+
+**To back up:**
+
+1. Stop the server, with Ctrl-C or `kill`, and wait until its process has exited. An upload that's
+   still running after about 8 s is cut off, and the station has to send it again.
+2. Copy the data. This prints the backup's name once it's whole, and a folder that ends in `.part`
+   isn't a backup.
+
+   ```sh
+   backup=backup-$(date -u +%Y%m%dT%H%M%SZ)
+   cp -aL data "$backup.part" && sync && mv "$backup.part" "$backup" && echo "$backup"
+   ```
+3. Start the server again, and copy the backup to another machine. Keep it as private as data/.
+
+**To restore:**
+
+1. Stop the server as above, and move any data/ out of the way, as by `mv data data-before-restore`.
+2. Set `backup` to the backup's path, and copy it in. This refuses unless data/ is empty or missing.
+
+   ```sh
+   mkdir -p data && rmdir data && cp -a "${backup:?}" data
+   ```
+3. Start the server, as by `DATA_THERE=1 tmp/main`, which won't start if it finds no data.
+
+All that was saved after the backup is lost, so have the stations send it again. **Passwords,
+sessions and keys go back too,** so change again any password that was changed since, and revoke
+again any key. To try a backup, restore it in another folder, start a server there on another
+`PORT`, and download a spreadsheet.
+
 ## What's proved, and what isn't
+
+A *proved* rule has been shown to hold for every input, and a *tested* one for the cases that were
+tried. In short:
+
+- **The times are proved.** Given a clock's points and leap seconds, each reading gets exactly the
+  time and status that are described above. It never goes through a later point, it reads 23:59:60
+  inside a leap second, and time never runs backward among the readings that share a point.
+- **It's proved that no packet is lost, repeated or moved,** from a file's bytes to the stored
+  packets, and from those to the rows of a spreadsheet that's sent to its end.
+- **It's proved that an analyst's stored rows are read and changed only for them,** and that signing
+  up needs the code if there is one. Ids, counts and a few other details are only tested.
+- **Most of what's around those rules is only tested.** That includes reading forms and JSON,
+  writing and delivering CSV, ending sessions and keys, memory, crashes and backups.
+
+`stet prove --thorough` checks the proofs, and `stet test --thorough --scripts` runs the tests. The
+rest of this section says exactly what each covers.
 
 The proofs trust sign-in, the store and the other libraries. They're about requests that finish, so
 they don't promise that there's time or memory enough.
@@ -395,6 +464,7 @@ A change that breaks one of these saves nothing:
   points in use and its times (test/upgrade.py).
 - That the commands above back up and restore every accepted upload, and a key, if the server was
   stopped or killed as files arrived (test/backup.py).
+- That the examples above print what's shown, with and without a `JOIN_CODE` (test/readme.py).
 - The 27 past leap seconds, each of which is compared with the IERS's list.
 - That no reply tells anyone else of an analyst's clock, point, upload, key or edit to their table,
   even if they save the same things themselves. How long a reply takes isn't compared.
