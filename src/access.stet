@@ -1,6 +1,6 @@
 // Who may do what. Handlers look inside rows only through these functions, and don't test the
 // caller themselves.
-// An analyst may do anything with their own rows.
+// An analyst may do anything with their own rows. sessions.stet refuses an ended session.
 
 import error
 import server/api_keys

@@ -1,6 +1,5 @@
-// Converts the onboard clock readings in a spacecraft's telemetry to UTC. correlation.stet and
-// leaps.stet do the arithmetic, tolerance.stet says what's suspect, state.stet has the data, and
-// access.stet says who may see it.
+// Converts the onboard clock readings in a spacecraft's telemetry to UTC. AGENTS.md says what's in
+// each file.
 //
 // What must never happen, and what stops it:
 // - A packet is converted through the wrong point, or gets a time though its fine counter is out of
@@ -13,6 +12,8 @@
 //   `spreadsheet.row_for` and `LeapTable.round` refuse that.
 // - A row shows something other than its packet's conversion, or a download misses a point. The
 //   claims in spreadsheet.stet and on `stored_points.calibration` refuse that.
+// - A download that broke off looks whole. The claims on each `download` and `send_rows`, and in
+//   `downloads.send`, keep a failure from being hidden.
 // - A point that's set aside affects a packet. `stored_points.calibration` claims to give just the
 //   points in use, and see `sound_points.set_aside_is_as_deleted`.
 // - A tolerance changes a time, or a later point changes a status. A `Correlation` has no
@@ -22,8 +23,10 @@
 // - A range is set aside or restored in part. Each is one change, and `setting_aside.mark` claims
 //   to cover the whole range.
 // - Points in use contradict each other, or a point the leap second table, so that downloads fail.
-//   `State.rules` refuses that, and proves that every route keeps sound_points.stet's facts true.
-// - A packet is lost, repeated or moved. The claims in packets.stet and uploads.stet refuse that.
+//   `State.rules` refuses that, with point_order.stet, and proves that every route keeps
+//   sound_points.stet's facts true.
+// - A packet is lost, repeated or moved. The claims in packets.stet, forms.stet, uploads.stet and
+//   stored_uploads.stet refuse that.
 // - A form is accepted though a second part under its file's name was dropped. A claim on
 //   `forms.read_file` refuses that.
 // - A file is kept in part, or twice. `State.rules` and the index of uploads refuse that.
@@ -36,7 +39,7 @@
 // - A thief keeps their access after the password is changed. `members.new_password` ends every
 //   session and key, and the store checks the caller again inside each change. sessions.stet
 //   checks after each read, and package.stet leaves a route no other way to read the tables. A
-//   download also checks before each batch, as the claims on `downloads.send_batch` say.
+//   download also checks before each batch, as the claims below and on `downloads.send_batch` say.
 
 import cores
 import settings
@@ -77,7 +80,7 @@ claim before http.Stream.next_chunk(_, _) inside slots.run_when_free { true }
 claim before http.Stream.each_chunk(_, _, _) inside slots.run_when_free { true }
 claim before http.Stream.send_with(_, _, _) inside slots.run_when_free { true }
 
-// No download gets round the check of its session that comes before each batch.
+// A download's rows go through `downloads.send_batch`, which checks its session first.
 claim never uses http.BodyWriter.add except [downloads.send_batch]
 
 // Only `accounts.join`, which checks the code, makes an account. Each of the library's sign-ups
